@@ -1,0 +1,45 @@
+// The three write counters that Linux keeps for each thread and each process.
+
+pub type Count = Int where 0 <= it
+
+pub data Counters {
+  write_calls: Count = 0,  // bytes passed to write calls, whether to a file, a pipe or a socket
+  to_storage: Count = 0,   // bytes sent toward storage, by dirtying a page or by direct I/O
+  canceled: Count = 0,     // dirty bytes that a deletion or a truncation kept from storage
+}
+
+pub fn Counters.plus(self, other: Counters) -> Counters {
+  Counters {
+    write_calls: @write_calls + other.write_calls,
+    to_storage: @to_storage + other.to_storage,
+    canceled: @canceled + other.canceled,
+  }
+}
+
+// Whether each counter is at least as high as the other's.
+pub fn Counters.covers(self, other: Counters) -> Bool {
+  @write_calls >= other.write_calls
+    and @to_storage >= other.to_storage
+    and @canceled >= other.canceled
+}
+
+pub fn Counters.minus(self, other: Counters) -> Counters {
+  require @covers(other)
+
+  Counters {
+    write_calls: @write_calls - other.write_calls,
+    to_storage: @to_storage - other.to_storage,
+    canceled: @canceled - other.canceled,
+  }
+}
+
+// The higher value of each counter.
+pub fn Counters.highest(self, other: Counters) -> Counters {
+  Counters {
+    write_calls: max(@write_calls, other.write_calls),
+    to_storage: max(@to_storage, other.to_storage),
+    canceled: max(@canceled, other.canceled),
+  }
+}
+
+pub fn Counters.is_zero(self) -> Bool { self == Counters {} }

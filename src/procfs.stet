@@ -1,0 +1,93 @@
+// Reads the counters that Linux publishes in /proc.
+import io
+import unix
+import ./counters { Count, Counters }
+import ./samples { Reading, Sample, Thread, Usage }
+
+pub data Malformed { file: Literal }
+
+pub Malformed is Shown {
+  fn text(self) -> LogLine { "a file named {@file} in /proc isn't in the expected format" }
+}
+
+// Returns none if the process has gone, or this user may not see its counters. Linux hides those of
+// a process that's exiting from everyone but root.
+pub fn sample(pid: Int) -> Sample? {
+  before = try process_total(pid)
+  var threads = List<Reading>()
+  for id in thread_ids(pid) {
+    if read_thread(pid, id) is some(reading) { threads.push(reading) }
+  }
+
+  Sample { before, threads, after: try process_total(pid) }
+}
+
+// This includes the threads that have exited, and the children that the process has waited for.
+fn process_total(pid: Int) -> Counters? { parse_io(try read_if_there("/proc/{pid}/io")).written }
+
+// A listing can skip a thread when another exits meanwhile, so this joins two listings.
+fn thread_ids(pid: Int) -> Set<Int> {
+  var ids = Set<Int>()
+  for _ in 0..2 {
+    names = io.list_names("/proc/{pid}/task") catch e {
+      if is_gone(e) { [] } else { fail e }
+    }
+
+    for name in names { ids.add(name.to_int() else fail Malformed { file: "task" }) }
+  }
+
+  ids
+}
+
+fn read_thread(pid: Int, id: Int) -> Reading? {
+  usage = parse_io(try read_if_there("/proc/{pid}/task/{id}/io"))
+  stat = parse_stat(try read_if_there("/proc/{pid}/task/{id}/stat"))
+
+  // Threads inherit the main thread's name, so it gets one here that sets it apart from them.
+  name = if id == pid { "main" } else { stat.name }
+  Reading { thread: Thread { id, name }, start_time: stat.start_time, usage }
+}
+
+fn read_if_there(path: Path) -> List<u8>? {
+  FileInfo.forget_causes()
+  io.read(path) catch e {
+    if is_gone(e) { return none } else { fail e }
+  }
+}
+
+// A thread that exits between the open and the read gives ESRCH.
+fn is_gone(e: io.Error) -> Bool {
+  e.reason is :missing | :denied or FileInfo.take_cause(e.reason)?.name() == "ESRCH"
+}
+
+fn parse_io(contents: [u8]) -> Usage {
+  written = Counters {
+    write_calls: io_field(contents, "wchar"),
+    to_storage: io_field(contents, "write_bytes"),
+    canceled: io_field(contents, "cancelled_write_bytes"),
+  }
+
+  Usage { written, bytes_read: io_field(contents, "rchar") }
+}
+
+fn io_field(contents: [u8], wanted: Str) -> Count {
+  for line in contents.split('\n') {
+    (name, some(value)) = line.cut(':') else continue
+    if name == wanted.bytes and value.trim().to_int() is some(number) and number >= 0 {
+      return number
+    }
+  }
+
+  fail Malformed { file: "io" }
+}
+
+data Stat { name: Text, start_time: Int }
+
+// The line is "ID (NAME) STATE ...", and a name may have any bytes, even parentheses.
+fn parse_stat(contents: [u8]) -> Stat {
+  malformed = Malformed { file: "stat" }
+  (_, some(from_name)) = contents.cut('(') else fail malformed
+  (name, some(fields)) = from_name.cut_last(')') else fail malformed
+  start_time = fields.words().get(19)?.to_int() else fail malformed
+  Stat { name: name.utf8_lossy(), start_time }
+}

@@ -1,0 +1,68 @@
+import system { FakeDisk }
+
+fn io_text(write_calls: Int, to_storage: Int, canceled: Int) -> Text {
+  """
+    rchar: 7
+    wchar: {write_calls}
+    syscr: 10
+    syscw: 11
+    read_bytes: 12
+    write_bytes: {to_storage}
+    cancelled_write_bytes: {canceled}
+
+    """
+}
+
+fn stat_text(name: Str) -> Text {
+  "41 ({name}) S 1 40 40 0 -1 4227084 2829 6630 18 2 6 1 3 3 20 0 2 0 35640 0 0\n"
+}
+
+// Thread 42 is listed, but exits before its name is read.
+fn machine() -> FakeDisk {
+  var disk = FakeDisk.new()
+  disk.files["/proc/40/io"] = io_text(900, 8192, 4096).bytes
+  disk.files["/proc/40/task/40/io"] = io_text(100, 0, 0).bytes
+  disk.files["/proc/40/task/40/stat"] = stat_text("engine").bytes
+  disk.files["/proc/40/task/41/io"] = io_text(500, 4096, 0).bytes
+  disk.files["/proc/40/task/41/stat"] = stat_text("compact").bytes
+  disk.files["/proc/40/task/42/io"] = io_text(1, 0, 0).bytes
+  disk
+}
+
+with Fs, Disk, FileInfo, FileControl = machine()
+
+test "each counter is read from its own line" (counters: Counters) {
+  text = io_text(counters.write_calls, counters.to_storage, counters.canceled)
+  expect parse_io(text) == Usage { written: counters, bytes_read: 7 }
+}
+
+test "a counter that's missing or damaged isn't taken for zero" {
+  text =
+    io_text(1, 2, 3).replace("\nwrite_bytes: 2", each("", "\nwrite_bytes: -2", "\nwrite_bytes:"))
+  expect parse_io(text) fails Malformed { file: "io" }
+}
+
+test "a thread may have any name" (name: Text) {
+  expect parse_stat(stat_text(name)) == Stat { name, start_time: 35640 }
+}
+
+expect parse_stat(stat_text("a) R (b\n")).name == "a) R (b\n"
+expect parse_stat("41 (cut short) S 1") fails Malformed { file: "stat" }
+
+test "a sample has the process's total and the threads that are still there" {
+  found = sample(40) else panic("the process is there")
+  expect found.after == Counters { write_calls: 900, to_storage: 8192, canceled: 4096 }
+  expect found.threads.map(each => (each.thread, each.usage.written.write_calls))
+    == [(Thread { id: 40, name: "main" }, 100), (Thread { id: 41, name: "compact" }, 500)]
+}
+
+test "a process that's gone or hidden has no sample" {
+  expect sample(39) is none
+  Fs.read.answer_next(:failed(:denied))
+  expect sample(40) is none
+}
+
+test "another failure isn't mistaken for an exit" {
+  Fs.read.answer_next(:failed(:too_many))
+  expect sample(40) fails io.Error { reason: :too_many, .. }
+}

@@ -1,0 +1,14 @@
+// One look at a process's counters and its threads'.
+import ./counters { Count, Counters }
+
+pub data Thread { id: Int, name: Text }
+
+// What a thread or a process has done since it started.
+pub data Usage { written: Counters = Counters {}, bytes_read: Count = 0 }
+
+// Linux reuses ids, so it takes the start time too to tell one thread from another.
+pub data Reading { thread: Thread, start_time: Int, usage: Usage }
+
+// The engine keeps running while it's read. So the process's total is read both `before` and
+// `after` its threads, and their true sum is somewhere in between.
+pub data Sample { before: Counters, threads: List<Reading>, after: Counters }
