@@ -43,3 +43,10 @@ pub fn Counters.highest(self, other: Counters) -> Counters {
 }
 
 pub fn Counters.is_zero(self) -> Bool { self == Counters {} }
+
+// Whether the parts add up to the whole, in each of the three counters.
+pub spec fn adds_up(parts: [Counters], whole: Counters) -> Bool {
+  parts.sum(part => part.write_calls) == whole.write_calls
+    and parts.sum(part => part.to_storage) == whole.to_storage
+    and parts.sum(part => part.canceled) == whole.canceled
+}

@@ -1,0 +1,95 @@
+// Turns a series of samples into what each thread wrote between them. The part of the process's
+// total that no thread accounts for is the remainder.
+import ./counters { Counters }
+import ./samples { Reading, Sample, Thread, Usage }
+
+// What a thread did since the last sample. With no thread, it's a part of the remainder.
+pub data Change { thread: Thread?, written: Counters, has_read: Bool = false }
+
+// The process's total fell, which Linux's counters never do.
+pub data WentBackward {}
+
+pub WentBackward is Shown {
+  fn text(self) -> LogLine { "the process's counters went backward" }
+}
+
+pub type Meter {
+  pub readonly start: Counters,    // the process's total when measuring began
+  pub readonly counted: Counters,  // `start`, plus every change that has been returned
+  pub readonly latest: Counters,   // the process's total at the end of the last sample
+  seen: Map<(Int, Int), Usage>,    // each thread's last reading, by its id and start time
+}
+  claim @latest.covers(@counted) and @counted.covers(@start)
+
+// Leaves out all that was written before `first`.
+pub fn Meter.new(first: Sample) -> Meter {
+  claim if succeeds {
+    result.start == first.before and result.counted == first.before and result.latest == first.after
+  }
+
+  if not first.after.covers(first.before) { fail WentBackward {} }
+  seen = Map.of(first.threads, each => ((each.thread.id, each.start_time), each.usage))
+  Meter { start: first.before, counted: first.before, latest: first.after, seen }
+}
+
+pub fn Meter.advance(edit self, sample: Sample) -> List<Change> {
+  claim fails == not (sample.before.covers(old @latest) and sample.after.covers(sample.before))
+  claim if fails { identical(self, old self) }
+  claim @start == old @start
+  claim if succeeds {
+    @latest == sample.after and explains(result, old @counted, @counted)
+  }
+
+  if not (sample.before.covers(@latest) and sample.after.covers(sample.before)) {
+    fail WentBackward {}
+  }
+
+  var changes = List<Change>(), counted = @counted
+  for reading in sample.threads {
+    invariant sample.after.covers(counted) and counted.covers(@counted)
+    invariant explains(changes, @counted, counted)
+
+    key = (reading.thread.id, reading.start_time)
+    change = thread_change(@seen.get(key) else Usage {}, reading, sample.after.minus(counted))
+    @seen[key] = reading.usage
+    if change is some(found) {
+      counted = counted.plus(found.written)
+      changes.push(found)
+    }
+  }
+
+  // Going by `after` would call bytes unassigned that a thread wrote just after it was read, and
+  // that the next sample will find. Only what's missing from `before` can't turn up later.
+  @counted = counted.highest(sample.before)
+  @latest = sample.after
+  if @counted != counted {
+    changes.push(Change { thread: none, written: @counted.minus(counted) })
+  }
+
+  changes
+}
+
+// Returns none if the thread did nothing, or if its reading can't be believed. A thread that calls
+// exec takes over the main thread's id, so that id's counters may fall, or rise by more than
+// `room`, which is all that the process has left to account for. Its bytes then go to the
+// remainder.
+fn thread_change(previous: Usage, reading: Reading, room: Counters) -> Change? {
+  claim if result is some(change) {
+    change.thread == reading.thread
+      and previous.written.plus(change.written) == reading.usage.written
+      and room.covers(change.written)
+  }
+
+  if reading.usage == previous or not reading.usage.written.covers(previous.written) { return none }
+  written = reading.usage.written.minus(previous.written)
+  if not room.covers(written) { return none }
+  has_read = reading.usage.bytes_read > previous.bytes_read
+  Change { thread: reading.thread, written, has_read }
+}
+
+// Whether the changes are exactly the difference between two totals.
+pub spec fn explains(changes: [Change], from: Counters, to: Counters) -> Bool {
+  from.write_calls + changes.sum(change => change.written.write_calls) == to.write_calls
+    and from.to_storage + changes.sum(change => change.written.to_storage) == to.to_storage
+    and from.canceled + changes.sum(change => change.written.canceled) == to.canceled
+}
