@@ -1,0 +1,121 @@
+// Keeps track of the batches, and decides which of them a write is charged to.
+//
+// No counter says what caused a write. So a batch is taken to last until the engine has settled,
+// and cleanup belongs to every batch that has begun since it last did.
+import ./counters { Count, Counters }
+
+// `useful_bytes` is none until the batch ends.
+pub data Batch { name: Text, useful_bytes: Count? = none }
+
+// A run of batches, by the positions of its first and last.
+pub data Span { first: Size, last: Size }
+
+pub type Account =
+  | outside        // the setup before the first batch, or chatter between batches
+  | during(Size)   // the work of this batch
+  | cleanup(Size)  // the cleanup of this spell
+
+pub type Timeline {
+  pub readonly batches: List<Batch> = [],
+  pub readonly is_open: Bool = false,  // whether the last batch has yet to end
+  // A spell runs from one time that the engine settled to the next. Each has the batches that its
+  // cleanup overlaps, which leaves out any that began after the last of that cleanup.
+  pub readonly spells: List<Span> = [],
+  pub readonly is_settled: Bool = true,
+  pub readonly last_busy: Duration = 0s,  // like every time here, from the start of the run
+}
+  claim if @is_open { not @is_settled }
+  claim @is_settled or @spells.size > 0
+  claim every span in @spells { span.first <= span.last < @batches.size }
+
+pub fn Timeline.new() -> Timeline { Timeline {} }
+
+pub fn Timeline.begin(edit self, name: Str) {
+  require not @is_open
+  claim @is_open and @batches == old @batches + [Batch { name }]
+
+  // The batch joins the spell that's under way, if there is one.
+  claim @spells
+    == if old @is_settled {
+      old @spells + [Span { first: old @batches.size, last: old @batches.size }]
+    } else {
+      old @spells
+    }
+
+  if @is_settled {
+    @spells.push(Span { first: @batches.size, last: @batches.size })
+  }
+
+  @batches.push(Batch { name })
+  @is_open = true
+  @is_settled = false
+}
+
+pub fn Timeline.end(edit self, useful_bytes: Count, now: Duration) {
+  require @is_open
+  claim not @is_open and not @is_settled and @last_busy == now and @spells == old @spells
+
+  @batches[@batches.size - 1].useful_bytes = useful_bytes
+  @is_open = false
+  @last_busy = now
+}
+
+// Starts the quiet period over.
+pub fn Timeline.note_activity(edit self, now: Duration) { @last_busy = now }
+
+// Returns whether the engine has now been quiet for long enough to count as settled.
+pub fn Timeline.try_to_settle(edit self, now: Duration, quiet: Duration) -> Bool {
+  claim result == (not @is_open and now - @last_busy >= quiet)
+  claim identical(self, Timeline { ..old self, is_settled: old @is_settled or result })
+
+  if @is_open or now - @last_busy < quiet { return false }
+  @is_settled = true
+  true
+}
+
+// Returns the account for what a thread wrote between the last sample and `now`.
+pub fn Timeline.charge(
+  edit self,
+  written: Counters,
+  is_cleanup_thread: Bool,
+  now: Duration,
+) -> Account {
+  claim @batches == old @batches and @is_open == old @is_open
+
+  // A batch's own work is what's written while it's open, and never by a cleanup thread.
+  claim (result is :during(_)) == (@is_open and not is_cleanup_thread)
+  claim if result is :during(batch) { batch == @batches.size - 1 }
+
+  // Once a batch has begun, nothing that touches storage is left out, or passes for quiet.
+  claim if written.to_storage > 0 or written.canceled > 0 or is_cleanup_thread {
+    @last_busy == now and (result is :outside) == @batches.is_empty()
+  }
+
+  // Cleanup overlaps the latest batch and all the others of its spell. If it comes after the engine
+  // seemed to have settled, as a checkpoint at shutdown does, any batch may have caused it.
+  claim if result is :cleanup(spell) {
+    not @is_settled
+      and spell == @spells.size - 1
+      and @spells[spell].last == @batches.size - 1
+      and @spells[spell].first == if old @is_settled { 0 } else { (old @spells)[spell].first }
+  }
+
+  if not is_cleanup_thread and is_chatter(written) and not @is_open { return :outside }
+  @last_busy = now
+  if @batches.is_empty() { return :outside }
+  latest = @batches.size - 1
+  if @is_open and not is_cleanup_thread { return :during(latest) }
+
+  if @is_settled { @spells.push(Span { first: 0, last: latest }) }
+  @is_settled = false
+  @spells[@spells.size - 1].last = latest
+  :cleanup(@spells.size - 1)
+}
+
+const page_bytes = 4096
+
+// Announcements, progress lines and wake-ups go through write calls too. If they were taken for
+// cleanup, an engine with a heartbeat would never settle.
+fn is_chatter(written: Counters) -> Bool {
+  written.to_storage == 0 and written.canceled == 0 and written.write_calls < page_bytes
+}
