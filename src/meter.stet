@@ -1,10 +1,10 @@
 // Turns a series of samples into what each thread wrote between them. The part of the process's
 // total that no thread accounts for is the remainder.
-import ./counters { Counters }
+import ./counters { Count, Counters }
 import ./samples { Reading, Sample, Thread, Usage }
 
 // What a thread did since the last sample. With no thread, it's a part of the remainder.
-pub data Change { thread: Thread?, written: Counters, has_read: Bool = false }
+pub data Change { thread: Thread?, written: Counters, bytes_read: Count = 0 }
 
 // The process's total fell, which Linux's counters never do.
 pub data WentBackward {}
@@ -83,8 +83,8 @@ fn thread_change(previous: Usage, reading: Reading, room: Counters) -> Change? {
   if reading.usage == previous or not reading.usage.written.covers(previous.written) { return none }
   written = reading.usage.written.minus(previous.written)
   if not room.covers(written) { return none }
-  has_read = reading.usage.bytes_read > previous.bytes_read
-  Change { thread: reading.thread, written, has_read }
+  bytes_read = try Count.of(reading.usage.bytes_read - previous.bytes_read)
+  Change { thread: reading.thread, written, bytes_read }
 }
 
 // Whether the changes are exactly the difference between two totals.

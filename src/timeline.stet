@@ -63,6 +63,11 @@ pub fn Timeline.end(edit self, useful_bytes: Count, now: Duration) {
 // Starts the quiet period over.
 pub fn Timeline.note_activity(edit self, now: Duration) { @last_busy = now }
 
+// A compaction may read for a long time before it writes anything.
+pub fn Timeline.note_cleanup_reads(edit self, bytes: Count, now: Duration) {
+  if bytes >= page_bytes { @last_busy = now }
+}
+
 // Returns whether the engine has now been quiet for long enough to count as settled.
 pub fn Timeline.try_to_settle(edit self, now: Duration, quiet: Duration) -> Bool {
   claim result == (not @is_open and now - @last_busy >= quiet)

@@ -1,0 +1,41 @@
+import ./helpers { reading, still, stored }
+import ./samples { Usage }
+
+fn ledger_in_batch() -> Ledger {
+  var ledger = Ledger.new(Roles { cleanup: ["gc"] }, still(stored(0)))
+  ledger.timeline.begin("a")
+  ledger
+}
+
+fn Ledger.summary(self) -> List<(Account, Int?, Int)> {
+  @cells.map((cell, written) => (cell.account, cell.thread?.id, Int(written.to_storage)))
+}
+
+test "foreground work, cleanup and the remainder are kept apart" {
+  var ledger = ledger_in_batch()
+  ledger.record(
+    still(stored(35), [reading(1, "main", stored(10)), reading(2, "gc", stored(20))]),
+    1s,
+  )
+  ledger.record(still(stored(36), [reading(1, "main", stored(11))]), 2s)
+  expect ledger.summary() == [(:during(0), 1, 11), (:cleanup(0), 2, 20), (:during(0), none, 5)]
+}
+
+test "closing books the bytes that came in the middle of the last sample" {
+  var ledger = ledger_in_batch()
+  threads = [reading(1, "main", stored(12))]
+  ledger.record(Sample { before: stored(10), threads, after: stored(15) }, 1s)
+  ledger.close(1s)
+  expect ledger.summary() == [(:during(0), 1, 12), (:during(0), none, 3)]
+  expect ledger.process_total() == stored(15)
+}
+
+test "only a cleanup thread's reading holds up settling" {
+  (name, bytes_read, settles) = each(("gc", 4096, false), ("gc", 8, true), ("main", 4096, true))
+  var ledger = ledger_in_batch(), reader = reading(2, name, stored(0))
+  ledger.timeline.end(1, 0s)
+  reader.usage = Usage { bytes_read }
+  ledger.record(still(stored(0), [reader]), 5s)
+  expect ledger.timeline.try_to_settle(5s, 1s) == settles
+  expect ledger.cells.is_empty()
+}
