@@ -45,8 +45,17 @@ pub fn Counters.highest(self, other: Counters) -> Counters {
 pub fn Counters.is_zero(self) -> Bool { self == Counters {} }
 
 // Whether the parts add up to the whole, in each of the three counters.
-pub spec fn adds_up(parts: [Counters], whole: Counters) -> Bool {
-  parts.sum(part => part.write_calls) == whole.write_calls
-    and parts.sum(part => part.to_storage) == whole.to_storage
-    and parts.sum(part => part.canceled) == whole.canceled
+pub spec fn adds_up<T: Exact>(parts: [T], written: fn(T) -> Counters, whole: Counters) -> Bool {
+  adds_up_with(Counters {}, parts, written, whole)
+}
+
+pub spec fn adds_up_with<T: Exact>(
+  rest: Counters,
+  parts: [T],
+  written: fn(T) -> Counters,
+  whole: Counters,
+) -> Bool {
+  parts.sum(part => written(part).write_calls) + rest.write_calls == whole.write_calls
+    and parts.sum(part => written(part).to_storage) + rest.to_storage == whole.to_storage
+    and parts.sum(part => written(part).canceled) + rest.canceled == whole.canceled
 }

@@ -15,7 +15,7 @@ pub type Ledger {
   pub readonly cells: Map<Cell, Counters> = Map(),
   pub readonly thread_names: Set<Text> = Set(),
 }
-  claim adds_up(@cells.values(), @meter.counted.minus(@meter.start))
+  claim adds_up(@cells.values(), cell => cell, @meter.counted.minus(@meter.start))
   // No batch's own work includes a cleanup thread's.
   claim every cell, _ in @cells {
     if cell.account is :during(_) and cell.thread is some(thread) {
@@ -60,7 +60,7 @@ pub fn Ledger.record(edit self, sample: Sample, now: Duration) {
 // Books what was written in the middle of the last sample, since no later one will find its thread.
 pub fn Ledger.close(edit self, now: Duration) {
   claim @process_total() == (old self).process_total()
-  claim adds_up(@cells.values(), @process_total())
+  claim adds_up(@cells.values(), cell => cell, @process_total())
 
   @record(Sample { before: @meter.latest, threads: [], after: @meter.latest }, now) catch _ {
     panic("a total that stays the same hasn't gone backward")

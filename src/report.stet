@@ -1,0 +1,238 @@
+// Adds up the ledger three ways: by batch, by role and by thread.
+import ./counters { Count, Counters, adds_up, adds_up_with }
+import ./factor { Factor, factor_of }
+import ./ledger { Cell, Ledger }
+import ./roles { Roles }
+import ./samples { Thread }
+import ./timeline { Account, Batch, Span, Timeline }
+
+// The remainder of an open batch is `unknown`, since a cleanup thread may have written it.
+pub type Work = foreground | cleanup | unknown | outside
+
+// With no role, it's for the unassigned remainder.
+pub data Line { work: Work, role: Text?, written: Counters, factor: Factor? }
+
+// One batch, or the cleanup that several share. `batches` is none for what's outside them all.
+pub data Section {
+  batches: Span?,
+  useful_bytes: Count?,
+  written: Counters,
+  factor: Factor?,
+  lines: List<Line>,
+}
+
+pub data ThreadLine { thread: Thread, role: Text, written: Counters }
+
+pub data Report {
+  has_storage_counts: Bool,
+  batches: List<Batch>,
+  useful_bytes: Count?,  // none if a batch never ended
+  measured: Counters,    // the batches and their cleanup
+  factor: Factor?,
+  sections: List<Section>,
+  roles: List<Line>,
+  threads: List<ThreadLine>,
+  unassigned: Counters,
+  process_total: Counters,
+}
+
+// A cell of the ledger, with all that it's grouped by.
+data Entry { batches: Span?, work: Work, role: Text?, thread: Thread?, written: Counters }
+
+// Whether the parts and `rest` hold exactly the entries' bytes.
+spec fn regroups<T: Exact>(
+  entries: [Entry],
+  parts: [T],
+  written: fn(T) -> Counters,
+  rest: Counters,
+) -> Bool {
+  parts.sum(part => written(part).write_calls) + rest.write_calls
+      == entries.sum(entry => entry.written.write_calls)
+    and parts.sum(part => written(part).to_storage) + rest.to_storage
+      == entries.sum(entry => entry.written.to_storage)
+    and parts.sum(part => written(part).canceled) + rest.canceled
+      == entries.sum(entry => entry.written.canceled)
+}
+
+const nothing = Counters {}
+
+// `file_system_counts` says whether the data's file system reports writes to storage.
+pub fn build(take ledger: Ledger, now: Duration, file_system_counts: Bool) -> Report {
+  claim result.process_total == (old ledger).meter.latest.minus((old ledger).meter.start)
+  claim adds_up_with(result.unassigned, result.threads, line => line.written, result.process_total)
+  claim adds_up(result.sections, section => section.written, result.process_total)
+  claim adds_up(result.roles, line => line.written, result.process_total)
+  claim if not file_system_counts or result.process_total.to_storage == 0 {
+    result.factor is none
+      and every line in result.roles { line.factor is none }
+      and every section in result.sections { has_no_factor(section) }
+  }
+
+  ledger.close(now)
+  process_total = ledger.process_total()
+  batches = ledger.timeline.batches
+  entries = ledger.cells.entry_list().map(cell => entry_for(ledger, cell.key, cell.value))
+
+  prove adds_up(entries, entry => entry.written, process_total)
+
+  // If nothing at all was counted, the engine's files are somewhere that doesn't count.
+  has_storage_counts = file_system_counts and process_total.to_storage > 0
+  useful_bytes = useful_total(batches)
+  measured = total(entries.filter(entry => entry.batches is not none))
+  (threads, unassigned) = by_thread(entries, ledger.roles)
+  Report {
+    has_storage_counts,
+    batches,
+    useful_bytes,
+    measured,
+    factor: factor_of(measured, useful_bytes, has_storage_counts),
+    sections: by_batch(entries, batches, has_storage_counts),
+    roles: by_role(entries, useful_bytes, has_storage_counts),
+    threads,
+    unassigned,
+    process_total,
+  }
+}
+
+fn entry_for(ledger: Ledger, cell: Cell, written: Counters) -> Entry {
+  claim result.written == written and result.thread == cell.thread
+  claim (result.work is :foreground) == (cell.account is :during(_) and cell.thread is not none)
+  claim if cell.account is :cleanup(spell) { result.batches == ledger.timeline.spells[spell] }
+
+  (batches, work): (Span?, Work) = match cell.account {
+    :outside => (none, :outside)
+    :during(at) =>
+      (Span { first: at, last: at }, if cell.thread is none { :unknown } else { :foreground })
+    :cleanup(spell) => (ledger.timeline.spells[spell], :cleanup)
+  }
+
+  role = cell.thread.map(thread => ledger.roles.role_of(thread.name))
+  Entry { batches, work, role, thread: cell.thread, written }
+}
+
+// Every batch gets a section, even if it wrote nothing. Shared cleanup follows its last batch.
+fn by_batch(entries: [Entry], batches: [Batch], has_storage_counts: Bool) -> List<Section> {
+  claim regroups(entries, result, section => section.written, nothing)
+  claim if not has_storage_counts {
+    every section in result { has_no_factor(section) }
+  }
+
+  var groups = group(entries, entry => entry.batches)
+  present = Set.of(groups.map(each => each.key))
+  for at in 0..batches.size {
+    invariant regroups(entries, groups, each => each.written, nothing)
+
+    span = Span { first: at, last: at }
+    if not present.has(span) { groups.push(Group { key: span }) }
+  }
+
+  var sections = groups.map(each => section_for(each, batches, has_storage_counts))
+  prove every at in 0..groups.size { sections[at].written == groups[at].written }
+  prove regroups(entries, sections, section => section.written, nothing)
+  sections.sort_by(section => match section.batches {
+    some(span) => (Int(span.last), -span.first)
+    none => (Int(batches.size), 0)
+  })
+
+  sections
+}
+
+fn section_for(group: Group<Span?>, batches: [Batch], has_storage_counts: Bool) -> Section {
+  claim result.batches == group.key and result.written == group.written
+  claim if not has_storage_counts { has_no_factor(result) }
+
+  useful_bytes = if group.key is some(span) {
+    useful_total(batches[span.first..span.last + 1])
+  } else {
+    none
+  }
+
+  Section {
+    batches: group.key,
+    useful_bytes,
+    written: group.written,
+    factor: factor_of(group.written, useful_bytes, has_storage_counts),
+    lines: by_role(group.entries, useful_bytes, has_storage_counts),
+  }
+}
+
+spec fn has_no_factor(section: Section) -> Bool {
+  section.factor is none and every line in section.lines { line.factor is none }
+}
+
+fn by_role(entries: [Entry], useful_bytes: Count?, has_storage_counts: Bool) -> List<Line> {
+  claim regroups(entries, result, line => line.written, nothing)
+  claim if not has_storage_counts {
+    every line in result { line.factor is none }
+  }
+
+  var lines = group(entries, entry => (entry.work, entry.role)).map(each => {
+    (work, role) = each.key
+    factor = if work is :outside {
+      none
+    } else {
+      factor_of(each.written, useful_bytes, has_storage_counts)
+    }
+
+    Line { work, role, written: each.written, factor }
+  })
+
+  lines.sort_by(line => (Int(line.work), line.role is none, line.role else ""))
+  lines
+}
+
+// Returns the threads that wrote anything, and the remainder.
+fn by_thread(entries: [Entry], roles: Roles) -> (List<ThreadLine>, Counters) {
+  claim regroups(entries, result.0, line => line.written, result.1)
+
+  groups = group(entries, entry => entry.thread)
+  var threads = List<ThreadLine>(), unassigned = Counters {}, so_far = Counters {}
+  for at, each in groups {
+    invariant adds_up(groups[..at], done => done.written, so_far)
+    invariant adds_up_with(unassigned, threads, line => line.written, so_far)
+
+    so_far = so_far.plus(each.written)
+    match each.key {
+      some(thread) =>
+        threads.push(ThreadLine { thread, role: roles.role_of(thread.name), written: each.written })
+      none => unassigned = unassigned.plus(each.written)
+    }
+  }
+
+  threads.sort_by(line => line.thread.id)
+  (threads, unassigned)
+}
+
+data Group<K> { key: K, entries: List<Entry> = [], written: Counters = Counters {} }
+
+fn group<K: Key + Copy>(entries: [Entry], key: fn(Entry) -> K) -> List<Group<K>> {
+  claim regroups(entries, result, each => each.written, nothing)
+
+  var groups = Map<K, Group<K>>()
+  for at, entry in entries {
+    invariant regroups(entries[..at], groups.values(), each => each.written, nothing)
+
+    edit found = groups.get_or_insert(key(entry), Group { key: key(entry) })
+    found.entries.push(entry)
+    found.written = found.written.plus(entry.written)
+  }
+
+  groups.values()
+}
+
+fn total(entries: [Entry]) -> Counters {
+  claim adds_up(entries, entry => entry.written, result)
+
+  Counters {
+    write_calls: entries.sum(entry => entry.written.write_calls),
+    to_storage: entries.sum(entry => entry.written.to_storage),
+    canceled: entries.sum(entry => entry.written.canceled),
+  }
+}
+
+// Returns none if one of the batches never ended.
+fn useful_total(batches: [Batch]) -> Count? {
+  var sum: Count = 0
+  for batch in batches { sum += try batch.useful_bytes }
+  sum
+}
