@@ -1,5 +1,7 @@
-// Short ways to write samples.
+// Short ways to write samples, and a run to report on.
 import ./counters { Count, Counters }
+import ./ledger { Ledger }
+import ./roles { Roles }
 import ./samples { Reading, Sample, Thread, Usage }
 
 // The counters after writing this many bytes straight to storage.
@@ -12,4 +14,24 @@ pub fn reading(id: Int, name: Str, written: Counters, start_time: Int = 0) -> Re
 // A sample during which nothing was written.
 pub fn still(total: Counters, threads: [Reading] = []) -> Sample {
   Sample { before: total, threads, after: total }
+}
+
+// After some setup, a batch that settles, and then two that share their cleanup.
+pub fn three_batches() -> Ledger {
+  var ledger = Ledger.new(Roles { cleanup: ["gc*"] }, still(stored(0)))
+  ledger.record(still(stored(50), [reading(1, "main", stored(50))]), 0s)
+
+  ledger.timeline.begin("load")
+  ledger.record(still(stored(2057), [reading(1, "main", stored(2050))]), 1s)
+  ledger.timeline.end(1000, 1s)
+  _ = ledger.timeline.try_to_settle(2s, 1s)
+
+  for name in ["update", "delete"] {
+    ledger.timeline.begin(name)
+    ledger.timeline.end(100, 3s)
+  }
+
+  cleaned = Counters { write_calls: 700, to_storage: 800, canceled: 200 }
+  ledger.record(still(stored(2057).plus(cleaned), [reading(2, "gc-1", cleaned)]), 4s)
+  ledger
 }

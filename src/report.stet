@@ -36,6 +36,18 @@ pub data Report {
   process_total: Counters,
 }
 
+// For each batch, whether it's one of those that share some cleanup.
+pub fn Report.batches_that_share(self) -> List<Bool> {
+  var sharing = List.filled(@batches.size, false)
+  for section in @sections {
+    if section.batches is some(span) and span.first != span.last {
+      for at in span.first..=span.last { sharing[at] = true }
+    }
+  }
+
+  sharing
+}
+
 // A cell of the ledger, with all that it's grouped by.
 data Entry { batches: Span?, work: Work, role: Text?, thread: Thread?, written: Counters }
 

@@ -1,0 +1,130 @@
+// Writes a report as tables, for a person to read.
+import unicode
+import ./counters { Counters }
+import ./factor { Factor }
+import ./report { Line, Report, Section }
+
+type Row = List<Text>
+
+const counter_titles: Row = ["Write calls", "To storage", "Canceled"]
+const factor_titles: Row = ["Factor", "Net"]
+
+pub fn render(report: Report) -> Text {
+  [headline(report), by_batch(report), by_role(report), by_thread(report)].join("\n")
+}
+
+fn headline(report: Report) -> Text {
+  factor = report.factor else return "Factor: unavailable, since {why_unavailable(report)}.\n"
+  useful = report.useful_bytes else panic("a factor has useful bytes")
+  stored = report.measured.to_storage.with_commas()
+  batches = report.batches.size.with_noun("batch", "batches")
+  """
+    Factor: {factor.gross.to_fixed(2)}, or {factor.net.to_fixed(2)} net of canceled writes.
+    {stored} bytes went toward storage for {useful.with_commas()} useful bytes, in {batches}.
+
+    """
+}
+
+fn why_unavailable(report: Report) -> Str {
+  if report.batches.is_empty() { return "no batch was announced" }
+  if not report.has_storage_counts { return "the file system supplied no storage counts" }
+  if report.useful_bytes is none { "a batch never ended" } else { "there were no useful bytes" }
+}
+
+fn by_batch(report: Report) -> Text {
+  sharing = report.batches_that_share()
+  titles: Row = ["Batch", "Work", "Role", "Useful"]
+  var rows: List<Row> = [titles + counter_titles + factor_titles]
+  for section in report.sections {
+    var row: Row = [title(section, report), "", "", useful_cell(section)]
+    row += counter_cells(section.written)
+    if section.batches is some(span) {
+      row += factor_cells(section.factor)
+      if span.first == span.last and sharing[span.first] { row.push("+ shared") }
+    }
+
+    rows.push(row)
+    for line in section.lines {
+      rows.push(blanks(1) + labels(line) + blanks(1) + figures(line))
+    }
+  }
+
+  rows.push(total_row(report, 4))
+  format(rows, 3)
+}
+
+fn title(section: Section, report: Report) -> Text {
+  span = section.batches else return "outside batches"
+  if span.first != span.last { return "shared by {span.first + 1}-{span.last + 1}" }
+  "{span.first + 1} {report.batches[span.first].name}"
+}
+
+fn useful_cell(section: Section) -> Text {
+  if section.batches is none { return "" }
+  section.useful_bytes?.with_commas() else "unknown"
+}
+
+fn by_role(report: Report) -> Text {
+  titles: Row = ["Work", "Role"]
+  var rows: List<Row> = [titles + counter_titles + factor_titles]
+  for line in report.roles { rows.push(labels(line) + figures(line)) }
+  rows.push(total_row(report, 2))
+  format(rows, 2)
+}
+
+fn by_thread(report: Report) -> Text {
+  titles: Row = ["Thread", "Name", "Role"]
+  var rows: List<Row> = [titles + counter_titles]
+  for line in report.threads {
+    names: Row = ["{line.thread.id}", line.thread.name, line.role]
+    rows.push(names + counter_cells(line.written))
+  }
+
+  rows.push(summary_row("unassigned", 3, report.unassigned))
+  rows.push(total_row(report, 3))
+  format(rows, 3)
+}
+
+fn labels(line: Line) -> Row { [line.work.name, line.role else "(unassigned)"] }
+
+fn figures(line: Line) -> Row {
+  cells = counter_cells(line.written)
+  if line.work is :outside { cells } else { cells + factor_cells(line.factor) }
+}
+
+fn total_row(report: Report, width: Size) -> Row {
+  summary_row("process total", width, report.process_total)
+}
+
+// The label takes the first of `width` columns, and the counters follow those.
+fn summary_row(label: Str, width: Size, written: Counters) -> Row {
+  var row = blanks(width)
+  row[0] = label
+  row + counter_cells(written)
+}
+
+fn counter_cells(written: Counters) -> Row {
+  [
+    written.write_calls.with_commas(),
+    written.to_storage.with_commas(),
+    written.canceled.with_commas(),
+  ]
+}
+
+fn factor_cells(factor: Factor?) -> Row {
+  known = factor else return ["unavailable"]
+  [known.gross.to_fixed(2), known.net.to_fixed(2)]
+}
+
+fn blanks(count: Size) -> Row { List.filled(count, "") }
+
+// The first columns hold words, and the others numbers.
+fn format(rows: [Row], word_columns: Size) -> Text {
+  alignments = List.filled_by(rows[0].size, at => if at < word_columns {
+    unicode.Align.left
+  } else {
+    unicode.Align.right
+  })
+
+  unicode.format_table(rows, alignments)
+}

@@ -1,0 +1,42 @@
+import ./helpers { three_batches }
+import ./report { build }
+
+test "the whole report" {
+  expect render(build(three_batches(), 5s, true)) == """
+    Factor: 2.34, or 2.17 net of canceled writes.
+    2,807 bytes went toward storage for 1,200 useful bytes, in 3 batches.
+
+    Batch            Work        Role          Useful  Write calls  To storage  Canceled  Factor   Net
+    1 load                                      1,000        2,007       2,007         0    2.01  2.01
+                     foreground  main                        2,000       2,000         0    2.00  2.00
+                     unknown     (unassigned)                    7           7         0    0.01  0.01
+    2 update                                      100            0           0         0    0.00  0.00  + shared
+    3 delete                                      100            0           0         0    0.00  0.00  + shared
+    shared by 2-3                                 200          700         800       200    4.00  3.00
+                     cleanup     gc                            700         800       200    4.00  3.00
+    outside batches                                             50          50         0
+                     outside     main                           50          50         0
+    process total                                            2,757       2,857       200
+
+    Work           Role          Write calls  To storage  Canceled  Factor   Net
+    foreground     main                2,000       2,000         0    1.67  1.67
+    cleanup        gc                    700         800       200    0.67  0.50
+    unknown        (unassigned)            7           7         0    0.01  0.01
+    outside        main                   50          50         0
+    process total                      2,757       2,857       200
+
+    Thread         Name  Role  Write calls  To storage  Canceled
+    1              main  main        2,050       2,050         0
+    2              gc-1  gc            700         800       200
+    unassigned                           7           7         0
+    process total                    2,757       2,857       200
+
+    """
+}
+
+test "without storage counts, no factor is printed as a number" {
+  (headline, some(rest)) =
+    render(build(three_batches(), 5s, false)).cut('\n') else panic("one line")
+  expect headline == "Factor: unavailable, since the file system supplied no storage counts."
+  expect rest.count("unavailable") == 10 and not rest.contains(".")
+}
