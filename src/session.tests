@@ -1,0 +1,75 @@
+import ./helpers { reading, still, stored }
+import ./roles { Roles }
+
+fn new_session() -> Session {
+  Session.new(Ledger.new(Roles { cleanup: ["gc"] }, still(stored(0))), Patience {
+    quiet: 1s,
+    limit: 10s,
+  })
+}
+
+// Takes a sample in which the cleanup thread has written this much in all.
+fn Session.waits_after(edit self, cleaned: Count, now: Duration) -> Bool {
+  @observe(still(stored(cleaned), [reading(2, "gc", stored(cleaned))]), now)
+  @is_waiting()
+}
+
+fn session_in_batch() -> Session {
+  var session = new_session()
+  session.announce(:begin("a"), 0s)
+  _ = session.waits_after(0, 1s)
+  session
+}
+
+test "only the first batch waits for the engine to settle" {
+  var session = new_session()
+  session.announce(:begin("a"), 0s)
+  expect session.waits_after(10, 0.5s) and session.waits_after(10, 1.4s)
+  expect not session.waits_after(10, 1.5s) and session.ledger.timeline.is_open
+  expect session.ledger.cells.all((cell, _) => cell.account is :outside)
+  session.announce(:end(5), 2s)
+  session.announce(:begin("b"), 2s)
+  expect not session.is_waiting() and session.has_unsettled_batch
+}
+
+test "each write starts the quiet period over" {
+  var session = session_in_batch()
+  session.announce(:end(5), 1s)
+  session.announce(:settle, 1s)
+  expect session.waits_after(1, 1.9s)
+    and session.waits_after(2, 2.8s)
+    and session.waits_after(2, 3.7s)
+  expect not session.waits_after(2, 3.8s)
+  expect not session.has_given_up and not session.has_unsettled_batch
+}
+
+test "quiet from before a request to settle doesn't count" {
+  var session = new_session()
+  _ = session.waits_after(0, 1m)
+  session.announce(:settle, 1m)
+  expect session.waits_after(0, 1m + 0.9s)
+}
+
+test "a wait for cleanup that never ends is given up" {
+  var session = session_in_batch()
+  session.announce(:end(5), 1s)
+  session.announce(:settle, 1s)
+  for second in 2..11 { expect session.waits_after(second, 1s * second) }
+  expect not session.waits_after(11, 11s) and session.has_given_up and session.has_unsettled_batch
+}
+
+test "announcements out of turn are refused" {
+  var session = session_in_batch()
+  expect session.announce(each(:begin("b"), :settle), 1s) fails Violation.batch_is_open
+  session.announce(:end(5), 1s)
+  expect session.announce(:end(5), 1s) fails Violation.no_batch_is_open
+  session.announce(:settle, 1s)
+  expect session.announce(:begin("b"), 1s) fails Violation.did_not_wait
+}
+
+test "useful bytes that can't be added up are refused" {
+  var session = session_in_batch()
+  session.announce(:end(Int.max_value()), 1s)
+  session.announce(:begin("b"), 1s)
+  expect session.announce(:end(1), 1s) fails Violation.bad_count
+}
