@@ -25,6 +25,29 @@ pub fn sample(pid: Int) -> Sample? {
 // This includes the threads that have exited, and the children that the process has waited for.
 fn process_total(pid: Int) -> Counters? { parse_io(try read_if_there("/proc/{pid}/io")).written }
 
+// This program may not read its own counters, or the kernel keeps none.
+pub data NoCounters {}
+
+pub NoCounters is Shown {
+  fn text(self) -> LogLine {
+    "/proc/self/io can't be read, so this system has no counters to sample"
+  }
+}
+
+pub fn own_total() -> Counters { process_total(Process.pid()) else fail NoCounters {} }
+
+// The part of this program's own total that isn't its threads'. When it waits for a child, that
+// rises by the child's final total, which only root could read from the child itself.
+pub fn own_remainder() -> Counters {
+  loop {
+    own = sample(Process.pid()) else fail NoCounters {}
+    if own.before != own.after { continue }
+    var remainder = own.after
+    for reading in own.threads { remainder = remainder.minus(reading.usage.written) }
+    return remainder
+  }
+}
+
 // A listing can skip a thread when another exits meanwhile, so this joins two listings.
 fn thread_ids(pid: Int) -> Set<Int> {
   var ids = Set<Int>()

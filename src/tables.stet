@@ -9,8 +9,10 @@ type Row = List<Text>
 const counter_titles: Row = ["Write calls", "To storage", "Canceled"]
 const factor_titles: Row = ["Factor", "Net"]
 
-pub fn render(report: Report) -> Text {
-  [headline(report), by_batch(report), by_role(report), by_thread(report)].join("\n")
+pub fn render(report: Report, problems: [Text] = []) -> Text {
+  var top = headline(report)
+  for problem in problems { top.add("Incomplete: {problem}.\n") }
+  [top, by_batch(report), by_role(report), by_thread(report)].join("\n")
 }
 
 fn headline(report: Report) -> Text {

@@ -1,0 +1,106 @@
+// The running workload, with the socket that it announces on and the pipe that it prints to.
+import error
+import exec
+import net
+import sockets
+import tasks
+import unix
+import ./announcements { Announcement, Violation }
+import ./counters { Counters }
+import ./procfs
+
+pub type Workload {
+  pub readonly pid: Int,
+  child: exec.Child,
+  socket: net.Conn,
+  output: net.ConnId,
+  received: List<u8> = [],
+  is_socket_open: Bool = true,
+  is_output_open: Bool = true,
+}
+
+const chunk_bytes = 1 << 16
+const largest_pipe_bytes = 1 << 20
+const stop_grace = 5s
+
+pub fn Workload.start(command: Command) -> Workload {
+  :ok(socket, theirs) = Sockets.pair() else fail error.other("can't make a socket for the workload")
+  options = exec.Start {
+    // In a group of its own, it would be suspended for reading a terminal.
+    input: if Terminal.is_terminal(:input) { :discard } else { :inherit },
+    // If it printed straight to a file, that would count as the engine's writing to storage.
+    output: :pipe,
+    error: :same_as_output,
+    extra_fds: [theirs.id()],
+    group: :new_group,
+  }
+
+  child = match exec.start(command, options) {
+    :started(started) => started
+    :not_runnable => fail error.other("can't start the workload: it isn't a program")
+    :failed(cause) => fail error.other("can't start the workload: {cause}")
+  }
+
+  output = Exec.stream(child, :output) else panic("the output is a pipe")
+  Workload { pid: Exec.pid(child), child, socket, output }
+}
+
+// Waits until the workload sends or prints something, or exits, or the task is canceled.
+pub fn Workload.wait(edit self, at_most: Duration) {
+  var targets: List<exec.Awaited> = [:child(@child.id())]
+  if @is_socket_open { targets.push(:readable(@socket.id())) }
+  if @is_output_open { targets.push(:readable(@output)) }
+  if tasks.limit_waits(at_most, () => Exec.wait_for_any(targets)) is :unknown {
+    _ = tasks.sleep(min(at_most, 1ms))
+  }
+}
+
+pub fn Workload.has_exited(self) -> Bool { Exec.has_ended(@child) }
+
+pub fn Workload.exits_within(self, time: Duration) -> Bool {
+  tasks.limit_waits(time, () => Exec.wait_without_reaping(@child)) is :exited
+}
+
+// Copies what the workload has printed to standard error, which leaves standard output to the
+// report.
+pub fn Workload.relay_output(edit self) {
+  var printed = List<u8>()
+  while @is_output_open and printed.size < largest_pipe_bytes {
+    match Net.read_some(@output, edit printed, chunk_bytes) {
+      :ok(0) => break
+      :ok(_) => {}
+      :closed | :broken => @is_output_open = false
+    }
+  }
+
+  // There's nowhere to say that this failed, and it doesn't affect the figures.
+  if not printed.is_empty() { _ = Stderr.write(printed) }
+}
+
+// Returns none if no whole line has arrived.
+pub fn Workload.next_announcement(edit self) -> Announcement? {
+  if @is_socket_open and Net.read_some(@socket, edit @received, chunk_bytes) is not :ok(_) {
+    @is_socket_open = false
+  }
+
+  end = @received.find('\n') else {
+    if not @is_socket_open and not @received.is_empty() { fail Violation.unfinished_line }
+    return none
+  }
+
+  // A workload that runs ahead of the replies has its writes charged to the wrong batches.
+  if end + 1 < @received.size or Net.unacked_bytes(@socket) > 0 { fail Violation.did_not_wait }
+  announcements.parse(replace(edit @received, [])[..end])
+}
+
+// This only fails if the workload has closed its end, and so isn't waiting.
+pub fn Workload.reply(self) { _ = Net.write_some(@socket, announcements.reply) }
+
+// Collects a workload that has exited. Returns how it ended, and its process's final total.
+pub fn Workload.reap(self) -> (exec.StopResult, Counters) {
+  before = procfs.own_remainder()
+  ending = exec.wait_for_end(@child)
+  (ending, procfs.own_remainder().minus(before))
+}
+
+pub fn Workload.stop(self) { _ = exec.stop(@child, :term, stop_grace) }
