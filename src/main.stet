@@ -2,6 +2,7 @@
 import cli
 import exec
 import io
+import ./document
 import ./probe
 import ./roles { Roles }
 import ./runner { Outcome, Plan }
@@ -17,6 +18,7 @@ data Options {
   interval: Period = 50ms,    // the time between samples
   quiet: Period = 1s,         // how long the engine has to be quiet to have settled
   settle_limit: Period = 5m,  // how long to wait for that
+  json: Bool,                 // print JSON in place of tables
   program: cli.Setting,
   arguments: cli.Rest,
 } where quiet <= settle_limit, "--quiet is longer than --settle-limit"
@@ -45,9 +47,13 @@ fn measure(options: Options) -> Outcome {
 fn main() -> u8 {
   options = cli.read<Options>("bytes-asked") catch e { return cli.report(e) }
   outcome = measure(options) catch e { return io.report(2, "bytes-asked: {e}") }
-  io.write_stdout(tables.render(outcome.report, outcome.problems)) catch e {
-    return io.report(3, "bytes-asked: the report was lost: {e}")
+  text = if options.json {
+    document.render(outcome.report, outcome.problems)
+  } else {
+    tables.render(outcome.report, outcome.problems)
   }
+
+  io.write_stdout(text) catch e { return io.report(3, "bytes-asked: the report was lost: {e}") }
 
   if outcome.problems.is_empty() { 0 } else { 1 }
 }

@@ -1,4 +1,5 @@
 // Adds up the ledger three ways: by batch, by role and by thread.
+import json { Json }
 import ./counters { Count, Counters, adds_up, adds_up_with }
 import ./factor { Factor, factor_of }
 import ./ledger { Cell, Ledger }
@@ -11,6 +12,8 @@ pub type Work = foreground | cleanup | unknown | outside
 
 // With no role, it's for the unassigned remainder.
 pub data Line { work: Work, role: Text?, written: Counters, factor: Factor? }
+
+pub Line is Json { writes_null = true }
 
 // One batch, or the cleanup that several share. `batches` is none for what's outside them all.
 pub data Section {

@@ -1,0 +1,78 @@
+"""Runs the built program on workloads that are written in Python, with engine.py."""
+import json
+import os
+import socket
+import subprocess
+import sys
+import tempfile
+import textwrap
+
+import engine
+
+ENVIRONMENT = dict(
+    os.environ,
+    PYTHONPATH=os.path.dirname(os.path.abspath(__file__)),
+    PYTHONDONTWRITEBYTECODE="1",
+)
+
+
+def python(source):
+    return [sys.executable, "-c", "from engine import *\n" + textwrap.dedent(source)]
+
+
+def start(source, *options, data="."):
+    command = [os.environ["PROGRAM"], "--json", "--data", data, "--quiet", "100ms", *options]
+    return subprocess.Popen(command + python(source), stdout=subprocess.PIPE, env=ENVIRONMENT)
+
+
+def finish(process, exit_code=0):
+    """Returns the report, once it has been seen to add up in every way."""
+    report = json.loads(process.communicate(timeout=120)[0])
+    assert process.returncode == exit_code, (process.returncode, report["problems"])
+    sections = report["batches"] + report["shared"]
+    for counter, total in report["process_total"].items():
+        assert total == add(report["threads"], counter) + report["unassigned"][counter]
+        assert total == add(sections, counter) + report["outside"][counter]
+        assert total == add(report["roles"], counter)
+        assert total == report["measured"][counter] + report["outside"][counter]
+        for section in sections:
+            assert section["written"][counter] == add(section["roles"], counter)
+    return report
+
+
+def measure(source, *options, data=".", exit_code=0):
+    return finish(start(source, *options, data=data), exit_code)
+
+
+def add(lines, counter):
+    return sum(line["written"][counter] for line in lines)
+
+
+def write_calls(section):
+    return {(line["work"], line["role"]): line["written"]["write_calls"] for line in section["roles"]}
+
+
+def mailbox():
+    """Returns a function that gives the value that the workload passed to exit_telling."""
+    receiver = socket.socket(socket.AF_UNIX, socket.SOCK_DGRAM)
+    receiver.bind("mailbox")
+    return lambda: json.loads(receiver.recv(1 << 16))
+
+
+def skip_without_storage_counts():
+    before = engine.counters()["to_storage"]
+    engine.append("probe", 4096)
+    if engine.counters()["to_storage"] == before:
+        with open(os.environ["SKIP_FILE"], "w") as file:
+            file.write("this folder's file system supplies no storage counts")
+        sys.exit(0)
+
+
+def run_tests(names):
+    """Runs each test in a folder of its own."""
+    top = os.getcwd()
+    for name, test in list(names.items()):
+        if name.startswith("test_"):
+            print(name, flush=True)
+            os.chdir(tempfile.mkdtemp(dir=top))
+            test()
