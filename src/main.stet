@@ -13,6 +13,7 @@ import ./tables
 // `begin NAME`, `end USEFUL_BYTES` and `settle` on descriptor 3, and reads a line after each.
 data Options {
   data: cli.File,             // the folder that the engine writes to
+  pid: Pid?,                  // sample this process, if the engine isn't in the workload
   cleanup: List<Text>,        // threads that only do cleanup, by name, with * and ?
   role: List<(Text, Text)>,   // report the matching threads as one role
   interval: Period = 50ms,    // the time between samples
@@ -23,10 +24,12 @@ data Options {
   arguments: cli.Rest,
 } where quiet <= settle_limit, "--quiet is longer than --settle-limit"
 
+type Pid = Int where it > 0
 type Period = Duration where it > 0s, "has to be longer than 0s"
 
 Options is cli.Cli {
   data as "--data FOLDER"
+  pid as "--pid PID"
   cleanup as "--cleanup PATTERN"
   role as "--role ROLE=PATTERN"
   program as "PROGRAM"
@@ -35,6 +38,7 @@ Options is cli.Cli {
 
 fn measure(options: Options) -> Outcome {
   plan = Plan {
+    server_pid: options.pid,
     roles: Roles { named: options.role, cleanup: options.cleanup },
     interval: options.interval,
     patience: Patience { quiet: options.quiet, limit: options.settle_limit },

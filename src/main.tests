@@ -7,6 +7,7 @@ test "a command line that makes no sense is refused before anything runs" with s
     ("--data db", "too few arguments"),
     ("--data db --interval 0s ./workload", "--interval"),
     ("--data db --quiet 2m --settle-limit 1m ./workload", "--quiet is longer than --settle-limit"),
+    ("--data db --pid 0 ./workload", "--pid"),
     ("--data db --role flush ./workload", "--role"),
     ("--data missing ./workload", "no such file or folder"),
   )

@@ -22,6 +22,12 @@ pub fn sample(pid: Int) -> Sample? {
   Sample { before, threads, after: try process_total(pid) }
 }
 
+// Returns none if the process has exited, even if its parent has yet to wait for it.
+pub fn start_time(pid: Int) -> Int? {
+  stat = parse_stat(try read_if_there("/proc/{pid}/stat"))
+  if stat.is_zombie and stat.thread_count <= 1 { none } else { stat.start_time }
+}
+
 // This includes the threads that have exited, and the children that the process has waited for.
 fn process_total(pid: Int) -> Counters? { parse_io(try read_if_there("/proc/{pid}/io")).written }
 
@@ -104,13 +110,19 @@ fn io_field(contents: [u8], wanted: Str) -> Count {
   fail Malformed { file: "io" }
 }
 
-data Stat { name: Text, start_time: Int }
+data Stat { name: Text, is_zombie: Bool, thread_count: Int, start_time: Int }
 
 // The line is "ID (NAME) STATE ...", and a name may have any bytes, even parentheses.
 fn parse_stat(contents: [u8]) -> Stat {
   malformed = Malformed { file: "stat" }
   (_, some(from_name)) = contents.cut('(') else fail malformed
-  (name, some(fields)) = from_name.cut_last(')') else fail malformed
-  start_time = fields.words().get(19)?.to_int() else fail malformed
-  Stat { name: name.utf8_lossy(), start_time }
+  (name, some(rest)) = from_name.cut_last(')') else fail malformed
+  fields = rest.words().list()
+  if fields.size < 20 { fail malformed }
+  Stat {
+    name: name.utf8_lossy(),
+    is_zombie: fields[0] == "Z".bytes,
+    thread_count: fields[17].to_int() else fail malformed,
+    start_time: fields[19].to_int() else fail malformed,
+  }
 }

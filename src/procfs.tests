@@ -43,7 +43,8 @@ test "a counter that's missing or damaged isn't taken for zero" {
 }
 
 test "a thread may have any name" (name: Text) {
-  expect parse_stat(stat_text(name)) == Stat { name, start_time: 35640 }
+  expect parse_stat(stat_text(name))
+    == Stat { name, is_zombie: false, thread_count: 2, start_time: 35640 }
 }
 
 expect parse_stat(stat_text("a) R (b\n")).name == "a) R (b\n"
@@ -60,6 +61,14 @@ test "a process that's gone or hidden has no sample" {
   expect sample(39) is none
   Fs.read.answer_next(:failed(:denied))
   expect sample(40) is none
+}
+
+test "a process has exited once its main thread is a zombie and no other is left" {
+  zombie = stat_text("engine").replace(" S ", " Z ")
+  Fs.files["/proc/40/stat"] = zombie.bytes
+  expect start_time(40) == 35640
+  Fs.files["/proc/40/stat"] = zombie.replace("20 0 2 0", "20 0 1 0").bytes
+  expect start_time(40) is none
 }
 
 test "another failure isn't mistaken for an exit" {

@@ -1,5 +1,7 @@
 // The event loop. It samples the engine at each announcement, and on a timer in between.
+import error
 import exec
+import tasks
 import ./announcements { Violation }
 import ./counters { Counters }
 import ./ledger { Ledger }
@@ -10,7 +12,13 @@ import ./samples { Sample }
 import ./session { Patience, Session }
 import ./workload { Workload }
 
-pub data Plan { roles: Roles, interval: Duration, patience: Patience, file_system_counts: Bool }
+pub data Plan {
+  server_pid: Int?,  // none if the engine is in the workload's own process
+  roles: Roles,
+  interval: Duration,
+  patience: Patience,
+  file_system_counts: Bool,
+}
 
 // Each of the `problems` is a reason that the report is incomplete.
 pub data Outcome { report: Report, problems: List<Text> }
@@ -19,13 +27,11 @@ pub data Outcome { report: Report, problems: List<Text> }
 // long an exit may take, since a large process is slow to free its memory.
 const exit_time = 30s
 
-data Unreadable {}
-
-Unreadable is Shown {
-  fn text(self) -> LogLine { "the engine's counters can't be read any more" }
-}
+// An engine that was already running. Its start time tells it from a later process with its id.
+data Server { pid: Int, start_time: Int }
 
 type Runner {
+  server: Server?,
   workload: Workload,
   session: Session,
   interval: Duration,
@@ -37,8 +43,17 @@ type Runner {
 }
 
 pub fn measure(command: Command, plan: Plan) -> Outcome {
+  var server: Server? = none, first = total_only(Counters {})
+  if plan.server_pid is some(pid) {
+    start_time = procfs.start_time(pid) else fail error.other("there's no process {pid}")
+    server = Server { pid, start_time }
+    first = procfs.sample(pid)
+      else fail error.other("this user may not read the counters of process {pid}")
+  }
+
   var runner = Runner {
-    session: Session.new(Ledger.new(plan.roles, total_only(Counters {})), plan.patience),
+    server,
+    session: Session.new(Ledger.new(plan.roles, first), plan.patience),
     workload: Workload.start(command),
     interval: plan.interval,
     started: Clock.monotonic(),
@@ -97,12 +112,22 @@ fn Runner.run(edit self) {
 }
 
 fn Runner.sample(edit self) {
-  match procfs.sample(@workload.pid) {
-    some(sample) => @session.observe(sample, @now())
-    none => if not @workload.exits_within(exit_time) { fail Unreadable {} }
+  if @server is some(server) {
+    sample =
+      server.sample() else fail error.other("the engine exited, so its last writes may be missing")
+    @session.observe(sample, @now())
+  } else if procfs.sample(@workload.pid) is some(sample) {
+    @session.observe(sample, @now())
+  } else if not @workload.exits_within(exit_time) {
+    fail error.other("the workload's counters can't be read any more")
   }
 
   @last_sampled = @now()
+}
+
+fn Server.sample(self) -> Sample? {
+  sample = try procfs.sample(@pid)
+  if procfs.start_time(@pid) == @start_time { sample } else { none }
 }
 
 fn Runner.finish(edit self) {
@@ -114,5 +139,16 @@ fn Runner.finish(edit self) {
     :gone | :timed_out => panic("the workload has exited, and hasn't been waited for")
   }
 
-  @session.observe(total_only(total), @now())
+  if @server is none { @session.observe(total_only(total), @now()) } else { @let_server_settle() }
+}
+
+// A server outlives the workload, so it can be waited for without being asked.
+fn Runner.let_server_settle(edit self) {
+  timeline = @session.ledger.timeline
+  if timeline.is_open or timeline.batches.is_empty() { return }
+  if not @session.is_waiting() { @session.announce(:settle, @now()) }
+  while @session.is_waiting() {
+    _ = tasks.sleep(@time_to_next_sample())
+    @sample()
+  }
 }

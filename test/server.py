@@ -1,0 +1,68 @@
+#!/usr/bin/env python3
+"""Measures an engine that's in a process of its own, with --pid."""
+import contextlib
+import subprocess
+
+from engine import MIB
+from harness import ENVIRONMENT, measure, python, run_tests, start, write_calls
+
+# It has written a lot before it's measured. After a request, it cleans up slowly.
+SERVER = """
+    def compact():
+        for _ in range(10):
+            time.sleep(0.05)
+            append("table", MIB)
+    append("history", 3 * MIB)
+    listener = socket.socket(socket.AF_UNIX)
+    listener.bind("server")
+    listener.listen()
+    listener.settimeout(60)
+    print(flush=True)
+    client, _ = listener.accept()
+    append("log", 5000)
+    worker("compact", compact)
+    client.send(b"k")
+    time.sleep(60)
+"""
+
+CLIENT = """
+    say("begin request")
+    client = socket.socket(socket.AF_UNIX)
+    client.connect("server")
+    client.recv(1)
+    append("the client's own file", MIB)
+    say("end 100")
+"""
+
+
+@contextlib.contextmanager
+def server():
+    with subprocess.Popen(python(SERVER), stdout=subprocess.PIPE, env=ENVIRONMENT) as process:
+        try:
+            process.stdout.readline()
+            yield str(process.pid)
+        finally:
+            process.kill()
+
+
+def test_its_cleanup_is_waited_for_after_the_workload_exits():
+    with server() as pid:
+        report = measure(CLIENT, "--pid", pid, "--cleanup", "compact", "--quiet", "1s")
+    [batch] = report["batches"]
+    assert write_calls(batch) == {("foreground", "main"): 5000, ("cleanup", "compact"): 10 * MIB}
+    assert report["measured"]["write_calls"] == 5000 + 10 * MIB
+    assert report["outside"]["to_storage"] == 0
+
+
+def test_an_engine_that_dies_has_not_settled():
+    with server() as pid:
+        report = measure(CLIENT + f"    os.kill({pid}, 9)", "--pid", pid, "--quiet", "1s", exit_code=1)
+    assert report["problems"] == ["the engine exited, so its last writes may be missing"], report
+
+
+def test_a_process_that_is_not_there():
+    process = start("pass", "--pid", str(1 << 30))
+    assert process.communicate()[0] == b"" and process.returncode == 2
+
+
+run_tests(globals())
