@@ -2,6 +2,7 @@
 import cli
 import exec
 import io
+import sockets
 import ./document
 import ./probe
 import ./roles { Roles }
@@ -36,6 +37,9 @@ Options is cli.Cli {
   arguments as "ARGUMENT"
 }
 
+// Time enough to stop the workload, and to add up what was measured.
+const signal_grace = 30s
+
 fn measure(options: Options) -> Outcome {
   plan = Plan {
     server_pid: options.pid,
@@ -50,7 +54,14 @@ fn measure(options: Options) -> Outcome {
 
 fn main() -> u8 {
   options = cli.read<Options>("bytes-asked") catch e { return cli.report(e) }
-  outcome = measure(options) catch e { return io.report(2, "bytes-asked: {e}") }
+  (outcome, received) = sockets.until_signal(
+    [:int, :term, :hup],
+    signal_grace,
+    () => measure(options),
+  ) catch e {
+    return io.report(2, "bytes-asked: {e}")
+  }
+
   text = if options.json {
     document.render(outcome.report, outcome.problems)
   } else {
@@ -59,5 +70,6 @@ fn main() -> u8 {
 
   io.write_stdout(text) catch e { return io.report(3, "bytes-asked: the report was lost: {e}") }
 
+  if received is some(signal) { Signals.exit_with_signal(signal) }
   if outcome.problems.is_empty() { 0 } else { 1 }
 }

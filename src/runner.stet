@@ -42,6 +42,7 @@ type Runner {
   problems: List<Text> = [],
 }
 
+// If the task is canceled, this stops the workload, and reports what it has measured so far.
 pub fn measure(command: Command, plan: Plan) -> Outcome {
   var server: Server? = none, first = total_only(Counters {})
   if plan.server_pid is some(pid) {
@@ -61,6 +62,7 @@ pub fn measure(command: Command, plan: Plan) -> Outcome {
 
   runner.run() catch e {
     runner.problems.push(match e {
+      _ if tasks.is_canceled() => "the run was interrupted"
       Violation(violation) => "announcement {runner.answered + 1} was refused: {violation.message}"
       else => "{e}"
     })
@@ -90,6 +92,7 @@ fn Runner.time_to_next_sample(self) -> Duration { max(@last_sampled + @interval 
 fn Runner.run(edit self) {
   loop {
     @workload.wait(@time_to_next_sample())
+    @stop_if_canceled()
 
     // Asking this first means that all it sent before it exited is read below.
     has_exited = @workload.has_exited()
@@ -109,6 +112,12 @@ fn Runner.run(edit self) {
 
     if has_exited { return @finish() }
   }
+}
+
+fn Runner.stop_if_canceled(edit self) {
+  if not tasks.is_canceled() { return }
+  tasks.uncanceled(1s, () => @sample())
+  fail error.other("canceled")
 }
 
 fn Runner.sample(edit self) {
@@ -131,7 +140,7 @@ fn Server.sample(self) -> Sample? {
 }
 
 fn Runner.finish(edit self) {
-  (ending, total) = @workload.reap()
+  (ending, total) = tasks.uncanceled(forever, () => @workload.reap())
   match ending {
     :exited(0) => {}
     :exited(code) => @problems.push("the workload exited with code {code}")
@@ -149,6 +158,7 @@ fn Runner.let_server_settle(edit self) {
   if not @session.is_waiting() { @session.announce(:settle, @now()) }
   while @session.is_waiting() {
     _ = tasks.sleep(@time_to_next_sample())
+    @stop_if_canceled()
     @sample()
   }
 }
