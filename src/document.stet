@@ -6,6 +6,7 @@ import ./report { Line, Report, Section, ThreadLine }
 
 data Document {
   problems: List<Text>,
+  cautions: List<Text>,
   has_storage_counts: Bool,
   useful_bytes: Count?,
   measured: Counters,
@@ -42,9 +43,10 @@ Document is Json { writes_null = true }
 BatchPart is Json { writes_null = true }
 SharedPart is Json { writes_null = true }
 
-pub fn render(report: Report, problems: [Text]) -> Text {
+pub fn render(report: Report, problems: [Text] = [], cautions: [Text] = []) -> Text {
   var document = Document {
     problems,
+    cautions,
     has_storage_counts: report.has_storage_counts,
     useful_bytes: report.useful_bytes,
     measured: report.measured,

@@ -63,9 +63,9 @@ fn main() -> u8 {
   }
 
   text = if options.json {
-    document.render(outcome.report, outcome.problems)
+    document.render(outcome.report, outcome.problems, outcome.cautions)
   } else {
-    tables.render(outcome.report, outcome.problems)
+    tables.render(outcome.report, outcome.problems, outcome.cautions)
   }
 
   io.write_stdout(text) catch e { return io.report(3, "bytes-asked: the report was lost: {e}") }

@@ -28,6 +28,16 @@ pub fn start_time(pid: Int) -> Int? {
   if stat.is_zombie and stat.thread_count <= 1 { none } else { stat.start_time }
 }
 
+pub fn has_children(pid: Int) -> Bool {
+  for id in thread_ids(pid) {
+    if read_if_there("/proc/{pid}/task/{id}/children") is some(ids) and not ids.is_empty() {
+      return true
+    }
+  }
+
+  false
+}
+
 // This includes the threads that have exited, and the children that the process has waited for.
 fn process_total(pid: Int) -> Counters? { parse_io(try read_if_there("/proc/{pid}/io")).written }
 

@@ -3,6 +3,7 @@ import error
 import exec
 import tasks
 import ./announcements { Violation }
+import ./cautions
 import ./counters { Counters }
 import ./ledger { Ledger }
 import ./procfs
@@ -21,7 +22,7 @@ pub data Plan {
 }
 
 // Each of the `problems` is a reason that the report is incomplete.
-pub data Outcome { report: Report, problems: List<Text> }
+pub data Outcome { report: Report, problems: List<Text>, cautions: List<Text> }
 
 // Neither the counters of a setuid program nor those of an exiting one can be read. This is how
 // long an exit may take, since a large process is slow to free its memory.
@@ -39,6 +40,7 @@ type Runner {
   last_sampled: Duration = 0s,
   answered: Size = 0,
   owes_reply: Bool = false,
+  has_seen_children: Bool = false,
   problems: List<Text> = [],
 }
 
@@ -80,6 +82,7 @@ pub fn measure(command: Command, plan: Plan) -> Outcome {
   Outcome {
     report: report.build(session.ledger, runner.now(), plan.file_system_counts),
     problems: runner.problems,
+    cautions: cautions.find(session, runner.has_seen_children),
   }
 }
 
@@ -102,6 +105,9 @@ fn Runner.run(edit self) {
     if announcement is some(next) {
       @session.announce(next, @now())
       @owes_reply = true
+      if next is :end(_) and not @has_seen_children {
+        @has_seen_children = procfs.has_children(@server?.pid else @workload.pid)
+      }
     }
 
     if @owes_reply and not @session.is_waiting() {

@@ -1,4 +1,5 @@
 // Writes a report as tables, for a person to read.
+import printf
 import unicode
 import ./counters { Counters }
 import ./factor { Factor }
@@ -9,9 +10,13 @@ type Row = List<Text>
 const counter_titles: Row = ["Write calls", "To storage", "Canceled"]
 const factor_titles: Row = ["Factor", "Net"]
 
-pub fn render(report: Report, problems: [Text] = []) -> Text {
+pub fn render(report: Report, problems: [Text] = [], cautions: [Text] = []) -> Text {
   var top = headline(report)
   for problem in problems { top.add("Incomplete: {problem}.\n") }
+  for caution in cautions {
+    top.add("Caution: {printf.replace_control_chars(caution)}.\n")
+  }
+
   [top, by_batch(report), by_role(report), by_thread(report)].join("\n")
 }
 

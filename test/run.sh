@@ -30,6 +30,10 @@ expect_exit 0 'say begin a; head -c 3000000 /dev/zero; say end 1'
 
 # The reply to the last announcement needn't be read.
 expect_exit 0 'say begin a; echo end 1 >&3'
+expect_text out 'Caution: the run ended before cleanup was seen to settle.'
+
+expect_exit 0 'say begin a; sleep 60 & say end 1; kill $!; say settle'
+expect_text out 'Caution: the engine had child processes'
 
 expect_exit 1 'true'
 expect_text out 'Incomplete: no batch was announced.'

@@ -1,0 +1,45 @@
+// Points out what may make a complete report misleading.
+import ./session { Session }
+
+pub fn find(session: Session, has_seen_children: Bool) -> List<Text> {
+  var cautions = List<Text>()
+  if session.has_unsettled_batch {
+    cautions.push(
+      "the run ended before cleanup was seen to settle. Announce `settle` before exiting"
+    )
+  }
+
+  if has_seen_children {
+    cautions.push("the engine had child processes, which only count once it has waited for them")
+  }
+
+  for pattern in session.ledger.roles.unmatched(session.ledger.thread_names) {
+    cautions.push("no thread's name matched `{pattern}`. Linux cuts a name to 15 bytes")
+  }
+
+  for role in likely_cleanup_roles(session) {
+    cautions.push(
+      "`{role}` wrote both in and between batches. If it only does cleanup, pass --cleanup"
+    )
+  }
+
+  cautions
+}
+
+// The main thread often has both kinds of work, but another that does is probably in the
+// background.
+fn likely_cleanup_roles(session: Session) -> Set<Text> {
+  var in_batches = Set<Text>(), between = Set<Text>()
+  roles = session.ledger.roles
+  for cell, _ in session.ledger.cells {
+    thread = cell.thread else continue
+    if thread.name == "main" or roles.is_cleanup(thread.name) { continue }
+    match cell.account {
+      :during(_) => in_batches.add(roles.role_of(thread.name))
+      :cleanup(_) => between.add(roles.role_of(thread.name))
+      :outside => {}
+    }
+  }
+
+  in_batches.intersection(between)
+}
