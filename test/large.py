@@ -1,0 +1,29 @@
+#!/usr/bin/env python3
+"""Runs with many batches and with many threads, whose figures have to be as exact as a small run's."""
+from harness import measure, run_tests, write_calls
+
+
+def test_many_batches():
+    report = measure("""
+        for size in range(1, 20_001):
+            say("begin small")
+            append("/dev/null", size)
+            say(f"end {size}")
+    """)
+    assert [write_calls(batch) for batch in report["batches"]] == [
+        {("foreground", "main"): size} for size in range(1, 20_001)
+    ]
+
+
+def test_many_threads():
+    report = measure("""
+        say("begin wide")
+        for each in [worker(f"pool-{n}", lambda: append("/dev/null", 100)) for n in range(1500)]:
+            each.wait()
+        say("end 1")
+    """, "--role", "writer=pool-*")
+    assert write_calls(report["batches"][0]) == {("foreground", "writer"): 150_000}
+    assert sum(line["role"] == "writer" for line in report["threads"]) == 1500
+
+
+run_tests(globals())
