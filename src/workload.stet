@@ -47,11 +47,22 @@ pub fn Workload.start(command: Command) -> Workload {
 
 // Waits until the workload sends or prints something, or exits, or the task is canceled.
 pub fn Workload.wait(edit self, at_most: Duration) {
-  var targets: List<exec.Awaited> = [:child(@child.id())]
-  if @is_socket_open { targets.push(:readable(@socket.id())) }
-  if @is_output_open { targets.push(:readable(@output)) }
-  if tasks.limit_waits(at_most, () => Exec.wait_for_any(targets)) is :unknown {
-    _ = tasks.sleep(min(at_most, 1ms))
+  var streams = List<exec.Awaited>()
+  if @is_socket_open { streams.push(:readable(@socket.id())) }
+  if @is_output_open { streams.push(:readable(@output)) }
+
+  // The child isn't among those targets, since one that's suspended would always count as ready.
+  child = @child.id()
+  tasks.limit_waits(at_most, () => {
+    tasks.cancel_when(() => wait_for_input(streams), () => { _ = Exec.wait_without_reaping(child) })
+  })
+}
+
+fn wait_for_input(streams: [exec.Awaited]) {
+  if streams.is_empty() {
+    _ = tasks.sleep(forever)
+  } else if Exec.wait_for_any(streams) is :unknown {
+    _ = tasks.sleep(1ms)
   }
 }
 

@@ -1,10 +1,10 @@
 #!/usr/bin/env python3
-"""Interrupts runs, which should stop the workload and still report what was measured."""
+"""Sends signals. A run that's interrupted stops the workload, and reports what was measured."""
 import os
 import signal
 import time
 
-from harness import finish, run_tests, start, write_calls
+from harness import finish, measure, run_tests, start, write_calls
 
 
 def interrupt(how, last_step):
@@ -33,6 +33,22 @@ def test_in_a_batch():
 
 def test_among_announcements():
     interrupt(signal.SIGINT, 'while True: say("end 1"); say("begin next")')
+
+
+def test_a_suspended_workload_is_waited_for_without_spinning():
+    before = os.times()
+    measure("""
+        say("begin a")
+        if os.fork() == 0:
+            time.sleep(3)
+            os.kill(os.getppid(), 18)  # SIGCONT
+            os._exit(0)
+        os.kill(os.getpid(), 19)  # SIGSTOP
+        say("end 1")
+    """)
+    after = os.times()
+    used = after.children_user + after.children_system - before.children_user - before.children_system
+    assert used < 1.5, used
 
 
 # A script that's started in the background inherits an ignored SIGINT.
