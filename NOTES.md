@@ -14,3 +14,17 @@ SPEC.md is a brief, so these were decided here.
 4. Cleanup that overlaps several batches is shown as shared, and isn't charged to any one of them.
 5. Without storage counts, the factor is unavailable. It's never a made-up zero.
 6. Cleanup counts as settled only after a whole quiet period. If the wait runs out, or the run breaks off, the report says that it's incomplete.
+
+## Other rules
+- Cleanup that starts after the engine has settled, with no new batch, is shared by every batch so far. A checkpoint at shutdown is one such case.
+- Shared cleanup leaves out the batches that began after its last write.
+- Between batches, if a thread passes less than 4,096 bytes to write calls in one sample and doesn't touch storage, that's outside the batches and counts as quiet. A `--cleanup` thread's writes always count as cleanup.
+- A `--cleanup` thread that reads 4,096 bytes or more in one sample isn't quiet.
+- `settle` always waits for a whole quiet period from when it's sent. Its reply is `ok` even if the wait ran out, and the run goes on.
+- A report is incomplete if the workload fails, breaks the protocol, announces no batch or leaves one open, if a wait runs out, if the engine given by `--pid` exits, or at a signal.
+- A workload that breaks the protocol is stopped, and so is one whose run is interrupted. It gets SIGTERM, and SIGKILL five seconds later. An interrupted run prints its report, and then ends by the same signal.
+- A complete report has a caution if the workload exited before cleanup settled, the engine had child processes at the end of a batch, a pattern matched no thread, or a thread looks like cleanup but isn't marked so.
+- The factor is also unavailable for a batch with no useful bytes, for one that never ended (and then for the whole run), and if the process sent nothing at all toward storage.
+- A thread that's renamed has a row for each name under which it wrote. One that wrote nothing has no row.
+- Linux shows an exited process's threads only to root. For anyone else, the main thread's writes after the last sample are unassigned, and the total is still exact.
+- What the workload prints goes to standard error. It gets the standard input, unless that's a terminal.
