@@ -20,7 +20,7 @@ pub type Workload {
 }
 
 const chunk_bytes = 1 << 16
-const largest_pipe_bytes = 1 << 20
+const largest_buffer_bytes = 1 << 20
 const stop_grace = 5s
 
 pub fn Workload.start(command: Command) -> Workload {
@@ -76,13 +76,7 @@ pub fn Workload.exits_within(self, time: Duration) -> Bool {
 // report.
 pub fn Workload.relay_output(edit self) {
   var printed = List<u8>()
-  while @is_output_open and printed.size < largest_pipe_bytes {
-    match Net.read_some(@output, edit printed, chunk_bytes) {
-      :ok(0) => break
-      :ok(_) => {}
-      :closed | :broken => @is_output_open = false
-    }
-  }
+  if @is_output_open { @is_output_open = read_available(@output, edit printed) }
 
   // There's nowhere to say that this failed, and it doesn't affect the figures.
   if not printed.is_empty() { _ = Stderr.write(printed) }
@@ -90,8 +84,8 @@ pub fn Workload.relay_output(edit self) {
 
 // Returns none if no whole line has arrived.
 pub fn Workload.next_announcement(edit self) -> Announcement? {
-  if @is_socket_open and Net.read_some(@socket, edit @received, chunk_bytes) is not :ok(_) {
-    @is_socket_open = false
+  if @is_socket_open {
+    @is_socket_open = read_available(@socket.id(), edit @received)
   }
 
   end = @received.find('\n') else {
@@ -102,6 +96,21 @@ pub fn Workload.next_announcement(edit self) -> Announcement? {
   // A workload that runs ahead of the replies has its writes charged to the wrong batches.
   if end + 1 < @received.size or Net.unacked_bytes(@socket) > 0 { fail Violation.did_not_wait }
   announcements.parse(replace(edit @received, [])[..end])
+}
+
+// Reads all that has arrived, and returns false if the stream has ended. It stops after a buffer's
+// worth, so that a workload that never pauses can't hold up the sampling.
+fn read_available(stream: net.ConnId, edit into: List<u8>) -> Bool {
+  limit = into.size + largest_buffer_bytes
+  while into.size <= limit {
+    match Net.read_some(stream, edit into, chunk_bytes) {
+      :ok(0) => break
+      :ok(_) => {}
+      :closed | :broken => return false
+    }
+  }
+
+  true
 }
 
 // This only fails if the workload has closed its end, and so isn't waiting.

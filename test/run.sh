@@ -35,6 +35,10 @@ expect_text out 'Caution: the run ended before cleanup was seen to settle.'
 expect_exit 0 'say begin a; sleep 60 & say end 1; kill $!; say settle'
 expect_text out 'Caution: the engine had child processes'
 
+# All that was sent is read, even if the workload has exited before the first byte is.
+expect_exit 1 'say begin a; kill -STOP $PPID; printf "end 1" >&3; (exec 3>&-; sleep 1; kill -CONT $PPID) &'
+expect_text out "it doesn't end in a newline"
+
 expect_exit 1 'true'
 expect_text out 'Incomplete: no batch was announced.'
 expect_exit 1 'say begin a; say end 1; exit 7'
