@@ -44,6 +44,17 @@ pub fn Counters.highest(self, other: Counters) -> Counters {
 
 pub fn Counters.is_zero(self) -> Bool { self == Counters {} }
 
+// Lets one claim speak of all three counters.
+pub type Counter = write_calls | to_storage | canceled
+
+pub spec fn Counters.get(self, counter: Counter) -> Int {
+  match counter {
+    :write_calls => @write_calls
+    :to_storage => @to_storage
+    :canceled => @canceled
+  }
+}
+
 // Whether the parts add up to the whole, in each of the three counters.
 pub spec fn adds_up<T: Exact>(parts: [T], written: fn(T) -> Counters, whole: Counters) -> Bool {
   adds_up_with(Counters {}, parts, written, whole)

@@ -1,6 +1,6 @@
 // Turns a series of samples into what each thread wrote between them. The part of the process's
 // total that no thread accounts for is the remainder.
-import ./counters { Count, Counters }
+import ./counters { Count, Counter, Counters }
 import ./samples { Reading, Sample, Thread, Usage }
 
 // What a thread did since the last sample. With no thread, it's a part of the remainder.
@@ -27,6 +27,10 @@ pub fn Meter.new(first: Sample) -> Meter {
     result.start == first.before and result.counted == first.before and result.latest == first.after
   }
 
+  claim if succeeds and has_no_repeats(first.threads) {
+    every reading in first.threads { result.previous(reading) == reading.usage }
+  }
+
   if not first.after.covers(first.before) { fail WentBackward {} }
   seen = Map.of(first.threads, each => ((each.thread.id, each.start_time), each.usage))
   Meter { start: first.before, counted: first.before, latest: first.after, seen }
@@ -40,14 +44,68 @@ pub fn Meter.advance(edit self, sample: Sample) -> List<Change> {
     @latest == sample.after and explains(result, old @counted, @counted)
   }
 
+  // No thread is charged more than its own counters rose, whatever the rest of the sample says.
+  claim if succeeds and has_no_repeats(sample.threads) {
+    every thread: Thread, counter: Counter {
+      charged(result, thread, counter) <= (old self).rise_of(thread, sample.threads, counter)
+    }
+  }
+
+  // If the sample can be believed, each thread gets all of that.
+  claim if succeeds and (old self).can_believe(sample) {
+    every thread: Thread, counter: Counter {
+      charged(result, thread, counter) == (old self).rise_of(thread, sample.threads, counter)
+    }
+  }
+
+  // And the remainder only gets what the threads leave of the total that was read before them.
+  claim if succeeds and (old self).can_believe(sample) {
+    every counter: Counter {
+      by_threads = (old @counted).get(counter) + (old self).total_rise(sample.threads, counter)
+      charged(result, none, counter) == max(sample.before.get(counter) - by_threads, 0)
+    }
+  }
+
+  // The next rise is measured from this reading, so no byte is a thread's twice.
+  claim if succeeds and has_no_repeats(sample.threads) {
+    every reading in sample.threads { @previous(reading) == reading.usage }
+  }
+
   if not (sample.before.covers(@latest) and sample.after.covers(sample.before)) {
     fail WentBackward {}
   }
 
+  spec was = old self
   var changes = List<Change>(), counted = @counted
-  for reading in sample.threads {
+  for at, reading in sample.threads {
+    spec done = sample.threads[..at]
+
     invariant sample.after.covers(counted) and counted.covers(@counted)
     invariant explains(changes, @counted, counted)
+    invariant every change in changes { change.thread is not none }
+    invariant if has_no_repeats(sample.threads) {
+      every i, each in sample.threads {
+        @previous(each) == if i < at { each.usage } else { was.previous(each) }
+      }
+    }
+
+    invariant if has_no_repeats(sample.threads) {
+      every thread: Thread, counter: Counter {
+        charged(changes, thread, counter) <= was.rise_of(thread, done, counter)
+      }
+    }
+
+    invariant if was.can_believe(sample) {
+      every thread: Thread, counter: Counter {
+        charged(changes, thread, counter) == was.rise_of(thread, done, counter)
+      }
+    }
+
+    invariant if was.can_believe(sample) {
+      every counter: Counter {
+        counted.get(counter) == @counted.get(counter) + was.total_rise(done, counter)
+      }
+    }
 
     key = (reading.thread.id, reading.start_time)
     change = thread_change(@seen.get(key) else Usage {}, reading, sample.after.minus(counted))
@@ -92,4 +150,47 @@ pub spec fn explains(changes: [Change], from: Counters, to: Counters) -> Bool {
   from.write_calls + changes.sum(change => change.written.write_calls) == to.write_calls
     and from.to_storage + changes.sum(change => change.written.to_storage) == to.to_storage
     and from.canceled + changes.sum(change => change.written.canceled) == to.canceled
+}
+
+// What the changes give to one thread, or with none, to the remainder.
+pub spec fn charged(changes: [Change], thread: Thread?, counter: Counter) -> Int {
+  changes.sum(change => if change.thread == thread { change.written.get(counter) } else { 0 })
+}
+
+// The same thread's last reading. One that's new starts from zero.
+pub spec fn Meter.previous(self, reading: Reading) -> Usage {
+  @seen.get((reading.thread.id, reading.start_time)) else Usage {}
+}
+
+// How far a counter has risen since that.
+pub spec fn Meter.rise(self, reading: Reading, counter: Counter) -> Int {
+  max(reading.usage.written.get(counter) - @previous(reading).written.get(counter), 0)
+}
+
+pub spec fn Meter.rise_of(self, thread: Thread, readings: [Reading], counter: Counter) -> Int {
+  readings.sum(reading => if reading.thread == thread { @rise(reading, counter) } else { 0 })
+}
+
+pub spec fn Meter.total_rise(self, readings: [Reading], counter: Counter) -> Int {
+  readings.sum(reading => @rise(reading, counter))
+}
+
+// No two threads have the same id at once.
+pub spec fn has_no_repeats(readings: [Reading]) -> Bool {
+  every j in 0..readings.size {
+    every i in 0..j { readings[i].thread.id != readings[j].thread.id }
+  }
+}
+
+// Whether no thread's counters fell, and together they rose by no more than the process has left to
+// account for.
+pub spec fn Meter.can_believe(self, sample: Sample) -> Bool {
+  has_no_repeats(sample.threads)
+    and every reading in sample.threads {
+      reading.usage.written.covers(@previous(reading).written)
+        and reading.usage.bytes_read >= @previous(reading).bytes_read
+    }
+    and every counter: Counter {
+      @counted.get(counter) + @total_rise(sample.threads, counter) <= sample.after.get(counter)
+    }
 }
