@@ -1,6 +1,6 @@
 // Books every byte of the process's total under one account and one thread, or the remainder.
-import ./counters { Counters, adds_up }
-import ./meter { Meter }
+import ./counters { Counter, Counters, adds_up }
+import ./meter { Meter, charged, charged_to_id, has_no_repeats }
 import ./roles { Roles }
 import ./samples { Sample, Thread }
 import ./timeline { Account, Timeline }
@@ -22,6 +22,25 @@ pub type Ledger {
       not @roles.is_cleanup(thread.name)
     }
   }
+  // Over the whole run, each thread has just what its own counters show.
+  claim if @meter.has_believed_all {
+    every id: Int, counter: Counter {
+      booked(@cells, cell => cell.thread?.id == id, counter) == @meter.rise_since_start(id, counter)
+    }
+  }
+
+// The bytes in some of the cells.
+pub spec fn booked(
+  cells: Map<Cell, Counters>,
+  is_wanted: fn(Cell) -> Bool,
+  counter: Counter,
+) -> Int {
+  cells.entry_list().sum(each => if is_wanted(each.key) { each.value.get(counter) } else { 0 })
+}
+
+pub spec fn Ledger.booked_to(self, thread: Thread?, counter: Counter) -> Int {
+  booked(@cells, cell => cell.thread == thread, counter)
+}
 
 pub fn Ledger.new(roles: Roles, first: Sample) -> Ledger {
   Ledger { roles, meter: Meter.new(first) }
@@ -34,6 +53,15 @@ pub fn Ledger.record(edit self, sample: Sample, now: Duration) {
   claim @meter.start == old @meter.start
   claim if succeeds { @meter.latest == sample.after }
 
+  // A thread gets no more than its counters rose, and all of that if the sample can be believed.
+  claim if succeeds and has_no_repeats(sample.threads) {
+    every thread: Thread, counter: Counter {
+      gain = @booked_to(thread, counter) - (old self).booked_to(thread, counter)
+      rise = (old @meter).rise_of(thread, sample.threads, counter)
+      if (old @meter).can_believe(sample) { gain == rise } else { gain <= rise }
+    }
+  }
+
   changes = @meter.advance(sample)
   for at, change in changes {
     invariant @cells.values().sum(cell => cell.write_calls)
@@ -45,13 +73,24 @@ pub fn Ledger.record(edit self, sample: Sample, now: Duration) {
     invariant @cells.values().sum(cell => cell.canceled)
       == old @cells.values().sum(cell => cell.canceled)
         + changes[..at].sum(done => done.written.canceled)
+    invariant every thread: Thread, counter: Counter {
+      booked(@cells, cell => cell.thread == thread, counter)
+        == booked(old @cells, cell => cell.thread == thread, counter)
+          + charged(changes[..at], thread, counter)
+    }
+
+    invariant every id: Int, counter: Counter {
+      booked(@cells, cell => cell.thread?.id == id, counter)
+        == booked(old @cells, cell => cell.thread?.id == id, counter)
+          + charged_to_id(changes[..at], id, counter)
+    }
 
     is_cleanup_thread = change.thread is some(thread) and @roles.is_cleanup(thread.name)
     if is_cleanup_thread { @timeline.note_cleanup_reads(change.bytes_read, now) }
     if change.written.is_zero() { continue }
     account = @timeline.charge(change.written, is_cleanup_thread, now)
-    edit booked = @cells.get_or_insert(Cell { account, thread: change.thread }, Counters {})
-    booked = booked.plus(change.written)
+    edit amount = @cells.get_or_insert(Cell { account, thread: change.thread }, Counters {})
+    amount = amount.plus(change.written)
   }
 
   for reading in sample.threads { @thread_names.add(reading.thread.name) }
@@ -61,6 +100,14 @@ pub fn Ledger.record(edit self, sample: Sample, now: Duration) {
 pub fn Ledger.close(edit self, now: Duration) {
   claim @process_total() == (old self).process_total()
   claim adds_up(@cells.values(), cell => cell, @process_total())
+  claim every thread: Thread, counter: Counter {
+    @booked_to(thread, counter) == (old self).booked_to(thread, counter)
+  }
+
+  claim @meter.has_believed_all == old @meter.has_believed_all
+  claim every id: Int, counter: Counter {
+    @meter.rise_since_start(id, counter) == (old @meter).rise_since_start(id, counter)
+  }
 
   @record(Sample { before: @meter.latest, threads: [], after: @meter.latest }, now) catch _ {
     panic("a total that stays the same hasn't gone backward")

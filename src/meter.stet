@@ -14,10 +14,12 @@ pub WentBackward is Shown {
 }
 
 pub type Meter {
-  pub readonly start: Counters,    // the process's total when measuring began
+  pub readonly start: Counters,  // the process's total when measuring began
   pub readonly counted: Counters,  // `start`, plus every change that has been returned
-  pub readonly latest: Counters,   // the process's total at the end of the last sample
-  seen: Map<(Int, Int), Usage>,    // each thread's last reading, by its id and start time
+  pub readonly latest: Counters,  // the process's total at the end of the last sample
+  seen: Map<(Int, Int), Usage>,  // each thread's last reading, by its id and start time
+  seen_first: ProofOnly<Map<(Int, Int), Usage>>,  // the same, when measuring began
+  pub readonly has_believed_all: ProofOnly<Bool>,  // whether every sample could be believed
 }
   claim @latest.covers(@counted) and @counted.covers(@start)
 
@@ -31,9 +33,21 @@ pub fn Meter.new(first: Sample) -> Meter {
     every reading in first.threads { result.previous(reading) == reading.usage }
   }
 
+  claim if succeeds {
+    result.has_believed_all
+      and every id: Int, counter: Counter { result.rise_since_start(id, counter) == 0 }
+  }
+
   if not first.after.covers(first.before) { fail WentBackward {} }
   seen = Map.of(first.threads, each => ((each.thread.id, each.start_time), each.usage))
-  Meter { start: first.before, counted: first.before, latest: first.after, seen }
+  Meter {
+    start: first.before,
+    counted: first.before,
+    latest: first.after,
+    seen,
+    seen_first: proof_only(seen),
+    has_believed_all: proof_only(true),
+  }
 }
 
 pub fn Meter.advance(edit self, sample: Sample) -> List<Change> {
@@ -69,6 +83,18 @@ pub fn Meter.advance(edit self, sample: Sample) -> List<Change> {
   // The next rise is measured from this reading, so no byte is a thread's twice.
   claim if succeeds and has_no_repeats(sample.threads) {
     every reading in sample.threads { @previous(reading) == reading.usage }
+  }
+
+  // So over many samples, a thread's changes come to its last reading less its first.
+  claim if succeeds {
+    @has_believed_all == (old @has_believed_all and (old self).can_believe(sample))
+  }
+
+  claim if succeeds and (old self).can_believe(sample) {
+    every id: Int, counter: Counter {
+      (old self).rise_since_start(id, counter) + charged_to_id(result, id, counter)
+        == @rise_since_start(id, counter)
+    }
   }
 
   if not (sample.before.covers(@latest) and sample.after.covers(sample.before)) {
@@ -107,6 +133,13 @@ pub fn Meter.advance(edit self, sample: Sample) -> List<Change> {
       }
     }
 
+    invariant if was.can_believe(sample) {
+      every id: Int, counter: Counter {
+        shown(was.seen, id, counter) + charged_to_id(changes, id, counter)
+          == shown(@seen, id, counter)
+      }
+    }
+
     key = (reading.thread.id, reading.start_time)
     change = thread_change(@seen.get(key) else Usage {}, reading, sample.after.minus(counted))
     @seen[key] = reading.usage
@@ -120,6 +153,7 @@ pub fn Meter.advance(edit self, sample: Sample) -> List<Change> {
   // that the next sample will find. Only what's missing from `before` can't turn up later.
   @counted = counted.highest(sample.before)
   @latest = sample.after
+  @has_believed_all = proof_only(@has_believed_all and was.can_believe(sample))
   if @counted != counted {
     changes.push(Change { thread: none, written: @counted.minus(counted) })
   }
@@ -155,6 +189,21 @@ pub spec fn explains(changes: [Change], from: Counters, to: Counters) -> Bool {
 // What the changes give to one thread, or with none, to the remainder.
 pub spec fn charged(changes: [Change], thread: Thread?, counter: Counter) -> Int {
   changes.sum(change => if change.thread == thread { change.written.get(counter) } else { 0 })
+}
+
+// What they give to the thread with this id, under any name.
+pub spec fn charged_to_id(changes: [Change], id: Int, counter: Counter) -> Int {
+  changes.sum(change => if change.thread?.id == id { change.written.get(counter) } else { 0 })
+}
+
+// A thread's last reading, less the one that it had when measuring began. If the id was reused,
+// this covers all the threads that had it.
+pub spec fn Meter.rise_since_start(self, id: Int, counter: Counter) -> Int {
+  shown(@seen, id, counter) - shown(@seen_first, id, counter)
+}
+
+spec fn shown(seen: Map<(Int, Int), Usage>, id: Int, counter: Counter) -> Int {
+  seen.entry_list().sum(each => if each.key.0 == id { each.value.written.get(counter) } else { 0 })
 }
 
 // The same thread's last reading. One that's new starts from zero.

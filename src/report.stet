@@ -1,8 +1,8 @@
 // Adds up the ledger three ways: by batch, by role and by thread.
 import json { Json }
-import ./counters { Count, Counters, adds_up, adds_up_with }
+import ./counters { Count, Counter, Counters, adds_up, adds_up_with }
 import ./factor { Factor, factor_of }
-import ./ledger { Cell, Ledger }
+import ./ledger { Cell, Ledger, booked }
 import ./roles { Roles }
 import ./samples { Thread }
 import ./timeline { Account, Batch, Span, Timeline }
@@ -69,6 +69,16 @@ spec fn regroups<T: Exact>(
       == entries.sum(entry => entry.written.canceled)
 }
 
+// The bytes in some of the entries.
+spec fn held(entries: [Entry], is_wanted: fn(Entry) -> Bool, counter: Counter) -> Int {
+  entries.sum(entry => if is_wanted(entry) { entry.written.get(counter) } else { 0 })
+}
+
+// The bytes in some of the threads' rows.
+spec fn listed(lines: [ThreadLine], is_wanted: fn(Thread) -> Bool, counter: Counter) -> Int {
+  lines.sum(line => if is_wanted(line.thread) { line.written.get(counter) } else { 0 })
+}
+
 const nothing = Counters {}
 
 // `file_system_counts` says whether the data's file system reports writes to storage.
@@ -83,12 +93,34 @@ pub fn build(take ledger: Ledger, now: Duration, file_system_counts: Bool) -> Re
       and every section in result.sections { has_no_factor(section) }
   }
 
+  // Each thread is shown with the bytes that were booked to it, and no others.
+  claim every thread: Thread, counter: Counter {
+    listed(result.threads, each => each == thread, counter)
+      == (old ledger).booked_to(thread, counter)
+  }
+
+  // Those come to its last reading less its first, if every sample could be believed.
+  claim if (old ledger).meter.has_believed_all {
+    every id: Int, counter: Counter {
+      listed(result.threads, each => each.id == id, counter)
+        == (old ledger).meter.rise_since_start(id, counter)
+    }
+  }
+
   ledger.close(now)
   process_total = ledger.process_total()
   batches = ledger.timeline.batches
   entries = ledger.cells.entry_list().map(cell => entry_for(ledger, cell.key, cell.value))
 
   prove adds_up(entries, entry => entry.written, process_total)
+  prove every thread: Thread, counter: Counter {
+    held(entries, entry => entry.thread == thread, counter) == ledger.booked_to(thread, counter)
+  }
+
+  prove every id: Int, counter: Counter {
+    held(entries, entry => entry.thread?.id == id, counter)
+      == booked(ledger.cells, cell => cell.thread?.id == id, counter)
+  }
 
   // If nothing at all was counted, the engine's files are somewhere that doesn't count.
   has_storage_counts = file_system_counts and process_total.to_storage > 0
@@ -199,12 +231,37 @@ fn by_role(entries: [Entry], useful_bytes: Count?, has_storage_counts: Bool) -> 
 // Returns the threads that wrote anything, and the remainder.
 fn by_thread(entries: [Entry], roles: Roles) -> (List<ThreadLine>, Counters) {
   claim regroups(entries, result.0, line => line.written, result.1)
+  claim every thread: Thread, counter: Counter {
+    listed(result.0, each => each == thread, counter)
+      == held(entries, entry => entry.thread == thread, counter)
+  }
+
+  claim every id: Int, counter: Counter {
+    listed(result.0, each => each.id == id, counter)
+      == held(entries, entry => entry.thread?.id == id, counter)
+  }
 
   groups = group(entries, entry => entry.thread)
+  prove every id: Int, counter: Counter {
+    grouped(groups, key => key?.id == id, counter)
+      == held(entries, entry => entry.thread?.id == id, counter)
+  } by {
+    several_keys(entries, entry => entry.thread, groups, key => key?.id == id, counter)
+  }
+
   var threads = List<ThreadLine>(), unassigned = Counters {}, so_far = Counters {}
   for at, each in groups {
     invariant adds_up(groups[..at], done => done.written, so_far)
     invariant adds_up_with(unassigned, threads, line => line.written, so_far)
+    invariant every thread: Thread, counter: Counter {
+      listed(threads, other => other == thread, counter)
+        == grouped(groups[..at], key => key == thread, counter)
+    }
+
+    invariant every id: Int, counter: Counter {
+      listed(threads, other => other.id == id, counter)
+        == grouped(groups[..at], key => key?.id == id, counter)
+    }
 
     so_far = so_far.plus(each.written)
     match each.key {
@@ -214,18 +271,96 @@ fn by_thread(entries: [Entry], roles: Roles) -> (List<ThreadLine>, Counters) {
     }
   }
 
+  spec unsorted = threads
   threads.sort_by(line => line.thread.id)
+  prove every thread: Thread, counter: Counter {
+    listed(threads, each => each == thread, counter)
+      == listed(unsorted, each => each == thread, counter)
+  }
+
+  prove every thread: Thread, counter: Counter {
+    listed(unsorted, each => each == thread, counter)
+      == grouped(groups, key => key == thread, counter)
+  }
+
+  prove every thread: Thread, counter: Counter {
+    grouped(groups, key => key == thread, counter)
+      == held(entries, entry => entry.thread == thread, counter)
+  } by {
+    several_keys(entries, entry => entry.thread, groups, key => key == thread, counter)
+  }
+
+  prove every id: Int, counter: Counter {
+    listed(threads, each => each.id == id, counter)
+      == listed(unsorted, each => each.id == id, counter)
+  }
+
   (threads, unassigned)
 }
 
 data Group<K> { key: K, entries: List<Entry> = [], written: Counters = Counters {} }
 
+// The bytes in some of the groups.
+spec fn grouped<K>(groups: [Group<K>], is_wanted: fn(K) -> Bool, counter: Counter) -> Int {
+  groups.sum(each => if is_wanted(each.key) { each.written.get(counter) } else { 0 })
+}
+
+// If each key has the same bytes in the groups as in the entries, then so do several keys.
+proof fn several_keys<K: Key + Copy>(
+  entries: [Entry],
+  key: fn(Entry) -> K,
+  groups: [Group<K>],
+  is_wanted: fn(K) -> Bool,
+  counter: Counter,
+) {
+  require every one: K {
+    grouped(groups, each => each == one, counter)
+      == held(entries, entry => key(entry) == one, counter)
+  }
+
+  claim grouped(groups, is_wanted, counter)
+    == held(entries, entry => is_wanted(key(entry)), counter)
+  decreases entries.size + groups.size
+
+  if entries.size + groups.size > 0 {
+    first = if groups.size > 0 { groups[0].key } else { key(entries[0]) }
+    other_entries = entries.filter(entry => key(entry) != first)
+    other_groups = groups.filter(each => each.key != first)
+    prove every one: K {
+      grouped(other_groups, each => each == one, counter)
+        == if one == first { 0 } else { grouped(groups, each => each == one, counter) }
+    }
+
+    prove every one: K {
+      held(other_entries, entry => key(entry) == one, counter)
+        == if one == first { 0 } else { held(entries, entry => key(entry) == one, counter) }
+    }
+
+    prove grouped(groups, is_wanted, counter)
+      == grouped(other_groups, is_wanted, counter)
+        + if is_wanted(first) { grouped(groups, each => each == first, counter) } else { 0 }
+    prove held(entries, entry => is_wanted(key(entry)), counter)
+      == held(other_entries, entry => is_wanted(key(entry)), counter)
+        + if is_wanted(first) { held(entries, entry => key(entry) == first, counter) } else { 0 }
+    several_keys(other_entries, key, other_groups, is_wanted, counter)
+  }
+}
+
 fn group<K: Key + Copy>(entries: [Entry], key: fn(Entry) -> K) -> List<Group<K>> {
   claim regroups(entries, result, each => each.written, nothing)
+  claim every one: K, counter: Counter {
+    grouped(result, each => each == one, counter)
+      == held(entries, entry => key(entry) == one, counter)
+  }
 
   var groups = Map<K, Group<K>>()
   for at, entry in entries {
     invariant regroups(entries[..at], groups.values(), each => each.written, nothing)
+    invariant every one, each in groups { each.key == one }
+    invariant every one: K, counter: Counter {
+      grouped(groups.values(), each => each == one, counter)
+        == held(entries[..at], entry => key(entry) == one, counter)
+    }
 
     edit found = groups.get_or_insert(key(entry), Group { key: key(entry) })
     found.entries.push(entry)
