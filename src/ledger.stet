@@ -29,6 +29,13 @@ pub type Ledger {
     }
   }
 
+// Whether the batches and spells that were over in `earlier` are as they were, with the same bytes.
+pub spec fn Ledger.continues(self, earlier: Ledger) -> Bool {
+  @timeline.continues(earlier.timeline) and every cell: Cell {
+    if earlier.timeline.has_closed(cell.account) { @cells.get(cell) == earlier.cells.get(cell) }
+  }
+}
+
 // The bytes in some of the cells.
 pub spec fn booked(
   cells: Map<Cell, Counters>,
@@ -42,6 +49,30 @@ pub spec fn Ledger.booked_to(self, thread: Thread?, counter: Counter) -> Int {
   booked(@cells, cell => cell.thread == thread, counter)
 }
 
+spec fn amount_in(cells: Map<Cell, Counters>, cell: Cell) -> Counters {
+  cells.get(cell) else Counters {}
+}
+
+// Where a sample's bytes may go. Cleanup is never for a span that leaves out the latest batch.
+spec fn may_grow(
+  timeline: Timeline,
+  roles: Roles,
+  cell: Cell,
+  from: Counters,
+  to: Counters,
+) -> Bool {
+  from == to or match cell.account {
+    :during(batch) => timeline.is_running(batch)
+    :cleanup(spell) => timeline.is_under_way(spell)
+      and timeline.spells[spell].last == timeline.batches.size - 1
+      and (not timeline.is_open or (cell.thread is some(thread) and roles.is_cleanup(thread.name)))
+    :outside => timeline.batches.is_empty()
+      or (not timeline.is_open
+        and from.to_storage == to.to_storage
+        and from.canceled == to.canceled)
+  }
+}
+
 pub fn Ledger.new(roles: Roles, first: Sample) -> Ledger {
   Ledger { roles, meter: Meter.new(first) }
 }
@@ -52,6 +83,7 @@ pub fn Ledger.process_total(self) -> Counters { @meter.latest.minus(@meter.start
 pub fn Ledger.record(edit self, sample: Sample, now: Duration) {
   claim @meter.start == old @meter.start
   claim if succeeds { @meter.latest == sample.after }
+  claim @continues(old self)
 
   // A thread gets no more than its counters rose, and all of that if the sample can be believed.
   claim if succeeds and has_no_repeats(sample.threads) {
@@ -60,6 +92,11 @@ pub fn Ledger.record(edit self, sample: Sample, now: Duration) {
       rise = (old @meter).rise_of(thread, sample.threads, counter)
       if (old @meter).can_believe(sample) { gain == rise } else { gain <= rise }
     }
+  }
+
+  claim @timeline.batches == old @timeline.batches and @timeline.is_open == old @timeline.is_open
+  claim every cell: Cell {
+    may_grow(@timeline, @roles, cell, amount_in(old @cells, cell), amount_in(@cells, cell))
   }
 
   changes = @meter.advance(sample)
@@ -85,6 +122,15 @@ pub fn Ledger.record(edit self, sample: Sample, now: Duration) {
           + charged_to_id(changes[..at], id, counter)
     }
 
+    invariant @timeline.continues(old @timeline)
+    invariant every cell: Cell {
+      if (old @timeline).has_closed(cell.account) { @cells.get(cell) == (old @cells).get(cell) }
+    }
+
+    invariant every cell: Cell {
+      may_grow(@timeline, @roles, cell, amount_in(old @cells, cell), amount_in(@cells, cell))
+    }
+
     is_cleanup_thread = change.thread is some(thread) and @roles.is_cleanup(thread.name)
     if is_cleanup_thread { @timeline.note_cleanup_reads(change.bytes_read, now) }
     if change.written.is_zero() { continue }
@@ -99,6 +145,7 @@ pub fn Ledger.record(edit self, sample: Sample, now: Duration) {
 // Books what was written in the middle of the last sample, since no later one will find its thread.
 pub fn Ledger.close(edit self, now: Duration) {
   claim @process_total() == (old self).process_total()
+  claim @continues(old self)
   claim adds_up(@cells.values(), cell => cell, @process_total())
   claim every thread: Thread, counter: Counter {
     @booked_to(thread, counter) == (old self).booked_to(thread, counter)

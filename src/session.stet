@@ -20,6 +20,7 @@ pub type Session {
   useful_total: Count = 0,
 }
   claim @wait is none or not @ledger.timeline.is_open
+  claim every method { @ledger.continues(old @ledger) }
 
 pub fn Session.new(take ledger: Ledger, patience: Patience) -> Session {
   Session { ledger, patience }

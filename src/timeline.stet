@@ -27,6 +27,41 @@ pub type Timeline {
   claim if @is_open { not @is_settled }
   claim @is_settled or @spells.size > 0
   claim every span in @spells { span.first <= span.last < @batches.size }
+  claim every method { @continues(old self) }
+
+// Whether all that was over in `earlier` is as it was. A spell that was under way may have gained
+// batches, but hasn't lost any.
+pub spec fn Timeline.continues(self, earlier: Timeline) -> Bool {
+  @spells.size >= earlier.spells.size
+    and @batches.size >= earlier.batches.size
+    and every at, span in earlier.spells {
+      if earlier.is_under_way(at) {
+        @spells[at].first == span.first and @spells[at].last >= span.last
+      } else {
+        @spells[at] == span and not @is_under_way(at)
+      }
+    }
+    and every at, batch in earlier.batches {
+      earlier.is_running(at) or (@batches[at] == batch and not @is_running(at))
+    }
+}
+
+pub spec fn Timeline.is_under_way(self, spell: Int) -> Bool {
+  not @is_settled and spell == @spells.size - 1
+}
+
+pub spec fn Timeline.is_running(self, batch: Int) -> Bool {
+  @is_open and batch == @batches.size - 1
+}
+
+// Whether the account is that of a batch that has ended, or of a spell that has.
+pub spec fn Timeline.has_closed(self, account: Account) -> Bool {
+  match account {
+    :outside => false
+    :during(batch) => batch < @batches.size and not @is_running(batch)
+    :cleanup(spell) => spell < @spells.size and not @is_under_way(spell)
+  }
+}
 
 pub fn Timeline.new() -> Timeline { Timeline {} }
 
@@ -54,6 +89,8 @@ pub fn Timeline.begin(edit self, name: Str) {
 pub fn Timeline.end(edit self, useful_bytes: Count, now: Duration) {
   require @is_open
   claim not @is_open and not @is_settled and @last_busy == now and @spells == old @spells
+  claim @batches.size == old @batches.size
+    and @batches[@batches.size - 1].useful_bytes == useful_bytes
 
   @batches[@batches.size - 1].useful_bytes = useful_bytes
   @is_open = false
