@@ -142,6 +142,11 @@ pub fn Ledger.record(edit self, sample: Sample, now: Duration) {
   for reading in sample.threads { @thread_names.add(reading.thread.name) }
 }
 
+pub fn Ledger.closed(take self, now: Duration) -> Ledger {
+  @close(now)
+  self
+}
+
 // Books what was written in the middle of the last sample, since no later one will find its thread.
 pub fn Ledger.close(edit self, now: Duration) {
   claim @process_total() == (old self).process_total()

@@ -79,6 +79,44 @@ spec fn listed(lines: [ThreadLine], is_wanted: fn(Thread) -> Bool, counter: Coun
   lines.sum(line => if is_wanted(line.thread) { line.written.get(counter) } else { 0 })
 }
 
+// Whether an account's bytes belong in the section for these batches. So a batch's own section only
+// has the cleanup of a spell that no other batch is in.
+spec fn belongs(spells: [Span], account: Account, batches: Span?) -> Bool {
+  match account {
+    :outside => batches is none
+    :during(at) => batches is some(span) and span.first == at and span.last == at
+    :cleanup(spell) => batches is some(span) and spells.get(spell) == span
+  }
+}
+
+// Whether each batch has a section, and no two sections are for the same batches.
+spec fn is_complete(sections: [Section], batches: [Batch]) -> Bool {
+  every at in 0..batches.size {
+    any section in sections { belongs([], :during(at), section.batches) }
+  }
+    and every j in 0..sections.size {
+      every i in 0..j { sections[i].batches != sections[j].batches }
+    }
+}
+
+// It's none if one of the batches never ended.
+spec fn is_useful_total(useful_bytes: Count?, batches: [Batch]) -> Bool {
+  match useful_bytes {
+    some(bytes) => every batch in batches { batch.useful_bytes is not none }
+      and bytes == batches.sum(batch => batch.useful_bytes else 0)
+    none => any batch in batches { batch.useful_bytes is none }
+  }
+}
+
+spec fn has_own_factor(section: Section, batches: [Batch], has_storage_counts: Bool) -> Bool {
+  identical(section.factor, factor_of(section.written, section.useful_bytes, has_storage_counts))
+    and match section.batches {
+      some(span) => span.first <= span.last + 1 <= batches.size
+        and is_useful_total(section.useful_bytes, batches[span.first..span.last + 1])
+      none => section.useful_bytes is none
+    }
+}
+
 const nothing = Counters {}
 
 // `file_system_counts` says whether the data's file system reports writes to storage.
@@ -107,26 +145,48 @@ pub fn build(take ledger: Ledger, now: Duration, file_system_counts: Bool) -> Re
     }
   }
 
-  ledger.close(now)
-  process_total = ledger.process_total()
-  batches = ledger.timeline.batches
-  entries = ledger.cells.entry_list().map(cell => entry_for(ledger, cell.key, cell.value))
-
-  prove adds_up(entries, entry => entry.written, process_total)
-  prove every thread: Thread, counter: Counter {
-    held(entries, entry => entry.thread == thread, counter) == ledger.booked_to(thread, counter)
+  // Each section has just the bytes that belong in it.
+  spec last = (old ledger).closed(now)
+  claim every section in result.sections {
+    every counter: Counter {
+      section.written.get(counter) == booked(
+        last.cells,
+        cell => belongs(last.timeline.spells, cell.account, section.batches),
+        counter,
+      )
+    }
   }
 
-  prove every id: Int, counter: Counter {
-    held(entries, entry => entry.thread?.id == id, counter)
-      == booked(ledger.cells, cell => cell.thread?.id == id, counter)
+  claim result.batches == (old ledger).timeline.batches
+    and is_complete(result.sections, result.batches)
+
+  // A factor is worked out from its own section's bytes and batches, so shared cleanup is in no
+  // batch's. The whole run's has everything but what's outside the batches.
+  claim result.has_storage_counts == (file_system_counts and result.process_total.to_storage > 0)
+  claim every section in result.sections {
+    has_own_factor(section, result.batches, result.has_storage_counts)
   }
+
+  claim is_useful_total(result.useful_bytes, result.batches)
+  claim identical(
+    result.factor,
+    factor_of(result.measured, result.useful_bytes, result.has_storage_counts),
+  )
+  claim every counter: Counter {
+    result.measured.get(counter)
+      == booked(last.cells, cell => cell.account is not :outside, counter)
+  }
+
+  closed = ledger.closed(now)
+  process_total = closed.process_total()
+  batches = closed.timeline.batches
+  entries = entries_of(closed)
 
   // If nothing at all was counted, the engine's files are somewhere that doesn't count.
   has_storage_counts = file_system_counts and process_total.to_storage > 0
   useful_bytes = useful_total(batches)
-  measured = total(entries.filter(entry => entry.batches is not none))
-  (threads, unassigned) = by_thread(entries, ledger.roles)
+  measured = measured_total(entries)
+  (threads, unassigned) = by_thread(entries, closed.roles)
   Report {
     has_storage_counts,
     batches,
@@ -141,10 +201,37 @@ pub fn build(take ledger: Ledger, now: Duration, file_system_counts: Bool) -> Re
   }
 }
 
+fn entries_of(ledger: Ledger) -> List<Entry> {
+  claim regroups(result, ledger.cells.values(), cell => cell, nothing)
+  claim every span: Span?, counter: Counter {
+    held(result, entry => entry.batches == span, counter)
+      == booked(ledger.cells, cell => belongs(ledger.timeline.spells, cell.account, span), counter)
+  }
+
+  claim every thread: Thread, counter: Counter {
+    held(result, entry => entry.thread == thread, counter) == ledger.booked_to(thread, counter)
+  }
+
+  claim every id: Int, counter: Counter {
+    held(result, entry => entry.thread?.id == id, counter)
+      == booked(ledger.cells, cell => cell.thread?.id == id, counter)
+  }
+
+  claim every counter: Counter {
+    held(result, entry => entry.batches is not none, counter)
+      == booked(ledger.cells, cell => cell.account is not :outside, counter)
+  }
+
+  ledger.cells.entry_list().map(cell => entry_for(ledger, cell.key, cell.value))
+}
+
 fn entry_for(ledger: Ledger, cell: Cell, written: Counters) -> Entry {
   claim result.written == written and result.thread == cell.thread
   claim (result.work is :foreground) == (cell.account is :during(_) and cell.thread is not none)
   claim if cell.account is :cleanup(spell) { result.batches == ledger.timeline.spells[spell] }
+  claim every span: Span? {
+    (result.batches == span) == belongs(ledger.timeline.spells, cell.account, span)
+  }
 
   (batches, work): (Span?, Work) = match cell.account {
     :outside => (none, :outside)
@@ -164,10 +251,34 @@ fn by_batch(entries: [Entry], batches: [Batch], has_storage_counts: Bool) -> Lis
     every section in result { has_no_factor(section) }
   }
 
+  claim every section in result {
+    every counter: Counter {
+      section.written.get(counter)
+        == held(entries, entry => entry.batches == section.batches, counter)
+    }
+  }
+
+  claim is_complete(result, batches)
+  claim every section in result { has_own_factor(section, batches, has_storage_counts) }
+
   var groups = group(entries, entry => entry.batches)
   present = Set.of(groups.map(each => each.key))
   for at in 0..batches.size {
     invariant regroups(entries, groups, each => each.written, nothing)
+    invariant every each in groups { has_its_entries(each, entries, entry => entry.batches) }
+
+    invariant has_distinct_keys(groups)
+    invariant every each in groups {
+      present.has(each.key) or (each.key is some(own) and own.first < at)
+    }
+
+    invariant every done in 0..at {
+      any each in groups { each.key == Span { first: done, last: done } }
+    }
+
+    invariant every key in present {
+      any each in groups { each.key == key }
+    }
 
     span = Span { first: at, last: at }
     if not present.has(span) { groups.push(Group { key: span }) }
@@ -187,6 +298,7 @@ fn by_batch(entries: [Entry], batches: [Batch], has_storage_counts: Bool) -> Lis
 fn section_for(group: Group<Span?>, batches: [Batch], has_storage_counts: Bool) -> Section {
   claim result.batches == group.key and result.written == group.written
   claim if not has_storage_counts { has_no_factor(result) }
+  claim has_own_factor(result, batches, has_storage_counts)
 
   useful_bytes = if group.key is some(span) {
     useful_total(batches[span.first..span.last + 1])
@@ -300,6 +412,22 @@ fn by_thread(entries: [Entry], roles: Roles) -> (List<ThreadLine>, Counters) {
 
 data Group<K> { key: K, entries: List<Entry> = [], written: Counters = Counters {} }
 
+spec fn has_its_entries<K: Key + Copy>(
+  each: Group<K>,
+  entries: [Entry],
+  key: fn(Entry) -> K,
+) -> Bool {
+  each.entries == entries.filter(entry => key(entry) == each.key) and every counter: Counter {
+    each.written.get(counter) == held(entries, entry => key(entry) == each.key, counter)
+  }
+}
+
+spec fn has_distinct_keys<K: Key + Copy>(groups: [Group<K>]) -> Bool {
+  every j in 0..groups.size {
+    every i in 0..j { groups[i].key != groups[j].key }
+  }
+}
+
 // The bytes in some of the groups.
 spec fn grouped<K>(groups: [Group<K>], is_wanted: fn(K) -> Bool, counter: Counter) -> Int {
   groups.sum(each => if is_wanted(each.key) { each.written.get(counter) } else { 0 })
@@ -348,6 +476,12 @@ proof fn several_keys<K: Key + Copy>(
 
 fn group<K: Key + Copy>(entries: [Entry], key: fn(Entry) -> K) -> List<Group<K>> {
   claim regroups(entries, result, each => each.written, nothing)
+  claim has_distinct_keys(result)
+  claim every each in result { has_its_entries(each, entries, key) }
+  claim every entry in entries {
+    any each in result { each.key == key(entry) }
+  }
+
   claim every one: K, counter: Counter {
     grouped(result, each => each == one, counter)
       == held(entries, entry => key(entry) == one, counter)
@@ -356,7 +490,11 @@ fn group<K: Key + Copy>(entries: [Entry], key: fn(Entry) -> K) -> List<Group<K>>
   var groups = Map<K, Group<K>>()
   for at, entry in entries {
     invariant regroups(entries[..at], groups.values(), each => each.written, nothing)
-    invariant every one, each in groups { each.key == one }
+    invariant every one, each in groups {
+      each.key == one and has_its_entries(each, entries[..at], key)
+    }
+
+    invariant every done in entries[..at] { groups.has(key(done)) }
     invariant every one: K, counter: Counter {
       grouped(groups.values(), each => each == one, counter)
         == held(entries[..at], entry => key(entry) == one, counter)
@@ -368,6 +506,15 @@ fn group<K: Key + Copy>(entries: [Entry], key: fn(Entry) -> K) -> List<Group<K>>
   }
 
   groups.values()
+}
+
+// All that's for some batch, whether its own or shared.
+fn measured_total(entries: [Entry]) -> Counters {
+  claim every counter: Counter {
+    result.get(counter) == held(entries, entry => entry.batches is not none, counter)
+  }
+
+  total(entries.filter(entry => entry.batches is not none))
 }
 
 fn total(entries: [Entry]) -> Counters {
@@ -382,6 +529,8 @@ fn total(entries: [Entry]) -> Counters {
 
 // Returns none if one of the batches never ended.
 fn useful_total(batches: [Batch]) -> Count? {
+  claim is_useful_total(result, batches)
+
   var sum: Count = 0
   for batch in batches { sum += try batch.useful_bytes }
   sum
