@@ -110,12 +110,69 @@ spec fn is_useful_total(useful_bytes: Count?, batches: [Batch]) -> Bool {
 
 spec fn has_own_factor(section: Section, batches: [Batch], has_storage_counts: Bool) -> Bool {
   identical(section.factor, factor_of(section.written, section.useful_bytes, has_storage_counts))
+    and have_own_factors(section.lines, section.useful_bytes, has_storage_counts)
     and match section.batches {
       some(span) => span.first <= span.last + 1 <= batches.size
         and is_useful_total(section.useful_bytes, batches[span.first..span.last + 1])
       none => section.useful_bytes is none
     }
 }
+
+spec fn have_own_factors(lines: [Line], useful_bytes: Count?, has_storage_counts: Bool) -> Bool {
+  every line in lines {
+    identical(
+      line.factor,
+      factor_of(line.written, useful_bytes, has_storage_counts and line.work is not :outside),
+    )
+  }
+}
+
+// Whether a cell's bytes belong in the line for this work and role.
+spec fn is_for(roles: Roles, cell: Cell, work: Work, role: Text?) -> Bool {
+  is_that_work = match work {
+    :foreground => cell.account is :during(_) and cell.thread is not none
+    :unknown => cell.account is :during(_) and cell.thread is none
+    :cleanup => cell.account is :cleanup(_)
+    :outside => cell.account is :outside
+  }
+
+  is_that_work and role == role_if_any(roles, cell.thread)
+}
+
+spec fn booked_for(ledger: Ledger, work: Work, role: Text?, counter: Counter) -> Int {
+  booked(ledger.cells, cell => is_for(ledger.roles, cell, work, role), counter)
+}
+
+spec fn booked_in(
+  ledger: Ledger,
+  batches: Span?,
+  work: Work,
+  role: Text?,
+  counter: Counter,
+) -> Int {
+  booked(
+    ledger.cells,
+    cell => belongs(ledger.timeline.spells, cell.account, batches)
+      and is_for(ledger.roles, cell, work, role),
+    counter,
+  )
+}
+
+spec fn held_for(entries: [Entry], work: Work, role: Text?, counter: Counter) -> Int {
+  held(entries, entry => entry.work == work and entry.role == role, counter)
+}
+
+spec fn held_in(
+  entries: [Entry],
+  batches: Span?,
+  work: Work,
+  role: Text?,
+  counter: Counter,
+) -> Int {
+  held_for(entries.filter(entry => entry.batches == batches), work, role, counter)
+}
+
+fn role_if_any(roles: Roles, thread: Thread?) -> Text? { roles.role_of((try thread).name) }
 
 const nothing = Counters {}
 
@@ -160,6 +217,22 @@ pub fn build(take ledger: Ledger, now: Duration, file_system_counts: Bool) -> Re
   claim result.batches == (old ledger).timeline.batches
     and is_complete(result.sections, result.batches)
 
+  // So has each role's line, in a section and for the whole run. The ledger has no cleanup thread's
+  // bytes under a batch's own work, so no foreground line does.
+  claim every section in result.sections {
+    every line in section.lines {
+      every counter: Counter {
+        line.written.get(counter) == booked_in(last, section.batches, line.work, line.role, counter)
+      }
+    }
+  }
+
+  claim every line in result.roles {
+    every counter: Counter {
+      line.written.get(counter) == booked_for(last, line.work, line.role, counter)
+    }
+  }
+
   // A factor is worked out from its own section's bytes and batches, so shared cleanup is in no
   // batch's. The whole run's has everything but what's outside the batches.
   claim result.has_storage_counts == (file_system_counts and result.process_total.to_storage > 0)
@@ -168,6 +241,7 @@ pub fn build(take ledger: Ledger, now: Duration, file_system_counts: Bool) -> Re
   }
 
   claim is_useful_total(result.useful_bytes, result.batches)
+  claim have_own_factors(result.roles, result.useful_bytes, result.has_storage_counts)
   claim identical(
     result.factor,
     factor_of(result.measured, result.useful_bytes, result.has_storage_counts),
@@ -222,6 +296,14 @@ fn entries_of(ledger: Ledger) -> List<Entry> {
       == booked(ledger.cells, cell => cell.account is not :outside, counter)
   }
 
+  claim every work: Work, role: Text?, counter: Counter {
+    held_for(result, work, role, counter) == booked_for(ledger, work, role, counter)
+  }
+
+  claim every span: Span?, work: Work, role: Text?, counter: Counter {
+    held_in(result, span, work, role, counter) == booked_in(ledger, span, work, role, counter)
+  }
+
   ledger.cells.entry_list().map(cell => entry_for(ledger, cell.key, cell.value))
 }
 
@@ -233,6 +315,10 @@ fn entry_for(ledger: Ledger, cell: Cell, written: Counters) -> Entry {
     (result.batches == span) == belongs(ledger.timeline.spells, cell.account, span)
   }
 
+  claim every work: Work, role: Text? {
+    (result.work == work and result.role == role) == is_for(ledger.roles, cell, work, role)
+  }
+
   (batches, work): (Span?, Work) = match cell.account {
     :outside => (none, :outside)
     :during(at) =>
@@ -240,7 +326,7 @@ fn entry_for(ledger: Ledger, cell: Cell, written: Counters) -> Entry {
     :cleanup(spell) => (ledger.timeline.spells[spell], :cleanup)
   }
 
-  role = cell.thread.map(thread => ledger.roles.role_of(thread.name))
+  role = role_if_any(ledger.roles, cell.thread)
   Entry { batches, work, role, thread: cell.thread, written }
 }
 
@@ -258,6 +344,7 @@ fn by_batch(entries: [Entry], batches: [Batch], has_storage_counts: Bool) -> Lis
     }
   }
 
+  claim every section in result { has_its_lines(section, entries) }
   claim is_complete(result, batches)
   claim every section in result { has_own_factor(section, batches, has_storage_counts) }
 
@@ -287,6 +374,7 @@ fn by_batch(entries: [Entry], batches: [Batch], has_storage_counts: Bool) -> Lis
   var sections = groups.map(each => section_for(each, batches, has_storage_counts))
   prove every at in 0..groups.size { sections[at].written == groups[at].written }
   prove regroups(entries, sections, section => section.written, nothing)
+  prove every at in 0..groups.size { has_its_lines(sections[at], entries) }
   sections.sort_by(section => match section.batches {
     some(span) => (Int(span.last), -span.first)
     none => (Int(batches.size), 0)
@@ -299,6 +387,7 @@ fn section_for(group: Group<Span?>, batches: [Batch], has_storage_counts: Bool) 
   claim result.batches == group.key and result.written == group.written
   claim if not has_storage_counts { has_no_factor(result) }
   claim has_own_factor(result, batches, has_storage_counts)
+  claim have_their_entries(result.lines, group.entries)
 
   useful_bytes = if group.key is some(span) {
     useful_total(batches[span.first..span.last + 1])
@@ -319,11 +408,30 @@ spec fn has_no_factor(section: Section) -> Bool {
   section.factor is none and every line in section.lines { line.factor is none }
 }
 
+spec fn have_their_entries(lines: [Line], entries: [Entry]) -> Bool {
+  every line in lines {
+    every counter: Counter {
+      line.written.get(counter) == held_for(entries, line.work, line.role, counter)
+    }
+  }
+}
+
+spec fn has_its_lines(section: Section, entries: [Entry]) -> Bool {
+  every line in section.lines {
+    every counter: Counter {
+      line.written.get(counter) == held_in(entries, section.batches, line.work, line.role, counter)
+    }
+  }
+}
+
 fn by_role(entries: [Entry], useful_bytes: Count?, has_storage_counts: Bool) -> List<Line> {
   claim regroups(entries, result, line => line.written, nothing)
   claim if not has_storage_counts {
     every line in result { line.factor is none }
   }
+
+  claim have_their_entries(result, entries)
+  claim have_own_factors(result, useful_bytes, has_storage_counts)
 
   var lines = group(entries, entry => (entry.work, entry.role)).map(each => {
     (work, role) = each.key
