@@ -1,4 +1,6 @@
 // Adds up the ledger three ways: by batch, by role and by thread.
+part report_terms, report_steps
+
 import json { Json }
 import ./counters { Count, Counter, Counters, adds_up, adds_up_with }
 import ./factor { Factor, factor_of }
@@ -53,124 +55,6 @@ pub fn Report.batches_that_share(self) -> List<Bool> {
 
 // A cell of the ledger, with all that it's grouped by.
 data Entry { batches: Span?, work: Work, role: Text?, thread: Thread?, written: Counters }
-
-// Whether the parts and `rest` hold exactly the entries' bytes.
-spec fn regroups<T: Exact>(
-  entries: [Entry],
-  parts: [T],
-  written: fn(T) -> Counters,
-  rest: Counters,
-) -> Bool {
-  parts.sum(part => written(part).write_calls) + rest.write_calls
-      == entries.sum(entry => entry.written.write_calls)
-    and parts.sum(part => written(part).to_storage) + rest.to_storage
-      == entries.sum(entry => entry.written.to_storage)
-    and parts.sum(part => written(part).canceled) + rest.canceled
-      == entries.sum(entry => entry.written.canceled)
-}
-
-// The bytes in some of the entries.
-spec fn held(entries: [Entry], is_wanted: fn(Entry) -> Bool, counter: Counter) -> Int {
-  entries.sum(entry => if is_wanted(entry) { entry.written.get(counter) } else { 0 })
-}
-
-// The bytes in some of the threads' rows.
-spec fn listed(lines: [ThreadLine], is_wanted: fn(Thread) -> Bool, counter: Counter) -> Int {
-  lines.sum(line => if is_wanted(line.thread) { line.written.get(counter) } else { 0 })
-}
-
-// Whether an account's bytes belong in the section for these batches. So a batch's own section only
-// has the cleanup of a spell that no other batch is in.
-spec fn belongs(spells: [Span], account: Account, batches: Span?) -> Bool {
-  match account {
-    :outside => batches is none
-    :during(at) => batches is some(span) and span.first == at and span.last == at
-    :cleanup(spell) => batches is some(span) and spells.get(spell) == span
-  }
-}
-
-// Whether each batch has a section, and no two sections are for the same batches.
-spec fn is_complete(sections: [Section], batches: [Batch]) -> Bool {
-  every at in 0..batches.size {
-    any section in sections { belongs([], :during(at), section.batches) }
-  }
-    and every j in 0..sections.size {
-      every i in 0..j { sections[i].batches != sections[j].batches }
-    }
-}
-
-// It's none if one of the batches never ended.
-spec fn is_useful_total(useful_bytes: Count?, batches: [Batch]) -> Bool {
-  match useful_bytes {
-    some(bytes) => every batch in batches { batch.useful_bytes is not none }
-      and bytes == batches.sum(batch => batch.useful_bytes else 0)
-    none => any batch in batches { batch.useful_bytes is none }
-  }
-}
-
-spec fn has_own_factor(section: Section, batches: [Batch], has_storage_counts: Bool) -> Bool {
-  identical(section.factor, factor_of(section.written, section.useful_bytes, has_storage_counts))
-    and have_own_factors(section.lines, section.useful_bytes, has_storage_counts)
-    and match section.batches {
-      some(span) => span.first <= span.last + 1 <= batches.size
-        and is_useful_total(section.useful_bytes, batches[span.first..span.last + 1])
-      none => section.useful_bytes is none
-    }
-}
-
-spec fn have_own_factors(lines: [Line], useful_bytes: Count?, has_storage_counts: Bool) -> Bool {
-  every line in lines {
-    identical(
-      line.factor,
-      factor_of(line.written, useful_bytes, has_storage_counts and line.work is not :outside),
-    )
-  }
-}
-
-// Whether a cell's bytes belong in the line for this work and role.
-spec fn is_for(roles: Roles, cell: Cell, work: Work, role: Text?) -> Bool {
-  is_that_work = match work {
-    :foreground => cell.account is :during(_) and cell.thread is not none
-    :unknown => cell.account is :during(_) and cell.thread is none
-    :cleanup => cell.account is :cleanup(_)
-    :outside => cell.account is :outside
-  }
-
-  is_that_work and role == role_if_any(roles, cell.thread)
-}
-
-spec fn booked_for(ledger: Ledger, work: Work, role: Text?, counter: Counter) -> Int {
-  booked(ledger.cells, cell => is_for(ledger.roles, cell, work, role), counter)
-}
-
-spec fn booked_in(
-  ledger: Ledger,
-  batches: Span?,
-  work: Work,
-  role: Text?,
-  counter: Counter,
-) -> Int {
-  booked(
-    ledger.cells,
-    cell => belongs(ledger.timeline.spells, cell.account, batches)
-      and is_for(ledger.roles, cell, work, role),
-    counter,
-  )
-}
-
-spec fn held_for(entries: [Entry], work: Work, role: Text?, counter: Counter) -> Int {
-  held(entries, entry => entry.work == work and entry.role == role, counter)
-}
-
-spec fn held_in(
-  entries: [Entry],
-  batches: Span?,
-  work: Work,
-  role: Text?,
-  counter: Counter,
-) -> Int {
-  held_for(entries.filter(entry => entry.batches == batches), work, role, counter)
-}
 
 fn role_if_any(roles: Roles, thread: Thread?) -> Text? { roles.role_of((try thread).name) }
 
@@ -404,26 +288,6 @@ fn section_for(group: Group<Span?>, batches: [Batch], has_storage_counts: Bool) 
   }
 }
 
-spec fn has_no_factor(section: Section) -> Bool {
-  section.factor is none and every line in section.lines { line.factor is none }
-}
-
-spec fn have_their_entries(lines: [Line], entries: [Entry]) -> Bool {
-  every line in lines {
-    every counter: Counter {
-      line.written.get(counter) == held_for(entries, line.work, line.role, counter)
-    }
-  }
-}
-
-spec fn has_its_lines(section: Section, entries: [Entry]) -> Bool {
-  every line in section.lines {
-    every counter: Counter {
-      line.written.get(counter) == held_in(entries, section.batches, line.work, line.role, counter)
-    }
-  }
-}
-
 fn by_role(entries: [Entry], useful_bytes: Count?, has_storage_counts: Bool) -> List<Line> {
   claim regroups(entries, result, line => line.written, nothing)
   claim if not has_storage_counts {
@@ -519,68 +383,6 @@ fn by_thread(entries: [Entry], roles: Roles) -> (List<ThreadLine>, Counters) {
 }
 
 data Group<K> { key: K, entries: List<Entry> = [], written: Counters = Counters {} }
-
-spec fn has_its_entries<K: Key + Copy>(
-  each: Group<K>,
-  entries: [Entry],
-  key: fn(Entry) -> K,
-) -> Bool {
-  each.entries == entries.filter(entry => key(entry) == each.key) and every counter: Counter {
-    each.written.get(counter) == held(entries, entry => key(entry) == each.key, counter)
-  }
-}
-
-spec fn has_distinct_keys<K: Key + Copy>(groups: [Group<K>]) -> Bool {
-  every j in 0..groups.size {
-    every i in 0..j { groups[i].key != groups[j].key }
-  }
-}
-
-// The bytes in some of the groups.
-spec fn grouped<K>(groups: [Group<K>], is_wanted: fn(K) -> Bool, counter: Counter) -> Int {
-  groups.sum(each => if is_wanted(each.key) { each.written.get(counter) } else { 0 })
-}
-
-// If each key has the same bytes in the groups as in the entries, then so do several keys.
-proof fn several_keys<K: Key + Copy>(
-  entries: [Entry],
-  key: fn(Entry) -> K,
-  groups: [Group<K>],
-  is_wanted: fn(K) -> Bool,
-  counter: Counter,
-) {
-  require every one: K {
-    grouped(groups, each => each == one, counter)
-      == held(entries, entry => key(entry) == one, counter)
-  }
-
-  claim grouped(groups, is_wanted, counter)
-    == held(entries, entry => is_wanted(key(entry)), counter)
-  decreases entries.size + groups.size
-
-  if entries.size + groups.size > 0 {
-    first = if groups.size > 0 { groups[0].key } else { key(entries[0]) }
-    other_entries = entries.filter(entry => key(entry) != first)
-    other_groups = groups.filter(each => each.key != first)
-    prove every one: K {
-      grouped(other_groups, each => each == one, counter)
-        == if one == first { 0 } else { grouped(groups, each => each == one, counter) }
-    }
-
-    prove every one: K {
-      held(other_entries, entry => key(entry) == one, counter)
-        == if one == first { 0 } else { held(entries, entry => key(entry) == one, counter) }
-    }
-
-    prove grouped(groups, is_wanted, counter)
-      == grouped(other_groups, is_wanted, counter)
-        + if is_wanted(first) { grouped(groups, each => each == first, counter) } else { 0 }
-    prove held(entries, entry => is_wanted(key(entry)), counter)
-      == held(other_entries, entry => is_wanted(key(entry)), counter)
-        + if is_wanted(first) { held(entries, entry => key(entry) == first, counter) } else { 0 }
-    several_keys(other_entries, key, other_groups, is_wanted, counter)
-  }
-}
 
 fn group<K: Key + Copy>(entries: [Entry], key: fn(Entry) -> K) -> List<Group<K>> {
   claim regroups(entries, result, each => each.written, nothing)

@@ -1,0 +1,115 @@
+// The terms and the lemma that carry a proof from the ledger, through entries and groups, to the
+// rows.
+part of report
+
+// Whether the parts and `rest` hold exactly the entries' bytes.
+spec fn regroups<T: Exact>(
+  entries: [Entry],
+  parts: [T],
+  written: fn(T) -> Counters,
+  rest: Counters,
+) -> Bool {
+  parts.sum(part => written(part).write_calls) + rest.write_calls
+      == entries.sum(entry => entry.written.write_calls)
+    and parts.sum(part => written(part).to_storage) + rest.to_storage
+      == entries.sum(entry => entry.written.to_storage)
+    and parts.sum(part => written(part).canceled) + rest.canceled
+      == entries.sum(entry => entry.written.canceled)
+}
+
+// The bytes in some of the entries.
+spec fn held(entries: [Entry], is_wanted: fn(Entry) -> Bool, counter: Counter) -> Int {
+  entries.sum(entry => if is_wanted(entry) { entry.written.get(counter) } else { 0 })
+}
+
+spec fn held_for(entries: [Entry], work: Work, role: Text?, counter: Counter) -> Int {
+  held(entries, entry => entry.work == work and entry.role == role, counter)
+}
+
+spec fn held_in(
+  entries: [Entry],
+  batches: Span?,
+  work: Work,
+  role: Text?,
+  counter: Counter,
+) -> Int {
+  held_for(entries.filter(entry => entry.batches == batches), work, role, counter)
+}
+
+spec fn have_their_entries(lines: [Line], entries: [Entry]) -> Bool {
+  every line in lines {
+    every counter: Counter {
+      line.written.get(counter) == held_for(entries, line.work, line.role, counter)
+    }
+  }
+}
+
+spec fn has_its_lines(section: Section, entries: [Entry]) -> Bool {
+  every line in section.lines {
+    every counter: Counter {
+      line.written.get(counter) == held_in(entries, section.batches, line.work, line.role, counter)
+    }
+  }
+}
+
+spec fn has_its_entries<K: Key + Copy>(
+  each: Group<K>,
+  entries: [Entry],
+  key: fn(Entry) -> K,
+) -> Bool {
+  each.entries == entries.filter(entry => key(entry) == each.key) and every counter: Counter {
+    each.written.get(counter) == held(entries, entry => key(entry) == each.key, counter)
+  }
+}
+
+spec fn has_distinct_keys<K: Key + Copy>(groups: [Group<K>]) -> Bool {
+  every j in 0..groups.size {
+    every i in 0..j { groups[i].key != groups[j].key }
+  }
+}
+
+// The bytes in some of the groups.
+spec fn grouped<K>(groups: [Group<K>], is_wanted: fn(K) -> Bool, counter: Counter) -> Int {
+  groups.sum(each => if is_wanted(each.key) { each.written.get(counter) } else { 0 })
+}
+
+// If each key has the same bytes in the groups as in the entries, then so do several keys.
+proof fn several_keys<K: Key + Copy>(
+  entries: [Entry],
+  key: fn(Entry) -> K,
+  groups: [Group<K>],
+  is_wanted: fn(K) -> Bool,
+  counter: Counter,
+) {
+  require every one: K {
+    grouped(groups, each => each == one, counter)
+      == held(entries, entry => key(entry) == one, counter)
+  }
+
+  claim grouped(groups, is_wanted, counter)
+    == held(entries, entry => is_wanted(key(entry)), counter)
+  decreases entries.size + groups.size
+
+  if entries.size + groups.size > 0 {
+    first = if groups.size > 0 { groups[0].key } else { key(entries[0]) }
+    other_entries = entries.filter(entry => key(entry) != first)
+    other_groups = groups.filter(each => each.key != first)
+    prove every one: K {
+      grouped(other_groups, each => each == one, counter)
+        == if one == first { 0 } else { grouped(groups, each => each == one, counter) }
+    }
+
+    prove every one: K {
+      held(other_entries, entry => key(entry) == one, counter)
+        == if one == first { 0 } else { held(entries, entry => key(entry) == one, counter) }
+    }
+
+    prove grouped(groups, is_wanted, counter)
+      == grouped(other_groups, is_wanted, counter)
+        + if is_wanted(first) { grouped(groups, each => each == first, counter) } else { 0 }
+    prove held(entries, entry => is_wanted(key(entry)), counter)
+      == held(other_entries, entry => is_wanted(key(entry)), counter)
+        + if is_wanted(first) { held(entries, entry => key(entry) == first, counter) } else { 0 }
+    several_keys(other_entries, key, other_groups, is_wanted, counter)
+  }
+}

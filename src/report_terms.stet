@@ -1,0 +1,90 @@
+// The terms in which `build` says what's in a report.
+part of report
+
+// The bytes in some of the threads' rows.
+spec fn listed(lines: [ThreadLine], is_wanted: fn(Thread) -> Bool, counter: Counter) -> Int {
+  lines.sum(line => if is_wanted(line.thread) { line.written.get(counter) } else { 0 })
+}
+
+// Whether an account's bytes belong in the section for these batches. So a batch's own section only
+// has the cleanup of a spell that no other batch is in.
+spec fn belongs(spells: [Span], account: Account, batches: Span?) -> Bool {
+  match account {
+    :outside => batches is none
+    :during(at) => batches is some(span) and span.first == at and span.last == at
+    :cleanup(spell) => batches is some(span) and spells.get(spell) == span
+  }
+}
+
+// Whether each batch has a section, and no two sections are for the same batches.
+spec fn is_complete(sections: [Section], batches: [Batch]) -> Bool {
+  every at in 0..batches.size {
+    any section in sections { belongs([], :during(at), section.batches) }
+  }
+    and every j in 0..sections.size {
+      every i in 0..j { sections[i].batches != sections[j].batches }
+    }
+}
+
+// Whether a cell's bytes belong in the line for this work and role.
+spec fn is_for(roles: Roles, cell: Cell, work: Work, role: Text?) -> Bool {
+  is_that_work = match work {
+    :foreground => cell.account is :during(_) and cell.thread is not none
+    :unknown => cell.account is :during(_) and cell.thread is none
+    :cleanup => cell.account is :cleanup(_)
+    :outside => cell.account is :outside
+  }
+
+  is_that_work and role == role_if_any(roles, cell.thread)
+}
+
+spec fn booked_for(ledger: Ledger, work: Work, role: Text?, counter: Counter) -> Int {
+  booked(ledger.cells, cell => is_for(ledger.roles, cell, work, role), counter)
+}
+
+spec fn booked_in(
+  ledger: Ledger,
+  batches: Span?,
+  work: Work,
+  role: Text?,
+  counter: Counter,
+) -> Int {
+  booked(
+    ledger.cells,
+    cell => belongs(ledger.timeline.spells, cell.account, batches)
+      and is_for(ledger.roles, cell, work, role),
+    counter,
+  )
+}
+
+// It's none if one of the batches never ended.
+spec fn is_useful_total(useful_bytes: Count?, batches: [Batch]) -> Bool {
+  match useful_bytes {
+    some(bytes) => every batch in batches { batch.useful_bytes is not none }
+      and bytes == batches.sum(batch => batch.useful_bytes else 0)
+    none => any batch in batches { batch.useful_bytes is none }
+  }
+}
+
+spec fn has_own_factor(section: Section, batches: [Batch], has_storage_counts: Bool) -> Bool {
+  identical(section.factor, factor_of(section.written, section.useful_bytes, has_storage_counts))
+    and have_own_factors(section.lines, section.useful_bytes, has_storage_counts)
+    and match section.batches {
+      some(span) => span.first <= span.last + 1 <= batches.size
+        and is_useful_total(section.useful_bytes, batches[span.first..span.last + 1])
+      none => section.useful_bytes is none
+    }
+}
+
+spec fn have_own_factors(lines: [Line], useful_bytes: Count?, has_storage_counts: Bool) -> Bool {
+  every line in lines {
+    identical(
+      line.factor,
+      factor_of(line.written, useful_bytes, has_storage_counts and line.work is not :outside),
+    )
+  }
+}
+
+spec fn has_no_factor(section: Section) -> Bool {
+  section.factor is none and every line in section.lines { line.factor is none }
+}
