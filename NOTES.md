@@ -19,7 +19,7 @@ SPEC.md is a brief, so these were decided here.
 - Cleanup that starts after the engine has settled, with no new batch, is shared by every batch so far. A checkpoint at shutdown is one such case.
 - Shared cleanup leaves out the batches that began after its last write.
 - Between batches, if a thread passes less than 4,096 bytes to write calls in one sample and doesn't touch storage, that's outside the batches and counts as quiet. A `--cleanup` thread's writes always count as cleanup.
-- A `--cleanup` thread that reads 4,096 bytes or more in one sample isn't quiet.
+- A `--cleanup` thread that reads 4,096 bytes or more in one sample isn't quiet. If the engine had settled, cleanup counts as starting then, and not at its first write.
 - `settle` always waits for a whole quiet period from when it's sent. Its reply is `ok` even if the wait ran out, and the run goes on.
 - A report is incomplete if the workload fails, breaks the protocol, announces no batch or leaves one open, if a wait runs out, if the engine given by `--pid` exits, or at a signal.
 - A workload that breaks the protocol is stopped, and so is one whose run is interrupted. It gets SIGTERM, and SIGKILL five seconds later. An interrupted run prints its report, and then ends by the same signal.

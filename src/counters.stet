@@ -44,6 +44,8 @@ pub fn Counters.highest(self, other: Counters) -> Counters {
 
 pub fn Counters.is_zero(self) -> Bool { self == Counters {} }
 
+pub fn Counters.touches_storage(self) -> Bool { @to_storage > 0 or @canceled > 0 }
+
 // Lets one claim speak of all three counters.
 pub type Counter = write_calls | to_storage | canceled
 

@@ -1,8 +1,8 @@
 // Books every byte of the process's total under one account and one thread, or the remainder.
 import ./counters { Counter, Counters, adds_up }
-import ./meter { Meter, charged, charged_to_id, has_no_repeats }
+import ./meter { Change, Meter, charged, charged_to_id, has_no_repeats }
 import ./roles { Roles }
-import ./samples { Sample, Thread }
+import ./samples { Reading, Sample, Thread }
 import ./timeline { Account, Timeline }
 
 // With no thread, it holds the remainder.
@@ -73,6 +73,30 @@ spec fn may_grow(
   }
 }
 
+// Whether the engine can't have been quiet since the last sample. Anything that reached storage or
+// was canceled counts, whoever did it and whatever the threads' readings say.
+pub spec fn Ledger.shows_work(self, sample: Sample) -> Bool {
+  sample.after.to_storage > @meter.latest.to_storage
+    or sample.after.canceled > @meter.latest.canceled
+    or (@meter.can_believe(sample) and any reading in sample.threads { @has_worked(reading) })
+}
+
+// So does a page of write calls, and for a cleanup thread, any write call or a page of reads.
+spec fn Ledger.has_worked(self, reading: Reading) -> Bool {
+  write_calls = @meter.rise(reading, :write_calls)
+  bytes_read = reading.usage.bytes_read - @meter.previous(reading).bytes_read
+  write_calls >= 4096
+    or (@roles.is_cleanup(reading.thread.name) and (write_calls > 0 or bytes_read >= 4096))
+}
+
+spec fn is_work(roles: Roles, change: Change) -> Bool {
+  is_cleanup_thread = change.thread is some(thread) and roles.is_cleanup(thread.name)
+  change.written.to_storage > 0
+    or change.written.canceled > 0
+    or change.written.write_calls >= 4096
+    or (is_cleanup_thread and (change.written.write_calls > 0 or change.bytes_read >= 4096))
+}
+
 pub fn Ledger.new(roles: Roles, first: Sample) -> Ledger {
   Ledger { roles, meter: Meter.new(first) }
 }
@@ -98,6 +122,10 @@ pub fn Ledger.record(edit self, sample: Sample, now: Duration) {
   claim every cell: Cell {
     may_grow(@timeline, @roles, cell, amount_in(old @cells, cell), amount_in(@cells, cell))
   }
+
+  // Work starts the quiet period over, and nothing moves it to another time.
+  claim if succeeds and (old self).shows_work(sample) { @timeline.is_busy_at(now) }
+  claim @timeline.last_busy == now or @timeline.last_busy == old @timeline.last_busy
 
   changes = @meter.advance(sample)
   for at, change in changes {
@@ -131,6 +159,9 @@ pub fn Ledger.record(edit self, sample: Sample, now: Duration) {
       may_grow(@timeline, @roles, cell, amount_in(old @cells, cell), amount_in(@cells, cell))
     }
 
+    invariant @timeline.last_busy == now or @timeline.last_busy == old @timeline.last_busy
+    invariant @timeline.is_busy_at(now) or every done in changes[..at] { not is_work(@roles, done) }
+
     is_cleanup_thread = change.thread is some(thread) and @roles.is_cleanup(thread.name)
     if is_cleanup_thread { @timeline.note_cleanup_reads(change.bytes_read, now) }
     if change.written.is_zero() { continue }
@@ -138,6 +169,10 @@ pub fn Ledger.record(edit self, sample: Sample, now: Duration) {
     edit amount = @cells.get_or_insert(Cell { account, thread: change.thread }, Counters {})
     amount = amount.plus(change.written)
   }
+
+  // What was written after its thread was read is only booked at the next sample. But the engine
+  // wasn't quiet in this one.
+  if @meter.latest.minus(@meter.counted).touches_storage() { @timeline.note_work(now) }
 
   for reading in sample.threads { @thread_names.add(reading.thread.name) }
 }

@@ -1,5 +1,6 @@
 import ./helpers { reading, still, stored }
 import ./samples { Usage }
+import ./timeline { Span }
 
 fn ledger_in_batch() -> Ledger {
   var ledger = Ledger.new(Roles { cleanup: ["gc"] }, still(stored(0)))
@@ -38,4 +39,22 @@ test "only a cleanup thread's reading holds up settling" {
   ledger.record(still(stored(0), [reader]), 5s)
   expect ledger.timeline.try_to_settle(5s, 1s) == settles
   expect ledger.cells.is_empty()
+}
+
+test "cleanup that's seen to start before a batch isn't that batch's alone" {
+  var ledger = ledger_in_batch(), reader = reading(2, "gc", stored(0))
+  ledger.timeline.end(1, 0s)
+  expect ledger.timeline.try_to_settle(1s, 1s)
+
+  // It starts by reading, or by a write that comes too late for its thread's reading.
+  reader.usage = Usage { bytes_read: 4096 }
+  ledger.record(
+    each(still(stored(0), [reader]), Sample { ..still(stored(0)), after: stored(10) }),
+    2s,
+  )
+  ledger.timeline.begin("b")
+  reader.usage.written = stored(10)
+  ledger.record(still(stored(10), [reader]), 2.1s)
+  [(:cleanup(spell), some(2), 10)] = ledger.summary() else panic("it's the cleanup thread's")
+  expect ledger.timeline.spells[spell] == Span { first: 0, last: 1 }
 }

@@ -80,6 +80,11 @@ pub fn Meter.advance(edit self, sample: Sample) -> List<Change> {
     }
   }
 
+  // It gets that in one change, which has its reads too.
+  claim if succeeds and (old self).can_believe(sample) {
+    every reading in sample.threads { (old self).is_reported(reading, result) }
+  }
+
   // The next rise is measured from this reading, so no byte is a thread's twice.
   claim if succeeds and has_no_repeats(sample.threads) {
     every reading in sample.threads { @previous(reading) == reading.usage }
@@ -138,6 +143,10 @@ pub fn Meter.advance(edit self, sample: Sample) -> List<Change> {
         shown(was.seen, id, counter) + charged_to_id(changes, id, counter)
           == shown(@seen, id, counter)
       }
+    }
+
+    invariant if was.can_believe(sample) {
+      every each in done { was.is_reported(each, changes) }
     }
 
     key = (reading.thread.id, reading.start_time)
@@ -222,6 +231,15 @@ pub spec fn Meter.rise_of(self, thread: Thread, readings: [Reading], counter: Co
 
 pub spec fn Meter.total_rise(self, readings: [Reading], counter: Counter) -> Int {
   readings.sum(reading => @rise(reading, counter))
+}
+
+pub spec fn Meter.is_reported(self, reading: Reading, changes: [Change]) -> Bool {
+  previous = @previous(reading)
+  reading.usage == previous or any change in changes {
+    change.thread == reading.thread
+      and change.bytes_read == reading.usage.bytes_read - previous.bytes_read
+      and every counter: Counter { change.written.get(counter) == @rise(reading, counter) }
+  }
 }
 
 // No two threads have the same id at once.

@@ -1,3 +1,4 @@
+import ./counters { Counters }
 import ./helpers { reading, still, stored }
 import ./roles { Roles }
 
@@ -41,6 +42,16 @@ test "each write starts the quiet period over" {
     and session.waits_after(2, 3.7s)
   expect not session.waits_after(2, 3.8s)
   expect not session.has_given_up and not session.has_unsettled_batch
+}
+
+test "so does one that lands in the middle of a sample, after its thread was read" {
+  landed = each(stored(4096), Counters { canceled: 4096 })
+  var session = session_in_batch()
+  session.announce(:end(5), 1s)
+  session.announce(:settle, 1s)
+  threads = [reading(2, "gc", stored(0))]
+  session.observe(Sample { before: stored(0), threads, after: landed }, 2s)
+  expect session.is_waiting() and session.has_unsettled_batch
 }
 
 test "quiet from before a request to settle doesn't count" {

@@ -102,7 +102,30 @@ pub fn Timeline.note_activity(edit self, now: Duration) { @last_busy = now }
 
 // A compaction may read for a long time before it writes anything.
 pub fn Timeline.note_cleanup_reads(edit self, bytes: Count, now: Duration) {
-  if bytes >= page_bytes { @last_busy = now }
+  if bytes >= page_bytes { @note_work(now) }
+}
+
+// Notes work that has no bytes to charge yet. If the engine had settled, any batch may have caused
+// it, and a batch that begins before it's over won't have its cleanup to itself.
+pub fn Timeline.note_work(edit self, now: Duration) {
+  claim @is_busy_at(now)
+  claim @spells
+    == if old @is_settled and not @batches.is_empty() {
+      old @spells + [Span { first: 0, last: @batches.size - 1 }]
+    } else {
+      old @spells
+    }
+
+  @last_busy = now
+  if @is_settled and not @batches.is_empty() {
+    @spells.push(Span { first: 0, last: @batches.size - 1 })
+    @is_settled = false
+  }
+}
+
+// Whether the quiet period starts at `now`, and any batches have yet to settle.
+pub spec fn Timeline.is_busy_at(self, now: Duration) -> Bool {
+  @last_busy == now and (@batches.is_empty() or not @is_settled)
 }
 
 // Returns whether the engine has now been quiet for long enough to count as settled.
@@ -143,13 +166,11 @@ pub fn Timeline.charge(
   }
 
   if not is_cleanup_thread and is_chatter(written) and not @is_open { return :outside }
-  @last_busy = now
+  @note_work(now)
   if @batches.is_empty() { return :outside }
   latest = @batches.size - 1
   if @is_open and not is_cleanup_thread { return :during(latest) }
 
-  if @is_settled { @spells.push(Span { first: 0, last: latest }) }
-  @is_settled = false
   @spells[@spells.size - 1].last = latest
   :cleanup(@spells.size - 1)
 }
@@ -159,5 +180,5 @@ const page_bytes = 4096
 // Announcements, progress lines and wake-ups go through write calls too. If they were taken for
 // cleanup, an engine with a heartbeat would never settle.
 fn is_chatter(written: Counters) -> Bool {
-  written.to_storage == 0 and written.canceled == 0 and written.write_calls < page_bytes
+  not written.touches_storage() and written.write_calls < page_bytes
 }
