@@ -21,6 +21,9 @@ pub type Session {
 }
   claim @wait is none or not @ledger.timeline.is_open
   claim every method { @ledger.continues(old @ledger) }
+  claim every method {
+    @patience == old @patience and (@has_given_up or not old @has_given_up)
+  }
 
 pub fn Session.new(take ledger: Ledger, patience: Patience) -> Session {
   Session { ledger, patience }
@@ -35,6 +38,17 @@ pub fn Session.announce(edit self, announcement: Announcement, now: Duration) {
   claim if succeeds and announcement is :settle {
     @is_waiting() and @ledger.timeline.last_busy == now
   }
+
+  // The first batch waits too. No announcement ends a wait, or makes the engine count as settled.
+  claim if succeeds and (old @ledger).timeline.batches.is_empty() { @is_waiting() }
+  claim if succeeds and @wait is some(held) {
+    held.since == now and @ledger.timeline.last_busy == now
+  }
+
+  claim if (old self).is_waiting() { fails }
+  claim if @ledger.timeline.is_settled { old @ledger.timeline.is_settled }
+  claim @ledger.timeline.last_busy == now
+    or @ledger.timeline.last_busy == old @ledger.timeline.last_busy
 
   if @is_waiting() { fail Violation.did_not_wait }
   is_open = @ledger.timeline.is_open
@@ -68,17 +82,34 @@ fn Session.begin(edit self, name: Str) {
   @has_unsettled_batch = true
 }
 
+spec fn Session.is_quiet(self, now: Duration) -> Bool {
+  now - @ledger.timeline.last_busy >= @patience.quiet
+}
+
 pub fn Session.observe(edit self, sample: Sample, now: Duration) {
-  // A wait only ends after a whole quiet period, unless the session owns up to giving up.
-  claim if (old self).is_waiting() and not @is_waiting() {
-    @has_given_up or now - @ledger.timeline.last_busy >= @patience.quiet
+  // A wait ends once there has been a whole quiet period, or its own time has run out, whatever
+  // happened to earlier waits. The session owns up to the second.
+  spec has_run_out = old @wait is some(held) and now - held.since >= (old @patience).limit
+  claim if succeeds {
+    if @is_quiet(now) or has_run_out { @wait is none } else { @wait == old @wait }
   }
 
-  claim if old @has_given_up { @has_given_up }
+  claim if succeeds {
+    @has_given_up == (old @has_given_up or (has_run_out and not @is_quiet(now)))
+  }
 
-  // And it does end.
-  claim if succeeds and old @wait is some(held) and now - held.since >= @patience.limit {
-    not @is_waiting()
+  claim if fails { @wait == old @wait }
+
+  // Nor do the batches count as settled any sooner.
+  claim if @ledger.timeline.is_settled and not old @ledger.timeline.is_settled { @is_quiet(now) }
+  claim if old @has_unsettled_batch and not @has_unsettled_batch { @is_quiet(now) }
+
+  // Work starts that period over, so an engine that's still working is never called settled.
+  claim if succeeds and (old @ledger).shows_work(sample) { @ledger.timeline.last_busy == now }
+  claim @ledger.timeline.last_busy == now
+    or @ledger.timeline.last_busy == old @ledger.timeline.last_busy
+  claim if succeeds and (old @ledger).shows_work(sample) and @patience.quiet > 0s {
+    @wait == old @wait or (has_run_out and @has_given_up)
   }
 
   @ledger.record(sample, now)

@@ -69,6 +69,50 @@ test "a wait for cleanup that never ends is given up" {
   expect not session.waits_after(11, 11s) and session.has_given_up and session.has_unsettled_batch
 }
 
+test "a wait that follows one that was given up still takes a whole quiet period" {
+  var session = session_in_batch()
+  session.announce(:end(5), 1s)
+  session.announce(:settle, 1s)
+  expect not session.waits_after(1, 11s) and session.has_given_up
+  session.announce(:settle, 11s)
+  expect session.waits_after(2, 11.5s) and session.waits_after(2, 12.4s)
+  expect not session.waits_after(2, 12.5s) and session.has_given_up
+}
+
+// Each step takes 0.4s, so the quiet period is three steps, and the limit is five.
+type Step = settle | idle | write | write_mid_sample
+
+test "waits end just when a plain model says" (steps: List<Step>) {
+  var session = Session.new(session_in_batch().ledger, Patience { quiet: 1s, limit: 2s })
+  session.announce(:end(5), 1s)
+  var total: Count = 0
+  var last_read: Count = 0
+  var quiet_steps = 0
+  var waited: Int? = none
+  var has_given_up = false
+  for at, step in steps {
+    now = 1s + 0.4s * (at + 1)
+    if step is :write { total += 1 }
+    before = total
+    if step is :write_mid_sample { total += 1 }
+    threads = [reading(2, "gc", stored(before))]
+    session.observe(Sample { before: stored(before), threads, after: stored(total) }, now)
+
+    quiet_steps = if total > last_read { 0 } else { quiet_steps + 1 }
+    last_read = before
+    if waited is some(count) {
+      waited = if quiet_steps >= 3 or count + 1 == 5 { none } else { count + 1 }
+      if waited is none and quiet_steps < 3 { has_given_up = true }
+    }
+
+    expect session.is_waiting() == (waited is not none) and session.has_given_up == has_given_up
+    if step is :settle and waited is none {
+      session.announce(:settle, now)
+      (waited, quiet_steps) = (0, 0)
+    }
+  }
+}
+
 test "announcements out of turn are refused" {
   var session = session_in_batch()
   expect session.announce(each(:begin("b"), :settle), 1s) fails Violation.batch_is_open
