@@ -53,6 +53,11 @@ fn measure(options: Options) -> Outcome {
 }
 
 fn main() -> u8 {
+  // An incomplete report never ends in success.
+  claim if result == 0 {
+    every measure returned outcome { outcome.problems.is_empty() }
+  }
+
   options = cli.read<Options>("bytes-asked") catch e { return cli.report(e) }
   (outcome, received) = sockets.until_signal(
     [:int, :term, :hup],

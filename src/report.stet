@@ -56,7 +56,11 @@ pub fn Report.batches_that_share(self) -> List<Bool> {
 // A cell of the ledger, with all that it's grouped by.
 data Entry { batches: Span?, work: Work, role: Text?, thread: Thread?, written: Counters }
 
-fn role_if_any(roles: Roles, thread: Thread?) -> Text? { roles.role_of((try thread).name) }
+fn role_if_any(roles: Roles, thread: Thread?) -> Text? {
+  claim (result is none) == (thread is none)
+
+  roles.role_of((try thread).name)
+}
 
 const nothing = Counters {}
 

@@ -46,6 +46,12 @@ type Runner {
 
 // If the task is canceled, this stops the workload, and reports what it has measured so far.
 pub fn measure(command: Command, plan: Plan) -> Outcome {
+  // A run that breaks off is reported as incomplete, and so is one that `conclude` finds to be.
+  claim if succeeds and Runner.run failed _ { not result.problems.is_empty() }
+  claim if succeeds {
+    last conclude returned outcome and outcome.problems == result.problems
+  }
+
   var server: Server? = none, first = total_only(Counters {})
   if plan.server_pid is some(pid) {
     start_time = procfs.start_time(pid) else fail error.other("there's no process {pid}")
@@ -72,17 +78,33 @@ pub fn measure(command: Command, plan: Plan) -> Outcome {
     runner.workload.stop()
   }
 
-  session = runner.session
+  conclude(runner.session, plan, runner.now(), runner.problems, runner.has_seen_children)
+}
+
+fn conclude(
+  session: Session,
+  plan: Plan,
+  now: Duration,
+  take problems: List<Text>,
+  has_seen_children: Bool,
+) -> Outcome {
+  spec timeline = session.ledger.timeline
+  claim result.problems.is_empty()
+    == ((old problems).is_empty()
+      and not session.has_given_up
+      and not timeline.is_open
+      and not timeline.batches.is_empty())
+
   if session.has_given_up {
-    runner.problems.push("cleanup didn't settle within {plan.patience.limit}")
+    problems.push("cleanup didn't settle within {plan.patience.limit}")
   }
 
-  if session.ledger.timeline.is_open { runner.problems.push("the last batch never ended") }
-  if session.ledger.timeline.batches.is_empty() { runner.problems.push("no batch was announced") }
+  if session.ledger.timeline.is_open { problems.push("the last batch never ended") }
+  if session.ledger.timeline.batches.is_empty() { problems.push("no batch was announced") }
   Outcome {
-    report: report.build(session.ledger, runner.now(), plan.file_system_counts),
-    problems: runner.problems,
-    cautions: cautions.find(session, runner.has_seen_children),
+    report: report.build(session.ledger, now, plan.file_system_counts),
+    problems,
+    cautions: cautions.find(session, has_seen_children),
   }
 }
 
@@ -93,6 +115,9 @@ fn Runner.now(self) -> Duration { Clock.monotonic() - @started }
 fn Runner.time_to_next_sample(self) -> Duration { max(@last_sampled + @interval - @now(), 0s) }
 
 fn Runner.run(edit self) {
+  // The workload isn't let go while it's meant to be waiting for cleanup.
+  claim before Workload.reply(_) { last Session.is_waiting returned false }
+
   loop {
     @workload.wait(@time_to_next_sample())
     @stop_if_canceled()

@@ -40,3 +40,8 @@ test "without storage counts, no factor is printed as a number" {
   expect headline == "Factor: unavailable, since the file system supplied no storage counts."
   expect rest.count("unavailable") == 10 and not rest.contains(".")
 }
+
+test "the reasons that it's incomplete come right after the headline, and then the cautions" {
+  lines = render(build(three_batches(), 5s, true), ["one", "two"], ["three"]).lines()
+  expect lines[2..6] == ["Incomplete: one.", "Incomplete: two.", "Caution: three.", ""]
+}
