@@ -1,4 +1,5 @@
 """The pieces of a pretend engine, for the tests' workloads."""
+import atexit
 import ctypes
 import json
 import os
@@ -48,8 +49,22 @@ def counters(path="/proc/self/io"):
     }
 
 
+def hide(is_hidden=True):
+    """Keeps this process's counters from anyone without capabilities, as an exit does from a user."""
+    assert ctypes.CDLL(None).prctl(4, int(not is_hidden), 0, 0, 0) == 0  # PR_SET_DUMPABLE
+
+
+def hide_if_asked():
+    if "HIDE_AT_EXIT" in os.environ:
+        hide()
+
+
 def exit_telling(value):
     """Exits at once, leaving a small value for the test in a way that moves no counter."""
     with socket.socket(socket.AF_UNIX, socket.SOCK_DGRAM) as mailbox:
         mailbox.sendto(json.dumps(value).encode(), "mailbox")
+    hide_if_asked()
     os._exit(0)
+
+
+atexit.register(hide_if_asked)

@@ -1,0 +1,118 @@
+#!/usr/bin/env python3
+"""Runs the program with as little of /proc as an ordinary user sees.
+
+Linux refuses such a user the counters of a process that's exiting. Root is refused them too if it
+has no capabilities and the process has asked to be hidden. So under root, this gives up the
+capabilities of all that it starts, and its workloads hide as they exit. It never changes user.
+"""
+import ctypes
+import os
+import signal
+import subprocess
+import sys
+import tempfile
+import time
+
+from engine import MIB
+from harness import ENVIRONMENT, finish, mailbox, measure, python, run_tests, start, write_calls
+
+HERE = os.path.dirname(os.path.abspath(__file__))
+
+
+def test_the_other_scripts_pass():
+    for name in ("figures.py", "server.py", "signals.py", "run.sh"):
+        environment = dict(ENVIRONMENT, HIDE_AT_EXIT="1")
+        subprocess.run([f"{HERE}/{name}"], cwd=tempfile.mkdtemp(dir="."), env=environment, check=True)
+
+
+def test_the_last_writes_are_unassigned_and_the_total_is_exact():
+    told = mailbox()
+    report = measure("""
+        say("begin a")
+        append("log", 5000)
+        say("end 1")
+        say("settle")
+        final = os.open("/proc/self/io", os.O_RDONLY)
+        hide()
+        append("checkpoint", MIB)
+        time.sleep(0.5)  # A large process is slow to exit.
+        exit_telling(counters(final))
+    """)
+    assert report["process_total"] == told()
+    assert write_calls(report["batches"][0]) == {("foreground", "main"): 5000, ("cleanup", None): MIB}
+
+
+def test_a_workload_that_is_killed_in_a_batch():
+    report = measure("""
+        say("begin a")
+        hide()
+        append("log", 5000)
+        os.kill(os.getpid(), 9)
+    """, exit_code=1)
+    assert report["problems"] == ["the workload was killed by signal 9", "the last batch never ended"]
+    assert write_calls(report["batches"][0]) == {("unknown", None): 5000}
+
+
+def test_an_interruption_while_the_counters_are_hidden():
+    process = start("""
+        say("begin a")
+        hide()
+        os.symlink("now", "ready")
+        time.sleep(60)
+    """)
+    deadline = time.monotonic() + 20
+    while not os.path.islink("ready"):
+        assert time.monotonic() < deadline
+        time.sleep(0.01)
+    time.sleep(0.3)
+    process.send_signal(signal.SIGTERM)
+    assert finish(process, -signal.SIGTERM)["problems"][0] == "the run was interrupted"
+    assert time.monotonic() < deadline
+
+
+def test_a_server_that_may_not_be_read():
+    source = python("hide(); print(flush=True); time.sleep(60)")
+    with subprocess.Popen(source, stdout=subprocess.PIPE, env=ENVIRONMENT) as server:
+        try:
+            server.stdout.readline()
+            process = start("pass", "--pid", str(server.pid))
+            assert process.communicate()[0] == b"" and process.returncode == 2
+        finally:
+            server.kill()
+
+
+def give_up_capabilities():
+    for capability in range(64):
+        ctypes.CDLL(None).prctl(24, capability, 0, 0, 0)  # PR_CAPBSET_DROP
+    ctypes.CDLL(None).prctl(47, 4, 0, 0, 0)  # PR_CAP_AMBIENT_CLEAR_ALL
+
+
+def skip_unless_an_exit_can_be_hidden():
+    probe = subprocess.run(python("""
+        child = os.fork()
+        if child == 0:
+            hide()
+            os._exit(0)
+        os.waitid(os.P_PID, child, os.WEXITED | os.WNOWAIT)
+        try:
+            counters(f"/proc/{child}/io")
+            print("seen")
+        except PermissionError:
+            print("hidden")
+    """), env=ENVIRONMENT, stdout=subprocess.PIPE, check=True)
+    if probe.stdout != b"hidden\n":
+        with open(os.environ["SKIP_FILE"], "w") as file:
+            file.write("an exited process can't be hidden from root here, so run this as another user")
+        sys.exit(0)
+
+
+give_up_capabilities()
+skip_unless_an_exit_can_be_hidden()
+
+# This takes half a minute to be given up on, so it runs beside the tests.
+never_seen_again = start('say("begin a"); hide(); say("end 1")')
+run_tests(globals())
+assert finish(never_seen_again, 1)["problems"] == [
+    "the workload's counters can't be read any more",
+    "the last batch never ended",
+]
