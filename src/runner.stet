@@ -41,6 +41,7 @@ type Runner {
   answered: Size = 0,
   owes_reply: Bool = false,
   has_seen_children: Bool = false,
+  is_reaped: Bool = false,
   problems: List<Text> = [],
 }
 
@@ -130,7 +131,7 @@ fn Runner.run(edit self) {
     if announcement is some(next) {
       @session.announce(next, @now())
       @owes_reply = true
-      if next is :end(_) and not @has_seen_children {
+      if next is :end(_) and not @has_seen_children and not @is_reaped {
         @has_seen_children = procfs.has_children(@server?.pid else @workload.pid)
       }
     }
@@ -156,13 +157,21 @@ fn Runner.sample(edit self) {
     sample =
       server.sample() else fail error.other("the engine exited, so its last writes may be missing")
     @session.observe(sample, @now())
-  } else if procfs.sample(@workload.pid) is some(sample) {
-    @session.observe(sample, @now())
-  } else if not @workload.exits_within(exit_time) {
-    fail error.other("the workload's counters can't be read any more")
+  } else if not @is_reaped {
+    @sample_workload()
   }
 
   @last_sampled = @now()
+}
+
+fn Runner.sample_workload(edit self) {
+  if procfs.sample(@workload.pid) is some(sample) { return @session.observe(sample, @now()) }
+  if not @workload.exits_within(exit_time) {
+    fail error.other("the workload's counters can't be read any more")
+  }
+
+  // Its last writes have to be booked now, before any announcement that it sent as it exited.
+  @reap()
 }
 
 fn Server.sample(self) -> Sample? {
@@ -171,7 +180,13 @@ fn Server.sample(self) -> Sample? {
 }
 
 fn Runner.finish(edit self) {
+  if not @is_reaped { @reap() }
+  if @server is not none { @let_server_settle() }
+}
+
+fn Runner.reap(edit self) {
   (ending, total) = tasks.uncanceled(forever, () => @workload.reap())
+  @is_reaped = true
   match ending {
     :exited(0) => {}
     :exited(code) => @problems.push("the workload exited with code {code}")
@@ -179,7 +194,7 @@ fn Runner.finish(edit self) {
     :gone | :timed_out => panic("the workload has exited, and hasn't been waited for")
   }
 
-  if @server is none { @session.observe(total_only(total), @now()) } else { @let_server_settle() }
+  if @server is none { @session.observe(total_only(total), @now()) }
 }
 
 // A server outlives the workload, so it can be waited for without being asked.

@@ -42,6 +42,20 @@ def test_the_last_writes_are_unassigned_and_the_total_is_exact():
     assert write_calls(report["batches"][0]) == {("foreground", "main"): 5000, ("cleanup", None): MIB}
 
 
+def test_a_batch_keeps_its_writes_if_the_workload_exits_as_it_ends():
+    report = measure("""
+        say("begin a")
+        say("end 1")
+        say("begin b")
+        hide()
+        append("log", 5000)
+        socket.socket(fileno=3).sendall(b"end 1\\n")
+        os._exit(0)
+    """, "--quiet", "1s", "--interval", "2s")
+    assert write_calls(report["batches"][1]) == {("unknown", None): 5000}, report
+    assert report["shared"] == []
+
+
 def test_a_workload_that_is_killed_in_a_batch():
     report = measure("""
         say("begin a")
