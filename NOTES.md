@@ -27,4 +27,5 @@ SPEC.md is a brief, so these were decided here.
 - The factor is also unavailable for a batch with no useful bytes, for one that never ended (and then for the whole run), and if the process sent nothing at all toward storage.
 - A thread that's renamed has a row for each name under which it wrote. One that wrote nothing has no row.
 - Linux shows an exited process's threads only to root. For anyone else, the main thread's writes after the last sample are unassigned, and the total is still exact.
+- While the workload's counters can't be read, its replies are held. If they stay hidden for 30 seconds and it hasn't exited, it's stopped, and the report is incomplete.
 - What the workload prints goes to standard error. It gets the standard input, unless that's a terminal.

@@ -39,7 +39,19 @@ pub fn has_children(pid: Int) -> Bool {
 }
 
 // This includes the threads that have exited, and the children that the process has waited for.
-fn process_total(pid: Int) -> Counters? { parse_io(try read_if_there("/proc/{pid}/io")).written }
+fn process_total(pid: Int) -> Counters? {
+  if total_by_way_of(pid) is some(total) { return total }
+
+  // Only root may read it under the id of a main thread that has exited, even if others go on.
+  for id in thread_ids(pid) {
+    if total_by_way_of(id) is some(total) { return total }
+  }
+
+  none
+}
+
+// Each thread has an unlisted folder at the top of /proc, which holds its whole process's counters.
+fn total_by_way_of(id: Int) -> Counters? { parse_io(try read_if_there("/proc/{id}/io")).written }
 
 // This program may not read its own counters, or the kernel keeps none.
 pub data NoCounters {}

@@ -59,8 +59,14 @@ test "a sample has the process's total and the threads that are still there" {
 
 test "a process that's gone or hidden has no sample" {
   expect sample(39) is none
-  Fs.read.answer_next(:failed(:denied))
+  for _ in 0..4 { Fs.read.answer_next(:failed(:denied)) }  // under its own id and its threads'
   expect sample(40) is none
+}
+
+test "a process whose main thread has exited is read through another thread" {
+  Fs.files["/proc/41/io"] = io_text(900, 8192, 4096).bytes
+  Fs.read.answer_next(:failed(:denied))
+  expect sample(40)?.before == Counters { write_calls: 900, to_storage: 8192, canceled: 4096 }
 }
 
 test "a process has exited once its main thread is a zombie and no other is left" {

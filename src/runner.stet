@@ -28,6 +28,9 @@ pub data Outcome { report: Report, problems: List<Text>, cautions: List<Text> }
 // long an exit may take, since a large process is slow to free its memory.
 const exit_time = 30s
 
+// They can also be hidden for just a moment, as when one of several threads calls exec.
+const retry_time = 10ms
+
 // An engine that was already running. Its start time tells it from a later process with its id.
 data Server { pid: Int, start_time: Int }
 
@@ -165,13 +168,16 @@ fn Runner.sample(edit self) {
 }
 
 fn Runner.sample_workload(edit self) {
-  if procfs.sample(@workload.pid) is some(sample) { return @session.observe(sample, @now()) }
-  if not @workload.exits_within(exit_time) {
-    fail error.other("the workload's counters can't be read any more")
-  }
+  give_up_at = @now() + exit_time
+  loop {
+    if procfs.sample(@workload.pid) is some(sample) { return @session.observe(sample, @now()) }
 
-  // Its last writes have to be booked now, before any announcement that it sent as it exited.
-  @reap()
+    // Its last writes have to be booked now, before any announcement that it sent as it exited.
+    if @workload.exits_within(retry_time) { return @reap() }
+    if tasks.is_canceled() or @now() >= give_up_at {
+      fail error.other("the workload's counters can't be read any more")
+    }
+  }
 }
 
 fn Server.sample(self) -> Sample? {

@@ -67,6 +67,19 @@ def test_a_workload_that_is_killed_in_a_batch():
     assert write_calls(report["batches"][0]) == {("unknown", None): 5000}
 
 
+def test_counters_that_are_only_hidden_for_a_moment():
+    """An ordinary user meets that when one of several threads calls exec."""
+    report = measure("""
+        say("begin a")
+        hide()
+        append("log", 5000)
+        time.sleep(0.5)
+        hide(False)
+        say("end 1")
+    """)
+    assert write_calls(report["batches"][0]) == {("foreground", "main"): 5000}
+
+
 def test_an_interruption_while_the_counters_are_hidden():
     process = start("""
         say("begin a")
