@@ -1,8 +1,8 @@
 // Books every byte of the process's total under one account and one thread, or the remainder.
 import ./counters { Counter, Counters, adds_up }
-import ./meter { Change, Meter, charged, charged_to_id, has_no_repeats }
+import ./meter { Change, Meter, charged, charged_to_id }
 import ./roles { Roles }
-import ./samples { Reading, Sample, Thread }
+import ./samples { Reading, Sample, Thread, has_no_repeats }
 import ./timeline { Account, Timeline }
 
 // With no thread, it holds the remainder.

@@ -1,7 +1,7 @@
 // Turns a series of samples into what each thread wrote between them. The part of the process's
 // total that no thread accounts for is the remainder.
 import ./counters { Count, Counter, Counters }
-import ./samples { Reading, Sample, Thread, Usage }
+import ./samples { Reading, Sample, Thread, Usage, has_no_repeats }
 
 // What a thread did since the last sample. With no thread, it's a part of the remainder.
 pub data Change { thread: Thread?, written: Counters, bytes_read: Count = 0 }
@@ -239,13 +239,6 @@ pub spec fn Meter.is_reported(self, reading: Reading, changes: [Change]) -> Bool
     change.thread == reading.thread
       and change.bytes_read == reading.usage.bytes_read - previous.bytes_read
       and every counter: Counter { change.written.get(counter) == @rise(reading, counter) }
-  }
-}
-
-// No two threads have the same id at once.
-pub spec fn has_no_repeats(readings: [Reading]) -> Bool {
-  every j in 0..readings.size {
-    every i in 0..j { readings[i].thread.id != readings[j].thread.id }
   }
 }
 

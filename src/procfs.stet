@@ -2,7 +2,7 @@
 import io
 import unix
 import ./counters { Count, Counters }
-import ./samples { Reading, Sample, Thread, Usage }
+import ./samples { Reading, Sample, Thread, Usage, has_no_repeats }
 
 pub data Malformed { file: Literal }
 
@@ -13,9 +13,14 @@ pub Malformed is Shown {
 // Returns none if the process has gone, or this user may not see its counters. Linux hides those of
 // a process that's exiting from everyone but root.
 pub fn sample(pid: Int) -> Sample? {
+  claim if succeeds and result is some(found) { has_no_repeats(found.threads) }
+
   before = try process_total(pid)
   var threads = List<Reading>()
-  for id in thread_ids(pid) {
+  ids = thread_ids(pid)
+  for id in ids {
+    invariant has_no_repeats(threads) and every each in threads { not _rest.has(each.thread.id) }
+
     if read_thread(pid, id) is some(reading) { threads.push(reading) }
   }
 
@@ -91,6 +96,8 @@ fn thread_ids(pid: Int) -> Set<Int> {
 }
 
 fn read_thread(pid: Int, id: Int) -> Reading? {
+  claim if succeeds and result is some(reading) { reading.thread.id == id }
+
   usage = parse_io(try read_if_there("/proc/{pid}/task/{id}/io"))
   stat = parse_stat(try read_if_there("/proc/{pid}/task/{id}/stat"))
 

@@ -12,3 +12,10 @@ pub data Reading { thread: Thread, start_time: Int, usage: Usage }
 // The engine keeps running while it's read. So the process's total is read both `before` and
 // `after` its threads, and their true sum is somewhere in between.
 pub data Sample { before: Counters, threads: List<Reading>, after: Counters }
+
+// No two threads have the same id at once.
+pub spec fn has_no_repeats(readings: [Reading]) -> Bool {
+  every j in 0..readings.size {
+    every i in 0..j { readings[i].thread.id != readings[j].thread.id }
+  }
+}
