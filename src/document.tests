@@ -20,3 +20,17 @@ test "a factor that's unavailable is null, and so is the remainder's role" {
   expect text.count(`"factor":null`) == text.count(`"factor"`) and text.count(`"factor"`) == 12
   expect text.contains(`{"work":"unknown","role":null,`)
 }
+
+test "the threads and the whole run have the report's figures" {
+  parsed = json.parse(render(build(three_batches(), 5s, true), []))
+  expect parsed.at("threads").json()
+    == `[{"thread":{"id":1,"name":"main"},"role":"main",`
+      + `"written":{"write_calls":2050,"to_storage":2050,"canceled":0}},`
+      + `{"thread":{"id":2,"name":"gc-1"},"role":"gc",`
+      + `"written":{"write_calls":700,"to_storage":800,"canceled":200}}]`
+  expect parsed.at("unassigned").json() == `{"write_calls":7,"to_storage":7,"canceled":0}`
+  expect parsed.at("measured").json() == `{"write_calls":2707,"to_storage":2807,"canceled":200}`
+  expect parsed.at("process_total").json()
+    == `{"write_calls":2757,"to_storage":2857,"canceled":200}`
+  expect parsed.at("useful_bytes").int() == 1200
+}

@@ -43,8 +43,13 @@ pub data Report {
 
 // For each batch, whether it's one of those that share some cleanup.
 pub fn Report.batches_that_share(self) -> List<Bool> {
+  claim result.size == @batches.size
+  claim every batch, shares in result { shares == is_shared_in(@sections, batch) }
+
   var sharing = List.filled(@batches.size, false)
-  for section in @sections {
+  for done, section in @sections {
+    invariant every batch, shares in sharing { shares == is_shared_in(@sections[..done], batch) }
+
     if section.batches is some(span) and span.first != span.last {
       for at in span.first..=span.last { sharing[at] = true }
     }

@@ -88,3 +88,9 @@ spec fn have_own_factors(lines: [Line], useful_bytes: Count?, has_storage_counts
 spec fn has_no_factor(section: Section) -> Bool {
   section.factor is none and every line in section.lines { line.factor is none }
 }
+
+spec fn is_shared_in(sections: [Section], batch: Int) -> Bool {
+  any section in sections {
+    section.batches is some(span) and span.first < span.last and span.first <= batch <= span.last
+  }
+}
