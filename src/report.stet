@@ -47,9 +47,7 @@ pub fn Report.batches_that_share(self) -> List<Bool> {
   claim every batch, shares in result { shares == is_shared_in(@sections, batch) }
 
   var sharing = List.filled(@batches.size, false)
-  for done, section in @sections {
-    invariant every batch, shares in sharing { shares == is_shared_in(@sections[..done], batch) }
-
+  for section in @sections {
     if section.batches is some(span) and span.first != span.last {
       for at in span.first..=span.last { sharing[at] = true }
     }

@@ -94,16 +94,20 @@ proof fn several_keys<K: Key + Copy>(
     first = if groups.size > 0 { groups[0].key } else { key(entries[0]) }
     other_entries = entries.filter(entry => key(entry) != first)
     other_groups = groups.filter(each => each.key != first)
+
+    // Without one key, the other groups still have their bytes.
     prove every one: K {
       grouped(other_groups, each => each == one, counter)
         == if one == first { 0 } else { grouped(groups, each => each == one, counter) }
     }
 
+    // So do the other entries.
     prove every one: K {
       held(other_entries, entry => key(entry) == one, counter)
         == if one == first { 0 } else { held(entries, entry => key(entry) == one, counter) }
     }
 
+    // And each side has lost just that key's bytes.
     prove grouped(groups, is_wanted, counter)
       == grouped(other_groups, is_wanted, counter)
         + if is_wanted(first) { grouped(groups, each => each == first, counter) } else { 0 }
