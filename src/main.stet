@@ -55,7 +55,7 @@ fn measure(options: Options) -> Outcome {
 fn main() -> u8 {
   // An incomplete report never ends in success.
   claim if result == 0 {
-    every measure returned outcome { outcome.problems.is_empty() }
+    every runner.measure returned outcome { outcome.problems.is_empty() }
   }
 
   options = cli.read<Options>("bytes-asked") catch e { return cli.report(e) }

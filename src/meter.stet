@@ -38,6 +38,12 @@ pub fn Meter.new(first: Sample) -> Meter {
       and every id: Int, counter: Counter { result.rise_since_start(id, counter) == 0 }
   }
 
+  claim if succeeds {
+    every other: Reading {
+      is_among(other, first.threads) or result.previous(other) == Usage {}
+    }
+  }
+
   if not first.after.covers(first.before) { fail WentBackward {} }
   seen = Map.of(first.threads, each => ((each.thread.id, each.start_time), each.usage))
   Meter {
@@ -88,6 +94,11 @@ pub fn Meter.advance(edit self, sample: Sample) -> List<Change> {
   // The next rise is measured from this reading, so no byte is a thread's twice.
   claim if succeeds and has_no_repeats(sample.threads) {
     every reading in sample.threads { @previous(reading) == reading.usage }
+  }
+
+  // That also holds for a thread that this sample missed.
+  claim every other: Reading {
+    is_among(other, sample.threads) or @previous(other) == (old self).previous(other)
   }
 
   // So over many samples, a thread's changes come to its last reading less its first.
@@ -147,6 +158,10 @@ pub fn Meter.advance(edit self, sample: Sample) -> List<Change> {
 
     invariant if was.can_believe(sample) {
       every each in done { was.is_reported(each, changes) }
+    }
+
+    invariant every other: Reading {
+      is_among(other, done) or @previous(other) == was.previous(other)
     }
 
     key = (reading.thread.id, reading.start_time)
@@ -213,6 +228,12 @@ pub spec fn Meter.rise_since_start(self, id: Int, counter: Counter) -> Int {
 
 spec fn shown(seen: Map<(Int, Int), Usage>, id: Int, counter: Counter) -> Int {
   seen.entry_list().sum(each => if each.key.0 == id { each.value.written.get(counter) } else { 0 })
+}
+
+spec fn is_among(reading: Reading, readings: [Reading]) -> Bool {
+  any each in readings {
+    each.thread.id == reading.thread.id and each.start_time == reading.start_time
+  }
 }
 
 // The same thread's last reading. One that's new starts from zero.

@@ -99,6 +99,8 @@ fn conclude(
       and not timeline.is_open
       and not timeline.batches.is_empty())
 
+  claim identical(result.report, report.build(session.ledger, now, plan.file_system_counts))
+
   if session.has_given_up {
     problems.push("cleanup didn't settle within {plan.patience.limit}")
   }

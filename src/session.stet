@@ -39,6 +39,11 @@ pub fn Session.announce(edit self, announcement: Announcement, now: Duration) {
     @is_waiting() and @ledger.timeline.last_busy == now
   }
 
+  claim if succeeds and announcement is :begin(_) { @is_waiting() or @ledger.timeline.is_open }
+  claim if succeeds and announcement is :end(useful_bytes) {
+    not @ledger.timeline.is_open and @ledger.timeline.batches.last()?.useful_bytes == useful_bytes
+  }
+
   // The first batch waits too. No announcement ends a wait, or makes the engine count as settled.
   claim if succeeds and (old @ledger).timeline.batches.is_empty() { @is_waiting() }
   claim if succeeds and @wait is some(held) {
@@ -87,6 +92,10 @@ spec fn Session.is_quiet(self, now: Duration) -> Bool {
 }
 
 pub fn Session.observe(edit self, sample: Sample, now: Duration) {
+  // The ledger gets this very sample.
+  claim before Ledger.record(_, recorded, at) { recorded == sample and at == now }
+  claim Ledger.record called
+
   // A wait ends once there has been a whole quiet period, or its own time has run out, whatever
   // happened to earlier waits. The session owns up to the second.
   spec has_run_out = old @wait is some(held) and now - held.since >= (old @patience).limit
