@@ -112,6 +112,35 @@ def test_a_thread_that_exits_between_samples_is_unassigned():
     assert write_calls(report["batches"][0]) == {("unknown", None): MIB}
 
 
+def test_a_batch_keeps_an_exited_threads_writes_while_cleanup_is_busy():
+    """The cleanup's few writes land in the middle of the sample at `end`, which idle threads slow."""
+    report = measure("""
+        go, done = threading.Semaphore(0), threading.Semaphore(0)
+        def compact():
+            while go.acquire():
+                for _ in range(4):
+                    time.sleep(0.0003)
+                    append("/dev/null", 9000)
+                done.release()
+        for _ in range(50):
+            worker("idle", lambda: None)
+        worker("compact", compact)
+        for _ in range(20):
+            say("begin a")
+            worker("brief", lambda: append("/dev/null", 5000), stays=False).thread.join()
+            time.sleep(0.002)
+            go.release()
+            say("end 1")
+            done.acquire()
+        say("settle")
+    """, "--cleanup", "compact")
+    own = [
+        add([line for line in batch["roles"] if line["work"] != "cleanup"], "write_calls")
+        for batch in report["batches"]
+    ]
+    assert own == [5000] * 20 and report["cautions"] == [], (own, report["cautions"])
+
+
 def test_the_total_is_exact_while_threads_come_and_go():
     told = mailbox()
     report = measure("""
