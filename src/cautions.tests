@@ -1,6 +1,8 @@
+import ./announcements { Announcement }
 import ./helpers { reading, still, stored }
 import ./ledger { Ledger }
 import ./roles { Roles }
+import ./samples { Sample }
 import ./session { Patience }
 
 // One batch, in which and after which both threads write.
@@ -35,4 +37,50 @@ test "a mistyped pattern is pointed out, and so is the thread that it missed" {
     "no thread's name matched `gc`. Linux cuts a name to 15 bytes",
     "`gc` wrote both in and between batches. If it only does cleanup, pass --cleanup",
   ]
+}
+
+// A session whose first batch has just begun.
+fn session_in_batch() -> Session {
+  ledger = Ledger.new(Roles {}, still(stored(0)))
+  var session = Session.new(ledger, Patience { quiet: 1s, limit: 1m })
+  session.announce(:begin("a"), 0s)
+  session.observe(still(stored(0)), 1s)
+  session
+}
+
+fn Session.unassigned(self) -> Int {
+  @ledger.cells
+    .filter_map((cell, written) => if cell.thread is none { written } else { none })
+    .sum(written => written.to_storage)
+}
+
+// What's written around one sample, by threads that exit unseen and by one that stays.
+data Round {
+  exited_before: u8,
+  exited_during: u8,
+  before_its_read: u8,
+  after_its_read: u8,
+  is_announced: Bool,  // a batch begins or ends at this sample
+}
+
+test "exited threads' writes are booked before the next announcement, or pointed out" (
+  rounds: List<Round>,
+) {
+  var session = session_in_batch(), exited = 0, stayed = 0, most_overdue = 0
+  for round in rounds {
+    exited += round.exited_before
+    (due, before) = (exited, stored(exited + stayed))
+    exited += round.exited_during
+    stayed += round.before_its_read
+    threads = [reading(1, "main", stored(stayed))]
+    stayed += round.after_its_read
+    session.observe(Sample { before, threads, after: stored(exited + stayed) }, 1s)
+    if round.is_announced {
+      next: Announcement = if session.ledger.timeline.is_open { :end(1) } else { :begin("a") }
+      session.announce(next, 1s)
+      most_overdue = max(most_overdue, due - session.unassigned())
+    }
+  }
+
+  expect most_overdue == 0 or find(session, false).any(caution => caution.contains("unassigned"))
 }
