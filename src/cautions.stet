@@ -13,6 +13,15 @@ pub fn find(session: Session, has_seen_children: Bool) -> List<Text> {
     cautions.push("the engine had child processes, which only count once it has waited for them")
   }
 
+  overdue = session.overdue.at_most()
+  if not overdue.is_zero() {
+    bytes = max(overdue.write_calls, max(overdue.to_storage, overdue.canceled)).with_commas()
+    cautions.push(
+      "the engine was writing as a batch began or ended, so up to {bytes} unassigned bytes in each"
+        + " counter may belong to an earlier batch or cleanup"
+    )
+  }
+
   for pattern in session.ledger.roles.unmatched(session.ledger.thread_names) {
     cautions.push("no thread's name matched `{pattern}`. Linux cuts a name to 15 bytes")
   }

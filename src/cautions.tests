@@ -83,4 +83,33 @@ test "exited threads' writes are booked before the next announcement, or pointed
   }
 
   expect most_overdue == 0 or find(session, false).any(caution => caution.contains("unassigned"))
+
+  // The caution's figure is high enough, and there's none unless some bytes may be misplaced.
+  stated = session.overdue.at_most().to_storage
+  expect most_overdue
+    <= stated
+    <= session.unassigned() + session.ledger.meter.uncounted().to_storage
+  if rounds.all(round => not round.is_announced) { expect stated == 0 }
+}
+
+test "a write in the middle of an announcement's sample only matters if it hid another" {
+  exited = each(0, 5000)
+  var session = session_in_batch()
+  threads = [reading(1, "main", stored(9000))]
+  total = stored(exited + 9500)
+  session.observe(Sample { before: stored(exited), threads, after: total }, 1s)
+  session.announce(:end(1), 1s)
+  for now in [2s, 3s] {
+    session.observe(still(total, [reading(1, "main", stored(9500))]), now)
+  }
+
+  expect find(session, false)
+    == if exited == 0 {
+      []
+    } else {
+      [
+        "the engine was writing as a batch began or ended, so up to 5,000 unassigned bytes in each"
+          + " counter may belong to an earlier batch or cleanup",
+      ]
+    }
 }

@@ -42,6 +42,15 @@ pub fn Counters.highest(self, other: Counters) -> Counters {
   }
 }
 
+// The lower value of each counter.
+pub fn Counters.lowest(self, other: Counters) -> Counters {
+  Counters {
+    write_calls: min(@write_calls, other.write_calls),
+    to_storage: min(@to_storage, other.to_storage),
+    canceled: min(@canceled, other.canceled),
+  }
+}
+
 pub fn Counters.is_zero(self) -> Bool { self == Counters {} }
 
 pub fn Counters.touches_storage(self) -> Bool { @to_storage > 0 or @canceled > 0 }

@@ -172,7 +172,7 @@ pub fn Ledger.record(edit self, sample: Sample, now: Duration) {
 
   // What was written after its thread was read is only booked at the next sample. But the engine
   // wasn't quiet in this one.
-  if @meter.latest.minus(@meter.counted).touches_storage() { @timeline.note_work(now) }
+  if @meter.uncounted().touches_storage() { @timeline.note_work(now) }
 
   for reading in sample.threads { @thread_names.add(reading.thread.name) }
 }

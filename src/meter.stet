@@ -17,6 +17,7 @@ pub type Meter {
   pub readonly start: Counters,  // the process's total when measuring began
   pub readonly counted: Counters,  // `start`, plus every change that has been returned
   pub readonly latest: Counters,  // the process's total at the end of the last sample
+  pub readonly remainder: Counters = Counters {},  // the changes so far that had no thread
   seen: Map<(Int, Int), Usage>,  // each thread's last reading, by its id and start time
   seen_first: ProofOnly<Map<(Int, Int), Usage>>,  // the same, when measuring began
   pub readonly has_believed_all: ProofOnly<Bool>,  // whether every sample could be believed
@@ -55,6 +56,10 @@ pub fn Meter.new(first: Sample) -> Meter {
     has_believed_all: proof_only(true),
   }
 }
+
+// What the process has written that no change has yet been returned for. There's none unless
+// something was written during the last sample.
+pub fn Meter.uncounted(self) -> Counters { @latest.minus(@counted) }
 
 pub fn Meter.advance(edit self, sample: Sample) -> List<Change> {
   claim fails == not (sample.before.covers(old @latest) and sample.after.covers(sample.before))
@@ -179,7 +184,9 @@ pub fn Meter.advance(edit self, sample: Sample) -> List<Change> {
   @latest = sample.after
   @has_believed_all = proof_only(@has_believed_all and was.can_believe(sample))
   if @counted != counted {
-    changes.push(Change { thread: none, written: @counted.minus(counted) })
+    written = @counted.minus(counted)
+    @remainder = @remainder.plus(written)
+    changes.push(Change { thread: none, written })
   }
 
   changes

@@ -31,6 +31,9 @@ const exit_time = 30s
 // They can also be hidden for just a moment, as when one of several threads calls exec.
 const retry_time = 10ms
 
+// The most samples to add at an announcement. An engine that never pauses is held up for them all.
+const most_extra_samples = 9
+
 // An engine that was already running. Its start time tells it from a later process with its id.
 data Server { pid: Int, start_time: Int }
 
@@ -134,6 +137,7 @@ fn Runner.run(edit self) {
     announcement = @workload.next_announcement()
     if has_exited or announcement is not none or @time_to_next_sample() == 0s { @sample() }
     if announcement is some(next) {
+      if next is not :settle { @sample_until_all_is_counted() }
       @session.announce(next, @now())
       @owes_reply = true
       if next is :end(_) and not @has_seen_children and not @is_reaped {
@@ -167,6 +171,15 @@ fn Runner.sample(edit self) {
   }
 
   @last_sampled = @now()
+}
+
+// A write during a sample can hide what exited threads wrote, which would then be booked on the
+// wrong side of the announcement.
+fn Runner.sample_until_all_is_counted(edit self) {
+  for _ in 0..most_extra_samples {
+    if @session.ledger.meter.uncounted().is_zero() { return }
+    @sample()
+  }
 }
 
 fn Runner.sample_workload(edit self) {

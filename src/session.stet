@@ -2,6 +2,7 @@
 import ./announcements { Announcement, Violation }
 import ./counters { Count }
 import ./ledger { Ledger }
+import ./overdue { Overdue }
 import ./samples { Sample }
 
 // Cleanup has settled after `quiet` with no activity. A wait for that gives up after `limit`.
@@ -15,6 +16,7 @@ pub type Session {
   pub readonly ledger: Ledger,
   pub readonly has_given_up: Bool = false,         // on some wait for cleanup to settle
   pub readonly has_unsettled_batch: Bool = false,  // the engine hasn't settled since the last batch
+  pub readonly overdue: Overdue = Overdue.new(),
   patience: Patience,
   wait: Wait? = none,
   useful_total: Count = 0,
@@ -67,6 +69,7 @@ pub fn Session.announce(edit self, announcement: Announcement, now: Duration) {
     :end(useful_bytes) => {
       @useful_total = @useful_total.checked_add(useful_bytes) else fail Violation.bad_count
       @ledger.timeline.end(useful_bytes, now)
+      @overdue.note_boundary(@ledger.meter)
     }
   }
 }
@@ -84,6 +87,7 @@ fn Session.begin(edit self, name: Str) {
   require @wait is none
 
   @ledger.timeline.begin(name)
+  @overdue.note_boundary(@ledger.meter)
   @has_unsettled_batch = true
 }
 
@@ -122,6 +126,7 @@ pub fn Session.observe(edit self, sample: Sample, now: Duration) {
   }
 
   @ledger.record(sample, now)
+  @overdue.note_sample(@ledger.meter)
   is_settled = @ledger.timeline.try_to_settle(now, @patience.quiet)
   if is_settled { @has_unsettled_batch = false }
 
