@@ -1,6 +1,9 @@
 #!/usr/bin/env python3
 """Runs engines with child processes, whose writes Linux only counts once they've been waited for."""
-from harness import measure, run_tests
+import itertools
+import subprocess
+
+from harness import ENVIRONMENT, measure, python, run_tests
 
 CAUTION = "the engine had child processes, which only count once it has waited for them"
 
@@ -19,6 +22,49 @@ def test_cleanup_in_a_child_that_starts_after_the_batch():
         say("end 1")
         say("settle")
     """)
+    assert report["cautions"] == [CAUTION], report
+
+
+def test_every_child_that_may_be_misplaced_is_pointed_out():
+    """Only one that's started and waited for between two announcements is sure of its place."""
+    lines = ["begin a", "end 1", "settle", "begin b", "end 1", "settle"]
+    for started, waited in itertools.combinations_with_replacement(range(len(lines) + 1), 2):
+        report = measure(f"""
+            for at, line in enumerate({lines} + [None]):
+                if at == {started} and os.fork() == 0:
+                    append("/dev/null", 100)
+                    os._exit(0)
+                if at == {waited}:
+                    os.wait()
+                if line:
+                    say(line)
+        """, "--quiet", "10ms", "--interval", "10ms")
+        assert report["cautions"] == ([] if started == waited else [CAUTION]), (started, waited)
+        assert report["unassigned"]["write_calls"] == 100
+
+
+def test_a_server_that_forks_after_the_last_announcement():
+    source = python("""
+        print(flush=True)
+        while not os.path.exists("done"):
+            time.sleep(0.01)
+        if os.fork() == 0:
+            os._exit(0)
+        open("forked", "w")
+        time.sleep(60)
+    """)
+    with subprocess.Popen(source, stdout=subprocess.PIPE, env=ENVIRONMENT) as server:
+        try:
+            server.stdout.readline()
+            report = measure("""
+                say("begin a")
+                say("end 1")
+                open("done", "w")
+                while not os.path.exists("forked"):
+                    time.sleep(0.01)
+            """, "--pid", str(server.pid))
+        finally:
+            server.kill()
     assert report["cautions"] == [CAUTION], report
 
 
