@@ -140,12 +140,10 @@ fn Runner.run(edit self) {
       if next is not :settle { @sample_until_all_is_counted() }
       @session.announce(next, @now())
       @owes_reply = true
-      if next is :end(_) and not @has_seen_children and not @is_reaped {
-        @has_seen_children = procfs.has_children(@server?.pid else @workload.pid)
-      }
     }
 
     if @owes_reply and not @session.is_waiting() {
+      @look_for_children()
       @workload.reply()
       @owes_reply = false
       @answered += 1
@@ -153,6 +151,13 @@ fn Runner.run(edit self) {
 
     if has_exited { return @finish() }
   }
+}
+
+// A child's writes only count once it has been waited for. So if one is there when a batch begins
+// or ends, or when a wait for cleanup does, they'll be booked late or not at all.
+fn Runner.look_for_children(edit self) {
+  if @has_seen_children or (@server is none and @is_reaped) { return }
+  @has_seen_children = procfs.has_children(@server?.pid else @workload.pid)
 }
 
 fn Runner.stop_if_canceled(edit self) {
@@ -228,4 +233,6 @@ fn Runner.let_server_settle(edit self) {
     @stop_if_canceled()
     @sample()
   }
+
+  @look_for_children()
 }
