@@ -30,6 +30,14 @@ test "there's nothing to point out once a well-described run has settled" {
   expect find(session, false) == []
 }
 
+test "a run that ends in cleanup that started late is pointed out" {
+  var session = session_with(["gc*"])
+  session.both_wrote(20, 4s)
+  session.both_wrote(30, 5s)
+  expect find(session, false)
+    == ["the run ended before cleanup was seen to settle. Announce `settle` before exiting"]
+}
+
 test "a mistyped pattern is pointed out, and so is the thread that it missed" {
   var session = session_with(["gc"])
   session.both_wrote(20, 4s)
