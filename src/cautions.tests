@@ -38,6 +38,35 @@ test "a run that ends in cleanup that started late is pointed out" {
     == ["the run ended before cleanup was seen to settle. Announce `settle` before exiting"]
 }
 
+// Each step takes 0.4s, so the quiet period is three steps.
+type Step = begin_or_end | settle | idle | write
+
+test "a run is said to end early just when a plain model says" (steps: List<Step>) {
+  var session = session_in_batch(), written = 0, is_open = true, is_waiting = false
+  var quiet_steps = 0, is_working = true, has_waited = false
+  for at, step in steps {
+    now = 1s + 0.4s * (at + 1)
+    if step is :write { (written, is_working) = (written + 1, true) }
+    session.observe(still(stored(written), [reading(1, "main", stored(written))]), now)
+    quiet_steps = if step is :write or is_open { 0 } else { quiet_steps + 1 }
+    if quiet_steps >= 3 {
+      (is_working, has_waited, is_waiting) = (false, has_waited or is_waiting, false)
+    }
+
+    if step is :begin_or_end and not is_waiting {
+      session.announce(if is_open { :end(1) } else { :begin("a") }, now)
+      (is_open, is_working, has_waited) = (not is_open, true, false)
+    } else if step is :settle and not is_waiting and not is_open {
+      session.announce(:settle, now)
+      (is_waiting, quiet_steps, has_waited) = (true, 0, false)
+    }
+
+    // What follows the answer to a last `settle` is the engine's shutdown.
+    expect find(session, false).any(caution => caution.starts_with("the run ended before"))
+      == (is_working and not has_waited)
+  }
+}
+
 test "a mistyped pattern is pointed out, and so is the thread that it missed" {
   var session = session_with(["gc"])
   session.both_wrote(20, 4s)
@@ -50,7 +79,7 @@ test "a mistyped pattern is pointed out, and so is the thread that it missed" {
 // A session whose first batch has just begun.
 fn session_in_batch() -> Session {
   ledger = Ledger.new(Roles {}, still(stored(0)))
-  var session = Session.new(ledger, Patience { quiet: 1s, limit: 1m })
+  var session = Session.new(ledger, Patience { quiet: 1s, limit: forever })
   session.announce(:begin("a"), 0s)
   session.observe(still(stored(0)), 1s)
   session
