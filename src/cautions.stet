@@ -3,7 +3,7 @@ import ./session { Session }
 
 pub fn find(session: Session, has_seen_children: Bool) -> List<Text> {
   var cautions = List<Text>()
-  if session.has_unsettled_batch {
+  if session.owes_a_wait() {
     cautions.push(
       "the run ended before cleanup was seen to settle. Announce `settle` before exiting"
     )

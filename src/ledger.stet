@@ -127,6 +127,9 @@ pub fn Ledger.record(edit self, sample: Sample, now: Duration) {
   claim if succeeds and (old self).shows_work(sample) { @timeline.is_busy_at(now) }
   claim @timeline.last_busy == now or @timeline.last_busy == old @timeline.last_busy
 
+  // A sample can't make the engine count as settled.
+  claim if @timeline.is_settled { old @timeline.is_settled }
+
   changes = @meter.advance(sample)
   for at, change in changes {
     invariant @cells.values().sum(cell => cell.write_calls)
@@ -160,6 +163,7 @@ pub fn Ledger.record(edit self, sample: Sample, now: Duration) {
     }
 
     invariant @timeline.last_busy == now or @timeline.last_busy == old @timeline.last_busy
+    invariant if @timeline.is_settled { old @timeline.is_settled }
     invariant @timeline.is_busy_at(now) or every done in changes[..at] { not is_work(@roles, done) }
 
     is_cleanup_thread = change.thread is some(thread) and @roles.is_cleanup(thread.name)

@@ -14,11 +14,11 @@ data Wait { since: Duration, first_batch: Text? = none }
 
 pub type Session {
   pub readonly ledger: Ledger,
-  pub readonly has_given_up: Bool = false,         // on some wait for cleanup to settle
-  pub readonly has_unsettled_batch: Bool = false,  // the engine hasn't settled since the last batch
+  pub readonly has_given_up: Bool = false,  // on some wait for cleanup to settle
   pub readonly overdue: Overdue = Overdue.new(),
   patience: Patience,
   wait: Wait? = none,
+  has_waited: Bool = false,  // the last announcement was `settle`, and the engine then did
   useful_total: Count = 0,
 }
   claim @wait is none or not @ledger.timeline.is_open
@@ -32,6 +32,10 @@ pub fn Session.new(take ledger: Ledger, patience: Patience) -> Session {
 }
 
 pub fn Session.is_waiting(self) -> Bool { @wait is not none }
+
+// Whether the run would cut cleanup short by ending now. Work that follows a successful wait
+// doesn't count, since it's taken for the engine's shutdown.
+pub fn Session.owes_a_wait(self) -> Bool { not @ledger.timeline.is_settled and not @has_waited }
 
 // Call this just after `observe`, so that all earlier writes are booked on the right side of the
 // announcement. The reply is due as soon as the session isn't waiting.
@@ -81,6 +85,7 @@ fn Session.start_waiting(edit self, wait: Wait) {
 
   @ledger.timeline.note_activity(wait.since)
   @wait = wait
+  @has_waited = false
 }
 
 fn Session.begin(edit self, name: Str) {
@@ -88,7 +93,7 @@ fn Session.begin(edit self, name: Str) {
 
   @ledger.timeline.begin(name)
   @overdue.note_boundary(@ledger.meter)
-  @has_unsettled_batch = true
+  @has_waited = false
 }
 
 spec fn Session.is_quiet(self, now: Duration) -> Bool {
@@ -115,7 +120,7 @@ pub fn Session.observe(edit self, sample: Sample, now: Duration) {
 
   // Nor do the batches count as settled any sooner.
   claim if @ledger.timeline.is_settled and not old @ledger.timeline.is_settled { @is_quiet(now) }
-  claim if old @has_unsettled_batch and not @has_unsettled_batch { @is_quiet(now) }
+  claim if (old self).owes_a_wait() and not @owes_a_wait() { @is_quiet(now) }
 
   // Work starts that period over, so an engine that's still working is never called settled.
   claim if succeeds and (old @ledger).shows_work(sample) { @ledger.timeline.last_busy == now }
@@ -128,8 +133,6 @@ pub fn Session.observe(edit self, sample: Sample, now: Duration) {
   @ledger.record(sample, now)
   @overdue.note_sample(@ledger.meter)
   is_settled = @ledger.timeline.try_to_settle(now, @patience.quiet)
-  if is_settled { @has_unsettled_batch = false }
-
   wait = @wait else return
   if not is_settled {
     if now - wait.since < @patience.limit { return }
@@ -137,5 +140,6 @@ pub fn Session.observe(edit self, sample: Sample, now: Duration) {
   }
 
   @wait = none
+  @has_waited = is_settled
   if wait.first_batch is some(name) { @begin(name) }
 }

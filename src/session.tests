@@ -30,7 +30,7 @@ test "only the first batch waits for the engine to settle" {
   expect session.ledger.cells.all((cell, _) => cell.account is :outside)
   session.announce(:end(5), 2s)
   session.announce(:begin("b"), 2s)
-  expect not session.is_waiting() and session.has_unsettled_batch
+  expect not session.is_waiting() and session.owes_a_wait()
 }
 
 test "each write starts the quiet period over" {
@@ -41,7 +41,7 @@ test "each write starts the quiet period over" {
     and session.waits_after(2, 2.8s)
     and session.waits_after(2, 3.7s)
   expect not session.waits_after(2, 3.8s)
-  expect not session.has_given_up and not session.has_unsettled_batch
+  expect not session.has_given_up and not session.owes_a_wait()
 }
 
 test "so does one that lands in the middle of a sample, after its thread was read" {
@@ -51,7 +51,7 @@ test "so does one that lands in the middle of a sample, after its thread was rea
   session.announce(:settle, 1s)
   threads = [reading(2, "gc", stored(0))]
   session.observe(Sample { before: stored(0), threads, after: landed }, 2s)
-  expect session.is_waiting() and session.has_unsettled_batch
+  expect session.is_waiting() and session.owes_a_wait()
 }
 
 test "quiet from before a request to settle doesn't count" {
@@ -66,7 +66,7 @@ test "a wait for cleanup that never ends is given up" {
   session.announce(:end(5), 1s)
   session.announce(:settle, 1s)
   for second in 2..11 { expect session.waits_after(second, 1s * second) }
-  expect not session.waits_after(11, 11s) and session.has_given_up and session.has_unsettled_batch
+  expect not session.waits_after(11, 11s) and session.has_given_up and session.owes_a_wait()
 }
 
 test "a wait that follows one that was given up still takes a whole quiet period" {
