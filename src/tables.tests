@@ -1,5 +1,7 @@
-import ./helpers { three_batches }
+import ./helpers { still, stored, three_batches }
+import ./ledger { Ledger }
 import ./report { build }
+import ./roles { Roles }
 
 test "the whole report" {
   expect render(build(three_batches(), 5s, true)) == """
@@ -39,6 +41,14 @@ test "without storage counts, no factor is printed as a number" {
     render(build(three_batches(), 5s, false)).cut('\n') else panic("one line")
   expect headline == "Factor: unavailable, since the file system supplied no storage counts."
   expect rest.count("unavailable") == 10 and not rest.contains(".")
+}
+
+test "a file system that does supply counts isn't blamed for batches that stored nothing" {
+  var ledger = Ledger.new(Roles {}, still(stored(0)))
+  ledger.timeline.begin("a")
+  ledger.timeline.end(1, 0s)
+  expect render(build(ledger, 0s, true)).lines()[0]
+    == "Factor: unavailable, since nothing was counted toward storage for any batch."
 }
 
 test "the reasons that it's incomplete come right after the headline, and then the cautions" {

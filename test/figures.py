@@ -178,5 +178,18 @@ def test_a_file_system_without_storage_counts():
     assert report["factor"] is None and report["batches"][0]["factor"] is None
 
 
+def test_files_that_are_linked_to_such_a_file_system():
+    with tempfile.TemporaryDirectory(dir="/dev/shm") as elsewhere:
+        os.symlink(elsewhere, "tables")
+        report = measure("""
+            append("a log of the startup", 100)
+            say("begin a")
+            append("tables/table", MIB)
+            say("end 1000")
+        """)
+    assert report["measured"]["write_calls"] == MIB and report["outside"]["to_storage"] > 0
+    assert report["factor"] is None and report["batches"][0]["factor"] is None, report["factor"]
+
+
 skip_without_storage_counts()
 run_tests(globals())
