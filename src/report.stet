@@ -79,6 +79,9 @@ pub fn build(take ledger: Ledger, now: Duration, file_system_counts: Bool) -> Re
       and every section in result.sections { has_no_factor(section) }
   }
 
+  // The run's factor never rests on no counted bytes at all, whatever was written outside it.
+  claim if result.factor is not none { result.measured.to_storage > 0 }
+
   // Each thread is shown with the bytes that were booked to it, and no others.
   claim every thread: Thread, counter: Counter {
     listed(result.threads, each => each == thread, counter)
