@@ -26,7 +26,7 @@ SPEC.md is a brief, so these were decided here.
 - A complete report has a caution if the workload exited before cleanup settled, the engine had child processes when a batch began or ended or a wait ended, a pattern matched no thread, or a thread looks like cleanup but isn't marked so.
 - Work that starts after a last `settle` has been answered is taken for the engine's shutdown. It's counted, and gets no caution.
 - A thread that writes during a sample can hide unassigned bytes until a later one. So `begin` and `end` take up to ten samples, until one accounts for every byte. If none does and unassigned bytes then turn up, a caution says how many may have been booked late.
-- The factor is also unavailable for a batch with no useful bytes, for one that never ended (and then for the whole run), and if the process sent nothing at all toward storage.
+- The factor is also unavailable for a batch with no useful bytes, for one that never ended (and then for the whole run), and if nothing was counted toward storage for any batch or its cleanup.
 - A thread that's renamed has a row for each name under which it wrote. One that wrote nothing has no row.
 - Linux shows an exited process's threads only to root. For anyone else, the main thread's writes after the last sample are unassigned, and the total is still exact.
 - While the workload's counters can't be read, its replies are held. If they stay hidden for 30 seconds and it hasn't exited, it's stopped, and the report is incomplete.

@@ -29,7 +29,8 @@ pub data Section {
 pub data ThreadLine { thread: Thread, role: Text, written: Counters }
 
 pub data Report {
-  has_storage_counts: Bool,
+  file_system_counts: Bool,  // the data's file system supplies storage counts
+  has_storage_counts: Bool,  // and it supplied some for the batches or their cleanup
   batches: List<Batch>,
   useful_bytes: Count?,  // none if a batch never ended
   measured: Counters,    // the batches and their cleanup
@@ -73,14 +74,13 @@ pub fn build(take ledger: Ledger, now: Duration, file_system_counts: Bool) -> Re
   claim adds_up_with(result.unassigned, result.threads, line => line.written, result.process_total)
   claim adds_up(result.sections, section => section.written, result.process_total)
   claim adds_up(result.roles, line => line.written, result.process_total)
-  claim if not file_system_counts or result.process_total.to_storage == 0 {
+
+  // No factor is made up from a lack of counts, whatever was written outside the batches.
+  claim if not file_system_counts or result.measured.to_storage == 0 {
     result.factor is none
       and every line in result.roles { line.factor is none }
       and every section in result.sections { has_no_factor(section) }
   }
-
-  // The run's factor never rests on no counted bytes at all, whatever was written outside it.
-  claim if result.factor is not none { result.measured.to_storage > 0 }
 
   // Each thread is shown with the bytes that were booked to it, and no others.
   claim every thread: Thread, counter: Counter {
@@ -129,7 +129,7 @@ pub fn build(take ledger: Ledger, now: Duration, file_system_counts: Bool) -> Re
 
   // A factor is worked out from its own section's bytes and batches, so shared cleanup is in no
   // batch's. The whole run's has everything but what's outside the batches.
-  claim result.has_storage_counts == (file_system_counts and result.process_total.to_storage > 0)
+  claim result.has_storage_counts == (file_system_counts and result.measured.to_storage > 0)
   claim every section in result.sections {
     has_own_factor(section, result.batches, result.has_storage_counts)
   }
@@ -149,13 +149,14 @@ pub fn build(take ledger: Ledger, now: Duration, file_system_counts: Bool) -> Re
   process_total = closed.process_total()
   batches = closed.timeline.batches
   entries = entries_of(closed)
-
-  // If nothing at all was counted, the engine's files are somewhere that doesn't count.
-  has_storage_counts = file_system_counts and process_total.to_storage > 0
   useful_bytes = useful_total(batches)
   measured = measured_total(entries)
   (threads, unassigned) = by_thread(entries, closed.roles)
+
+  // If nothing was counted for any batch, the engine's files may be somewhere that doesn't count.
+  has_storage_counts = file_system_counts and measured.to_storage > 0
   Report {
+    file_system_counts,
     has_storage_counts,
     batches,
     useful_bytes,

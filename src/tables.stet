@@ -34,7 +34,8 @@ fn headline(report: Report) -> Text {
 
 fn why_unavailable(report: Report) -> Str {
   if report.batches.is_empty() { return "no batch was announced" }
-  if not report.has_storage_counts { return "the file system supplied no storage counts" }
+  if not report.file_system_counts { return "the file system supplied no storage counts" }
+  if not report.has_storage_counts { return "nothing was counted toward storage for any batch" }
   if report.useful_bytes is none { "a batch never ended" } else { "there were no useful bytes" }
 }
 
