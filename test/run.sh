@@ -59,6 +59,11 @@ expect_text out "announcement 2 was refused: the workload didn't wait for the re
 expect_exit 1 'say begin a; printf "end 1" >&3'
 expect_text out "it doesn't end in a newline"
 
+# It has time to shut down, even under a shell that exits at once, and what it prints isn't lost.
+engine='trap "sleep 0.3; echo shut down; exit" TERM; echo bad >&3; while :; do sleep 0.1; done'
+expect_exit 1 "($engine); true"
+expect_text err 'shut down'
+
 code=0
 "$PROGRAM" --data . ./missing > out 2> err || code=$?
 [ "$code" = 2 ]
