@@ -1,0 +1,77 @@
+#!/usr/bin/env python3
+"""Stops workloads of each shape, for each reason. All get the same time to shut down, and no more."""
+import itertools
+import os
+import signal
+import subprocess
+import tempfile
+import time
+
+from harness import ENVIRONMENT, python, run_tests
+
+WRAPPERS = {
+    "none": [],
+    "a shell": ["sh", "-c", '"$@"; true', "sh"],
+    "a shell that redirects": ["sh", "-c", '"$@" >> printed 2>&1; true', "sh"],
+}
+
+
+def stop(wrapper, reason, shutdown):
+    """Returns all that the workload printed, once it's known to have gone."""
+    os.chdir(tempfile.mkdtemp(dir="."))
+    workload = WRAPPERS[wrapper] + python(f"""
+        import signal
+        signal.pthread_sigmask(signal.SIG_BLOCK, [signal.SIGTERM])
+        say("begin a")
+        os.symlink(str(os.getpid()), "pid")
+        if {reason == "a bad line"}:
+            os.write(3, b"bad\\n")
+        else:
+            os.kill(os.getsid(0), signal.SIGTERM)  # The program leads the session.
+        signal.sigwait([signal.SIGTERM])
+        {shutdown}
+    """)
+    with open("printed", "ab") as printed:
+        run = subprocess.run(
+            [os.environ["PROGRAM"], "--data", ".", "--quiet", "10ms", *workload],
+            stdout=subprocess.PIPE, stderr=printed, env=ENVIRONMENT, start_new_session=True, timeout=25,
+        )
+    assert run.returncode == (1 if reason == "a bad line" else -signal.SIGTERM)
+    assert b"Incomplete" in run.stdout
+    deadline = time.monotonic() + 10
+    while is_running(os.readlink("pid")):
+        assert time.monotonic() < deadline
+        time.sleep(0.01)
+    with open("printed", "rb") as printed:
+        return printed.read()
+
+
+def is_running(pid):
+    try:
+        with open(f"/proc/{pid}/stat") as stat:
+            return stat.read().rpartition(")")[2].split()[0] != "Z"
+    except (FileNotFoundError, ProcessLookupError):
+        return False
+
+
+def test_a_shutdown_finishes_and_all_that_it_prints_is_passed_on():
+    for case in itertools.product(WRAPPERS, ["a bad line", "a signal"], [10, 300_000]):
+        wrapper, reason, size = case
+        printed = stop(wrapper, reason, f"time.sleep(0.2); print('x' * {size})")
+        assert printed == b"x" * size + b"\n", (case, len(printed))
+
+
+def test_one_that_goes_on_is_killed_after_five_seconds():
+    for wrapper in ["none", "a shell"]:
+        started = time.monotonic()
+        stop(wrapper, "a signal", "time.sleep(60)")
+        assert time.monotonic() - started >= 5, wrapper
+
+
+def test_a_suspended_workload_shuts_down_too():
+    script = 'trap "echo shut down; exit" TERM; (sleep 0.2; echo bad >&3) & kill -STOP $$; sleep 60'
+    run = subprocess.run([os.environ["PROGRAM"], "--data", ".", "sh", "-c", script], capture_output=True)
+    assert run.returncode == 1 and run.stderr == b"shut down\n", run.stderr
+
+
+run_tests(globals())
