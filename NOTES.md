@@ -22,7 +22,7 @@ SPEC.md is a brief, so these were decided here.
 - A `--cleanup` thread that reads 4,096 bytes or more in one sample isn't quiet. If the engine had settled, cleanup counts as starting then, and not at its first write.
 - `settle` always waits for a whole quiet period from when it's sent. Its reply is `ok` even if the wait ran out, and the run goes on.
 - A report is incomplete if the workload fails, breaks the protocol, announces no batch or leaves one open, if a wait runs out, if the engine given by `--pid` exits, or at a signal.
-- A workload that breaks the protocol is stopped, and so is one whose run is interrupted. It gets SIGTERM, and SIGKILL five seconds later. An interrupted run prints its report, and then ends by the same signal.
+- A workload that breaks the protocol is stopped, and so is one whose run is interrupted. Its process group gets SIGTERM, and what's left of it SIGKILL five seconds later. An interrupted run prints its report, and then ends by the same signal.
 - A complete report has a caution if the workload exited before cleanup settled, the engine had child processes when a batch began or ended or a wait ended, a pattern matched no thread, or a thread looks like cleanup but isn't marked so.
 - Work that starts after a last `settle` has been answered is taken for the engine's shutdown. It's counted, and gets no caution.
 - A thread that writes during a sample can hide unassigned bytes until a later one. So `begin` and `end` take up to ten samples, until one accounts for every byte. If none does and unassigned bytes then turn up, a caution says how many may have been booked late.

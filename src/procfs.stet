@@ -30,7 +30,18 @@ pub fn sample(pid: Int) -> Sample? {
 // Returns none if the process has exited, even if its parent has yet to wait for it.
 pub fn start_time(pid: Int) -> Int? {
   stat = parse_stat(try read_if_there("/proc/{pid}/stat"))
-  if stat.is_zombie and stat.thread_count <= 1 { none } else { stat.start_time }
+  if stat.has_exited() { none } else { stat.start_time }
+}
+
+// Whether any process of this process group has yet to exit.
+pub fn is_group_running(group: Int) -> Bool {
+  for name in io.list_names("/proc") {
+    pid = name.to_int() else continue
+    stat = parse_stat(read_if_there("/proc/{pid}/stat") else continue)
+    if stat.group == group and not stat.has_exited() { return true }
+  }
+
+  false
 }
 
 pub fn has_children(pid: Int) -> Bool {
@@ -139,7 +150,9 @@ fn io_field(contents: [u8], wanted: Str) -> Count {
   fail Malformed { file: "io" }
 }
 
-data Stat { name: Text, is_zombie: Bool, thread_count: Int, start_time: Int }
+data Stat { name: Text, is_zombie: Bool, group: Int, thread_count: Int, start_time: Int }
+
+fn Stat.has_exited(self) -> Bool { @is_zombie and @thread_count <= 1 }
 
 // The line is "ID (NAME) STATE ...", and a name may have any bytes, even parentheses.
 fn parse_stat(contents: [u8]) -> Stat {
@@ -151,6 +164,7 @@ fn parse_stat(contents: [u8]) -> Stat {
   Stat {
     name: name.utf8_lossy(),
     is_zombie: fields[0] == "Z".bytes,
+    group: fields[2].to_int() else fail malformed,
     thread_count: fields[17].to_int() else fail malformed,
     start_time: fields[19].to_int() else fail malformed,
   }

@@ -44,7 +44,7 @@ test "a counter that's missing or damaged isn't taken for zero" {
 
 test "a thread may have any name" (name: Text) {
   expect parse_stat(stat_text(name))
-    == Stat { name, is_zombie: false, thread_count: 2, start_time: 35640 }
+    == Stat { name, is_zombie: false, group: 40, thread_count: 2, start_time: 35640 }
 }
 
 expect parse_stat(stat_text("a) R (b\n")).name == "a) R (b\n"
@@ -75,6 +75,16 @@ test "a process has exited once its main thread is a zombie and no other is left
   expect start_time(40) == 35640
   Fs.files["/proc/40/stat"] = zombie.replace("20 0 2 0", "20 0 1 0").bytes
   expect start_time(40) is none
+}
+
+test "a group is running until its last process has exited" {
+  zombie = stat_text("engine").replace(" S ", " Z ").replace("20 0 2 0", "20 0 1 0")
+  Fs.files["/proc/uptime"] = "1 1".bytes
+  Fs.files["/proc/40/stat"] = zombie.bytes
+  Fs.files["/proc/50/stat"] = stat_text("child").bytes
+  expect is_group_running(40) and not is_group_running(1)
+  Fs.files["/proc/50/stat"] = zombie.bytes
+  expect not is_group_running(40)
 }
 
 test "another failure isn't mistaken for an exit" {

@@ -22,6 +22,7 @@ pub type Workload {
 const chunk_bytes = 1 << 16
 const largest_buffer_bytes = 1 << 20
 const stop_grace = 5s
+const stop_poll_time = 10ms
 
 pub fn Workload.start(command: Command) -> Workload {
   :ok(socket, theirs) = Sockets.pair() else fail error.other("can't make a socket for the workload")
@@ -123,4 +124,25 @@ pub fn Workload.reap(self) -> (exec.StopResult, Counters) {
   (ending, procfs.own_remainder().minus(before))
 }
 
-pub fn Workload.stop(self) { _ = exec.stop(@child, :term, stop_grace) }
+// Asks the workload's process group to exit, and kills what's left of it after `stop_grace`.
+// `exec.stop` alone would kill the group as soon as its leader exits, as a shell does at once.
+pub fn Workload.stop(edit self) {
+  // This fails if the workload has been reaped, when its group's id may be another's.
+  if Exec.signal(@child, :term, group: true) is :done {
+    _ = Exec.signal(@child, :cont, group: true)
+    tasks.uncanceled(stop_grace, () => @wait_for_group())
+  }
+
+  _ = exec.stop(@child, :kill, 0s)
+  @relay_output()
+}
+
+// Returns once the whole group has exited, or the task's time has run out.
+fn Workload.wait_for_group(edit self) {
+  while @is_group_running() and tasks.sleep(stop_poll_time) is :woke { @relay_output() }
+}
+
+// If /proc can't say, the group gets its whole time.
+fn Workload.is_group_running(self) -> Bool {
+  not @has_exited() or (procfs.is_group_running(@pid) catch _ { true })
+}
