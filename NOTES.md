@@ -5,7 +5,10 @@ SPEC.md is a brief, so these were decided here.
 - **Which batches does cleanup overlap?** The counters can't say what caused a write. Here a batch lasts until the engine has next settled, so cleanup that starts in the third of three back-to-back batches is shared by all three. But if an engine holds a batch in memory through a quiet spell, and flushes it during a later batch, the later batch is charged.
 - **Are canceled writes taken off the factor?** Both are given: the factor leaves them in, and the net factor takes them off.
 - **May batches overlap each other?** No. One batch is open at a time, though any number of threads may work on it.
-- **Is an engine one process?** Yes, since the spec speaks of "the process's total". Linux adds a child process to that total when the engine waits for it, and not before.
+- **Is an engine one process?** Yes, since the spec speaks of "the process's total". Linux adds a child process to that total when the engine waits for it, and not before. So a wait for cleanup doesn't wait for a child, and only a caution says so.
+- **Whose are an exited thread's last writes?** Linux doesn't say. In a batch they're `unknown`, and part of its factor. So a cleanup thread that writes and exits between two samples is charged to the open batch alone, against rule 4. The alternative is to share all such bytes, which would leave out of a batch the work of its own short-lived threads.
+- **Is an engine that pauses for a quiet period done?** Yes. If it goes on later, after computing or in a slow sync, and the workload has exited, the factor is too low and nothing says so. The alternative is to wait for every `--cleanup` thread to sleep too.
+- **Should a batch that leaves dirty pages dirty have a factor?** It has one, which leaves out the pages that were already dirty, and can be 0.00. The alternative is to sync the file system before each batch, which changes what's measured.
 
 ## Rules that must always hold
 1. The threads' figures and the unassigned remainder add up exactly to the process's total. So do the figures by batch, and those by role.
@@ -27,7 +30,9 @@ SPEC.md is a brief, so these were decided here.
 - Work that starts after a last `settle` has been answered is taken for the engine's shutdown. It's counted, and gets no caution.
 - A thread that writes during a sample can hide unassigned bytes until a later one. So `begin` and `end` take up to ten samples, until one accounts for every byte. If none does and unassigned bytes then turn up, a caution says how many may have been booked late.
 - The factor is also unavailable for a batch with no useful bytes, for one that never ended (and then for the whole run), and if nothing was counted toward storage for any batch or its cleanup.
-- A thread that's renamed has a row for each name under which it wrote. One that wrote nothing has no row.
+- A thread's writes go under the name that it has at the next sample, which also decides whether they're cleanup. One that's renamed can have several rows, and one that wrote nothing has none.
 - Linux shows an exited process's threads only to root. For anyone else, the main thread's writes after the last sample are unassigned, and the total is still exact.
 - While the workload's counters can't be read, its replies are held. If they stay hidden for 30 seconds and it hasn't exited, it's stopped, and the report is incomplete.
-- What the workload prints goes to standard error. It gets the standard input, unless that's a terminal.
+- A workload that sends a line before it has read the last reply is refused. That can be missed if it then reads the reply or exits at once.
+- What the workload prints goes to standard error. While nothing reads that, the run waits, and a signal then ends it after 30 seconds with no report.
+- The workload gets the standard input, unless that's a terminal.
