@@ -146,6 +146,7 @@ pub fn Timeline.charge(
   now: Duration,
 ) -> Account {
   claim @batches == old @batches and @is_open == old @is_open
+  claim if @is_settled { old @is_settled }
 
   // A batch's own work is what's written while it's open, and never by a cleanup thread.
   claim (result is :during(_)) == (@is_open and not is_cleanup_thread)
