@@ -6,7 +6,6 @@ SPEC.md is a brief, so these were decided here.
 - **Are canceled writes taken off the factor?** Both are given: the factor leaves them in, and the net factor takes them off.
 - **May batches overlap each other?** No. One batch is open at a time, though any number of threads may work on it.
 - **Is an engine one process?** Yes, since the spec speaks of "the process's total". Linux adds a child process to that total when the engine waits for it, and not before. So a wait for cleanup doesn't wait for a child, and only a caution says so.
-- **Whose are an exited thread's last writes?** Linux doesn't say. In a batch they're `unknown`, and part of its factor. So a cleanup thread that writes and exits between two samples is charged to the open batch alone, against rule 4. The alternative is to share all such bytes, which would leave out of a batch the work of its own short-lived threads.
 - **Is an engine that pauses for a quiet period done?** Yes. If it goes on later, after computing or in a slow sync, and the workload has exited, the factor is too low and nothing says so. The alternative is to wait for every `--cleanup` thread to sleep too.
 - **Should a batch that leaves dirty pages dirty have a factor?** It has one, which leaves out the pages that were already dirty, and can be 0.00. The alternative is to sync the file system before each batch, which changes what's measured.
 
@@ -17,6 +16,7 @@ SPEC.md is a brief, so these were decided here.
 4. Cleanup that overlaps several batches is shown as shared, and isn't charged to any one of them.
 5. Without storage counts, the factor is unavailable. It's never a made-up zero.
 6. Cleanup counts as settled only after a whole quiet period. If the wait runs out, or the run breaks off, the report says that it's incomplete.
+7. With `--cleanup`, unassigned bytes toward storage that may be an earlier batch's unsettled cleanup are never charged to a later batch without a caution.
 
 ## Other rules
 - Cleanup that starts after the engine has settled, with no new batch, is shared by every batch so far. A checkpoint at shutdown is one such case.
@@ -29,6 +29,7 @@ SPEC.md is a brief, so these were decided here.
 - A complete report has a caution if the workload exited before cleanup settled, the engine had child processes when a batch began or ended or a wait ended, a pattern matched no thread, or a thread looks like cleanup but isn't marked so.
 - Work that starts after a last `settle` has been answered is taken for the engine's shutdown. It's counted, and gets no caution.
 - A thread that writes during a sample can hide unassigned bytes until a later one. So `begin` and `end` take up to ten samples, until one accounts for every byte. If none does and unassigned bytes then turn up, a caution says how many may have been booked late.
+- What exited cleanup threads left can be hidden in the same way, and is still cleanup when it turns up. It's `unknown` if another thread has exited meanwhile, or if more turns up than could have been hidden.
 - The factor is also unavailable for a batch with no useful bytes, for one that never ended (and then for the whole run), and if nothing was counted toward storage for any batch or its cleanup.
 - A thread's writes go under the name that it has at the next sample, which also decides whether they're cleanup. One that's renamed can have several rows, and one that wrote nothing has none.
 - Linux shows an exited process's threads only to root. For anyone else, the main thread's writes after the last sample are unassigned, and the total is still exact.

@@ -1,7 +1,8 @@
 // Points out what may make a complete report misleading.
+import ./report { Report }
 import ./session { Session }
 
-pub fn find(session: Session, has_seen_children: Bool) -> List<Text> {
+pub fn find(session: Session, report: Report, has_seen_children: Bool) -> List<Text> {
   var cautions = List<Text>()
   if session.owes_a_wait() {
     cautions.push(
@@ -22,6 +23,14 @@ pub fn find(session: Session, has_seen_children: Bool) -> List<Text> {
     )
   }
 
+  doubtful = unknown_after_unsettled(report)
+  if doubtful > 0 and not session.ledger.roles.cleanup.is_empty() {
+    cautions.push(
+      "{doubtful.with_commas()} unknown bytes toward storage may be earlier batches' cleanup, which"
+        + " hadn't settled. Announce `settle` between batches"
+    )
+  }
+
   for pattern in session.ledger.roles.unmatched(session.ledger.thread_names) {
     cautions.push("no thread's name matched `{pattern}`. Linux cuts a name to 15 bytes")
   }
@@ -33,6 +42,20 @@ pub fn find(session: Session, has_seen_children: Bool) -> List<Text> {
   }
 
   cautions
+}
+
+// The `unknown` bytes toward storage of the batches that began before earlier ones had settled.
+fn unknown_after_unsettled(report: Report) -> Int {
+  var bytes = 0
+  for section in report.sections {
+    span = section.batches else continue
+    if not report.batches[span.first].follows_unsettled { continue }
+    for line in section.lines {
+      if line.work is :unknown { bytes += line.written.to_storage }
+    }
+  }
+
+  bytes
 }
 
 // The main thread often has both kinds of work, but another that does is probably in the

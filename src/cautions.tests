@@ -1,9 +1,12 @@
 import ./announcements { Announcement }
 import ./helpers { reading, still, stored }
 import ./ledger { Ledger }
+import ./report { build }
 import ./roles { Roles }
 import ./samples { Sample }
 import ./session { Patience }
+
+fn Session.cautions(self) -> List<Text> { find(self, build(@ledger, 1h, true), false) }
 
 // One batch, in which and after which both threads write.
 fn session_with(cleanup: [Text]) -> Session {
@@ -24,17 +27,17 @@ fn Session.both_wrote(edit self, bytes: u8, now: Duration) {
 
 test "there's nothing to point out once a well-described run has settled" {
   var session = session_with(["gc*"])
-  expect find(session, false)
+  expect session.cautions()
     == ["the run ended before cleanup was seen to settle. Announce `settle` before exiting"]
   session.both_wrote(20, 4s)
-  expect find(session, false) == []
+  expect session.cautions() == []
 }
 
 test "a run that ends in cleanup that started late is pointed out" {
   var session = session_with(["gc*"])
   session.both_wrote(20, 4s)
   session.both_wrote(30, 5s)
-  expect find(session, false)
+  expect session.cautions()
     == ["the run ended before cleanup was seen to settle. Announce `settle` before exiting"]
 }
 
@@ -62,7 +65,7 @@ test "a run is said to end early just when a plain model says" (steps: List<Step
     }
 
     // What follows the answer to a last `settle` is the engine's shutdown.
-    expect find(session, false).any(caution => caution.starts_with("the run ended before"))
+    expect session.cautions().any(caution => caution.starts_with("the run ended before"))
       == (is_working and not has_waited)
   }
 }
@@ -70,7 +73,7 @@ test "a run is said to end early just when a plain model says" (steps: List<Step
 test "a mistyped pattern is pointed out, and so is the thread that it missed" {
   var session = session_with(["gc"])
   session.both_wrote(20, 4s)
-  expect find(session, false) == [
+  expect session.cautions() == [
     "no thread's name matched `gc`. Linux cuts a name to 15 bytes",
     "`gc` wrote both in and between batches. If it only does cleanup, pass --cleanup",
   ]
@@ -119,7 +122,7 @@ test "exited threads' writes are booked before the next announcement, or pointed
     }
   }
 
-  expect most_overdue == 0 or find(session, false).any(caution => caution.contains("unassigned"))
+  expect most_overdue == 0 or session.cautions().any(caution => caution.contains("unassigned"))
 
   // The caution's figure is high enough, and there's none unless some bytes may be misplaced.
   stated = session.overdue.at_most().to_storage
@@ -140,7 +143,7 @@ test "a write in the middle of an announcement's sample only matters if it hid a
     session.observe(still(total, [reading(1, "main", stored(9500))]), now)
   }
 
-  expect find(session, false)
+  expect session.cautions()
     == if exited == 0 {
       []
     } else {

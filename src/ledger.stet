@@ -1,5 +1,6 @@
 // Books every byte of the process's total under one account and one thread, or the remainder.
 import ./counters { Counter, Counters, adds_up }
+import ./exits { Exits }
 import ./meter { Change, Meter, charged, charged_to_id }
 import ./roles { Roles }
 import ./samples { Reading, Sample, Thread, has_no_repeats }
@@ -12,6 +13,7 @@ pub type Ledger {
   pub timeline: Timeline = Timeline.new(),
   pub readonly roles: Roles,
   pub readonly meter: Meter,
+  pub readonly exits: Exits,
   pub readonly cells: Map<Cell, Counters> = Map(),
   pub readonly thread_names: Set<Text> = Set(),
 }
@@ -53,6 +55,21 @@ spec fn amount_in(cells: Map<Cell, Counters>, cell: Cell) -> Counters {
   cells.get(cell) else Counters {}
 }
 
+spec fn has_same_unknown(cells: Map<Cell, Counters>, earlier: Map<Cell, Counters>) -> Bool {
+  every cell: Cell {
+    if cell.thread is none and cell.account is :during(_) { cells.get(cell) == earlier.get(cell) }
+  }
+}
+
+spec fn has_same_unassigned_cleanup(
+  cells: Map<Cell, Counters>,
+  earlier: Map<Cell, Counters>,
+) -> Bool {
+  every cell: Cell {
+    if cell.thread is none and cell.account is :cleanup(_) { cells.get(cell) == earlier.get(cell) }
+  }
+}
+
 // Where a sample's bytes may go. Cleanup is never for a span that leaves out the latest batch.
 spec fn may_grow(
   timeline: Timeline,
@@ -65,7 +82,9 @@ spec fn may_grow(
     :during(batch) => timeline.is_running(batch)
     :cleanup(spell) => timeline.is_under_way(spell)
       and timeline.spells[spell].last == timeline.batches.size - 1
-      and (not timeline.is_open or (cell.thread is some(thread) and roles.is_cleanup(thread.name)))
+      and (not timeline.is_open
+        or cell.thread is none
+        or (cell.thread is some(thread) and roles.is_cleanup(thread.name)))
     :outside => timeline.batches.is_empty()
       or (not timeline.is_open
         and from.to_storage == to.to_storage
@@ -98,7 +117,7 @@ spec fn is_work(roles: Roles, change: Change) -> Bool {
 }
 
 pub fn Ledger.new(roles: Roles, first: Sample) -> Ledger {
-  Ledger { roles, meter: Meter.new(first) }
+  Ledger { roles, meter: Meter.new(first), exits: Exits.new(first.threads) }
 }
 
 // What the kernel counted for the whole process, from the first sample to the last.
@@ -123,6 +142,17 @@ pub fn Ledger.record(edit self, sample: Sample, now: Duration) {
     may_grow(@timeline, @roles, cell, amount_in(old @cells, cell), amount_in(@cells, cell))
   }
 
+  // If only cleanup threads have exited, no batch's own work gains any of the remainder.
+  spec is_left_by_cleanup = (old @exits).are_all_cleanup(old @roles, sample.threads)
+  claim if is_left_by_cleanup { has_same_unknown(@cells, old @cells) }
+  claim if succeeds { @exits.threads == sample.threads }
+
+  // Otherwise an open batch keeps it all, unless it may be what they left at an earlier sample.
+  spec may_be_late = not (old @exits).are_any(sample.threads) and not (old @exits).hidden.is_zero()
+  claim if @timeline.is_open and not is_left_by_cleanup and not may_be_late {
+    has_same_unassigned_cleanup(@cells, old @cells)
+  }
+
   // Work starts the quiet period over, and nothing moves it to another time.
   claim if succeeds and (old self).shows_work(sample) { @timeline.is_busy_at(now) }
   claim @timeline.last_busy == now or @timeline.last_busy == old @timeline.last_busy
@@ -130,7 +160,10 @@ pub fn Ledger.record(edit self, sample: Sample, now: Duration) {
   // A sample can't make the engine count as settled.
   claim if @timeline.is_settled { old @timeline.is_settled }
 
+  earlier_remainder = @meter.remainder
   changes = @meter.advance(sample)
+  remainder = @meter.remainder.minus(earlier_remainder)
+  is_remainder_cleanup = @exits.note_sample(@roles, sample.threads, remainder, @meter.uncounted())
   for at, change in changes {
     invariant @cells.values().sum(cell => cell.write_calls)
       == old @cells.values().sum(cell => cell.write_calls)
@@ -162,11 +195,20 @@ pub fn Ledger.record(edit self, sample: Sample, now: Duration) {
       may_grow(@timeline, @roles, cell, amount_in(old @cells, cell), amount_in(@cells, cell))
     }
 
+    invariant if is_remainder_cleanup { has_same_unknown(@cells, old @cells) }
+    invariant if @timeline.is_open and not is_remainder_cleanup {
+      has_same_unassigned_cleanup(@cells, old @cells)
+    }
+
     invariant @timeline.last_busy == now or @timeline.last_busy == old @timeline.last_busy
     invariant if @timeline.is_settled { old @timeline.is_settled }
     invariant @timeline.is_busy_at(now) or every done in changes[..at] { not is_work(@roles, done) }
 
-    is_cleanup_thread = change.thread is some(thread) and @roles.is_cleanup(thread.name)
+    is_cleanup_thread = match change.thread {
+      some(thread) => @roles.is_cleanup(thread.name)
+      none => is_remainder_cleanup
+    }
+
     if is_cleanup_thread { @timeline.note_cleanup_reads(change.bytes_read, now) }
     if change.written.is_zero() { continue }
     account = @timeline.charge(change.written, is_cleanup_thread, now)
@@ -178,7 +220,7 @@ pub fn Ledger.record(edit self, sample: Sample, now: Duration) {
   // wasn't quiet in this one.
   if @meter.uncounted().touches_storage() { @timeline.note_work(now) }
 
-  for reading in sample.threads { @thread_names.add(reading.thread.name) }
+  @thread_names.extend(sample.threads.map(reading => copy reading.thread.name))
 }
 
 pub fn Ledger.closed(take self, now: Duration) -> Ledger {

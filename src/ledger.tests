@@ -58,3 +58,11 @@ test "cleanup that's seen to start before a batch isn't that batch's alone" {
   [(:cleanup(spell), some(2), 10)] = ledger.summary() else panic("it's the cleanup thread's")
   expect ledger.timeline.spells[spell] == Span { first: 0, last: 1 }
 }
+
+test "a cleanup thread that only the first sample saw leaves cleanup too" {
+  var ledger =
+    Ledger.new(Roles { cleanup: ["gc"] }, still(stored(0), [reading(2, "gc", stored(0))]))
+  ledger.timeline.begin("a")
+  ledger.record(still(stored(5)), 1s)
+  expect ledger.summary() == [(:cleanup(0), none, 5)]
+}

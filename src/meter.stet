@@ -1,7 +1,7 @@
 // Turns a series of samples into what each thread wrote between them. The part of the process's
 // total that no thread accounts for is the remainder.
 import ./counters { Count, Counter, Counters }
-import ./samples { Reading, Sample, Thread, Usage, has_no_repeats }
+import ./samples { Reading, Sample, Thread, Usage, has_no_repeats, is_among }
 
 // What a thread did since the last sample. With no thread, it's a part of the remainder.
 pub data Change { thread: Thread?, written: Counters, bytes_read: Count = 0 }
@@ -235,12 +235,6 @@ pub spec fn Meter.rise_since_start(self, id: Int, counter: Counter) -> Int {
 
 spec fn shown(seen: Map<(Int, Int), Usage>, id: Int, counter: Counter) -> Int {
   seen.entry_list().sum(each => if each.key.0 == id { each.value.written.get(counter) } else { 0 })
-}
-
-spec fn is_among(reading: Reading, readings: [Reading]) -> Bool {
-  any each in readings {
-    each.thread.id == reading.thread.id and each.start_time == reading.start_time
-  }
 }
 
 // The same thread's last reading. One that's new starts from zero.

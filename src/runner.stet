@@ -110,11 +110,8 @@ fn conclude(
 
   if session.ledger.timeline.is_open { problems.push("the last batch never ended") }
   if session.ledger.timeline.batches.is_empty() { problems.push("no batch was announced") }
-  Outcome {
-    report: report.build(session.ledger, now, plan.file_system_counts),
-    problems,
-    cautions: cautions.find(session, has_seen_children),
-  }
+  built = report.build(session.ledger, now, plan.file_system_counts)
+  Outcome { report: built, problems, cautions: cautions.find(session, built, has_seen_children) }
 }
 
 fn total_only(total: Counters) -> Sample { Sample { before: total, threads: [], after: total } }

@@ -176,3 +176,15 @@ test "what cleanup threads left is shared, however late it turns up" (rounds: Li
   outcome = engine.outcome()
   expect outcome.unassigned(:cleanup, 0, 1) == left and outcome.unassigned(:unknown, 1, 1) == 1
 }
+
+test "late bytes are only cleanup if nothing suggests that another thread wrote them" {
+  (other_exits, later, shared) = each((false, 10, 10), (false, 11, 0), (true, 10, 0))
+  var engine = engine_in_second_batch()
+  exit = Exit { name: :compact, bytes: 0, is_mid_sample: true }
+  engine.play(Round { exit, before_main_is_read: 0, after_main_is_read: 10 })
+  if other_exits { engine.write_and_exit(:worker, later) } else { engine.total += later }
+  engine.sample()
+  outcome = engine.outcome()
+  expect outcome.unassigned(:cleanup, 0, 1) == shared
+  expect outcome.unassigned(:unknown, 1, 1) == later - shared
+}

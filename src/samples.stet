@@ -19,3 +19,9 @@ pub spec fn has_no_repeats(readings: [Reading]) -> Bool {
     every i in 0..j { readings[i].thread.id != readings[j].thread.id }
   }
 }
+
+pub spec fn is_among(reading: Reading, readings: [Reading]) -> Bool {
+  any each in readings {
+    each.thread.id == reading.thread.id and each.start_time == reading.start_time
+  }
+}

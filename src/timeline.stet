@@ -4,8 +4,11 @@
 // and cleanup belongs to every batch that has begun since it last did.
 import ./counters { Count, Counters }
 
-// `useful_bytes` is none until the batch ends.
-pub data Batch { name: Text, useful_bytes: Count? = none }
+pub data Batch {
+  name: Text,
+  follows_unsettled: Bool,      // it began before the earlier batches had settled
+  useful_bytes: Count? = none,  // none until it ends
+}
 
 // A run of batches, by the positions of its first and last.
 pub data Span { first: Size, last: Size }
@@ -67,7 +70,8 @@ pub fn Timeline.new() -> Timeline { Timeline {} }
 
 pub fn Timeline.begin(edit self, name: Str) {
   require not @is_open
-  claim @is_open and @batches == old @batches + [Batch { name }]
+  claim @is_open
+    and @batches == old @batches + [Batch { name, follows_unsettled: not old @is_settled }]
 
   // The batch joins the spell that's under way, if there is one.
   claim @spells
@@ -81,7 +85,7 @@ pub fn Timeline.begin(edit self, name: Str) {
     @spells.push(Span { first: @batches.size, last: @batches.size })
   }
 
-  @batches.push(Batch { name })
+  @batches.push(Batch { name, follows_unsettled: not @is_settled })
   @is_open = true
   @is_settled = false
 }
@@ -147,6 +151,7 @@ pub fn Timeline.charge(
 ) -> Account {
   claim @batches == old @batches and @is_open == old @is_open
   claim if @is_settled { old @is_settled }
+  claim @last_busy == now or @last_busy == old @last_busy
 
   // A batch's own work is what's written while it's open, and never by a cleanup thread.
   claim (result is :during(_)) == (@is_open and not is_cleanup_thread)
