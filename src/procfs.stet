@@ -114,7 +114,12 @@ fn read_thread(pid: Int, id: Int) -> Reading? {
 
   // Threads inherit the main thread's name, so it gets one here that sets it apart from them.
   name = if id == pid { "main" } else { stat.name }
-  Reading { thread: Thread { id, name }, start_time: stat.start_time, usage }
+  Reading {
+    thread: Thread { id, name },
+    start_time: stat.start_time,
+    usage,
+    is_at_work: stat.is_at_work,
+  }
 }
 
 fn read_if_there(path: Path) -> List<u8>? {
@@ -150,7 +155,14 @@ fn io_field(contents: [u8], wanted: Str) -> Count {
   fail Malformed { file: "io" }
 }
 
-data Stat { name: Text, is_zombie: Bool, group: Int, thread_count: Int, start_time: Int }
+data Stat {
+  name: Text,
+  is_zombie: Bool,
+  is_at_work: Bool,
+  group: Int,
+  thread_count: Int,
+  start_time: Int,
+}
 
 fn Stat.has_exited(self) -> Bool { @is_zombie and @thread_count <= 1 }
 
@@ -164,6 +176,7 @@ fn parse_stat(contents: [u8]) -> Stat {
   Stat {
     name: name.utf8_lossy(),
     is_zombie: fields[0] == "Z".bytes,
+    is_at_work: fields[0] == "R".bytes or fields[0] == "D".bytes,
     group: fields[2].to_int() else fail malformed,
     thread_count: fields[17].to_int() else fail malformed,
     start_time: fields[19].to_int() else fail malformed,

@@ -43,8 +43,14 @@ test "a counter that's missing or damaged isn't taken for zero" {
 }
 
 test "a thread may have any name" (name: Text) {
-  expect parse_stat(stat_text(name))
-    == Stat { name, is_zombie: false, group: 40, thread_count: 2, start_time: 35640 }
+  expect parse_stat(stat_text(name)) == Stat {
+    name,
+    is_zombie: false,
+    is_at_work: false,
+    group: 40,
+    thread_count: 2,
+    start_time: 35640,
+  }
 }
 
 expect parse_stat(stat_text("a) R (b\n")).name == "a) R (b\n"
@@ -55,6 +61,13 @@ test "a sample has the process's total and the threads that are still there" {
   expect found.after == Counters { write_calls: 900, to_storage: 8192, canceled: 4096 }
   expect found.threads.map(each => (each.thread, each.usage.written.write_calls))
     == [(Thread { id: 40, name: "main" }, 100), (Thread { id: 41, name: "compact" }, 500)]
+}
+
+test "a thread is at work if it's running, ready to run or waiting on the disk" {
+  state = each("R", "D", "S", "T", "t", "Z", "X", "I")
+  Fs.files["/proc/40/task/41/stat"] = stat_text("compact").replace(" S ", " {state} ").bytes
+  found = sample(40) else panic("the process is there")
+  expect found.threads.map(reading => reading.is_at_work) == [false, state is "R" | "D"]
 }
 
 test "a process that's gone or hidden has no sample" {

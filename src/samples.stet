@@ -7,7 +7,12 @@ pub data Thread { id: Int, name: Text }
 pub data Usage { written: Counters = Counters {}, bytes_read: Count = 0 }
 
 // Linux reuses ids, so it takes the start time too to tell one thread from another.
-pub data Reading { thread: Thread, start_time: Int, usage: Usage }
+pub data Reading {
+  thread: Thread,
+  start_time: Int,
+  usage: Usage,
+  is_at_work: Bool = false,  // it's running, ready to run or waiting on the disk
+}
 
 // The engine keeps running while it's read. So the process's total is read both `before` and
 // `after` its threads, and their true sum is somewhere in between.

@@ -3,6 +3,7 @@ import ./announcements { Announcement, Violation }
 import ./counters { Count }
 import ./ledger { Ledger }
 import ./overdue { Overdue }
+import ./roles { Roles }
 import ./samples { Sample }
 
 // Cleanup has settled after `quiet` with no activity. A wait for that gives up after `limit`.
@@ -100,6 +101,10 @@ spec fn Session.is_quiet(self, now: Duration) -> Bool {
   now - @ledger.timeline.last_busy >= @patience.quiet
 }
 
+spec fn finds_cleanup_at_work(roles: Roles, sample: Sample) -> Bool {
+  any reading in sample.threads { reading.is_at_work and roles.is_cleanup(reading.thread.name) }
+}
+
 pub fn Session.observe(edit self, sample: Sample, now: Duration) {
   // The ledger gets this very sample.
   claim before Ledger.record(_, recorded, at) { recorded == sample and at == now }
@@ -128,6 +133,12 @@ pub fn Session.observe(edit self, sample: Sample, now: Duration) {
     or @ledger.timeline.last_busy == old @ledger.timeline.last_busy
   claim if succeeds and (old @ledger).shows_work(sample) and @patience.quiet > 0s {
     @wait == old @wait or (has_run_out and @has_given_up)
+  }
+
+  // Nor is one whose cleanup thread is at work, whatever its counters say. A wait can only give up.
+  claim if finds_cleanup_at_work(old @ledger.roles, sample) {
+    (old @ledger.timeline.is_settled or not @ledger.timeline.is_settled)
+      and (@wait == old @wait or (has_run_out and @has_given_up))
   }
 
   @ledger.record(sample, now)

@@ -1,6 +1,6 @@
 import ./counters { Counters }
 import ./helpers { reading, still, stored }
-import ./roles { Roles }
+import ./samples { Reading }
 
 fn new_session() -> Session {
   Session.new(Ledger.new(Roles { cleanup: ["gc"] }, still(stored(0))), Patience {
@@ -111,6 +111,51 @@ test "waits end just when a plain model says" (steps: List<Step>) {
       (waited, quiet_steps) = (0, 0)
     }
   }
+}
+
+// Which threads a sample finds at work, and whether the workload then asks to settle.
+data Look { cleanup_works: Bool, other_works: Bool, asks: Bool }
+
+fn Session.look(edit self, look: Look, now: Duration) {
+  threads = [
+    Reading { ..reading(2, "gc", stored(0)), is_at_work: look.cleanup_works },
+    Reading { ..reading(3, "worker", stored(0)), is_at_work: look.other_works },
+  ]
+
+  @observe(still(stored(0), threads), now)
+}
+
+// The quiet period is three looks, and the limit is eight.
+test "threads that compute hold up settling just when a plain model says" (looks: List<Look>) {
+  var session = Session.new(session_in_batch().ledger, Patience { quiet: 1s, limit: 3s })
+  session.announce(:end(5), 1s)
+  var quiet_looks = 0, is_settled = false, has_given_up = false
+  var waited: Int? = none
+  for at, look in looks {
+    now = 1s + 0.4s * (at + 1)
+    session.look(look, now)
+
+    quiet_looks += 1
+    if quiet_looks >= 3 and look.cleanup_works { quiet_looks = 0 }
+    if quiet_looks >= 3 { (is_settled, waited) = (true, none) }
+    if waited == 7 { (has_given_up, waited) = (true, none) }
+    waited = waited.map(count => count + 1)
+
+    expect session.is_waiting() == (waited is not none) and session.has_given_up == has_given_up
+    expect session.ledger.timeline.is_settled == is_settled
+    if look.asks and waited is none {
+      session.announce(:settle, now)
+      (waited, quiet_looks) = (0, 0)
+    }
+  }
+}
+
+test "the first batch waits for a cleanup thread that's at work, and then a whole quiet period" {
+  var session = new_session()
+  session.announce(:begin("a"), 0s)
+  session.look(Look { cleanup_works: true, other_works: false, asks: false }, 1s)
+  expect session.is_waiting() and session.waits_after(0, 1.9s)
+  expect not session.waits_after(0, 2s) and session.ledger.timeline.is_open
 }
 
 test "announcements out of turn are refused" {
