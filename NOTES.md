@@ -6,7 +6,6 @@ SPEC.md is a brief, so these were decided here.
 - **Are canceled writes taken off the factor?** Both are given: the factor leaves them in, and the net factor takes them off.
 - **May batches overlap each other?** No. One batch is open at a time, though any number of threads may work on it.
 - **Is an engine one process?** Yes, since the spec speaks of "the process's total". Linux adds a child process to that total when the engine waits for it, and not before. So a wait for cleanup doesn't wait for a child, and only a caution says so.
-- **Is an engine that pauses for a quiet period done?** Yes. If it goes on later, after computing or in a slow sync, and the workload has exited, the factor is too low and nothing says so. The alternative is to wait for every `--cleanup` thread to sleep too.
 - **Should a batch that leaves dirty pages dirty have a factor?** It has one, which leaves out the pages that were already dirty, and can be 0.00. The alternative is to sync the file system before each batch, which changes what's measured.
 
 ## Rules that must always hold
@@ -15,7 +14,7 @@ SPEC.md is a brief, so these were decided here.
 3. Cleanup is never shown as a batch's foreground work.
 4. Cleanup that overlaps several batches is shown as shared, and isn't charged to any one of them.
 5. Without storage counts, the factor is unavailable. It's never a made-up zero.
-6. Cleanup counts as settled only after a whole quiet period. If the wait runs out, or the run breaks off, the report says that it's incomplete.
+6. Cleanup counts as settled only after a whole quiet period, and never at a sample that finds a cleanup thread at work. If the wait runs out, or the run breaks off, the report says that it's incomplete.
 7. With `--cleanup`, unassigned bytes toward storage that may be an earlier batch's unsettled cleanup are never charged to a later batch without a caution.
 
 ## Other rules

@@ -7,7 +7,7 @@ import ./roles { Roles }
 import ./samples { Sample }
 
 // Cleanup has settled after `quiet` with no activity. A wait for that gives up after `limit`.
-pub data Patience { quiet: Duration, limit: Duration }
+pub data Patience { quiet: Duration, limit: Duration } where quiet > 0s
 
 // A reply that's being held until cleanup settles. The first batch waits too, so that it isn't
 // charged for cleaning up after the setup.
@@ -131,7 +131,7 @@ pub fn Session.observe(edit self, sample: Sample, now: Duration) {
   claim if succeeds and (old @ledger).shows_work(sample) { @ledger.timeline.last_busy == now }
   claim @ledger.timeline.last_busy == now
     or @ledger.timeline.last_busy == old @ledger.timeline.last_busy
-  claim if succeeds and (old @ledger).shows_work(sample) and @patience.quiet > 0s {
+  claim if succeeds and (old @ledger).shows_work(sample) {
     @wait == old @wait or (has_run_out and @has_given_up)
   }
 
@@ -143,7 +143,10 @@ pub fn Session.observe(edit self, sample: Sample, now: Duration) {
 
   @ledger.record(sample, now)
   @overdue.note_sample(@ledger.meter)
-  is_settled = @ledger.timeline.try_to_settle(now, @patience.quiet)
+  is_cleanup_at_work = sample.threads.any(
+    reading => reading.is_at_work and @ledger.roles.is_cleanup(reading.thread.name)
+  )
+  is_settled = @ledger.timeline.try_to_settle(now, @patience.quiet, is_cleanup_at_work)
   wait = @wait else return
   if not is_settled {
     if now - wait.since < @patience.limit { return }

@@ -132,12 +132,29 @@ pub spec fn Timeline.is_busy_at(self, now: Duration) -> Bool {
   @last_busy == now and (@batches.is_empty() or not @is_settled)
 }
 
-// Returns whether the engine has now been quiet for long enough to count as settled.
-pub fn Timeline.try_to_settle(edit self, now: Duration, quiet: Duration) -> Bool {
-  claim result == (not @is_open and now - @last_busy >= quiet)
-  claim identical(self, Timeline { ..old self, is_settled: old @is_settled or result })
+// Returns whether the engine has now been quiet for long enough to count as settled. If it has but
+// a cleanup thread is at work, the quiet period starts over. Being at work at any other time
+// doesn't matter, or a thread that wakes now and then would hold up the run.
+pub fn Timeline.try_to_settle(
+  edit self,
+  now: Duration,
+  quiet: Duration,
+  is_cleanup_at_work: Bool = false,
+) -> Bool {
+  spec is_due = not old @is_open and now - old @last_busy >= quiet
+  claim result == (is_due and not is_cleanup_at_work)
+  claim identical(self, Timeline {
+    ..old self,
+    is_settled: old @is_settled or result,
+    last_busy: if is_due and is_cleanup_at_work { now } else { old @last_busy },
+  })
 
   if @is_open or now - @last_busy < quiet { return false }
+  if is_cleanup_at_work {
+    @note_activity(now)
+    return false
+  }
+
   @is_settled = true
   true
 }
