@@ -4,6 +4,7 @@ import ./counters { Count }
 import ./helpers { reading, still, stored }
 import ./report { Work }
 import ./samples { Reading }
+import ./tables
 
 // There's always one thread of each name. When it exits, a new one takes over its id.
 table Name  | is_cleanup: Bool {
@@ -17,7 +18,7 @@ type Engine {
   plan: Plan,
   session: Session,
   threads: List<Reading>,
-  total: Count = 0,
+  total: Counters = Counters {},
   now: Duration = 0s,
 }
 
@@ -41,19 +42,21 @@ fn Engine.new(cleanup: [Text] = ["compact*"]) -> Engine {
   engine
 }
 
-fn Engine.write(edit self, name: Name, bytes: Count) {
+fn Engine.write(edit self, name: Name, written: Counters) {
   edit usage = @threads[Int(name)].usage
-  usage.written = usage.written.plus(stored(bytes))
-  @total += bytes
+  usage.written = usage.written.plus(written)
+  @total = @total.plus(written)
 }
 
+fn Engine.write_unseen(edit self, bytes: Count) { @total = @total.plus(stored(bytes)) }
+
 fn Engine.write_and_exit(edit self, name: Name, bytes: Count) {
-  @total += bytes
+  @write_unseen(bytes)
   start_time = @threads[Int(name)].start_time + 1
   @threads[Int(name)] = reading(Int(name), name.name, stored(0), start_time)
 }
 
-fn Engine.sample(edit self) { @session.observe(still(stored(@total), @threads), @now) }
+fn Engine.sample(edit self) { @session.observe(still(@total, @threads), @now) }
 
 // Time only passes while a reply is held.
 fn Engine.announce(edit self, announcement: Announcement) {
@@ -136,10 +139,10 @@ fn Engine.play(edit self, round: Round) {
     if not exit.is_mid_sample { before = @total }
   }
 
-  @write(:main, round.before_main_is_read)
+  @write(:main, stored(round.before_main_is_read))
   threads = copy @threads
-  @write(:main, round.after_main_is_read)
-  @session.observe(Sample { before: stored(before), threads, after: stored(@total) }, @now)
+  @write(:main, stored(round.after_main_is_read))
+  @session.observe(Sample { before, threads, after: @total }, @now)
 }
 
 fn engine_in_second_batch() -> Engine {
@@ -171,7 +174,7 @@ test "what cleanup threads left is shared, however late it turns up" (rounds: Li
 
   // Once a sample has accounted for every byte, even one more is somebody else's.
   engine.sample()
-  engine.total += 1
+  engine.write_unseen(1)
   engine.announce(:end(1))
   outcome = engine.outcome()
   expect outcome.unassigned(:cleanup, 0, 1) == left and outcome.unassigned(:unknown, 1, 1) == 1
@@ -182,9 +185,57 @@ test "late bytes are only cleanup if nothing suggests that another thread wrote 
   var engine = engine_in_second_batch()
   exit = Exit { name: :compact, bytes: 0, is_mid_sample: true }
   engine.play(Round { exit, before_main_is_read: 0, after_main_is_read: 10 })
-  if other_exits { engine.write_and_exit(:worker, later) } else { engine.total += later }
+  if other_exits { engine.write_and_exit(:worker, later) } else { engine.write_unseen(later) }
   engine.sample()
   outcome = engine.outcome()
   expect outcome.unassigned(:cleanup, 0, 1) == shared
   expect outcome.unassigned(:unknown, 1, 1) == later - shared
+}
+
+// What one batch writes itself, what's cleaned up after it, and whether it's then waited for.
+data Played { has_useful_bytes: Bool, own: Writes, cleanup: Writes, settles: Bool }
+type Writes = nothing | calls_only | canceled_only | to_storage
+
+fn Engine.write_as(edit self, name: Name, writes: Writes) {
+  @write(name, match writes {
+    :nothing => Counters {}
+    :calls_only => Counters { write_calls: 4096 }
+    :canceled_only => Counters { canceled: 4096 }
+    :to_storage => Counters { to_storage: 1 }
+  })
+}
+
+test "the caution counts just the batches that show a factor of zero and share nothing" (
+  batches: List<Played>,
+  file_system_counts: Bool,
+) {
+  var engine = Engine()
+  engine.plan.file_system_counts = file_system_counts
+  for at, batch in batches {
+    if at > 0 { engine.announce(:begin("batch {at + 1}")) }
+    engine.write_as(:main, batch.own)
+    engine.announce(:end(if batch.has_useful_bytes { 4096 } else { 0 }))
+    engine.write_as(:compact, batch.cleanup)
+    if batch.settles { engine.announce(:settle) } else { engine.sample() }
+  }
+
+  // Go by what a reader of the tables sees. The last of a batch's cells is its net factor, unless
+  // it's marked as sharing.
+  outcome = engine.outcome()
+  free = tables.render(outcome.report).lines().filter_map(line => match line.words().list() {
+    ["1", "a", _, _, "0", _, "0.00", _] => "1 a"
+    [number, "batch", _, _, _, "0", _, "0.00", _] => "{number} batch {number}"
+    else => none
+  })
+
+  expected: List<Text> = if free.first() is some(first) {
+    ["{free.size.with_noun("batch", "batches")} sent nothing toward storage (first: `{first}`)"]
+  } else {
+    []
+  }
+
+  expect outcome.cautions
+      .filter(caution => caution.contains("dirty"))
+      .map(each => copy each.cut(',').0)
+    == expected
 }
