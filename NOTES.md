@@ -6,7 +6,6 @@ SPEC.md is a brief, so these were decided here.
 - **Are canceled writes taken off the factor?** Both are given: the factor leaves them in, and the net factor takes them off.
 - **May batches overlap each other?** No. One batch is open at a time, though any number of threads may work on it.
 - **Is an engine one process?** Yes, since the spec speaks of "the process's total". Linux adds a child process to that total when the engine waits for it, and not before. So a wait for cleanup doesn't wait for a child, and only a caution says so.
-- **Should a batch that leaves dirty pages dirty have a factor?** It has one, which leaves out the pages that were already dirty, and can be 0.00. The alternative is to sync the file system before each batch, which changes what's measured.
 
 ## Rules that must always hold
 1. The threads' figures and the unassigned remainder add up exactly to the process's total. So do the figures by batch, and those by role.

@@ -31,6 +31,15 @@ pub fn find(session: Session, report: Report, has_seen_children: Bool) -> List<T
     )
   }
 
+  free = batches_that_look_free(report)
+  if free.first() is some(first) {
+    cautions.push(
+      "{free.size.with_noun("batch", "batches")} sent nothing toward storage"
+        + " (first: `{first + 1} {report.batches[first].name}`), and may have rewritten dirty pages"
+        + " or still be in memory. Flush and sync before `settle`"
+    )
+  }
+
   for pattern in session.ledger.roles.unmatched(session.ledger.thread_names) {
     cautions.push("no thread's name matched `{pattern}`. Linux cuts a name to 15 bytes")
   }
@@ -56,6 +65,21 @@ fn unknown_after_unsettled(report: Report) -> Int {
   }
 
   bytes
+}
+
+// The positions of the batches that have a factor, but stored nothing and share no cleanup.
+fn batches_that_look_free(report: Report) -> List<Size> {
+  sharing = report.batches_that_share()
+  report.sections.filter_map(section => {
+    span = try section.batches
+
+    // A shared section is left out too, since its first batch shares.
+    if section.factor is none or section.written.to_storage > 0 or sharing[span.first] {
+      return none
+    }
+
+    span.first
+  })
 }
 
 // The main thread often has both kinds of work, but another that does is probably in the
