@@ -1,11 +1,7 @@
 # Notes
 
 ## Open questions
-SPEC.md is a brief, so these were decided here.
-- **Which batches does cleanup overlap?** The counters can't say what caused a write. Here a batch lasts until the engine has next settled, so cleanup that starts in the third of three back-to-back batches is shared by all three. But if an engine holds a batch in memory through a quiet spell, and flushes it during a later batch, the later batch is charged.
-- **Are canceled writes taken off the factor?** Both are given: the factor leaves them in, and the net factor takes them off.
-- **May batches overlap each other?** No. One batch is open at a time, though any number of threads may work on it.
-- **Is an engine one process?** Yes, since the spec speaks of "the process's total". Linux adds a child process to that total when the engine waits for it, and not before. So a wait for cleanup doesn't wait for a child, and only a caution says so.
+None.
 
 ## Rules that must always hold
 1. The threads' figures and the unassigned remainder add up exactly to the process's total. So do the figures by batch, and those by role.
@@ -17,6 +13,9 @@ SPEC.md is a brief, so these were decided here.
 7. With `--cleanup`, unassigned bytes toward storage that may be an earlier batch's unsettled cleanup are never charged to a later batch without a caution.
 
 ## Other rules
+- A batch lasts until the engine has next settled, so cleanup that starts in the third of three back-to-back batches is shared by all three.
+- One batch is open at a time, though any number of threads may work on it.
+- An engine is one process. Linux adds a child process to its total when the engine waits for it, and not before. So a wait for cleanup doesn't wait for a child, and only a caution says so.
 - Cleanup that starts after the engine has settled, with no new batch, is shared by every batch so far. A checkpoint at shutdown is one such case.
 - Shared cleanup leaves out the batches that began after its last write.
 - Between batches, if a thread passes less than 4,096 bytes to write calls in one sample and doesn't touch storage, that's outside the batches and counts as quiet. A `--cleanup` thread's writes always count as cleanup.
@@ -24,7 +23,7 @@ SPEC.md is a brief, so these were decided here.
 - `settle` always waits for a whole quiet period from when it's sent. Its reply is `ok` even if the wait ran out, and the run goes on.
 - A report is incomplete if the workload fails, breaks the protocol, announces no batch or leaves one open, if a wait runs out, if the engine given by `--pid` exits, or at a signal.
 - A workload that breaks the protocol is stopped, and so is one whose run is interrupted. Its process group gets SIGTERM, and what's left of it SIGKILL five seconds later. An interrupted run prints its report, and then ends by the same signal.
-- A complete report has a caution if the workload exited before cleanup settled, the engine had child processes when a batch began or ended or a wait ended, a pattern matched no thread, or a thread looks like cleanup but isn't marked so.
+- A complete report has a caution if the workload exited before cleanup settled, the engine had child processes when a batch began or ended or a wait ended, a pattern matched no thread, a thread looks like cleanup but isn't marked so, `unknown` bytes may be earlier batches' cleanup, or a batch looks free. None changes the exit code.
 - Work that starts after a last `settle` has been answered is taken for the engine's shutdown. It's counted, and gets no caution.
 - A thread that writes during a sample can hide unassigned bytes until a later one. So `begin` and `end` take up to ten samples, until one accounts for every byte. If none does and unassigned bytes then turn up, a caution says how many may have been booked late.
 - What exited cleanup threads left can be hidden in the same way, and is still cleanup when it turns up. It's `unknown` if another thread has exited meanwhile, or if more turns up than could have been hidden.
