@@ -4,18 +4,25 @@
 None.
 
 ## Rules that must always hold
-1. The threads' figures and the unassigned remainder add up exactly to the process's total. So do the figures by batch, and those by role.
+1. The threads' figures and the unassigned remainder add up exactly to the process's total, which with `--children` is the whole engine's. So do the figures by batch, and those by role.
 2. No byte count is negative, and a thread is never charged more than its own counters show.
 3. Cleanup is never shown as a batch's foreground work.
 4. Cleanup that overlaps several batches is shown as shared, and isn't charged to any one of them.
 5. Without storage counts, the factor is unavailable. It's never a made-up zero.
 6. Cleanup counts as settled only after a whole quiet period, and never at a sample that finds a cleanup thread at work. If the wait runs out, or the run breaks off, the report says that it's incomplete.
 7. With `--cleanup`, unassigned bytes toward storage that may be an earlier batch's unsettled cleanup are never charged to a later batch without a caution.
+8. No byte is counted twice, however a process's exit and the wait for it fall among the samples. Where the samples can't tell whether bytes were already counted, they're left out.
+9. With `--children` and without `--pid`, once every descendant has been waited for within the engine, the total is exactly Linux's for the first process.
 
 ## Other rules
 - A batch lasts until the engine has next settled, so cleanup that starts in the third of three back-to-back batches is shared by all three.
 - One batch is open at a time, though any number of threads may work on it.
-- An engine is one process. Linux adds a child process to its total when the engine waits for it, and not before. So a wait for cleanup doesn't wait for a child, and only a caution says so.
+- Without `--children`, an engine is one process. Linux adds a child process to its total when the engine waits for it, and not before. So a wait for cleanup doesn't wait for a child, and only a caution says so, which suggests the option.
+- With `--children`, the engine is the first process and all its descendants, and it's quiet only when they all are. One that a sample has seen stays in it if its parent exits. With `--pid`, what they wrote before the run doesn't count.
+- What a descendant wrote after its last sample is unassigned, and is cleanup by the same rule as an exited thread's, however late it's waited for. If nothing in the engine waits for it, that's lost, and it keeps what was sampled.
+- A descendant whose counters stay hidden doesn't hold up the run, and counts once it's waited for.
+- A descendant's exit or failure doesn't make the report incomplete. One that's running when the run ends counts up to then, and is left running.
+- With `--children`, a pattern that begins `cmd:` is matched against a descendant's command line at the sample that finds the bytes, and covers all its threads. An exiting process keeps its last one. It never matches the first process. Without the option, it's a pattern for names like any other.
 - Cleanup that starts after the engine has settled, with no new batch, is shared by every batch so far. A checkpoint at shutdown is one such case.
 - Shared cleanup leaves out the batches that began after its last write.
 - Between batches, if a thread passes less than 4,096 bytes to write calls in one sample and doesn't touch storage, that's outside the batches and counts as quiet. A `--cleanup` thread's writes always count as cleanup.
@@ -23,7 +30,7 @@ None.
 - `settle` always waits for a whole quiet period from when it's sent. Its reply is `ok` even if the wait ran out, and the run goes on.
 - A report is incomplete if the workload fails, breaks the protocol, announces no batch or leaves one open, if a wait runs out, if the engine given by `--pid` exits, or at a signal.
 - A workload that breaks the protocol is stopped, and so is one whose run is interrupted. Its process group gets SIGTERM, and what's left of it SIGKILL five seconds later. An interrupted run prints its report, and then ends by the same signal.
-- A complete report has a caution if the workload exited before cleanup settled, the engine had child processes when a batch began or ended or a wait ended, a pattern matched no thread, a thread looks like cleanup but isn't marked so, `unknown` bytes may be earlier batches' cleanup, or a batch looks free. None changes the exit code.
+- A complete report has a caution if the workload exited before cleanup settled, the engine had child processes when a batch began or ended or a wait ended (only without `--children`), a descendant exited that nothing in the engine waited for, a descendant's counters stayed hidden, a pattern matched no thread or command line, a thread looks like cleanup but isn't marked so, `unknown` bytes may be earlier batches' cleanup, or a batch looks free. None changes the exit code.
 - Work that starts after a last `settle` has been answered is taken for the engine's shutdown. It's counted, and gets no caution.
 - A thread that writes during a sample can hide unassigned bytes until a later one. So `begin` and `end` take up to ten samples, until one accounts for every byte. If none does and unassigned bytes then turn up, a caution says how many may have been booked late.
 - What exited cleanup threads left can be hidden in the same way, and is still cleanup when it turns up. It's `unknown` if another thread has exited meanwhile, or if more turns up than could have been hidden.
