@@ -1,6 +1,7 @@
 // Reads the counters that Linux publishes in /proc.
 import io
 import unix
+import ./census { Kernel, Status }
 import ./counters { Count, Counters }
 import ./samples { Reading, Sample, Thread, Usage, has_no_repeats }
 
@@ -12,7 +13,7 @@ pub Malformed is Shown {
 
 // Returns none if the process has gone, or this user may not see its counters. Linux hides those of
 // a process that's exiting from everyone but root.
-pub fn sample(pid: Int) -> Sample? {
+pub fn sample(pid: Int, is_first: Bool = true) -> Sample? {
   claim if succeeds and result is some(found) { has_no_repeats(found.threads) }
 
   before = try process_total(pid)
@@ -21,7 +22,7 @@ pub fn sample(pid: Int) -> Sample? {
   for id in ids {
     invariant has_no_repeats(threads) and every each in threads { not _rest.has(each.thread.id) }
 
-    if read_thread(pid, id) is some(reading) { threads.push(reading) }
+    if read_thread(pid, id, is_first) is some(reading) { threads.push(reading) }
   }
 
   Sample { before, threads, after: try process_total(pid) }
@@ -30,7 +31,37 @@ pub fn sample(pid: Int) -> Sample? {
 // Returns none if the process has exited, even if its parent has yet to wait for it.
 pub fn start_time(pid: Int) -> Int? {
   stat = parse_stat(try read_if_there("/proc/{pid}/stat"))
-  if stat.has_exited() { none } else { stat.start_time }
+  if stat.status.has_exited { none } else { stat.status.start_time }
+}
+
+pub data Linux {}
+
+pub Linux is Kernel {
+  fn status(edit self, pid: Int) -> Status? fails Malformed | io.Error { status(pid) }
+
+  fn sample(edit self, pid: Int, is_first: Bool) -> Sample? fails Malformed | io.Error {
+    sample(pid, is_first)
+  }
+
+  fn children(edit self, pid: Int) -> Set<Int> fails Malformed | io.Error { children(pid) }
+}
+
+pub fn status(pid: Int) -> Status? { parse_stat(try read_if_there("/proc/{pid}/stat")).status }
+
+// A list can skip a child when another is waited for meanwhile, so this joins two.
+fn children(pid: Int) -> Set<Int> {
+  var pids = Set<Int>()
+  for id in thread_ids(pid) {
+    for _ in 0..2 {
+      list = read_if_there("/proc/{pid}/task/{id}/children") else break
+      if list.is_empty() { break }
+      for word in list.words() {
+        pids.add(word.to_int() else fail Malformed { file: "children" })
+      }
+    }
+  }
+
+  pids
 }
 
 // Whether any process of this process group has yet to exit.
@@ -38,7 +69,7 @@ pub fn is_group_running(group: Int) -> Bool {
   for name in io.list_names("/proc") {
     pid = name.to_int() else continue
     stat = parse_stat(read_if_there("/proc/{pid}/stat") else continue)
-    if stat.group == group and not stat.has_exited() { return true }
+    if stat.group == group and not stat.status.has_exited { return true }
   }
 
   false
@@ -106,17 +137,17 @@ fn thread_ids(pid: Int) -> Set<Int> {
   ids
 }
 
-fn read_thread(pid: Int, id: Int) -> Reading? {
+fn read_thread(pid: Int, id: Int, is_first: Bool) -> Reading? {
   claim if succeeds and result is some(reading) { reading.thread.id == id }
 
   usage = parse_io(try read_if_there("/proc/{pid}/task/{id}/io"))
   stat = parse_stat(try read_if_there("/proc/{pid}/task/{id}/stat"))
 
   // Threads inherit the main thread's name, so it gets one here that sets it apart from them.
-  name = if id == pid { "main" } else { stat.name }
+  name = if is_first and id == pid { "main" } else { stat.name }
   Reading {
     thread: Thread { id, name },
-    start_time: stat.start_time,
+    start_time: stat.status.start_time,
     usage,
     is_at_work: stat.is_at_work,
   }
@@ -155,16 +186,9 @@ fn io_field(contents: [u8], wanted: Str) -> Count {
   fail Malformed { file: "io" }
 }
 
-data Stat {
-  name: Text,
-  is_zombie: Bool,
-  is_at_work: Bool,
-  group: Int,
-  thread_count: Int,
-  start_time: Int,
-}
+data Stat { name: Text, is_at_work: Bool, group: Int, status: Status }
 
-fn Stat.has_exited(self) -> Bool { @is_zombie and @thread_count <= 1 }
+const exiting_flag = 4  // PF_EXITING
 
 // The line is "ID (NAME) STATE ...", and a name may have any bytes, even parentheses.
 fn parse_stat(contents: [u8]) -> Stat {
@@ -173,12 +197,25 @@ fn parse_stat(contents: [u8]) -> Stat {
   (name, some(rest)) = from_name.cut_last(')') else fail malformed
   fields = rest.words().list()
   if fields.size < 20 { fail malformed }
+  flags = fields[6].to_int() else fail malformed
+  thread_count = fields[17].to_int() else fail malformed
+  status = Status {
+    start_time: fields[19].to_int() else fail malformed,
+    parent_pid: fields[1].to_int() else fail malformed,
+    is_exiting: (flags & exiting_flag) != 0,
+    has_exited: fields[0] == "Z".bytes and thread_count <= 1,
+    // One that's removed in the middle of the read has its old state, but no threads or parent.
+    is_dead: fields[0] == "X".bytes or thread_count == 0,
+    own_faults: parse_count(fields[7]) else fail malformed,
+    waited_faults: parse_count(fields[8]) else fail malformed,
+  }
+
   Stat {
     name: name.utf8_lossy(),
-    is_zombie: fields[0] == "Z".bytes,
     is_at_work: fields[0] == "R".bytes or fields[0] == "D".bytes,
     group: fields[2].to_int() else fail malformed,
-    thread_count: fields[17].to_int() else fail malformed,
-    start_time: fields[19].to_int() else fail malformed,
+    status,
   }
 }
+
+fn parse_count(digits: [u8]) -> Count? { Count.of(try digits.to_int()) }

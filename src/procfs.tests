@@ -1,4 +1,6 @@
 import system { FakeDisk }
+import ./census { Sighting, survey }
+import ./samples { ProcessId }
 
 fn io_text(write_calls: Int, to_storage: Int, canceled: Int) -> Text {
   """
@@ -14,7 +16,7 @@ fn io_text(write_calls: Int, to_storage: Int, canceled: Int) -> Text {
 }
 
 fn stat_text(name: Str) -> Text {
-  "41 ({name}) S 1 40 40 0 -1 4227084 2829 6630 18 2 6 1 3 3 20 0 2 0 35640 0 0\n"
+  "41 ({name}) S 1 40 40 0 -1 4227072 2829 6630 18 2 6 1 3 3 20 0 2 0 35640 0 0\n"
 }
 
 // Thread 42 is listed, but exits before its name is read.
@@ -45,11 +47,9 @@ test "a counter that's missing or damaged isn't taken for zero" {
 test "a thread may have any name" (name: Text) {
   expect parse_stat(stat_text(name)) == Stat {
     name,
-    is_zombie: false,
     is_at_work: false,
     group: 40,
-    thread_count: 2,
-    start_time: 35640,
+    status: Status { start_time: 35640, parent_pid: 1, own_faults: 2829, waited_faults: 6630 },
   }
 }
 
@@ -103,4 +103,70 @@ test "a group is running until its last process has exited" {
 test "another failure isn't mistaken for an exit" {
   Fs.read.answer_next(:failed(:too_many))
   expect sample(40) fails io.Error { reason: :too_many, .. }
+}
+
+test "a process is exiting from before its counters are hidden" {
+  expect parse_stat(stat_text("engine").replace("4227072", "4227084")).status.is_exiting
+  expect not parse_stat(stat_text("engine")).status.is_exiting
+}
+
+fn add_process(pid: Int, name: Str, children: Str = "") {
+  for folder in ["/proc/{pid}", "/proc/{pid}/task/{pid}"] {
+    Fs.files["{folder}/io"] = io_text(1, 0, 0).bytes
+    Fs.files["{folder}/stat"] = stat_text(name).bytes
+  }
+
+  Fs.files["/proc/{pid}/task/{pid}/children"] = children.bytes
+}
+
+// What a survey finds of each process: its threads' names, or why it has none.
+fn surveyed(pids: [Int]) -> List<Text> {
+  var linux = Linux {}
+  survey(edit linux, pids.map(pid => ProcessId { pid, start_time: 35640 })).map(outline)
+}
+
+fn outline(sighting: Sighting) -> Text {
+  under = if sighting.found_under is some(parent) { " under {parent.pid}" } else { "" }
+  "{sighting.id.pid}{under}: " + match sighting.presence {
+    :gone => "gone"
+    :leaving => "leaving"
+    :there(_, none) => "hidden"
+    :there(_, some(found)) => found.threads.map(reading => copy reading.thread.name).join(" ")
+  }
+}
+
+test "a survey finds every thread's children and theirs, and only one thread is called main" {
+  add_process(40, "engine", "50 ")
+  Fs.files["/proc/40/task/41/children"] = "51 52 ".bytes
+  add_process(50, "wal", "60 ")
+  add_process(51, "engine")
+  add_process(60, "gzip")
+  add_process(70, "orphan")
+  add_process(80, "stranger")
+  expect surveyed([40, 70]) == [
+    "40: main compact",
+    "70: orphan",
+    "50 under 40: wal",
+    "51 under 40: engine",
+    "60 under 50: gzip",
+  ]
+}
+
+test "a process that's being waited for is neither there nor gone" {
+  (from, to, expected) = each(
+    (" S ", " Z ", "wal"),
+    (" S ", " X ", "leaving"),
+    ("20 0 2 0", "20 0 0 0", "leaving"),
+    ("35640", "35641", "gone"),
+  )
+
+  add_process(40, "engine")
+  add_process(50, "wal")
+  Fs.files["/proc/50/stat"] = stat_text("wal").replace(from, to).bytes
+  expect surveyed([40, 50])[1] == "50: {expected}"
+}
+
+test "a process that its parent still lists hasn't gone" {
+  add_process(40, "engine", "50 ")
+  expect surveyed([40, 50, 51])[1..] == ["50: leaving", "51: gone"]
 }

@@ -1,6 +1,8 @@
 // One look at a process's counters and its threads'.
 import ./counters { Count, Counters }
 
+pub data ProcessId { pid: Int, start_time: Int }
+
 pub data Thread { id: Int, name: Text }
 
 // What a thread or a process has done since it started.
