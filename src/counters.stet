@@ -33,6 +33,9 @@ pub fn Counters.minus(self, other: Counters) -> Counters {
   }
 }
 
+// How far each counter is above the other's, or zero if it isn't.
+pub fn Counters.beyond(self, other: Counters) -> Counters { @minus(@lowest(other)) }
+
 // The higher value of each counter.
 pub fn Counters.highest(self, other: Counters) -> Counters {
   Counters {

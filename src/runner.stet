@@ -9,7 +9,7 @@ import ./ledger { Ledger }
 import ./procfs
 import ./report { Report }
 import ./roles { Roles }
-import ./samples { Sample }
+import ./samples { Sample, total_only }
 import ./session { Patience, Session }
 import ./workload { Workload }
 
@@ -113,8 +113,6 @@ fn conclude(
   built = report.build(session.ledger, now, plan.file_system_counts)
   Outcome { report: built, problems, cautions: cautions.find(session, built, has_seen_children) }
 }
-
-fn total_only(total: Counters) -> Sample { Sample { before: total, threads: [], after: total } }
 
 fn Runner.now(self) -> Duration { Clock.monotonic() - @started }
 

@@ -20,6 +20,8 @@ pub data Reading {
 // `after` its threads, and their true sum is somewhere in between.
 pub data Sample { before: Counters, threads: List<Reading>, after: Counters }
 
+pub fn total_only(total: Counters) -> Sample { Sample { before: total, threads: [], after: total } }
+
 // No two threads have the same id at once.
 pub spec fn has_no_repeats(readings: [Reading]) -> Bool {
   every j in 0..readings.size {

@@ -1,0 +1,184 @@
+// Turns each census of an engine's processes into a sample of the engine, as if it were one
+// process.
+//
+// The engine's total is the sum of its processes'. One that has been waited for is in another's
+// total, so it's dropped from the sum. One that has gone stays in it only if that can't be so.
+import ./census { Presence, Sighting }
+import ./counters { Count, Counters }
+import ./meter { Meter }
+import ./samples { ProcessId, Reading, Sample, total_only }
+import ./tally { Findings, Tally }
+
+// What a wait adds to the process that waits. Bytes can also come from its own exited threads, but
+// it only gains these page faults by waiting.
+data Legacy { written: Counters = Counters {}, faults: Count = 0 }
+
+fn Legacy.plus(self, other: Legacy) -> Legacy {
+  Legacy { written: @written.plus(other.written), faults: @faults + other.faults }
+}
+
+fn Legacy.covers(self, other: Legacy) -> Bool {
+  @written.covers(other.written) and @faults >= other.faults
+}
+
+table State | has_left: Bool {
+  sampled   | false
+  hidden    | false
+  leaving   | true
+  gone      | true
+}
+
+type Member {
+  ancestors: List<ProcessId>,  // when it was found. No other process can ever wait for it.
+  meter: Meter,
+  state: State = :hidden,
+  // These are from when it was last there.
+  parent: ProcessId? = none,  // none if that's outside the engine
+  is_exiting: Bool = false,
+  // These are from when it was last sampled.
+  own_faults: Count = 0,
+  waited_faults: Count = 0,
+  gain: Legacy = Legacy {},     // the most that waits added to it, as the last census found
+  offered: Legacy = Legacy {},  // its heirs' gains since it left
+}
+
+// The least that a wait for it adds to its heir.
+fn Member.legacy(self) -> Legacy {
+  Legacy { written: @meter.latest, faults: @own_faults + @waited_faults }
+}
+
+fn Member.may_be_in_an_heir(self) -> Bool { @state.has_left and @offered.covers(@legacy()) }
+
+pub type Family {
+  members: Map<ProcessId, Member>,  // each comes after its ancestors
+  tally: Tally = Tally.new(),
+}
+
+pub fn Family.new(first: ProcessId) -> Family {
+  Family { members: Map.of_pairs([(first, Member.new([]))]) }
+}
+
+fn Member.new(ancestors: [ProcessId]) -> Member {
+  meter = Meter.new(total_only(Counters {})) catch _ { panic("zero hasn't gone backward") }
+  Member { ancestors, meter }
+}
+
+// The processes that the next census has to look for.
+pub fn Family.known(self) -> List<ProcessId> { @members.keys() }
+
+pub fn Family.advance(edit self, census: [Sighting]) -> Sample {
+  // So a process's exit never makes the engine's total go backward.
+  claim if succeeds {
+    result.before.covers(old @tally.latest) and result.after.covers(result.before)
+  }
+
+  claim if succeeds { result.after == @tally.latest }
+
+  var threads = List<Reading>(), by_threads = Counters {}, by_pid = Map<Int, ProcessId>()
+  for sighting in census {
+    if sighting.found_under is some(parent) and sighting.presence is :there(_, _) {
+      @add(sighting.id, parent)
+    }
+
+    edit member = @members.get(sighting.id) else continue
+    if sighting.presence is not :gone { by_pid[sighting.id.pid] = sighting.id }
+    by_threads = by_threads.plus(member.update(sighting.presence, by_pid))
+    if sighting.presence is :there(_, some(sample)) { threads.extend(sample.threads) }
+  }
+
+  @look_for_legacies()
+  @drop_the_gone()
+  @tally.advance(@findings(by_threads))
+  Sample { before: @tally.counted, threads, after: @tally.latest }
+}
+
+fn Family.add(edit self, id: ProcessId, parent: ProcessId) {
+  ancestors = @members[parent].ancestors.filter(each => @members.has(each))
+  @members[id] = Member.new(ancestors + [parent])
+}
+
+// Returns what its threads wrote that the engine's total has yet to count.
+fn Member.update(edit self, presence: Presence, by_pid: Map<Int, ProcessId>) -> Counters {
+  // All of its last total was counted if a census has since failed to sample it.
+  counted_early = if @state is :sampled { Counters {} } else { @meter.uncounted() }
+  @gain = Legacy {}
+  @state = match presence {
+    :gone => :gone
+    :leaving => :leaving
+    :there(_, none) => :hidden
+    :there(_, some(_)) => :sampled
+  }
+
+  :there(status, found) = presence else return Counters {}
+  @parent = by_pid.get(status.parent_pid)
+  @is_exiting = status.is_exiting
+  @offered = Legacy {}
+  sample = found else return Counters {}
+
+  var by_threads = Counters {}, rest = Counters {}
+  for change in @meter.advance(sample) {
+    if change.thread is none {
+      rest = change.written
+    } else {
+      by_threads = by_threads.plus(change.written)
+    }
+  }
+
+  faults = Count.of(status.waited_faults - @waited_faults) else fail meter.WentBackward {}
+  @gain = Legacy { written: rest.plus(@meter.uncounted()), faults }
+  @own_faults = status.own_faults
+  @waited_faults = status.waited_faults
+  by_threads.beyond(counted_early)
+}
+
+// The members whose totals may come to include this one's. If its parent exits, that may be waited
+// for in turn, or any ancestor may be a subreaper, and adopt it.
+fn Family.heirs(self, member: Member) -> List<ProcessId> {
+  parent = member.parent else return []
+  if @members.get(parent) is some(found) and not found.state.has_left and not found.is_exiting {
+    return [parent]
+  }
+
+  member.ancestors.filter(each => @members.has(each))
+}
+
+fn Family.look_for_legacies(edit self) {
+  for id in @known() {
+    if not @members[id].state.has_left { continue }
+    var offered = @members[id].offered
+    for heir in @heirs(@members[id]) { offered = offered.plus(@members[heir].gain) }
+    @members[id].offered = offered
+  }
+}
+
+// Whether it has gone, and all its heirs have since been sampled or gone too.
+fn Family.is_accounted_for(self, member: Member) -> Bool {
+  member.state is :gone and @heirs(member).all(heir => @members[heir].state is :sampled | :gone)
+}
+
+fn Family.drop_the_gone(edit self) {
+  var dropped = Set<ProcessId>()
+  for id, member in @members {
+    if not @is_accounted_for(member) { continue }
+    dropped.add(id)
+    if not member.may_be_in_an_heir() { @tally.keep(member.meter.latest) }
+  }
+
+  @members.retain((id, _) => not dropped.has(id))
+}
+
+fn Family.findings(self, by_threads: Counters) -> Findings {
+  var found = Findings { by_threads }
+  for _, member in @members {
+    latest = member.meter.latest
+    if member.may_be_in_an_heir() {
+      found.in_doubt = found.in_doubt.plus(latest)
+    } else {
+      found.before =
+        found.before.plus(if member.state is :sampled { member.meter.counted } else { latest })
+      found.after = found.after.plus(latest)
+    }
+  }
+
+  found
+}

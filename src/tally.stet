@@ -1,0 +1,41 @@
+// The total of an engine of several processes. It only rises by bytes that are sure to be new.
+import ./counters { Counters }
+
+// What one census shows.
+pub data Findings {
+  by_threads: Counters = Counters {},  // what threads wrote since the last census
+  // The totals of processes that no other's total includes, before and after their threads.
+  before: Counters = Counters {},
+  after: Counters = Counters {},
+  in_doubt: Counters = Counters {},  // the last totals of those that another's may include
+}
+
+pub type Tally {
+  pub readonly counted: Counters = Counters {},  // the total, less what threads may yet account for
+  pub readonly latest: Counters = Counters {},
+  pub readonly lost: Counters = Counters {},  // what was counted, and is in no process's total now
+}
+  claim @latest.covers(@counted)
+
+pub fn Tally.new() -> Tally { Tally {} }
+
+// Keeps what was sampled of a process that nothing in the engine waited for.
+pub fn Tally.keep(edit self, total: Counters) { @lost = @lost.plus(total) }
+
+pub fn Tally.advance(edit self, found: Findings) {
+  // Nothing that was counted is taken back, and there's room for all that the threads wrote.
+  claim @counted.covers(old @latest) and @counted.covers((old @counted).plus(found.by_threads))
+
+  // Beyond that, it's just what the totals show. What's in doubt adds nothing.
+  claim if found.after.covers(found.before) {
+    @latest == (old @counted).plus(found.by_threads)
+      .highest(old @latest)
+      .highest(found.after.plus(old @lost))
+  }
+
+  @counted = @counted.plus(found.by_threads).highest(@latest).highest(found.before.plus(@lost))
+  @latest = @counted.highest(found.after.plus(@lost))
+
+  // Several processes may each seem to have been waited for, though the totals can't hold them all.
+  @lost = @lost.highest(@latest.beyond(found.after.plus(found.in_doubt)))
+}
