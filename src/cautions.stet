@@ -11,7 +11,10 @@ pub fn find(session: Session, report: Report, has_seen_children: Bool) -> List<T
   }
 
   if has_seen_children {
-    cautions.push("the engine had child processes, which only count once it has waited for them")
+    cautions.push(
+      "the engine had child processes, which only count once it has waited for them. Pass --children"
+        + " to measure them as they run"
+    )
   }
 
   overdue = session.overdue.at_most()

@@ -66,6 +66,11 @@ fn Member.new(ancestors: [ProcessId]) -> Member {
 // The processes that the next census has to look for.
 pub fn Family.known(self) -> List<ProcessId> { @members.keys() }
 
+// Whether the last census ran into a wait, and so may have left out bytes that the next will find.
+pub fn Family.is_in_doubt(self) -> Bool {
+  @members.any((_, member) => member.state is :leaving and member.may_be_in_an_heir())
+}
+
 pub fn Family.advance(edit self, census: [Sighting]) -> Sample {
   // So a process's exit never makes the engine's total go backward.
   claim if succeeds {

@@ -15,6 +15,7 @@ import ./tables
 data Options {
   data: cli.File,             // the folder that the engine writes to
   pid: Pid?,                  // sample this process, if the engine isn't in the workload
+  children: Bool,             // measure the engine's descendants too
   cleanup: List<Text>,        // threads that only do cleanup, by name, with * and ?
   role: List<(Text, Text)>,   // report the matching threads as one role
   interval: Period = 50ms,    // the time between samples
@@ -43,6 +44,7 @@ const signal_grace = 30s
 fn measure(options: Options) -> Outcome {
   plan = Plan {
     server_pid: options.pid,
+    has_descendants: options.children,
     roles: Roles { named: options.role, cleanup: options.cleanup },
     interval: options.interval,
     patience: Patience { quiet: options.quiet, limit: options.settle_limit },

@@ -1,9 +1,9 @@
 // Reads the counters that Linux publishes in /proc.
 import io
 import unix
-import ./census { Kernel, Status }
+import ./census { Kernel, Sighting, Status }
 import ./counters { Count, Counters }
-import ./samples { Reading, Sample, Thread, Usage, has_no_repeats }
+import ./samples { ProcessId, Reading, Sample, Thread, Usage, has_no_repeats }
 
 pub data Malformed { file: Literal }
 
@@ -34,9 +34,20 @@ pub fn start_time(pid: Int) -> Int? {
   if stat.status.has_exited { none } else { stat.status.start_time }
 }
 
-pub data Linux {}
+pub fn survey(known: [ProcessId]) -> List<Sighting> {
+  var linux = Linux {}
+  census.survey(edit linux, known)
+}
 
-pub Linux is Kernel {
+// Linux can be built without these lists, and every process would then seem to have no children.
+pub fn lists_children() -> Bool {
+  pid = Process.pid()
+  read_if_there("/proc/{pid}/task/{pid}/children") is not none
+}
+
+data Linux {}
+
+Linux is Kernel {
   fn status(edit self, pid: Int) -> Status? fails Malformed | io.Error { status(pid) }
 
   fn sample(edit self, pid: Int, is_first: Bool) -> Sample? fails Malformed | io.Error {

@@ -1,6 +1,4 @@
 import system { FakeDisk }
-import ./census { Sighting, survey }
-import ./samples { ProcessId }
 
 fn io_text(write_calls: Int, to_storage: Int, canceled: Int) -> Text {
   """
@@ -121,8 +119,7 @@ fn add_process(pid: Int, name: Str, children: Str = "") {
 
 // What a survey finds of each process: its threads' names, or why it has none.
 fn surveyed(pids: [Int]) -> List<Text> {
-  var linux = Linux {}
-  survey(edit linux, pids.map(pid => ProcessId { pid, start_time: 35640 })).map(outline)
+  survey(pids.map(pid => ProcessId { pid, start_time: 35640 })).map(outline)
 }
 
 fn outline(sighting: Sighting) -> Text {

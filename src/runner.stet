@@ -4,17 +4,20 @@ import exec
 import tasks
 import ./announcements { Violation }
 import ./cautions
+import ./census { Sighting }
 import ./counters { Counters }
+import ./family { Family }
 import ./ledger { Ledger }
 import ./procfs
 import ./report { Report }
 import ./roles { Roles }
-import ./samples { Sample, total_only }
+import ./samples { ProcessId, Sample, total_only }
 import ./session { Patience, Session }
 import ./workload { Workload }
 
 pub data Plan {
-  server_pid: Int?,  // none if the engine is in the workload's own process
+  server_pid: Int?,               // none if the engine is in the workload's own process
+  has_descendants: Bool = false,  // whether they're part of the engine
   roles: Roles,
   interval: Duration,
   patience: Patience,
@@ -34,11 +37,14 @@ const retry_time = 10ms
 // The most samples to add at an announcement. An engine that never pauses is held up for them all.
 const most_extra_samples = 9
 
+const unreadable = "the workload's counters can't be read any more"
+
 // An engine that was already running. Its start time tells it from a later process with its id.
 data Server { pid: Int, start_time: Int }
 
 type Runner {
   server: Server?,
+  family: Family?,  // none if the engine is one process
   workload: Workload,
   session: Session,
   interval: Duration,
@@ -59,20 +65,32 @@ pub fn measure(command: Command, plan: Plan) -> Outcome {
     last conclude returned outcome and outcome.problems == result.problems
   }
 
-  var server: Server? = none, first = total_only(Counters {})
+  if plan.has_descendants and not procfs.lists_children() {
+    fail error.other("--children needs /proc/PID/task/TID/children, which this system lacks")
+  }
+
+  var server: Server? = none, family: Family? = none, first = total_only(Counters {})
   if plan.server_pid is some(pid) {
     start_time = procfs.start_time(pid) else fail error.other("there's no process {pid}")
     server = Server { pid, start_time }
-    first = procfs.sample(pid)
+    if plan.has_descendants { family = Family.new(ProcessId { pid, start_time }) }
+    first = sample_engine(pid, edit family)
       else fail error.other("this user may not read the counters of process {pid}")
   }
 
   var runner = Runner {
     server,
+    family,
     session: Session.new(Ledger.new(plan.roles, first), plan.patience),
     workload: Workload.start(command),
     interval: plan.interval,
     started: Clock.monotonic(),
+  }
+
+  if plan.has_descendants and plan.server_pid is none {
+    pid = runner.workload.pid
+    status = procfs.status(pid) else fail error.other(unreadable)
+    runner.family = Family.new(ProcessId { pid, start_time: status.start_time })
   }
 
   runner.run() catch e {
@@ -151,7 +169,7 @@ fn Runner.run(edit self) {
 // A child's writes only count once it has been waited for. So if one is there when a batch begins
 // or ends, or when a wait for cleanup does, they'll be booked late or not at all.
 fn Runner.look_for_children(edit self) {
-  if @has_seen_children or (@server is none and @is_reaped) { return }
+  if @family is not none or @has_seen_children or (@server is none and @is_reaped) { return }
   @has_seen_children = procfs.has_children(@server?.pid else @workload.pid)
 }
 
@@ -163,8 +181,8 @@ fn Runner.stop_if_canceled(edit self) {
 
 fn Runner.sample(edit self) {
   if @server is some(server) {
-    sample =
-      server.sample() else fail error.other("the engine exited, so its last writes may be missing")
+    sample = server.sample(edit @family)
+      else fail error.other("the engine exited, so its last writes may be missing")
     @session.observe(sample, @now())
   } else if not @is_reaped {
     @sample_workload()
@@ -176,8 +194,10 @@ fn Runner.sample(edit self) {
 // A write during a sample can hide what exited threads wrote, which would then be booked on the
 // wrong side of the announcement.
 fn Runner.sample_until_all_is_counted(edit self) {
-  for _ in 0..most_extra_samples {
-    if @session.ledger.meter.uncounted().is_zero() { return }
+  for extra in 0..most_extra_samples {
+    // So can a wait for a child, which the sample may have missed altogether.
+    may_hide_a_wait = @family is some(family) and (extra == 0 or family.is_in_doubt())
+    if @session.ledger.meter.uncounted().is_zero() and not may_hide_a_wait { return }
     @sample()
   }
 }
@@ -185,18 +205,25 @@ fn Runner.sample_until_all_is_counted(edit self) {
 fn Runner.sample_workload(edit self) {
   give_up_at = @now() + exit_time
   loop {
-    if procfs.sample(@workload.pid) is some(sample) { return @session.observe(sample, @now()) }
+    if sample_engine(@workload.pid, edit @family) is some(sample) {
+      return @session.observe(sample, @now())
+    }
 
     // Its last writes have to be booked now, before any announcement that it sent as it exited.
     if @workload.exits_within(retry_time) { return @reap() }
-    if tasks.is_canceled() or @now() >= give_up_at {
-      fail error.other("the workload's counters can't be read any more")
-    }
+    if tasks.is_canceled() or @now() >= give_up_at { fail error.other(unreadable) }
   }
 }
 
-fn Server.sample(self) -> Sample? {
-  sample = try procfs.sample(@pid)
+// Returns none if the counters of the engine's first process can't be read.
+fn sample_engine(pid: Int, edit family: Family?) -> Sample? {
+  edit processes = family else return procfs.sample(pid)
+  sightings = procfs.survey(processes.known())
+  if sightings[0].presence is :there(_, some(_)) { processes.advance(sightings) } else { none }
+}
+
+fn Server.sample(self, edit family: Family?) -> Sample? {
+  sample = try sample_engine(@pid, edit family)
   if procfs.start_time(@pid) == @start_time { sample } else { none }
 }
 
@@ -206,6 +233,7 @@ fn Runner.finish(edit self) {
 }
 
 fn Runner.reap(edit self) {
+  sightings = tasks.uncanceled(forever, () => @survey_before_reaping())
   (ending, total) = tasks.uncanceled(forever, () => @workload.reap())
   @is_reaped = true
   match ending {
@@ -215,7 +243,22 @@ fn Runner.reap(edit self) {
     :gone | :timed_out => panic("the workload has exited, and hasn't been waited for")
   }
 
-  if @server is none { @session.observe(total_only(total), @now()) }
+  if @server is none {
+    @session.observe(last_sample(total, sightings, edit @family), @now())
+  }
+}
+
+// The workload's status shows which of its children it waited for, and goes when it's reaped.
+fn Runner.survey_before_reaping(self) -> List<Sighting> {
+  if @server is none and @family is some(family) { procfs.survey(family.known()) } else { [] }
+}
+
+// `total` is the workload's final one.
+fn last_sample(total: Counters, take sightings: List<Sighting>, edit family: Family?) -> Sample {
+  edit processes = family else return total_only(total)
+  :there(status, _) = copy sightings[0].presence else fail error.other(unreadable)
+  sightings[0].presence = :there(status, total_only(total))
+  processes.advance(sightings)
 }
 
 // A server outlives the workload, so it can be waited for without being asked.

@@ -5,7 +5,10 @@ import subprocess
 
 from harness import ENVIRONMENT, measure, python, run_tests
 
-CAUTION = "the engine had child processes, which only count once it has waited for them"
+CAUTION = (
+    "the engine had child processes, which only count once it has waited for them."
+    " Pass --children to measure them as they run"
+)
 
 
 def test_cleanup_in_a_child_that_starts_after_the_batch():

@@ -4,8 +4,10 @@ import ctypes
 import json
 import os
 import socket
+import tempfile
 import threading
 import time
+import traceback
 
 MIB = 1 << 20
 
@@ -37,6 +39,93 @@ def worker(name, work, stays=True):
     done.thread = threading.Thread(target=run, daemon=True)
     done.thread.start()
     return done
+
+
+def write_new(size):
+    """Writes to a new file, in one call."""
+    file, _ = tempfile.mkstemp(dir=".")
+    os.write(file, b"x" * size)
+    os.close(file)
+
+
+def batch(name, *steps):
+    say(f"begin {name}")
+    write_new(4096)
+    for step in steps:
+        step()
+    say("end 4096")
+
+
+def fork(work):
+    pid = os.fork()
+    if pid == 0:
+        try:
+            work()
+        except BaseException:
+            traceback.print_exc()
+        os._exit(0)
+    return pid
+
+
+class Child:
+    """A process that runs the statements that it's sent. Sending them moves no write counter."""
+
+    def __init__(self, name=None, parent=None):
+        """With a parent, it's started by that Child, which knows it as `child`."""
+        with socket.socket(socket.AF_UNIX, socket.SOCK_SEQPACKET) as listener:
+            listener.bind("")
+            listener.listen()
+            arguments = (name, listener.getsockname())
+            if parent:
+                parent.run(f"child = fork(lambda: serve{arguments})")
+            else:
+                fork(lambda: serve(*arguments))
+            self.channel, _ = listener.accept()
+        self.pid = int(self.channel.recv(16))
+
+    def send(self, statement):
+        self.channel.send(statement.encode())
+
+    def run(self, statement):
+        self.send(statement)
+        assert self.channel.recv(16) == b"done"
+
+    def write(self, size):
+        self.run(f"write_new({size})")
+
+    def exit(self, after="pass"):
+        """Returns once it has exited, and leaves it to be waited for."""
+        self.send(f"{after}; os._exit(0)")
+        while is_running(self.pid):
+            time.sleep(0.001)
+
+    def wait(self):
+        os.waitpid(self.pid, 0)
+
+    def finish(self, after="pass"):
+        self.send(f"{after}; os._exit(0)")
+        self.wait()
+
+
+def serve(name, address):
+    """Exits soon after the process that sends the statements does."""
+    if name:
+        ctypes.CDLL(None).prctl(15, name.encode())  # PR_SET_NAME
+    channel = socket.socket(socket.AF_UNIX, socket.SOCK_SEQPACKET)
+    channel.connect(address)
+    channel.send(str(os.getpid()).encode())
+    while statement := channel.recv(4096):
+        exec(statement, globals())
+        channel.send(b"done")
+    time.sleep(1)
+
+
+def is_running(pid):
+    try:
+        with open(f"/proc/{pid}/stat") as stat:
+            return stat.read().rpartition(")")[2].split()[0] not in "ZX"
+    except (FileNotFoundError, ProcessLookupError):
+        return False
 
 
 def counters(path="/proc/self/io"):

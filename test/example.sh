@@ -14,3 +14,21 @@ cat out
 grep -q '^1 bulk load  *2,000,000' out
 grep -q '^shared by 2-3  *40,000' out
 [ "$(grep -c 'cleanup  *checkpoint' out)" -eq 3 ]
+
+# Behind a shell, --children finds the same write calls, and the engine has its interpreter's name.
+write_calls() { sed -nE 's/^([0-9] [a-z ]+|shared by 2-3) +[0-9,]+ +([0-9,]+) .*/\2/p' "$1"; }
+behind_a_shell() {
+  rm db/*
+  "$PROGRAM" --data db --cleanup checkpoint "$@" sh -c 'python3 "$0" db; true' "$example"
+}
+
+behind_a_shell --children > wrapped
+cat wrapped
+[ "$(write_calls out | wc -l)" -eq 4 ]
+[ "$(write_calls wrapped)" = "$(write_calls out)" ]
+[ "$(grep -c 'foreground  *python' wrapped)" -eq 4 ]
+if grep Caution wrapped; then exit 1; fi
+
+behind_a_shell > unseen
+grep -q '^1 bulk load  *2,000,000  *0 ' unseen
+grep -q '^Caution: the engine had child processes.* --children' unseen

@@ -44,6 +44,12 @@ def measure(source, *options, data=".", exit_code=0):
     return finish(start(source, *options, data=data), exit_code)
 
 
+def measure_family(source, *options):
+    """Measures with --children. The first process has an idle cleanup thread, and ends by settling."""
+    source = f'worker("compact-idle", lambda: None).wait()\n{textwrap.dedent(source)}\nsay("settle")'
+    return measure(source, "--children", "--cleanup", "compact*", *options)
+
+
 def add(lines, counter):
     return sum(line["written"][counter] for line in lines)
 

@@ -7,6 +7,7 @@ import subprocess
 import tempfile
 import time
 
+from engine import is_running
 from harness import ENVIRONMENT, python, run_tests
 
 WRAPPERS = {
@@ -44,14 +45,6 @@ def stop(wrapper, reason, shutdown):
         time.sleep(0.01)
     with open("printed", "rb") as printed:
         return printed.read()
-
-
-def is_running(pid):
-    try:
-        with open(f"/proc/{pid}/stat") as stat:
-            return stat.read().rpartition(")")[2].split()[0] != "Z"
-    except (FileNotFoundError, ProcessLookupError):
-        return False
 
 
 def test_a_shutdown_finishes_and_all_that_it_prints_is_passed_on():
