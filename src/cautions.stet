@@ -1,8 +1,14 @@
 // Points out what may make a complete report misleading.
+import ./family { Family }
 import ./report { Report }
 import ./session { Session }
 
-pub fn find(session: Session, report: Report, has_seen_children: Bool) -> List<Text> {
+pub fn find(
+  session: Session,
+  report: Report,
+  has_seen_children: Bool,
+  family: Family? = none,
+) -> List<Text> {
   var cautions = List<Text>()
   if session.owes_a_wait() {
     cautions.push(
@@ -14,6 +20,13 @@ pub fn find(session: Session, report: Report, has_seen_children: Bool) -> List<T
     cautions.push(
       "the engine had child processes, which only count once it has waited for them. Pass --children"
         + " to measure them as they run"
+    )
+  }
+
+  if family?.unwaited() is some(count) and count > 0 {
+    cautions.push(
+      "the last writes of {count.with_noun("process", "processes")} may be missing, since nothing in"
+        + " the engine waited for {if count == 1 { "it" } else { "them" }}"
     )
   }
 

@@ -17,6 +17,12 @@ fn Legacy.plus(self, other: Legacy) -> Legacy {
   Legacy { written: @written.plus(other.written), faults: @faults + other.faults }
 }
 
+fn Legacy.minus(self, other: Legacy) -> Legacy {
+  require @covers(other)
+
+  Legacy { written: @written.minus(other.written), faults: @faults - other.faults }
+}
+
 fn Legacy.covers(self, other: Legacy) -> Bool {
   @written.covers(other.written) and @faults >= other.faults
 }
@@ -35,16 +41,24 @@ type Member {
   // These are from when it was last there.
   parent: ProcessId? = none,  // none if that's outside the engine
   is_exiting: Bool = false,
+  has_exited: Bool = false,
   // These are from when it was last sampled.
   own_faults: Count = 0,
   waited_faults: Count = 0,
   gain: Legacy = Legacy {},     // the most that waits added to it, as the last census found
   offered: Legacy = Legacy {},  // its heirs' gains since it left
+  has_just_left: Bool = false,
 }
 
 // The least that a wait for it adds to its heir.
 fn Member.legacy(self) -> Legacy {
-  Legacy { written: @meter.latest, faults: @own_faults + @waited_faults }
+  faults = @own_faults + @waited_faults
+
+  // One that was seen before it ran has had a fault since. If not, no bytes depend on that.
+  Legacy {
+    written: @meter.latest,
+    faults: if @meter.latest.is_zero() { max(faults, 1) } else { faults },
+  }
 }
 
 fn Member.may_be_in_an_heir(self) -> Bool { @state.has_left and @offered.covers(@legacy()) }
@@ -52,6 +66,7 @@ fn Member.may_be_in_an_heir(self) -> Bool { @state.has_left and @offered.covers(
 pub type Family {
   members: Map<ProcessId, Member>,  // each comes after its ancestors
   tally: Tally = Tally.new(),
+  lost: Count = 0,  // how many have gone that nothing in the engine waited for
 }
 
 pub fn Family.new(first: ProcessId) -> Family {
@@ -69,6 +84,19 @@ pub fn Family.known(self) -> List<ProcessId> { @members.keys() }
 // Whether the last census ran into a wait, and so may have left out bytes that the next will find.
 pub fn Family.is_in_doubt(self) -> Bool {
   @members.any((_, member) => member.state is :leaving and member.may_be_in_an_heir())
+}
+
+// How many descendants have exited whose last writes won't be counted if the run ends now.
+pub fn Family.unwaited(self) -> Int {
+  first = @members.key_at(0)
+  @lost + @members.count((id, member) => id != first and @is_abandoned(member))
+}
+
+// Whether it has exited, and either its counters are hidden or nothing is left to wait for it.
+fn Family.is_abandoned(self, member: Member) -> Bool {
+  if not (member.has_exited or member.state.has_left) or member.may_be_in_an_heir() { return false }
+  member.state is :hidden
+    or @heirs(member).all(heir => @members[heir].has_exited or @members[heir].state.has_left)
 }
 
 pub fn Family.advance(edit self, census: [Sighting]) -> Sample {
@@ -107,6 +135,7 @@ fn Member.update(edit self, presence: Presence, by_pid: Map<Int, ProcessId>) -> 
   // All of its last total was counted if a census has since failed to sample it.
   counted_early = if @state is :sampled { Counters {} } else { @meter.uncounted() }
   @gain = Legacy {}
+  @has_just_left = not @state.has_left and presence is :gone | :leaving
   @state = match presence {
     :gone => :gone
     :leaving => :leaving
@@ -117,6 +146,7 @@ fn Member.update(edit self, presence: Presence, by_pid: Map<Int, ProcessId>) -> 
   :there(status, found) = presence else return Counters {}
   @parent = by_pid.get(status.parent_pid)
   @is_exiting = status.is_exiting
+  @has_exited = status.has_exited
   @offered = Legacy {}
   sample = found else return Counters {}
 
@@ -162,11 +192,23 @@ fn Family.is_accounted_for(self, member: Member) -> Bool {
 }
 
 fn Family.drop_the_gone(edit self) {
-  var dropped = Set<ProcessId>()
+  var dropped = Set<ProcessId>(), unclaimed = Legacy {}
+  for _, member in @members { unclaimed = unclaimed.plus(member.gain) }
   for id, member in @members {
     if not @is_accounted_for(member) { continue }
     dropped.add(id)
-    if not member.may_be_in_an_heir() { @tally.keep(member.meter.latest) }
+    if not member.may_be_in_an_heir() {
+      @tally.keep(member.meter.latest)
+      @lost += 1
+    } else if member.has_just_left {
+      // If there isn't enough for them all, some weren't waited for, though there's no telling
+      // which.
+      if unclaimed.covers(member.legacy()) {
+        unclaimed = unclaimed.minus(member.legacy())
+      } else {
+        @lost += 1
+      }
+    }
   }
 
   @members.retain((id, _) => not dropped.has(id))

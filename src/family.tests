@@ -102,6 +102,14 @@ fn Process.written(self) -> Count { @by_thread + @by_exited_threads }
 
 fn Model.written(self) -> Int { @processes.sum(each => each.written()) }
 
+// How many of these processes have been removed with no wait within the engine.
+fn Model.unwaited(self, pids: Set<Int>) -> Int {
+  pids.count(
+    pid => @processes[pid].stage is :removed
+      and not @processes.any(each => each.waited_for.has(pid))
+  )
+}
+
 fn Model.shown(self) -> Int { @processes.sum(each => each.shown) }
 
 // Returns whether the process is still there.
@@ -160,12 +168,14 @@ type Run {
   meter: Meter = Member.new([]).meter,
   charged: Map<Int, Int> = Map(),    // by thread
   last_read: Map<Int, Int> = Map(),  // the same
+  seen: Set<Int> = Set(),
 }
 
 // Returns the engine's total.
 fn Run.sample(edit self, pace: Int = 0) -> Int {
   @model.pace = pace
   sample = @family.advance(survey(edit @model, @family.known()))
+  @seen.extend(@family.known().map(id => id.pid))
   for each in sample.threads {
     if not each.usage.written.is_zero() {
       @last_read[each.thread.id] = each.usage.written.to_storage
@@ -215,6 +225,7 @@ test "once every descendant has been waited for, the total is the first process'
   }
 
   expect run.sample() == run.model.written() and run.family.known().size == 1
+  expect run.family.unwaited() == 0
 }
 
 // Takes one step, and samples after it. If it starts an exit or a wait, so it does for each step of
@@ -229,13 +240,13 @@ fn Run.step_and_sample(edit self) -> Int {
   @sample()
 }
 
-test "if no two waits or exits overlap, all that any total showed is counted" (
+test "if no two waits or exits overlap, all that was shown is counted, and so is each loss" (
   hides_exits: Bool,
   seed: u32,
 ) {
   var run = Run { model: Model(Habits { loses_children: true, hides: false, hides_exits }, seed) }
   for _ in 0..4 * samples_in_a_run {
     total = run.step_and_sample()
-    expect total == run.model.shown()
+    expect total == run.model.shown() and run.family.lost == run.model.unwaited(run.seen)
   }
 }

@@ -103,7 +103,14 @@ pub fn measure(command: Command, plan: Plan) -> Outcome {
     runner.workload.stop()
   }
 
-  conclude(runner.session, plan, runner.now(), runner.problems, runner.has_seen_children)
+  conclude(
+    runner.session,
+    plan,
+    runner.now(),
+    runner.problems,
+    runner.has_seen_children,
+    runner.family,
+  )
 }
 
 fn conclude(
@@ -112,6 +119,7 @@ fn conclude(
   now: Duration,
   take problems: List<Text>,
   has_seen_children: Bool,
+  family: Family? = none,
 ) -> Outcome {
   spec timeline = session.ledger.timeline
   claim result.problems.is_empty()
@@ -129,7 +137,11 @@ fn conclude(
   if session.ledger.timeline.is_open { problems.push("the last batch never ended") }
   if session.ledger.timeline.batches.is_empty() { problems.push("no batch was announced") }
   built = report.build(session.ledger, now, plan.file_system_counts)
-  Outcome { report: built, problems, cautions: cautions.find(session, built, has_seen_children) }
+  Outcome {
+    report: built,
+    problems,
+    cautions: cautions.find(session, built, has_seen_children, family),
+  }
 }
 
 fn Runner.now(self) -> Duration { Clock.monotonic() - @started }

@@ -114,6 +114,43 @@ def test_an_orphan_stays_in_the_engine_and_is_left_running():
     check(report, [OWN, WAL], 73728)
 
 
+def missing(count):
+    processes, them = ("process", "it") if count == 1 else ("processes", "them")
+    return [
+        f"the last writes of {count} {processes} may be missing,"
+        f" since nothing in the engine waited for {them}"
+    ]
+
+
+def test_an_ignored_child_keeps_what_was_sampled():
+    """That's so even if other unassigned bytes turn up just as it exits."""
+    for before_b, in_b in [("wal.exit()", ""), ("", "wal.exit")]:
+        report = measure_family(f"""
+            import signal
+            def write_unseen():
+                worker("brief", lambda: write_new(131072), stays=False).thread.join()
+                while len(os.listdir("/proc/self/task")) > 2:
+                    pass
+            signal.signal(signal.SIGCHLD, signal.SIG_IGN)
+            wal = Child("wal")
+            batch("a", lambda: wal.write(65536))
+            {before_b}
+            say("settle")
+            batch("b", write_unseen, {in_b})
+        """, "--interval", "1s", "--quiet", "900ms")
+        check(report, [WAL, {**OWN, ("unknown", None): 131072}], 204800, missing(1))
+
+
+def test_one_caution_counts_the_orphans_and_the_children_that_were_never_waited_for():
+    report = measure_family("""
+        starter, forgotten = Child("starter"), Child("forgotten")
+        wal, idle = Child("wal", starter), Child("idle", starter)
+        batch("a", lambda: wal.write(65536), starter.finish)
+        batch("b", wal.exit, idle.exit, forgotten.exit)
+    """)
+    check(report, [WAL, OWN], 73728, missing(3))
+
+
 def test_a_childs_cleanup_is_waited_for():
     report = measure_family("""
         child = Child("compact")
