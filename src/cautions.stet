@@ -30,6 +30,12 @@ pub fn find(
     )
   }
 
+  if family?.has_hidden() == true {
+    cautions.push(
+      "a descendant's counters were hidden from this user, so it only counts once it has been waited for"
+    )
+  }
+
   overdue = session.overdue.at_most()
   if not overdue.is_zero() {
     bytes = max(overdue.write_calls, max(overdue.to_storage, overdue.canceled)).with_commas()

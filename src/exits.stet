@@ -1,7 +1,7 @@
 // Tells from the threads that have exited whether a sample's remainder is cleanup.
 import ./counters { Counters }
 import ./roles { Roles }
-import ./samples { Reading, is_among }
+import ./samples { Reading, Sample, is_among }
 
 pub type Exits {
   pub readonly threads: List<Reading>,  // those that the last sample saw
@@ -12,20 +12,22 @@ pub type Exits {
 
 pub fn Exits.new(threads: [Reading]) -> Exits { Exits { threads } }
 
-// Whether some of the last sample's threads aren't among these.
-pub spec fn Exits.are_any(self, threads: [Reading]) -> Bool {
+// Whether some of the last sample's threads aren't in this one, or some have been waited for.
+pub spec fn Exits.are_any(self, sample: Sample) -> Bool {
   opaque
 
-  any earlier in @threads { not is_among(earlier, threads) }
+  sample.waited_for.size > 0 or any earlier in @threads { not is_among(earlier, sample.threads) }
 }
 
-// Whether some aren't, and all of those were cleanup threads.
-pub spec fn Exits.are_all_cleanup(self, roles: Roles, threads: [Reading]) -> Bool {
+// Whether there are such threads, and all of them were cleanup threads.
+pub spec fn Exits.are_all_cleanup(self, roles: Roles, sample: Sample) -> Bool {
   opaque
 
-  @are_any(threads) and every earlier in @threads {
-    is_among(earlier, threads) or roles.is_cleanup(earlier.thread.name)
-  }
+  @are_any(sample)
+    and every thread in sample.waited_for { roles.is_cleanup(thread.name) }
+    and every earlier in @threads {
+      is_among(earlier, sample.threads) or roles.is_cleanup(earlier.thread.name)
+    }
 }
 
 // Returns whether the `remainder` that turned up at this sample is cleanup. `uncounted` is what the
@@ -33,33 +35,36 @@ pub spec fn Exits.are_all_cleanup(self, roles: Roles, threads: [Reading]) -> Boo
 pub fn Exits.note_sample(
   edit self,
   roles: Roles,
-  threads: [Reading],
+  sample: Sample,
   remainder: Counters,
   uncounted: Counters,
 ) -> Bool {
   spec was = old self
   claim result
-    == if was.are_any(threads) {
-      was.are_all_cleanup(roles, threads)
+    == if was.are_any(sample) {
+      was.are_all_cleanup(roles, sample)
     } else {
       not was.hidden.is_zero() and was.hidden.covers(remainder)
     }
 
   // Only cleanup threads' exits leave anything to come, and no more than the sample left out.
-  claim uncounted.covers(@hidden) and @threads == threads
+  claim uncounted.covers(@hidden) and @threads == sample.threads
   claim @hidden.is_zero()
-    or was.are_all_cleanup(roles, threads)
+    or was.are_all_cleanup(roles, sample)
     or was.hidden.covers(@hidden.plus(remainder))
 
-  running = Set.of(threads.map(each => (each.thread.id, each.start_time)))
+  running = Set.of(sample.threads.map(each => (each.thread.id, each.start_time)))
   exited = @threads.filter(each => not running.has((each.thread.id, each.start_time)))
-  @threads = threads
-  if exited.is_empty() and not @hidden.is_zero() and @hidden.covers(remainder) {
+  are_any = not exited.is_empty() or not sample.waited_for.is_empty()
+  @threads = sample.threads
+  if not are_any and not @hidden.is_zero() and @hidden.covers(remainder) {
     @hidden = @hidden.minus(remainder).lowest(uncounted)
     return true
   }
 
-  is_cleanup = not exited.is_empty() and exited.all(each => roles.is_cleanup(each.thread.name))
+  is_cleanup = are_any
+    and exited.all(each => roles.is_cleanup(each.thread.name))
+    and sample.waited_for.all(thread => roles.is_cleanup(thread.name))
   @hidden = if is_cleanup { uncounted } else { Counters {} }
   is_cleanup
 }

@@ -6,7 +6,7 @@
 import ./census { Presence, Sighting }
 import ./counters { Count, Counters }
 import ./meter { Meter }
-import ./samples { ProcessId, Reading, Sample, total_only }
+import ./samples { ProcessId, Reading, Sample, Thread, total_only }
 import ./tally { Findings, Tally }
 
 // What a wait adds to the process that waits. Bytes can also come from its own exited threads, but
@@ -43,11 +43,14 @@ type Member {
   is_exiting: Bool = false,
   has_exited: Bool = false,
   // These are from when it was last sampled.
+  threads: List<Thread> = [],
   own_faults: Count = 0,
   waited_faults: Count = 0,
   gain: Legacy = Legacy {},     // the most that waits added to it, as the last census found
   offered: Legacy = Legacy {},  // its heirs' gains since it left
   has_just_left: Bool = false,
+  is_arriving: Bool = false,  // whether its total may be in those that the last census found
+  times_hidden: Count = 0,    // since it was last sampled, apart from as it exits
 }
 
 // The least that a wait for it adds to its heir.
@@ -63,10 +66,14 @@ fn Member.legacy(self) -> Legacy {
 
 fn Member.may_be_in_an_heir(self) -> Bool { @state.has_left and @offered.covers(@legacy()) }
 
+// Counters can also be hidden for just a moment, as when one of several threads calls exec.
+fn Member.stays_hidden(self) -> Bool { @times_hidden > 1 }
+
 pub type Family {
   members: Map<ProcessId, Member>,  // each comes after its ancestors
   tally: Tally = Tally.new(),
   lost: Count = 0,  // how many have gone that nothing in the engine waited for
+  has_met_hidden: Bool = false,
 }
 
 pub fn Family.new(first: ProcessId) -> Family {
@@ -84,6 +91,17 @@ pub fn Family.known(self) -> List<ProcessId> { @members.keys() }
 // Whether the last census ran into a wait, and so may have left out bytes that the next will find.
 pub fn Family.is_in_doubt(self) -> Bool {
   @members.any((_, member) => member.state is :leaving and member.may_be_in_an_heir())
+}
+
+// Call this when a batch begins or ends, or a wait for cleanup does. What a hidden process has
+// written by then will be booked late or not at all.
+pub fn Family.note_boundary(edit self) {
+  if @members.any((_, member) => member.times_hidden > 0) { @has_met_hidden = true }
+}
+
+// Whether a descendant's counters stayed hidden, or were at a boundary.
+pub fn Family.has_hidden(self) -> Bool {
+  @has_met_hidden or @members.any((_, member) => member.stays_hidden())
 }
 
 // How many descendants have exited whose last writes won't be counted if the run ends now.
@@ -120,9 +138,14 @@ pub fn Family.advance(edit self, census: [Sighting]) -> Sample {
   }
 
   @look_for_legacies()
+  var waited_for = List<Thread>()
+  for _, member in @members {
+    if member.is_arriving { waited_for.extend(member.threads) }
+  }
+
   @drop_the_gone()
   @tally.advance(@findings(by_threads))
-  Sample { before: @tally.counted, threads, after: @tally.latest }
+  Sample { before: @tally.counted, threads, after: @tally.latest, waited_for }
 }
 
 fn Family.add(edit self, id: ProcessId, parent: ProcessId) {
@@ -148,7 +171,11 @@ fn Member.update(edit self, presence: Presence, by_pid: Map<Int, ProcessId>) -> 
   @is_exiting = status.is_exiting
   @has_exited = status.has_exited
   @offered = Legacy {}
-  sample = found else return Counters {}
+  @is_arriving = false
+  sample = found else {
+    if not status.is_exiting { @times_hidden += 1 }
+    return Counters {}
+  }
 
   var by_threads = Counters {}, rest = Counters {}
   for change in @meter.advance(sample) {
@@ -161,6 +188,8 @@ fn Member.update(edit self, presence: Presence, by_pid: Map<Int, ProcessId>) -> 
 
   faults = Count.of(status.waited_faults - @waited_faults) else fail meter.WentBackward {}
   @gain = Legacy { written: rest.plus(@meter.uncounted()), faults }
+  @threads = sample.threads.map(reading => copy reading.thread)
+  @times_hidden = 0
   @own_faults = status.own_faults
   @waited_faults = status.waited_faults
   by_threads.beyond(counted_early)
@@ -180,9 +209,11 @@ fn Family.heirs(self, member: Member) -> List<ProcessId> {
 fn Family.look_for_legacies(edit self) {
   for id in @known() {
     if not @members[id].state.has_left { continue }
-    var offered = @members[id].offered
-    for heir in @heirs(@members[id]) { offered = offered.plus(@members[heir].gain) }
-    @members[id].offered = offered
+    var gain = Legacy {}
+    for heir in @heirs(@members[id]) { gain = gain.plus(@members[heir].gain) }
+    edit member = @members[id]
+    member.offered = member.offered.plus(gain)
+    member.is_arriving = gain != Legacy {} and member.may_be_in_an_heir()
   }
 }
 
@@ -197,6 +228,7 @@ fn Family.drop_the_gone(edit self) {
   for id, member in @members {
     if not @is_accounted_for(member) { continue }
     dropped.add(id)
+    if member.stays_hidden() { @has_met_hidden = true }
     if not member.may_be_in_an_heir() {
       @tally.keep(member.meter.latest)
       @lost += 1

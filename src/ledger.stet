@@ -143,12 +143,12 @@ pub fn Ledger.record(edit self, sample: Sample, now: Duration) {
   }
 
   // If only cleanup threads have exited, no batch's own work gains any of the remainder.
-  spec is_left_by_cleanup = (old @exits).are_all_cleanup(old @roles, sample.threads)
+  spec is_left_by_cleanup = (old @exits).are_all_cleanup(old @roles, sample)
   claim if is_left_by_cleanup { has_same_unknown(@cells, old @cells) }
   claim if succeeds { @exits.threads == sample.threads }
 
   // Otherwise an open batch keeps it all, unless it may be what they left at an earlier sample.
-  spec may_be_late = not (old @exits).are_any(sample.threads) and not (old @exits).hidden.is_zero()
+  spec may_be_late = not (old @exits).are_any(sample) and not (old @exits).hidden.is_zero()
   claim if @timeline.is_open and not is_left_by_cleanup and not may_be_late {
     has_same_unassigned_cleanup(@cells, old @cells)
   }
@@ -163,7 +163,7 @@ pub fn Ledger.record(edit self, sample: Sample, now: Duration) {
   earlier_remainder = @meter.remainder
   changes = @meter.advance(sample)
   remainder = @meter.remainder.minus(earlier_remainder)
-  is_remainder_cleanup = @exits.note_sample(@roles, sample.threads, remainder, @meter.uncounted())
+  is_remainder_cleanup = @exits.note_sample(@roles, sample, remainder, @meter.uncounted())
   for at, change in changes {
     invariant @cells.values().sum(cell => cell.write_calls)
       == old @cells.values().sum(cell => cell.write_calls)

@@ -66,3 +66,11 @@ test "a cleanup thread that only the first sample saw leaves cleanup too" {
   ledger.record(still(stored(5)), 1s)
   expect ledger.summary() == [(:cleanup(0), none, 5)]
 }
+
+test "what comes with a wait is cleanup only if all the process's threads were" {
+  (names, account) = each((["gc", "gc"], Account.cleanup(0)), (["gc", "db"], Account.during(0)))
+  var ledger = ledger_in_batch()
+  waited_for = names.map(name => Thread { id: 2, name })
+  ledger.record(Sample { ..still(stored(5)), waited_for }, 1s)
+  expect ledger.summary() == [(account, none, 5)]
+}

@@ -178,10 +178,11 @@ fn Runner.run(edit self) {
   }
 }
 
-// A child's writes only count once it has been waited for. So if one is there when a batch begins
-// or ends, or when a wait for cleanup does, they'll be booked late or not at all.
+// A child that isn't sampled only counts once it has been waited for. So if one is there when a
+// batch begins or ends, or when a wait for cleanup does, they'll be booked late or not at all.
 fn Runner.look_for_children(edit self) {
-  if @family is not none or @has_seen_children or (@server is none and @is_reaped) { return }
+  if edit @family is some(family) { return family.note_boundary() }
+  if @has_seen_children or (@server is none and @is_reaped) { return }
   @has_seen_children = procfs.has_children(@server?.pid else @workload.pid)
 }
 

@@ -18,7 +18,14 @@ pub data Reading {
 
 // The engine keeps running while it's read. So the process's total is read both `before` and
 // `after` its threads, and their true sum is somewhere in between.
-pub data Sample { before: Counters, threads: List<Reading>, after: Counters }
+pub data Sample {
+  before: Counters,
+  threads: List<Reading>,
+  after: Counters,
+  // The last threads of the descendants whose last writes have just reached the total. That takes a
+  // wait, which can come long after their exits.
+  waited_for: List<Thread> = [],
+}
 
 pub fn total_only(total: Counters) -> Sample { Sample { before: total, threads: [], after: total } }
 

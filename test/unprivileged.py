@@ -14,7 +14,7 @@ import tempfile
 import time
 
 from engine import MIB
-from harness import ENVIRONMENT, finish, mailbox, measure, python, run_tests, start, write_calls
+from harness import ENVIRONMENT, finish, mailbox, measure, measure_family, python, run_tests, start, write_calls
 
 HERE = os.path.dirname(os.path.abspath(__file__))
 
@@ -106,6 +106,71 @@ def test_a_server_that_may_not_be_read():
             assert process.communicate()[0] == b"" and process.returncode == 2
         finally:
             server.kill()
+
+
+OWN = {("foreground", "main"): 4096}
+HIDDEN = (
+    "a descendant's counters were hidden from this user, so it only counts once it has been waited for"
+)
+
+
+def test_a_descendants_last_writes_go_by_its_threads_however_late_it_is_waited_for():
+    for name, work in [("compact", "cleanup"), ("worker", "unknown")]:
+        report = measure_family(f"""
+            child = Child("{name}")
+            child.write(5000)
+            batch("a", lambda: child.exit("hide(); write_new(MIB)"))
+            say("settle")
+            batch("b", child.wait)
+        """, "--interval", "1s", "--quiet", "900ms")
+        assert write_calls(report["batches"][1]) == {**OWN, (work, None): MIB}, report
+        assert report["process_total"]["write_calls"] == 8192 + 5000 + MIB
+        assert report["cautions"] == [], report
+
+
+def test_a_hidden_descendant_counts_once_it_is_waited_for():
+    """Its own child can be seen, and so has already been counted."""
+    report = measure_family("""
+        secret = Child("secret")
+        wal = Child("wal", secret)
+        batch("a", lambda: secret.write(5000))
+        secret.run("hide()")
+        batch("b", lambda: secret.write(MIB), lambda: wal.write(65536))
+        wal.exit()
+        secret.run("os.wait()")
+        say("settle")
+        batch("c", secret.finish)
+    """)
+    assert [write_calls(each) for each in report["batches"]] == [
+        {**OWN, ("foreground", "secret"): 5000},
+        {**OWN, ("foreground", "wal"): 65536},
+        {**OWN, ("unknown", None): MIB},
+    ], report
+    assert report["cautions"] == [HIDDEN], report
+
+
+def test_a_descendant_that_is_hidden_within_a_batch_is_pointed_out_if_it_stays_so():
+    for then, cautions in [("pass", [HIDDEN]), ("hide(False); time.sleep(0.5)", [])]:
+        report = measure_family(f"""
+            child = Child("secret")
+            batch("a", lambda: child.finish("hide(); write_new(MIB); time.sleep(0.5); {then}"))
+        """)
+        assert report["measured"]["write_calls"] == 4096 + MIB
+        assert report["cautions"] == cautions, report
+
+
+def test_the_first_process_may_wait_for_a_child_as_it_exits():
+    told = mailbox()
+    report = measure("""
+        wal = Child("wal")
+        batch("a", lambda: wal.write(65536))
+        say("settle")
+        final = os.open("/proc/self/io", os.O_RDONLY)
+        hide()
+        wal.finish("write_new(5000)")
+        exit_telling(counters(final))
+    """, "--children")
+    assert report["process_total"] == told() and report["cautions"] == [], report
 
 
 def give_up_capabilities():
