@@ -30,9 +30,16 @@ pub fn find(
     )
   }
 
-  if family?.has_hidden() == true {
+  if family is some(processes) and processes.has_hidden() {
+    exception = if processes.began_with_hidden {
+      ", and not at all if they were as the run began"
+    } else {
+      ""
+    }
+
     cautions.push(
-      "a descendant's counters were hidden from this user, so it only counts once it has been waited for"
+      "a descendant's counters were hidden from this user, so it only counts once it has been"
+        + " waited for{exception}"
     )
   }
 

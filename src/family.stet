@@ -37,6 +37,8 @@ table State | has_left: Bool {
 type Member {
   ancestors: List<ProcessId>,  // when it was found. No other process can ever wait for it.
   meter: Meter,
+  has_unknown_past: Bool,  // it's from before the run, and has never been sampled
+  exited_before_run: Bool = false,
   state: State = :hidden,
   // These are from when it was last there.
   parent: ProcessId? = none,  // none if that's outside the engine
@@ -71,18 +73,34 @@ fn Member.stays_hidden(self) -> Bool { @times_hidden > 1 }
 
 pub type Family {
   members: Map<ProcessId, Member>,  // each comes after its ancestors
+  is_before_run: Bool = false,
   tally: Tally = Tally.new(),
   lost: Count = 0,  // how many have gone that nothing in the engine waited for
   has_met_hidden: Bool = false,
+  pub readonly began_with_hidden: Bool = false,
 }
 
 pub fn Family.new(first: ProcessId) -> Family {
-  Family { members: Map.of_pairs([(first, Member.new([]))]) }
+  Family { members: Map.of_pairs([(first, Member.new([], false))]) }
 }
 
-fn Member.new(ancestors: [ProcessId]) -> Member {
+// For an engine that's already running. Take a census or two, and then call `start_run`.
+pub fn Family.before_run(first: ProcessId) -> Family {
+  Family { members: Map.of_pairs([(first, Member.new([], true))]), is_before_run: true }
+}
+
+pub fn Family.start_run(edit self) {
+  @is_before_run = false
+  @lost = 0
+  @began_with_hidden = @members.any((_, member) => member.stays_hidden())
+  for _, edit member in @members {
+    member.exited_before_run = member.has_exited or member.state.has_left
+  }
+}
+
+fn Member.new(ancestors: [ProcessId], has_unknown_past: Bool) -> Member {
   meter = Meter.new(total_only(Counters {})) catch _ { panic("zero hasn't gone backward") }
-  Member { ancestors, meter }
+  Member { ancestors, meter, has_unknown_past, parent: ancestors.last() }
 }
 
 // The processes that the next census has to look for.
@@ -107,7 +125,9 @@ pub fn Family.has_hidden(self) -> Bool {
 // How many descendants have exited whose last writes won't be counted if the run ends now.
 pub fn Family.unwaited(self) -> Int {
   first = @members.key_at(0)
-  @lost + @members.count((id, member) => id != first and @is_abandoned(member))
+  @lost + @members.count(
+    (id, member) => id != first and not member.exited_before_run and @is_abandoned(member)
+  )
 }
 
 // Whether it has exited, and either its counters are hidden or nothing is left to wait for it.
@@ -126,31 +146,40 @@ pub fn Family.advance(edit self, census: [Sighting]) -> Sample {
   claim if succeeds { result.after == @tally.latest }
 
   var threads = List<Reading>(), by_threads = Counters {}, by_pid = Map<Int, ProcessId>()
+  var may_be_old = false
   for sighting in census {
-    if sighting.found_under is some(parent) and sighting.presence is :there(_, _) {
+    // One that left at once was never sampled, and only matters if it has a past to leave out.
+    if sighting.found_under is some(parent)
+        and (sighting.presence is :there(_, _) or @is_before_run) {
       @add(sighting.id, parent)
     }
 
     edit member = @members.get(sighting.id) else continue
     if sighting.presence is not :gone { by_pid[sighting.id.pid] = sighting.id }
+    if sighting.presence is :there(_, some(sample)) {
+      threads.extend(sample.threads)
+      if member.has_unknown_past { may_be_old = true }
+    }
+
     by_threads = by_threads.plus(member.update(sighting.presence, by_pid))
-    if sighting.presence is :there(_, some(sample)) { threads.extend(sample.threads) }
   }
 
   @look_for_legacies()
   var waited_for = List<Thread>()
   for _, member in @members {
-    if member.is_arriving { waited_for.extend(member.threads) }
+    if not member.is_arriving { continue }
+    waited_for.extend(member.threads)
+    if member.has_unknown_past { may_be_old = true }
   }
 
   @drop_the_gone()
-  @tally.advance(@findings(by_threads))
+  @tally.advance(@findings(by_threads, may_be_old))
   Sample { before: @tally.counted, threads, after: @tally.latest, waited_for }
 }
 
 fn Family.add(edit self, id: ProcessId, parent: ProcessId) {
   ancestors = @members[parent].ancestors.filter(each => @members.has(each))
-  @members[id] = Member.new(ancestors + [parent])
+  @members[id] = Member.new(ancestors + [parent], @is_before_run)
 }
 
 // Returns what its threads wrote that the engine's total has yet to count.
@@ -179,8 +208,8 @@ fn Member.update(edit self, presence: Presence, by_pid: Map<Int, ProcessId>) -> 
 
   var by_threads = Counters {}, rest = Counters {}
   for change in @meter.advance(sample) {
-    if change.thread is none {
-      rest = change.written
+    if change.thread is none or @has_unknown_past {
+      rest = rest.plus(change.written)
     } else {
       by_threads = by_threads.plus(change.written)
     }
@@ -189,6 +218,7 @@ fn Member.update(edit self, presence: Presence, by_pid: Map<Int, ProcessId>) -> 
   faults = Count.of(status.waited_faults - @waited_faults) else fail meter.WentBackward {}
   @gain = Legacy { written: rest.plus(@meter.uncounted()), faults }
   @threads = sample.threads.map(reading => copy reading.thread)
+  @has_unknown_past = false
   @times_hidden = 0
   @own_faults = status.own_faults
   @waited_faults = status.waited_faults
@@ -229,25 +259,24 @@ fn Family.drop_the_gone(edit self) {
     if not @is_accounted_for(member) { continue }
     dropped.add(id)
     if member.stays_hidden() { @has_met_hidden = true }
-    if not member.may_be_in_an_heir() {
+    var is_lost = not member.may_be_in_an_heir()
+    if is_lost {
       @tally.keep(member.meter.latest)
-      @lost += 1
     } else if member.has_just_left {
       // If there isn't enough for them all, some weren't waited for, though there's no telling
       // which.
-      if unclaimed.covers(member.legacy()) {
-        unclaimed = unclaimed.minus(member.legacy())
-      } else {
-        @lost += 1
-      }
+      is_lost = not unclaimed.covers(member.legacy())
+      if not is_lost { unclaimed = unclaimed.minus(member.legacy()) }
     }
+
+    if is_lost and not member.exited_before_run { @lost += 1 }
   }
 
   @members.retain((id, _) => not dropped.has(id))
 }
 
-fn Family.findings(self, by_threads: Counters) -> Findings {
-  var found = Findings { by_threads }
+fn Family.findings(self, by_threads: Counters, may_be_old: Bool) -> Findings {
+  var found = Findings { by_threads, may_be_old }
   for _, member in @members {
     latest = member.meter.latest
     if member.may_be_in_an_heir() {

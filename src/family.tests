@@ -165,7 +165,7 @@ Model is Kernel {
 type Run {
   model: Model,
   family: Family = Family.new(ProcessId { pid: 0, start_time: 0 }),
-  meter: Meter = Member.new([]).meter,
+  meter: Meter = Member.new([], false).meter,
   charged: Map<Int, Int> = Map(),    // by thread
   last_read: Map<Int, Int> = Map(),  // the same
   seen: Set<Int> = Set(),
@@ -226,6 +226,24 @@ test "once every descendant has been waited for, the total is the first process'
 
   expect run.sample() == run.model.written() and run.family.known().size == 1
   expect run.family.unwaited() == 0
+}
+
+test "nothing that was written before the run is counted" (habits: Habits, seed: u32) {
+  var model = Model(habits, seed)
+  for _ in 0..100 { model.step() }
+  past = model.processes.map(each => each.written())
+  var family = Family.before_run(ProcessId { pid: 0, start_time: 0 })
+  _ = family.advance(survey(edit model, family.known()))
+  model.pace = 2
+  first = family.advance(survey(edit model, family.known()))
+  family.start_run()
+
+  var run = Run { model, family, meter: Meter.new(first) }
+  for _ in 0..samples_in_a_run {
+    total = run.go_on()
+    expect total <= run.model.pids()
+      .sum(pid => max(run.model.processes[pid].shown - (past.get(pid) else 0), 0))
+  }
 }
 
 // Takes one step, and samples after it. If it starts an exit or a wait, so it does for each step of

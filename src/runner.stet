@@ -73,9 +73,16 @@ pub fn measure(command: Command, plan: Plan) -> Outcome {
   if plan.server_pid is some(pid) {
     start_time = procfs.start_time(pid) else fail error.other("there's no process {pid}")
     server = Server { pid, start_time }
-    if plan.has_descendants { family = Family.new(ProcessId { pid, start_time }) }
+    if plan.has_descendants {
+      // A child may be missed, or be waited for just after its parent is read. Its past then turns
+      // up at a second sample, so the run starts from that.
+      family = Family.before_run(ProcessId { pid, start_time })
+      _ = sample_engine(pid, edit family)
+    }
+
     first = sample_engine(pid, edit family)
       else fail error.other("this user may not read the counters of process {pid}")
+    if edit family is some(processes) { processes.start_run() }
   }
 
   var runner = Runner {

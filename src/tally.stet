@@ -8,12 +8,14 @@ pub data Findings {
   before: Counters = Counters {},
   after: Counters = Counters {},
   in_doubt: Counters = Counters {},  // the last totals of those that another's may include
+  may_be_old: Bool = false,          // they may have gained bytes from before the run
 }
 
 pub type Tally {
   pub readonly counted: Counters = Counters {},  // the total, less what threads may yet account for
   pub readonly latest: Counters = Counters {},
   pub readonly lost: Counters = Counters {},  // what was counted, and is in no process's total now
+  pub readonly left_out: Counters = Counters {},  // what's in those totals, and may not be counted
 }
   claim @latest.covers(@counted)
 
@@ -26,16 +28,22 @@ pub fn Tally.advance(edit self, found: Findings) {
   // Nothing that was counted is taken back, and there's room for all that the threads wrote.
   claim @counted.covers(old @latest) and @counted.covers((old @counted).plus(found.by_threads))
 
-  // Beyond that, it's just what the totals show. What's in doubt adds nothing.
+  // Beyond that, it's just what the totals show. What's in doubt or may be old adds nothing.
   claim if found.after.covers(found.before) {
-    @latest == (old @counted).plus(found.by_threads)
-      .highest(old @latest)
-      .highest(found.after.plus(old @lost))
+    known = (old @counted).plus(found.by_threads).highest(old @latest)
+    shown = found.after.plus(old @lost).beyond(old @left_out)
+    @latest == if found.may_be_old { known } else { known.highest(shown) }
   }
 
-  @counted = @counted.plus(found.by_threads).highest(@latest).highest(found.before.plus(@lost))
-  @latest = @counted.highest(found.after.plus(@lost))
+  sure = @counted.plus(found.by_threads).highest(@latest)
+  at_most = found.after.plus(found.in_doubt)
+  if found.may_be_old {
+    @left_out = @left_out.highest(at_most.plus(@lost).beyond(sure))
+  }
+
+  @counted = sure.highest(found.before.plus(@lost).beyond(@left_out))
+  @latest = @counted.highest(found.after.plus(@lost).beyond(@left_out))
 
   // Several processes may each seem to have been waited for, though the totals can't hold them all.
-  @lost = @lost.highest(@latest.beyond(found.after.plus(found.in_doubt)))
+  @lost = @lost.highest(@latest.plus(@left_out).beyond(at_most))
 }

@@ -120,6 +120,13 @@ def serve(name, address):
     time.sleep(1)
 
 
+def tell(statement):
+    with socket.socket(socket.AF_UNIX) as server:
+        server.connect("requests")
+        server.send(statement.encode())
+        server.recv(1)
+
+
 def is_running(pid):
     try:
         with open(f"/proc/{pid}/stat") as stat:

@@ -4,7 +4,7 @@ import os
 import signal
 
 from engine import MIB, is_running
-from harness import mailbox, measure, measure_family, run_tests, write_calls
+from harness import mailbox, measure, measure_family, run_tests, running, write_calls
 
 OWN = {("foreground", "main"): 4096}
 WAL = {**OWN, ("foreground", "wal"): 65536}
@@ -149,6 +149,16 @@ def test_one_caution_counts_the_orphans_and_the_children_that_were_never_waited_
         batch("b", wal.exit, idle.exit, forgotten.exit)
     """)
     check(report, [WAL, OWN], 73728, missing(3))
+
+
+def test_what_a_servers_child_wrote_before_the_run_is_left_out():
+    with running("wal = Child('wal'); wal.write(MIB)") as options:
+        report = measure("""
+            batch("a", lambda: tell("wal.write(65536)"))
+            tell("wal.finish()")
+            say("settle")
+        """, *options)
+    check(report, [{("foreground", "wal"): 65536}], 65536)
 
 
 def test_a_childs_cleanup_is_waited_for():

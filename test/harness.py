@@ -1,4 +1,5 @@
 """Runs the built program on workloads that are written in Python, with engine.py."""
+import contextlib
 import json
 import os
 import socket
@@ -48,6 +49,27 @@ def measure_family(source, *options):
     """Measures with --children. The first process has an idle cleanup thread, and ends by settling."""
     source = f'worker("compact-idle", lambda: None).wait()\n{textwrap.dedent(source)}\nsay("settle")'
     return measure(source, "--children", "--cleanup", "compact*", *options)
+
+
+@contextlib.contextmanager
+def running(source):
+    """Gives the options for a server that has run this. In a workload, `tell` has it run more."""
+    source = f"""{textwrap.dedent(source)}
+requests = socket.socket(socket.AF_UNIX)
+requests.bind("requests")
+requests.listen()
+requests.settimeout(60)
+print(flush=True)
+while client := requests.accept()[0]:
+    exec(client.recv(4096))
+    client.close()
+"""
+    with subprocess.Popen(python(source), stdout=subprocess.PIPE, env=ENVIRONMENT) as server:
+        try:
+            server.stdout.readline()
+            yield "--children", "--pid", str(server.pid)
+        finally:
+            server.kill()
 
 
 def add(lines, counter):

@@ -14,7 +14,7 @@ import tempfile
 import time
 
 from engine import MIB
-from harness import ENVIRONMENT, finish, mailbox, measure, measure_family, python, run_tests, start, write_calls
+from harness import ENVIRONMENT, finish, mailbox, measure, measure_family, python, run_tests, running, start, write_calls
 
 HERE = os.path.dirname(os.path.abspath(__file__))
 
@@ -171,6 +171,23 @@ def test_the_first_process_may_wait_for_a_child_as_it_exits():
         exit_telling(counters(final))
     """, "--children")
     assert report["process_total"] == told() and report["cautions"] == [], report
+
+
+def test_what_a_servers_child_wrote_before_the_run_is_left_out_even_if_it_was_hidden():
+    left_out = HIDDEN + ", and not at all if they were as the run began"
+    for before, during, cautions in [
+        ("wal.exit('hide()')", "wal.wait()", []),
+        ("wal.run('hide()')", "wal.finish()", [left_out]),
+        ("wal.run('hide()')", "wal.run('hide(False)')", [left_out]),
+    ]:
+        with running(f"wal = Child('wal'); wal.write(MIB); {before}") as options:
+            report = measure(f"""
+                batch("a", lambda: tell("write_new(5000); {during}"))
+                say("settle")
+            """, *options)
+        os.remove("requests")
+        assert write_calls(report["batches"][0]) == {("foreground", "main"): 5000}, report
+        assert report["process_total"]["write_calls"] == 5000 and report["cautions"] == cautions
 
 
 def give_up_capabilities():
