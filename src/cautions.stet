@@ -73,6 +73,12 @@ pub fn find(
     cautions.push("no thread's name matched `{pattern}`. Linux cuts a name to 15 bytes")
   }
 
+  if family is some(processes) {
+    for pattern in session.ledger.roles.unmatched_commands(processes.matched) {
+      cautions.push("no descendant's command line matched `{pattern}`")
+    }
+  }
+
   for role in likely_cleanup_roles(session) {
     cautions.push(
       "`{role}` wrote both in and between batches. If it only does cleanup, pass --cleanup"
@@ -118,10 +124,10 @@ fn likely_cleanup_roles(session: Session) -> Set<Text> {
   roles = session.ledger.roles
   for cell, _ in session.ledger.cells {
     thread = cell.thread else continue
-    if thread.name == "main" or roles.is_cleanup(thread.name) { continue }
+    if thread.name == "main" or roles.is_cleanup(thread) { continue }
     match cell.account {
-      :during(_) => in_batches.add(roles.role_of(thread.name))
-      :cleanup(_) => between.add(roles.role_of(thread.name))
+      :during(_) => in_batches.add(roles.role_of(thread))
+      :cleanup(_) => between.add(roles.role_of(thread))
       :outside => {}
     }
   }

@@ -25,6 +25,7 @@ pub data Sighting {
   id: ProcessId,
   presence: Presence,
   found_under: ProcessId? = none,  // its parent, if it's new
+  command_line: Text? = none,      // none if it's exiting
 }
 
 // Each read gives none, or no children, if the process has gone. So does `sample` if it's hidden.
@@ -32,6 +33,7 @@ pub trait Kernel {
   type Failure
   status(edit self, pid: Int) -> Status? fails Self.Failure
   sample(edit self, pid: Int, is_first: Bool) -> Sample? fails Self.Failure
+  command_line(edit self, pid: Int) -> Text? fails Self.Failure
   children(edit self, pid: Int) -> Set<Int> fails Self.Failure
 }
 
@@ -52,12 +54,14 @@ pub fn survey<K: Kernel>(edit kernel: K, known: [ProcessId]) -> List<Sighting> {
     if sightings[at].presence is :gone { continue }
     id = copy sightings[at].id
     sample = kernel.sample(id.pid, at == 0)
+    command_line = kernel.command_line(id.pid)
     children = kernel.children(id.pid)
 
     // This comes last, since it vouches for all that was read before it.
     status = kernel.status(id.pid) else continue
     if status.is_dead or status.start_time != id.start_time { continue }
     sightings[at].presence = :there(status, sample)
+    sightings[at].command_line = command_line
     for pid in children {
       if listed.has(pid) { continue }
       start_time = kernel.status(pid)?.start_time else {

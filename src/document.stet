@@ -2,7 +2,7 @@
 import json { Json }
 import ./counters { Count, Counters }
 import ./factor { Factor }
-import ./report { Line, Report, Section, ThreadLine }
+import ./report { Line, Report, Section }
 
 data Document {
   problems: List<Text>,
@@ -15,7 +15,7 @@ data Document {
   shared: List<SharedPart> = [],
   outside: Counters = Counters {},
   roles: List<Line>,
-  threads: List<ThreadLine>,
+  threads: List<ThreadPart>,
   unassigned: Counters,
   process_total: Counters,
 }
@@ -39,6 +39,9 @@ data SharedPart {
   roles: List<Line>,
 }
 
+data ThreadPart { thread: NamedThread, role: Text, written: Counters }
+data NamedThread { id: Int, name: Text }
+
 Document is Json { writes_null = true }
 BatchPart is Json { writes_null = true }
 SharedPart is Json { writes_null = true }
@@ -52,7 +55,11 @@ pub fn render(report: Report, problems: [Text] = [], cautions: [Text] = []) -> T
     measured: report.measured,
     factor: report.factor,
     roles: report.roles,
-    threads: report.threads,
+    threads: report.threads.map(line => ThreadPart {
+      thread: NamedThread { id: line.thread.id, name: line.thread.name },
+      role: line.role,
+      written: line.written,
+    }),
     unassigned: report.unassigned,
     process_total: report.process_total,
   }

@@ -24,9 +24,9 @@ pub spec fn Exits.are_all_cleanup(self, roles: Roles, sample: Sample) -> Bool {
   opaque
 
   @are_any(sample)
-    and every thread in sample.waited_for { roles.is_cleanup(thread.name) }
+    and every thread in sample.waited_for { roles.is_cleanup(thread) }
     and every earlier in @threads {
-      is_among(earlier, sample.threads) or roles.is_cleanup(earlier.thread.name)
+      is_among(earlier, sample.threads) or roles.is_cleanup(earlier.thread)
     }
 }
 
@@ -63,8 +63,8 @@ pub fn Exits.note_sample(
   }
 
   is_cleanup = are_any
-    and exited.all(each => roles.is_cleanup(each.thread.name))
-    and sample.waited_for.all(thread => roles.is_cleanup(thread.name))
+    and exited.all(each => roles.is_cleanup(each.thread))
+    and sample.waited_for.all(thread => roles.is_cleanup(thread))
   @hidden = if is_cleanup { uncounted } else { Counters {} }
   is_cleanup
 }

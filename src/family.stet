@@ -6,7 +6,8 @@
 import ./census { Presence, Sighting }
 import ./counters { Count, Counters }
 import ./meter { Meter }
-import ./samples { ProcessId, Reading, Sample, Thread, total_only }
+import ./roles { Roles }
+import ./samples { Process, ProcessId, Reading, Sample, Thread, total_only }
 import ./tally { Findings, Tally }
 
 // What a wait adds to the process that waits. Bytes can also come from its own exited threads, but
@@ -44,6 +45,7 @@ type Member {
   parent: ProcessId? = none,  // none if that's outside the engine
   is_exiting: Bool = false,
   has_exited: Bool = false,
+  patterns: List<Text> = [],  // those that its last command line matches
   // These are from when it was last sampled.
   threads: List<Thread> = [],
   own_faults: Count = 0,
@@ -73,6 +75,9 @@ fn Member.stays_hidden(self) -> Bool { @times_hidden > 1 }
 
 pub type Family {
   members: Map<ProcessId, Member>,  // each comes after its ancestors
+  roles: Roles,
+  pub readonly command_lines: Map<ProcessId, Text> = Map(),  // the last of each process so far
+  pub readonly matched: Set<Text> = Set(),  // the patterns that any command line has matched
   is_before_run: Bool = false,
   tally: Tally = Tally.new(),
   lost: Count = 0,  // how many have gone that nothing in the engine waited for
@@ -80,13 +85,13 @@ pub type Family {
   pub readonly began_with_hidden: Bool = false,
 }
 
-pub fn Family.new(first: ProcessId) -> Family {
-  Family { members: Map.of_pairs([(first, Member.new([], false))]) }
+pub fn Family.new(first: ProcessId, roles: Roles) -> Family {
+  Family { members: Map.of_pairs([(first, Member.new([], false))]), roles }
 }
 
 // For an engine that's already running. Take a census or two, and then call `start_run`.
-pub fn Family.before_run(first: ProcessId) -> Family {
-  Family { members: Map.of_pairs([(first, Member.new([], true))]), is_before_run: true }
+pub fn Family.before_run(first: ProcessId, roles: Roles) -> Family {
+  Family { members: Map.of_pairs([(first, Member.new([], true))]), roles, is_before_run: true }
 }
 
 pub fn Family.start_run(edit self) {
@@ -124,9 +129,8 @@ pub fn Family.has_hidden(self) -> Bool {
 
 // How many descendants have exited whose last writes won't be counted if the run ends now.
 pub fn Family.unwaited(self) -> Int {
-  first = @members.key_at(0)
   @lost + @members.count(
-    (id, member) => id != first and not member.exited_before_run and @is_abandoned(member)
+    (id, member) => not @is_first(id) and not member.exited_before_run and @is_abandoned(member)
   )
 }
 
@@ -154,10 +158,16 @@ pub fn Family.advance(edit self, census: [Sighting]) -> Sample {
       @add(sighting.id, parent)
     }
 
+    if sighting.command_line is some(line) { @note_command_line(sighting.id, line) }
     edit member = @members.get(sighting.id) else continue
     if sighting.presence is not :gone { by_pid[sighting.id.pid] = sighting.id }
     if sighting.presence is :there(_, some(sample)) {
-      threads.extend(sample.threads)
+      process = Process { id: sighting.id, patterns: copy member.patterns }
+      member.threads = sample.threads.map(each => Thread { ..each.thread, process })
+      for at, each in sample.threads {
+        threads.push(Reading { ..each, thread: member.threads[at] })
+      }
+
       if member.has_unknown_past { may_be_old = true }
     }
 
@@ -181,6 +191,16 @@ fn Family.add(edit self, id: ProcessId, parent: ProcessId) {
   ancestors = @members[parent].ancestors.filter(each => @members.has(each))
   @members[id] = Member.new(ancestors + [parent], @is_before_run)
 }
+
+fn Family.note_command_line(edit self, id: ProcessId, line: Text) {
+  if @command_lines.get(id) == line { return }
+  @command_lines[id] = line
+  if @is_first(id) { return }
+  @members[id].patterns = @roles.matching(line)
+  @matched.extend(@members[id].patterns)
+}
+
+fn Family.is_first(self, id: ProcessId) -> Bool { id == @members.key_at(0) }
 
 // Returns what its threads wrote that the engine's total has yet to count.
 fn Member.update(edit self, presence: Presence, by_pid: Map<Int, ProcessId>) -> Counters {
@@ -217,7 +237,6 @@ fn Member.update(edit self, presence: Presence, by_pid: Map<Int, ProcessId>) -> 
 
   faults = Count.of(status.waited_faults - @waited_faults) else fail meter.WentBackward {}
   @gain = Legacy { written: rest.plus(@meter.uncounted()), faults }
-  @threads = sample.threads.map(reading => copy reading.thread)
   @has_unknown_past = false
   @times_hidden = 0
   @own_faults = status.own_faults

@@ -7,7 +7,7 @@ import ./helpers { reading, stored }
 type Stage = running | exiting | zombie | dead | added | removed
 
 // Its id is its position. Each has one thread that can be seen.
-data Process {
+data Modeled {
   parent: Int?,  // none if that's outside the engine
   ignores_children: Bool = false,
   adopts_orphans: Bool = false,
@@ -26,11 +26,12 @@ data Habits { loses_children: Bool, hides: Bool, hides_exits: Bool }
 type Model {
   habits: Habits,
   rng: random.Rng,
-  processes: List<Process>,
+  processes: List<Modeled>,
   pace: Int = 0,  // the most steps between two reads
 }
 
 const outside_pid = -1
+const first_process = ProcessId { pid: 0, start_time: 0 }
 
 fn Model.new(habits: Habits, seed: u32) -> Model {
   var model = Model { habits, rng: random.new(seed), processes: [] }
@@ -41,7 +42,7 @@ fn Model.new(habits: Habits, seed: u32) -> Model {
 }
 
 fn Model.fork(edit self, parent: Int?) {
-  @processes.push(Process {
+  @processes.push(Modeled {
     parent,
     ignores_children: @habits.loses_children and @rng.below(4) == 0,
     adopts_orphans: @rng.below(4) == 0,
@@ -98,7 +99,7 @@ fn Model.go_on_exiting(edit self, pid: Int) {
 
 fn Model.with_waited(self, pid: Int) -> List<Int> { @processes[pid].waited_for + [pid] }
 
-fn Process.written(self) -> Count { @by_thread + @by_exited_threads }
+fn Modeled.written(self) -> Count { @by_thread + @by_exited_threads }
 
 fn Model.written(self) -> Int { @processes.sum(each => each.written()) }
 
@@ -153,6 +154,8 @@ Model is Kernel {
     Sample { before, threads, after: try @read_total(pid) }
   }
 
+  fn command_line(edit self, _pid: Int) -> Text? { none }
+
   fn children(edit self, pid: Int) -> Set<Int> {
     _ = @run_until_read(pid)
     Set.of(
@@ -164,7 +167,7 @@ Model is Kernel {
 
 type Run {
   model: Model,
-  family: Family = Family.new(ProcessId { pid: 0, start_time: 0 }),
+  family: Family = Family.new(first_process, Roles {}),
   meter: Meter = Member.new([], false).meter,
   charged: Map<Int, Int> = Map(),    // by thread
   last_read: Map<Int, Int> = Map(),  // the same
@@ -232,7 +235,7 @@ test "nothing that was written before the run is counted" (habits: Habits, seed:
   var model = Model(habits, seed)
   for _ in 0..100 { model.step() }
   past = model.processes.map(each => each.written())
-  var family = Family.before_run(ProcessId { pid: 0, start_time: 0 })
+  var family = Family.before_run(first_process, Roles {})
   _ = family.advance(survey(edit model, family.known()))
   model.pace = 2
   first = family.advance(survey(edit model, family.known()))

@@ -20,9 +20,7 @@ pub type Ledger {
   claim adds_up(@cells.values(), cell => cell, @meter.counted.minus(@meter.start))
   // No batch's own work includes a cleanup thread's.
   claim every cell, _ in @cells {
-    if cell.account is :during(_) and cell.thread is some(thread) {
-      not @roles.is_cleanup(thread.name)
-    }
+    if cell.account is :during(_) and cell.thread is some(thread) { not @roles.is_cleanup(thread) }
   }
   // Over the whole run, each thread has just what its own counters show.
   claim if @meter.has_believed_all {
@@ -84,7 +82,7 @@ spec fn may_grow(
       and timeline.spells[spell].last == timeline.batches.size - 1
       and (not timeline.is_open
         or cell.thread is none
-        or (cell.thread is some(thread) and roles.is_cleanup(thread.name)))
+        or (cell.thread is some(thread) and roles.is_cleanup(thread)))
     :outside => timeline.batches.is_empty()
       or (not timeline.is_open
         and from.to_storage == to.to_storage
@@ -105,11 +103,11 @@ spec fn Ledger.has_worked(self, reading: Reading) -> Bool {
   write_calls = @meter.rise(reading, :write_calls)
   bytes_read = reading.usage.bytes_read - @meter.previous(reading).bytes_read
   write_calls >= 4096
-    or (@roles.is_cleanup(reading.thread.name) and (write_calls > 0 or bytes_read >= 4096))
+    or (@roles.is_cleanup(reading.thread) and (write_calls > 0 or bytes_read >= 4096))
 }
 
 spec fn is_work(roles: Roles, change: Change) -> Bool {
-  is_cleanup_thread = change.thread is some(thread) and roles.is_cleanup(thread.name)
+  is_cleanup_thread = change.thread is some(thread) and roles.is_cleanup(thread)
   change.written.to_storage > 0
     or change.written.canceled > 0
     or change.written.write_calls >= 4096
@@ -205,7 +203,7 @@ pub fn Ledger.record(edit self, sample: Sample, now: Duration) {
     invariant @timeline.is_busy_at(now) or every done in changes[..at] { not is_work(@roles, done) }
 
     is_cleanup_thread = match change.thread {
-      some(thread) => @roles.is_cleanup(thread.name)
+      some(thread) => @roles.is_cleanup(thread)
       none => is_remainder_cleanup
     }
 

@@ -16,7 +16,7 @@ data Options {
   data: cli.File,             // the folder that the engine writes to
   pid: Pid?,                  // sample this process, if the engine isn't in the workload
   children: Bool,             // measure the engine's descendants too
-  cleanup: List<Text>,        // threads that only do cleanup, by name, with * and ?
+  cleanup: List<Text>,        // threads that only do cleanup, by name or cmd:LINE, with * and ?
   role: List<(Text, Text)>,   // report the matching threads as one role
   interval: Period = 50ms,    // the time between samples
   quiet: Period = 1s,         // how long the engine has to be quiet to have settled
@@ -45,7 +45,11 @@ fn measure(options: Options) -> Outcome {
   plan = Plan {
     server_pid: options.pid,
     has_descendants: options.children,
-    roles: Roles { named: options.role, cleanup: options.cleanup },
+    roles: Roles {
+      named: options.role,
+      cleanup: options.cleanup,
+      has_command_patterns: options.children,
+    },
     interval: options.interval,
     patience: Patience { quiet: options.quiet, limit: options.settle_limit },
     file_system_counts: probe.counts_storage(options.data.path()),

@@ -54,10 +54,18 @@ Linux is Kernel {
     sample(pid, is_first)
   }
 
+  fn command_line(edit self, pid: Int) -> Text? fails io.Error { command_line(pid) }
   fn children(edit self, pid: Int) -> Set<Int> fails Malformed | io.Error { children(pid) }
 }
 
 pub fn status(pid: Int) -> Status? { parse_stat(try read_if_there("/proc/{pid}/stat")).status }
+
+// Each argument ends in a zero byte, and a process that has set its title pads it with more.
+fn command_line(pid: Int) -> Text? {
+  arguments = try read_if_there("/proc/{pid}/cmdline")
+  if arguments.is_empty() { return none }
+  arguments.map(byte => if byte == 0 { u8(' ') } else { byte }).trim_end().utf8_lossy()
+}
 
 // A list can skip a child when another is waited for meanwhile, so this joins two.
 fn children(pid: Int) -> Set<Int> {

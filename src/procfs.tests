@@ -167,3 +167,16 @@ test "a process that its parent still lists hasn't gone" {
   add_process(40, "engine", "50 ")
   expect surveyed([40, 50, 51])[1..] == ["50: leaving", "51: gone"]
 }
+
+test "a command line is its arguments joined by spaces, and an exiting process has none" {
+  (contents, expected): (Str, Text?) = each(
+    ("db|-c|a b|", "db -c a b"),
+    ("db||x|", "db  x"),
+    ("db: checkpointer  ||||", "db: checkpointer"),
+    ("||", ""),
+    ("", none),
+  )
+
+  Fs.files["/proc/40/cmdline"] = contents.bytes.map(byte => if byte == '|' { u8(0) } else { byte })
+  expect command_line(40) == expected
+}

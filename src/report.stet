@@ -63,7 +63,7 @@ data Entry { batches: Span?, work: Work, role: Text?, thread: Thread?, written: 
 fn role_if_any(roles: Roles, thread: Thread?) -> Text? {
   claim (result is none) == (thread is none)
 
-  roles.role_of((try thread).name)
+  roles.role_of(try thread)
 }
 
 const nothing = Counters {}
@@ -361,7 +361,7 @@ fn by_thread(entries: [Entry], roles: Roles) -> (List<ThreadLine>, Counters) {
     so_far = so_far.plus(each.written)
     match each.key {
       some(thread) =>
-        threads.push(ThreadLine { thread, role: roles.role_of(thread.name), written: each.written })
+        threads.push(ThreadLine { thread, role: roles.role_of(thread), written: each.written })
       none => unassigned = unassigned.plus(each.written)
     }
   }

@@ -76,7 +76,7 @@ pub fn measure(command: Command, plan: Plan) -> Outcome {
     if plan.has_descendants {
       // A child may be missed, or be waited for just after its parent is read. Its past then turns
       // up at a second sample, so the run starts from that.
-      family = Family.before_run(ProcessId { pid, start_time })
+      family = Family.before_run(ProcessId { pid, start_time }, plan.roles)
       _ = sample_engine(pid, edit family)
     }
 
@@ -97,7 +97,7 @@ pub fn measure(command: Command, plan: Plan) -> Outcome {
   if plan.has_descendants and plan.server_pid is none {
     pid = runner.workload.pid
     status = procfs.status(pid) else fail error.other(unreadable)
-    runner.family = Family.new(ProcessId { pid, start_time: status.start_time })
+    runner.family = Family.new(ProcessId { pid, start_time: status.start_time }, plan.roles)
   }
 
   runner.run() catch e {

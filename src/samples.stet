@@ -3,7 +3,12 @@ import ./counters { Count, Counters }
 
 pub data ProcessId { pid: Int, start_time: Int }
 
-pub data Thread { id: Int, name: Text }
+// `patterns` are the `cmd:` patterns that its command line matches. The line itself is left out,
+// since an engine may change it at every query.
+pub data Process { id: ProcessId, patterns: List<Text> = [] }
+
+// It only has a process if the engine may have several.
+pub data Thread { id: Int, name: Text, process: Process? = none }
 
 // What a thread or a process has done since it started.
 pub data Usage { written: Counters = Counters {}, bytes_read: Count = 0 }

@@ -102,7 +102,7 @@ spec fn Session.is_quiet(self, now: Duration) -> Bool {
 }
 
 spec fn finds_cleanup_at_work(roles: Roles, sample: Sample) -> Bool {
-  any reading in sample.threads { reading.is_at_work and roles.is_cleanup(reading.thread.name) }
+  any reading in sample.threads { reading.is_at_work and roles.is_cleanup(reading.thread) }
 }
 
 pub fn Session.observe(edit self, sample: Sample, now: Duration) {
@@ -143,9 +143,8 @@ pub fn Session.observe(edit self, sample: Sample, now: Duration) {
 
   @ledger.record(sample, now)
   @overdue.note_sample(@ledger.meter)
-  is_cleanup_at_work = sample.threads.any(
-    reading => reading.is_at_work and @ledger.roles.is_cleanup(reading.thread.name)
-  )
+  is_cleanup_at_work =
+    sample.threads.any(reading => reading.is_at_work and @ledger.roles.is_cleanup(reading.thread))
   is_settled = @ledger.timeline.try_to_settle(now, @patience.quiet, is_cleanup_at_work)
   wait = @wait else return
   if not is_settled {

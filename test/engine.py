@@ -135,6 +135,20 @@ def is_running(pid):
         return False
 
 
+def retitle(title):
+    """Overwrites this process's arguments, as Postgres does."""
+    with open("/proc/self/stat") as stat:
+        start, end = map(int, stat.read().rpartition(")")[2].split()[45:47])
+    assert len(title) < end - start
+    ctypes.memmove(start, title.encode().ljust(end - start, b"\0"), end - start)
+
+
+def compute(seconds):
+    deadline = time.monotonic() + seconds
+    while time.monotonic() < deadline:
+        pass
+
+
 def counters(path="/proc/self/io"):
     with open(path) as file:
         fields = dict(line.split(": ") for line in file)
