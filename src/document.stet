@@ -3,6 +3,7 @@ import json { Json }
 import ./counters { Count, Counters }
 import ./factor { Factor }
 import ./report { Line, Report, Section }
+import ./thread_rows { CommandLines, ThreadRow }
 
 data Document {
   problems: List<Text>,
@@ -15,7 +16,7 @@ data Document {
   shared: List<SharedPart> = [],
   outside: Counters = Counters {},
   roles: List<Line>,
-  threads: List<ThreadPart>,
+  threads: List<ThreadRow>,
   unassigned: Counters,
   process_total: Counters,
 }
@@ -39,14 +40,16 @@ data SharedPart {
   roles: List<Line>,
 }
 
-data ThreadPart { thread: NamedThread, role: Text, written: Counters }
-data NamedThread { id: Int, name: Text }
-
 Document is Json { writes_null = true }
 BatchPart is Json { writes_null = true }
 SharedPart is Json { writes_null = true }
 
-pub fn render(report: Report, problems: [Text] = [], cautions: [Text] = []) -> Text {
+pub fn render(
+  report: Report,
+  problems: [Text] = [],
+  cautions: [Text] = [],
+  command_lines: CommandLines? = none,
+) -> Text {
   var document = Document {
     problems,
     cautions,
@@ -55,11 +58,7 @@ pub fn render(report: Report, problems: [Text] = [], cautions: [Text] = []) -> T
     measured: report.measured,
     factor: report.factor,
     roles: report.roles,
-    threads: report.threads.map(line => ThreadPart {
-      thread: NamedThread { id: line.thread.id, name: line.thread.name },
-      role: line.role,
-      written: line.written,
-    }),
+    threads: thread_rows.join(report.threads, command_lines),
     unassigned: report.unassigned,
     process_total: report.process_total,
   }

@@ -1,4 +1,4 @@
-import ./helpers { three_batches }
+import ./helpers { batch_with_child, child, three_batches }
 import ./report { build }
 
 test "batches and shared cleanup are listed apart" {
@@ -33,4 +33,15 @@ test "the threads and the whole run have the report's figures" {
   expect parsed.at("process_total").json()
     == `{"write_calls":2757,"to_storage":2857,"canceled":200}`
   expect parsed.at("useful_bytes").int() == 1200
+}
+
+test "a descendant's thread has its process and the whole of its last command line" {
+  line = "db ".repeat(30) + "idle"
+  text = render(build(batch_with_child(), 5s, true), command_lines: Map.of_pairs([(child, line)]))
+  expect json.parse(text).at("threads").json()
+    == `[{"thread":{"id":8,"name":"db"},"role":"db",`
+      + `"written":{"write_calls":30,"to_storage":30,"canceled":0},`
+      + `"process_id":7,"command_line":"`
+      + line
+      + `"}]`
 }

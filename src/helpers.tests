@@ -2,7 +2,7 @@
 import ./counters { Count, Counters }
 import ./ledger { Ledger }
 import ./roles { Roles }
-import ./samples { Reading, Sample, Thread, Usage }
+import ./samples { Process, ProcessId, Reading, Sample, Thread, Usage }
 
 // The counters after writing this many bytes straight to storage.
 pub fn stored(bytes: Count) -> Counters { Counters { write_calls: bytes, to_storage: bytes } }
@@ -33,5 +33,22 @@ pub fn three_batches() -> Ledger {
 
   cleaned = Counters { write_calls: 700, to_storage: 800, canceled: 200 }
   ledger.record(still(stored(2057).plus(cleaned), [reading(2, "gc-1", cleaned)]), 4s)
+  ledger
+}
+
+pub const child = ProcessId { pid: 7, start_time: 0 }
+
+// One batch, in which a child's thread writes before and after its command line marks it as
+// cleanup.
+pub fn batch_with_child() -> Ledger {
+  var ledger =
+    Ledger.new(Roles { cleanup: ["cmd:gc"], has_command_patterns: true }, still(stored(0)))
+  var writer = reading(8, "db", stored(10))
+  ledger.timeline.begin("a")
+  writer.thread.process = Process { id: child }
+  ledger.record(still(stored(10), [writer]), 1s)
+  writer.thread.process = Process { id: child, patterns: ["cmd:gc"] }
+  writer.usage.written = stored(30)
+  ledger.record(still(stored(30), [writer]), 2s)
   ledger
 }

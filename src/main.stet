@@ -74,9 +74,9 @@ fn main() -> u8 {
   }
 
   text = if options.json {
-    document.render(outcome.report, outcome.problems, outcome.cautions)
+    document.render(outcome.report, outcome.problems, outcome.cautions, outcome.command_lines)
   } else {
-    tables.render(outcome.report, outcome.problems, outcome.cautions)
+    tables.render(outcome.report, outcome.problems, outcome.cautions, outcome.command_lines)
   }
 
   io.write_stdout(text) catch e { return io.report(3, "bytes-asked: the report was lost: {e}") }

@@ -13,6 +13,7 @@ import ./report { Report }
 import ./roles { Roles }
 import ./samples { ProcessId, Sample, total_only }
 import ./session { Patience, Session }
+import ./thread_rows { CommandLines }
 import ./workload { Workload }
 
 pub data Plan {
@@ -25,7 +26,12 @@ pub data Plan {
 }
 
 // Each of the `problems` is a reason that the report is incomplete.
-pub data Outcome { report: Report, problems: List<Text>, cautions: List<Text> }
+pub data Outcome {
+  report: Report,
+  problems: List<Text>,
+  cautions: List<Text>,
+  command_lines: CommandLines?,  // none if the engine is one process
+}
 
 // Neither the counters of a setuid program nor those of an exiting one can be read. This is how
 // long an exit may take, since a large process is slow to free its memory.
@@ -148,6 +154,7 @@ fn conclude(
     report: built,
     problems,
     cautions: cautions.find(session, built, has_seen_children, family),
+    command_lines: family?.command_lines,
   }
 }
 

@@ -4,20 +4,26 @@ import unicode
 import ./counters { Counters }
 import ./factor { Factor }
 import ./report { Line, Report, Section }
+import ./thread_rows { CommandLines }
 
 type Row = List<Text>
 
 const counter_titles: Row = ["Write calls", "To storage", "Canceled"]
 const factor_titles: Row = ["Factor", "Net"]
 
-pub fn render(report: Report, problems: [Text] = [], cautions: [Text] = []) -> Text {
+pub fn render(
+  report: Report,
+  problems: [Text] = [],
+  cautions: [Text] = [],
+  command_lines: CommandLines? = none,
+) -> Text {
   var top = headline(report)
   for problem in problems { top.add("Incomplete: {problem}.\n") }
   for caution in cautions {
     top.add("Caution: {printf.replace_control_chars(caution)}.\n")
   }
 
-  [top, by_batch(report), by_role(report), by_thread(report)].join("\n")
+  [top, by_batch(report), by_role(report), by_thread(report, command_lines)].join("\n")
 }
 
 fn headline(report: Report) -> Text {
@@ -80,17 +86,34 @@ fn by_role(report: Report) -> Text {
   format(rows, 2)
 }
 
-fn by_thread(report: Report) -> Text {
-  titles: Row = ["Thread", "Name", "Role"]
+fn by_thread(report: Report, command_lines: CommandLines?) -> Text {
+  var titles: Row = ["Thread", "Name", "Role"]
+  if command_lines is not none { titles.extend(["Process", "Command line"]) }
   var rows: List<Row> = [titles + counter_titles]
-  for line in report.threads {
-    names: Row = ["{line.thread.id}", line.thread.name, line.role]
+  for line in thread_rows.join(report.threads, command_lines) {
+    var names: Row = ["{line.thread.id}", line.thread.name, line.role]
+    if line.process_id is some(pid) { names.push("{pid}") }
+    if line.command_line is some(command) { names.push(shortened(command)) }
     rows.push(names + counter_cells(line.written))
   }
 
-  rows.push(summary_row("unassigned", 3, report.unassigned))
-  rows.push(total_row(report, 3))
-  format(rows, 3)
+  rows.push(summary_row("unassigned", titles.size, report.unassigned))
+  rows.push(total_row(report, titles.size))
+  format(rows, titles.size)
+}
+
+const most_command_chars = 60
+
+// A script's line breaks become spaces. The table replaces any other control characters.
+fn shortened(command_line: Str) -> Text {
+  chars = command_line.char_list()
+  is_cut = chars.size > most_command_chars
+  var short = ""
+  for char in chars.first_items(if is_cut { most_command_chars - 3 } else { most_command_chars }) {
+    short.push_char(if char.is_space() { ' ' } else { char })
+  }
+
+  if is_cut { short + "..." } else { short }
 }
 
 fn labels(line: Line) -> Row { [line.work.name, line.role else "(unassigned)"] }

@@ -1,4 +1,4 @@
-import ./helpers { still, stored, three_batches }
+import ./helpers { batch_with_child, child, still, stored, three_batches }
 import ./ledger { Ledger }
 import ./report { build }
 import ./roles { Roles }
@@ -55,3 +55,28 @@ test "the reasons that it's incomplete come right after the headline, and then t
   lines = render(build(three_batches(), 5s, true), ["one", "two"], ["three"]).lines()
   expect lines[2..6] == ["Incomplete: one.", "Incomplete: two.", "Caution: three.", ""]
 }
+
+fn thread_table(command_line: Text) -> List<Text> {
+  text = render(build(batch_with_child(), 5s, true), command_lines: Map.of_pairs([
+    (child, command_line),
+  ]))
+  text.lines().last_items(4).map(line => copy line)
+}
+
+test "a descendant's thread has one row, with its process and its last command line" {
+  expect thread_table("db: idle") == [
+    "Thread         Name  Role  Process  Command line  Write calls  To storage  Canceled",
+    "8              db    db    7        db: idle               30          30         0",
+    "unassigned                                                  0           0         0",
+    "process total                                              30          30         0",
+  ]
+}
+
+test "any command line takes one line, and 60 characters at most" (command_line: Text, times: u8) {
+  expect thread_table(command_line.repeat(times))[0].starts_with("Thread")
+  expect shortened(command_line.repeat(times)).char_count() <= 60
+}
+
+expect shortened("é".repeat(60)) == "é".repeat(60)
+expect shortened("é".repeat(61)) == "é".repeat(57) + "..."
+expect shortened("sh -c a\nb") == "sh -c a b"

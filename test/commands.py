@@ -22,6 +22,10 @@ def test_a_checkpointer_that_computes_between_its_writes():
         [shared] = report["shared"]
         assert (shared["first_batch"], shared["last_batch"]) == (1, 2)
         assert write_calls(shared) == {("cleanup", "checkpoint"): 2 * MIB}
+        first, child = sorted(report["threads"], key=lambda line: line["role"] != "main")
+        assert first["process_id"] == first["thread"]["id"] and "retitle" in first["command_line"]
+        assert child["process_id"] == child["thread"]["id"] != first["process_id"]
+        assert child["command_line"] == "db: checkpointer"
         assert report["cautions"] == cautions, report
 
 
@@ -42,6 +46,8 @@ def test_the_command_line_at_the_sample_counts_for_every_thread_and_outlasts_an_
 
     # Only root sees an exited process's threads.
     assert c in [{**OWN, ("cleanup", role): 7000} for role in ("checkpoint", None)], c
+    commands = {line["command_line"] for line in report["threads"] if line["role"] != "main"}
+    assert commands == {"db: checkpointer"}, commands
     assert report["cautions"] == [], report
 
 
