@@ -169,10 +169,15 @@ def hide_if_asked():
         hide()
 
 
+def mailbox_address():
+    """It has no file, since sending to one sets its access time, which can dirty a page."""
+    return f"\0mailbox-{os.stat('.').st_ino}"
+
+
 def exit_telling(value):
     """Exits at once, leaving a small value for the test in a way that moves no counter."""
     with socket.socket(socket.AF_UNIX, socket.SOCK_DGRAM) as mailbox:
-        mailbox.sendto(json.dumps(value).encode(), "mailbox")
+        mailbox.sendto(json.dumps(value).encode(), mailbox_address())
     hide_if_asked()
     os._exit(0)
 

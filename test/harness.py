@@ -83,7 +83,7 @@ def write_calls(section):
 def mailbox():
     """Returns a function that gives the value that the workload passed to exit_telling."""
     receiver = socket.socket(socket.AF_UNIX, socket.SOCK_DGRAM)
-    receiver.bind("mailbox")
+    receiver.bind(engine.mailbox_address())
     return lambda: json.loads(receiver.recv(1 << 16))
 
 
