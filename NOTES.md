@@ -20,7 +20,9 @@ None.
 - Without `--children`, an engine is one process. Linux adds a child process to its total when the engine waits for it, and not before. So a wait for cleanup doesn't wait for a child, and only a caution says so, which suggests the option.
 - With `--children`, the engine is the first process and all its descendants, and it's quiet only when they all are. One that a sample has seen stays in it if its parent exits. With `--pid`, what they wrote before the run doesn't count.
 - What a descendant wrote after its last sample is unassigned, and is cleanup by the same rule as an exited thread's, however late it's waited for. If nothing in the engine waits for it, that's lost, and it keeps what was sampled.
-- A descendant whose counters stay hidden doesn't hold up the run, and counts once it's waited for.
+- A descendant whose counters stay hidden doesn't hold up the run, and counts once it's waited for. Its caution is given if they're hidden at a reply, or at two samples and never seen again, but not for a process that's exiting.
+- With `--pid`, a descendant that's hidden as the run begins doesn't count when it's waited for, since that would count what it wrote before the run.
+- The caution about processes that nothing waited for also counts those that have exited by the end of the run, and whose counters are hidden or that nothing is left to wait for. It leaves out any that exited before the run.
 - A descendant's exit or failure doesn't make the report incomplete. One that's running when the run ends counts up to then, and is left running.
 - With `--children`, a pattern that begins `cmd:` is matched against a descendant's command line at the sample that finds the bytes, and covers all its threads. An exiting process keeps its last one. It never matches the first process. Without the option, it's a pattern for names like any other.
 - Cleanup that starts after the engine has settled, with no new batch, is shared by every batch so far. A checkpoint at shutdown is one such case.
@@ -32,11 +34,13 @@ None.
 - A workload that breaks the protocol is stopped, and so is one whose run is interrupted. Its process group gets SIGTERM, and what's left of it SIGKILL five seconds later. An interrupted run prints its report, and then ends by the same signal.
 - A complete report has a caution if the workload exited before cleanup settled, the engine had child processes when a batch began or ended or a wait ended (only without `--children`), a descendant exited that nothing in the engine waited for, a descendant's counters stayed hidden, a pattern matched no thread or command line, a thread looks like cleanup but isn't marked so, `unknown` bytes may be earlier batches' cleanup, or a batch looks free. None changes the exit code.
 - Work that starts after a last `settle` has been answered is taken for the engine's shutdown. It's counted, and gets no caution.
-- A thread that writes during a sample can hide unassigned bytes until a later one. So `begin` and `end` take up to ten samples, until one accounts for every byte. If none does and unassigned bytes then turn up, a caution says how many may have been booked late.
+- A thread that writes during a sample can hide unassigned bytes until a later one. So `begin` and `end` take up to ten samples, and at least two with `--children`, until one accounts for every byte. If none does and unassigned bytes then turn up, a caution says how many may have been booked late.
 - What exited cleanup threads left can be hidden in the same way, and is still cleanup when it turns up. It's `unknown` if another thread has exited meanwhile, or if more turns up than could have been hidden.
 - The factor is also unavailable for a batch with no useful bytes, for one that never ended (and then for the whole run), and if nothing was counted toward storage for any batch or its cleanup.
 - A thread's writes go under the name that it has at the next sample, which also decides whether they're cleanup. One that's renamed can have several rows, and one that wrote nothing has none.
-- Linux shows an exited process's threads only to root. For anyone else, the main thread's writes after the last sample are unassigned, and the total is still exact.
+- With `--children`, all of a thread's rows give its process's last command line, and a change of command line only starts a new row if it changes the role.
+- `--children` is refused, with exit code 2, on a Linux that doesn't list each thread's children in /proc.
+- Linux shows an exited process's threads only to root. For anyone else, the main thread's writes after the last sample are unassigned, and the first process's total is still exact.
 - While the workload's counters can't be read, its replies are held. If they stay hidden for 30 seconds and it hasn't exited, it's stopped, and the report is incomplete.
 - A workload that sends a line before it has read the last reply is refused. That can be missed if it then reads the reply or exits at once.
 - What the workload prints goes to standard error. While nothing reads that, the run waits, and a signal then ends it after 30 seconds with no report.

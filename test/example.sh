@@ -1,14 +1,24 @@
 #!/bin/sh
-# Runs the example as README.md gives it.
+# Runs the examples as README.md gives them.
 set -eu
 
-example=$(dirname "$0")/../examples/sqlite_updates.py
+examples=$(dirname "$0")/../examples
+mkdir db
+"$PROGRAM" --data db --children --cleanup 'cmd:* checkpointer' \
+  --role 'checkpoint=cmd:* checkpointer' --role 'log=cmd:* logger' \
+  python3 "$examples/forking.py" db > forking
+cat forking
+grep -q '^1 updates  *10,000  *1,058,576 ' forking
+grep -q '^  *foreground  *log  *10,000 ' forking
+grep -q '^  *cleanup  *checkpoint  *1,048,576 ' forking
+if grep Caution forking; then exit 1; fi
+
+example=$examples/sqlite_updates.py
 if ! python3 -c 'import sqlite3' 2> /dev/null; then
   echo "Python has no sqlite3 module here" > "$SKIP_FILE"
   exit 0
 fi
 
-mkdir db
 "$PROGRAM" --data db --cleanup checkpoint python3 "$example" db > out
 cat out
 grep -q '^1 bulk load  *2,000,000' out
