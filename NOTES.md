@@ -1,18 +1,20 @@
 # Notes
 
 ## Open questions
-None.
+- With `--by-name`, whose is cleanup that overlaps batches of different names? The ticket has an entry include the cleanup that its batches caused, but nothing says which name caused this. So by rule 4 it stays in its `shared by` row, and in no entry. A run that mixes names and settles often still has many such rows. Should those with the same names be added up too?
 
 ## Rules that must always hold
-1. The threads' figures and the unassigned remainder add up exactly to the process's total, which with `--children` is the whole engine's. So do the figures by batch, and those by role.
+1. The threads' figures and the unassigned remainder add up exactly to the process's total, which with `--children` is the whole engine's. So do the figures by batch, by name and by role.
 2. No byte count is negative, and a thread is never charged more than its own counters show.
 3. Cleanup is never shown as a batch's foreground work.
-4. Cleanup that overlaps several batches is shown as shared, and isn't charged to any one of them.
+4. Cleanup that overlaps several batches is shown as shared, and isn't charged to any one of them. With `--by-name`, it's in a name's entry if all of them have that name, and otherwise stays shared.
 5. Without storage counts, the factor is unavailable. It's never a made-up zero.
 6. Cleanup counts as settled only after a whole quiet period, and never at a sample that finds a cleanup thread at work. If the wait runs out, or the run breaks off, the report says that it's incomplete.
 7. With `--cleanup`, unassigned bytes toward storage that may be an earlier batch's unsettled cleanup are never charged to a later batch without a caution.
 8. No byte is counted twice, however a process's exit and the wait for it fall among the samples. Where the samples can't tell whether bytes were already counted, they're left out.
 9. With `--children` and without `--pid`, once every descendant has been waited for within the engine, the total is exactly Linux's for the first process.
+10. With `--by-name`, an entry's useful bytes and foreground bytes are exactly the sums of its batches'.
+11. `--by-name` changes neither the whole run's factor nor the process total.
 
 ## Other rules
 - A batch lasts until the engine has next settled, so cleanup that starts in the third of three back-to-back batches is shared by all three.
@@ -27,6 +29,7 @@ None.
 - With `--children`, a pattern that begins `cmd:` is matched against a descendant's command line at the sample that finds the bytes, and covers all its threads. An exiting process keeps its last one. It never matches the first process. Without the option, it's a pattern for names like any other.
 - Cleanup that starts after the engine has settled, with no new batch, is shared by every batch so far. A checkpoint at shutdown is one such case.
 - Shared cleanup leaves out the batches that began after its last write.
+- With `--by-name`, the `shared by` rows that remain come after all the entries, and still go by batch numbers, as the cautions do. An entry is marked `+ shared`, and has `shares_cleanup` in the JSON, only if one of those rows covers a batch of its own.
 - Between batches, if a thread passes less than 4,096 bytes to write calls in one sample and doesn't touch storage, that's outside the batches and counts as quiet. A `--cleanup` thread's writes always count as cleanup.
 - A `--cleanup` thread that reads 4,096 bytes or more in one sample isn't quiet. If the engine had settled, cleanup counts as starting then, and not at its first write.
 - `settle` always waits for a whole quiet period from when it's sent. Its reply is `ok` even if the wait ran out, and the run goes on.
@@ -36,7 +39,7 @@ None.
 - Work that starts after a last `settle` has been answered is taken for the engine's shutdown. It's counted, and gets no caution.
 - A thread that writes during a sample can hide unassigned bytes until a later one. So `begin` and `end` take up to ten samples, and at least two with `--children`, until one accounts for every byte. If none does and unassigned bytes then turn up, a caution says how many may have been booked late.
 - What exited cleanup threads left can be hidden in the same way, and is still cleanup when it turns up. It's `unknown` if another thread has exited meanwhile, or if more turns up than could have been hidden.
-- The factor is also unavailable for a batch with no useful bytes, for one that never ended (and then for the whole run), and if nothing was counted toward storage for any batch or its cleanup.
+- The factor is also unavailable for a batch with no useful bytes, for one that never ended (and then for its name's entry and the whole run), and if nothing was counted toward storage for any batch or its cleanup.
 - A thread's writes go under the name that it has at the next sample, which also decides whether they're cleanup. One that's renamed can have several rows, and one that wrote nothing has none.
 - With `--children`, all of a thread's rows give its process's last command line, and a change of command line only starts a new row if it changes the role.
 - `--children` is refused, with exit code 2, on a Linux that doesn't list each thread's children in /proc.
