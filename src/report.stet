@@ -1,5 +1,5 @@
 // Adds up the ledger three ways: by batch, by role and by thread.
-part report_terms, report_steps
+part report_names, report_terms, report_steps
 
 import json { Json }
 import ./counters { Count, Counter, Counters, adds_up, adds_up_with }
@@ -47,8 +47,15 @@ pub fn Report.batches_that_share(self) -> List<Bool> {
   claim result.size == @batches.size
   claim every batch, shares in result { shares == is_shared_in(@sections, batch) }
 
-  var sharing = List.filled(@batches.size, false)
-  for section in @sections {
+  sharing_in(@sections, @batches.size)
+}
+
+fn sharing_in(sections: [Section], batch_count: Size) -> List<Bool> {
+  claim result.size == batch_count
+  claim every batch, shares in result { shares == is_shared_in(sections, batch) }
+
+  var sharing = List.filled(batch_count, false)
+  for section in sections {
     if section.batches is some(span) and span.first != span.last {
       for at in span.first..=span.last { sharing[at] = true }
     }

@@ -23,8 +23,8 @@ fn Run.write(edit self, writer: Writer, counters: Counters) {
   @ledger.record(still(all, threads), @now)
 }
 
-fn Run.batch(edit self, useful_bytes: Count, written: Count) {
-  @ledger.timeline.begin("batch")
+fn Run.batch(edit self, useful_bytes: Count, written: Count, name: Str = "batch") {
+  @ledger.timeline.begin(name)
   @write(:main, stored(written))
   @ledger.timeline.end(useful_bytes, @now)
 }
@@ -40,8 +40,21 @@ fn Run.report(self, file_system_counts: Bool = true) -> Report {
 
 fn Section.outline(self) -> Text {
   title = if @batches is some(span) { "{span.first}-{span.last}" } else { "outside" }
-  lines = @lines.map(line => "{line.work} {line.role else "?"} {line.factor?.gross else -1.0}")
-  "{title} {@factor?.gross else -1.0}: {lines.join(", ")}"
+  outline_of(title, @factor, @lines)
+}
+
+fn NameSection.outline(self) -> Text {
+  outline_of("{@count} {@name}{if @shares_cleanup { " + shared" } else { "" }}", @factor, @lines)
+}
+
+fn outline_of(title: Str, factor: Factor?, lines: [Line]) -> Text {
+  parts = lines.map(line => "{line.work} {line.role else "?"} {line.factor?.gross else -1.0}")
+  "{title} {factor?.gross else -1.0}: {parts.join(", ")}"
+}
+
+fn Run.outline_by_name(self) -> List<Text> {
+  ByName { names, others } = @report().by_name()
+  names.map(each => each.outline()) + others.map(section => section.outline())
 }
 
 test "the factor is given by batch and by role, with shared cleanup by itself" {
@@ -95,18 +108,85 @@ test "without storage counts there's no factor" {
   expect not report.has_storage_counts and report.factor is none
 }
 
-type Step = begin | end | write(Writer, u8) | settle
+test "a name's batches are added up with their cleanup, even if they didn't run together" {
+  var run = Run {}
+  run.write(:main, stored(9000))
+  run.batch(100, 200, "put")
+  run.batch(100, 200, "put")
+  run.write(:gc, stored(300))
+  run.settle()
+  for name in ["delete", "Put"] {
+    run.batch(50, 100, name)
+    run.settle()
+  }
+
+  run.batch(0, 600, "put")
+  run.write(:gc, stored(500))
+  expect run.outline_by_name() == [
+    "3 put 9: foreground main 5, cleanup gc 4",
+    "1 delete 2: foreground main 2",
+    "1 Put 2: foreground main 2",
+    "outside -1: outside main -1",
+  ]
+}
+
+test "cleanup that overlaps several names stays shared, even if it begins and ends with one" {
+  var run = Run {}
+  run.batch(100, 100, "load")
+  run.settle()
+  for name in ["put", "get", "put"] { run.batch(100, 100, name) }
+  run.write(:gc, stored(900))
+  expect run.outline_by_name() == [
+    "1 load 1: foreground main 1",
+    "2 put + shared 1: foreground main 1",
+    "1 get + shared 1: foreground main 1",
+    "1-3 3: cleanup gc 3",
+  ]
+}
+
+test "cleanup at shutdown is only a name's if the run had no other" {
+  (first, expected): (Str, List<Text>) = each(
+    ("put", ["2 put 4: cleanup gc 4"]),
+    ("load", ["1 load + shared 0: ", "1 put + shared 0: ", "0-1 4: cleanup gc 4"]),
+  )
+
+  var run = Run {}
+  for name in [first, "put"] {
+    run.batch(100, 0, name)
+    run.settle()
+  }
+
+  run.write(:gc, stored(800))
+  expect run.outline_by_name() == expected
+}
+
+test "a name has no factor without useful bytes or storage counts, or if a batch never ended" {
+  var run = Run {}
+  for name in ["flush", "flush"] { run.batch(0, 100, name) }
+  for name in ["load", "put"] { run.batch(50, 100, name) }
+  run.ledger.timeline.begin("put")
+  names = run.report().by_name().names
+  expect names.map(each => each.useful_bytes) == [0, 50, none]
+  expect names.map(each => each.factor?.gross) == [none, 2.0, none]
+  expect run.report(false).by_name().names.all(each => each.factor is none)
+}
+
+expect Run {}.outline_by_name() == []
+
+type Step = begin(Name) | end | write(Writer, u8) | settle
+type Name = put | get
 
 // A write, with the batches that may have caused it, and the spell that it was in.
 data Logged { first: Int, last: Int, cleanup_spell: Int?, bytes: Int }
 
-test "each section has the bytes that a plain model gives it" (steps: List<Step>) {
-  var run = Run {}, log = List<Logged>()
+test "each section and each name has the bytes that a plain model gives it" (steps: List<Step>) {
+  var run = Run {}, log = List<Logged>(), names = List<Name>()
   var begun = 0, is_open = false, unsettled = List<Int>(), spell = 0
   for step in steps {
     match step {
-      :begin => if not is_open {
-        run.ledger.timeline.begin("batch")
+      :begin(name) => if not is_open {
+        run.ledger.timeline.begin(name.name)
+        names.push(name)
         unsettled.push(begun)
         begun += 1
         is_open = true
@@ -153,4 +233,27 @@ test "each section has the bytes that a plain model gives it" (steps: List<Step>
   }
 
   expect found == expected
+
+  by_name = run.report().by_name()
+  var in_order = List<Name>()
+  for name in names { _ = in_order.push_unique(name) }
+  expect by_name.names.map(each => each.name) == in_order.map(name => copy name.name)
+  for at, name in in_order {
+    section = by_name.names[at]
+    own = log.filter(each => names[each.first..each.last + 1].all(other => other == name))
+    cleanup = section.lines.filter(line => line.work is :cleanup)
+    expect section.count == names.count(other => other == name)
+    expect section.useful_bytes
+      == if is_open and names.last() == name { none } else { 10 * section.count }
+    expect section.written == stored(own.sum(each => each.bytes))
+    expect section.lines.sum(line => line.written.to_storage) == section.written.to_storage
+    expect cleanup.sum(line => line.written.to_storage)
+      == own.filter(each => each.cleanup_spell is not none).sum(each => each.bytes)
+    expect section.shares_cleanup
+      == log.any(each => names[each.first..each.last + 1].has(name) and not own.has(each))
+  }
+
+  expect by_name.names.sum(each => each.written.to_storage)
+      + by_name.others.sum(section => section.written.to_storage)
+    == run.report().process_total.to_storage
 }
