@@ -17,7 +17,7 @@ pub fn still(total: Counters, threads: [Reading] = []) -> Sample {
 }
 
 // After some setup, a batch that settles, and then two that share their cleanup.
-pub fn three_batches() -> Ledger {
+pub fn three_batches(last_name: Str = "delete") -> Ledger {
   var ledger = Ledger.new(Roles { cleanup: ["gc*"] }, still(stored(0)))
   ledger.record(still(stored(50), [reading(1, "main", stored(50))]), 0s)
 
@@ -26,7 +26,7 @@ pub fn three_batches() -> Ledger {
   ledger.timeline.end(1000, 1s)
   _ = ledger.timeline.try_to_settle(2s, 1s)
 
-  for name in ["update", "delete"] {
+  for name in ["update", last_name] {
     ledger.timeline.begin(name)
     ledger.timeline.end(100, 3s)
   }

@@ -21,6 +21,7 @@ data Options {
   interval: Period = 50ms,    // the time between samples
   quiet: Period = 1s,         // how long the engine has to be quiet to have settled
   settle_limit: Period = 5m,  // how long to wait for that
+  by_name: Bool,              // add up the batches that have the same name
   json: Bool,                 // print JSON in place of tables
   program: cli.Setting,
   arguments: cli.Rest,
@@ -73,10 +74,11 @@ fn main() -> u8 {
     return io.report(2, "bytes-asked: {e}")
   }
 
+  Outcome { report, problems, cautions, command_lines } = outcome
   text = if options.json {
-    document.render(outcome.report, outcome.problems, outcome.cautions, outcome.command_lines)
+    document.render(report, problems, cautions, command_lines)
   } else {
-    tables.render(outcome.report, outcome.problems, outcome.cautions, outcome.command_lines)
+    tables.render(report, problems, cautions, command_lines, options.by_name)
   }
 
   io.write_stdout(text) catch e { return io.report(3, "bytes-asked: the report was lost: {e}") }

@@ -1,9 +1,9 @@
 // Writes a report as tables, for a person to read.
 import printf
 import unicode
-import ./counters { Counters }
+import ./counters { Count, Counters }
 import ./factor { Factor }
-import ./report { Line, Report, Section }
+import ./report { ByName, Line, NameSection, Report, Section }
 import ./thread_rows { CommandLines }
 
 type Row = List<Text>
@@ -16,6 +16,7 @@ pub fn render(
   problems: [Text] = [],
   cautions: [Text] = [],
   command_lines: CommandLines? = none,
+  is_by_name: Bool = false,
 ) -> Text {
   var top = headline(report)
   for problem in problems { top.add("Incomplete: {problem}.\n") }
@@ -23,7 +24,9 @@ pub fn render(
     top.add("Caution: {printf.replace_control_chars(caution)}.\n")
   }
 
-  [top, by_batch(report), by_role(report), by_thread(report, command_lines)].join("\n")
+  [top, batch_table(report, is_by_name), by_role(report), by_thread(report, command_lines)].join(
+    "\n"
+  )
 }
 
 fn headline(report: Report) -> Text {
@@ -45,26 +48,51 @@ fn why_unavailable(report: Report) -> Str {
   if report.useful_bytes is none { "a batch never ended" } else { "there were no useful bytes" }
 }
 
-fn by_batch(report: Report) -> Text {
-  sharing = report.batches_that_share()
+fn batch_table(report: Report, is_by_name: Bool) -> Text {
   titles: Row = ["Batch", "Work", "Role", "Useful"]
   var rows: List<Row> = [titles + counter_titles + factor_titles]
-  for section in report.sections {
-    var row: Row = [title(section, report), "", "", useful_cell(section)]
-    row += counter_cells(section.written)
-    if section.batches is some(span) {
-      row += factor_cells(section.factor)
-      if span.first == span.last and sharing[span.first] { row.push("+ shared") }
+  if is_by_name {
+    ByName { names, others } = report.by_name()
+    for section in names { rows.append(name_rows(section)) }
+    for section in others {
+      rows.append(section_rows(section, report, shares_cleanup: false))
     }
-
-    rows.push(row)
-    for line in section.lines {
-      rows.push(blanks(1) + labels(line) + blanks(1) + figures(line))
+  } else {
+    sharing = report.batches_that_share()
+    for section in report.sections {
+      shares_cleanup =
+        section.batches is some(span) and span.first == span.last and sharing[span.first]
+      rows.append(section_rows(section, report, shares_cleanup))
     }
   }
 
   rows.push(total_row(report, 4))
   format(rows, 3)
+}
+
+fn section_rows(section: Section, report: Report, shares_cleanup: Bool) -> List<Row> {
+  useful = if section.batches is none { "" } else { useful_cell(section.useful_bytes) }
+  var row: Row = [title(section, report), "", "", useful]
+  row += counter_cells(section.written)
+  if section.batches is not none { row += factor_cells(section.factor) }
+  with_lines(row, shares_cleanup, section.lines)
+}
+
+fn name_rows(section: NameSection) -> List<Row> {
+  count = section.count.with_noun("batch", "batches")
+  var row: Row = ["{section.name} ({count})", "", "", useful_cell(section.useful_bytes)]
+  row += counter_cells(section.written) + factor_cells(section.factor)
+  with_lines(row, section.shares_cleanup, section.lines)
+}
+
+fn with_lines(take heading: Row, shares_cleanup: Bool, lines: [Line]) -> List<Row> {
+  if shares_cleanup { heading.push("+ shared") }
+  var rows: List<Row> = [heading]
+  for line in lines {
+    rows.push(blanks(1) + labels(line) + blanks(1) + figures(line))
+  }
+
+  rows
 }
 
 fn title(section: Section, report: Report) -> Text {
@@ -73,10 +101,7 @@ fn title(section: Section, report: Report) -> Text {
   "{span.first + 1} {report.batches[span.first].name}"
 }
 
-fn useful_cell(section: Section) -> Text {
-  if section.batches is none { return "" }
-  section.useful_bytes?.with_commas() else "unknown"
-}
+fn useful_cell(useful_bytes: Count?) -> Text { useful_bytes?.with_commas() else "unknown" }
 
 fn by_role(report: Report) -> Text {
   titles: Row = ["Work", "Role"]

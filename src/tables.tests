@@ -36,6 +36,51 @@ test "the whole report" {
     """
 }
 
+fn table_by_name(take ledger: Ledger) -> Text {
+  render(build(ledger, 5s, true), is_by_name: true).split_text("\n\n")[1]
+}
+
+test "by name, batches and the cleanup that they share make one entry" {
+  expect table_by_name(three_batches(last_name: "update")) == """
+    Batch               Work        Role          Useful  Write calls  To storage  Canceled  Factor   Net
+    load (1 batch)                                 1,000        2,007       2,007         0    2.01  2.01
+                        foreground  main                        2,000       2,000         0    2.00  2.00
+                        unknown     (unassigned)                    7           7         0    0.01  0.01
+    update (2 batches)                               200          700         800       200    4.00  3.00
+                        cleanup     gc                            700         800       200    4.00  3.00
+    outside batches                                                50          50         0
+                        outside     main                           50          50         0
+    process total                                               2,757       2,857       200
+    """
+}
+
+test "by name, cleanup that several names share has its own row, after the entries" {
+  var ledger = three_batches()
+  _ = ledger.timeline.try_to_settle(5s, 1s)
+  ledger.timeline.begin("load")
+  expect table_by_name(ledger) == """
+    Batch             Work        Role           Useful  Write calls  To storage  Canceled       Factor   Net
+    load (2 batches)                            unknown        2,007       2,007         0  unavailable
+                      foreground  main                         2,000       2,000         0  unavailable
+                      unknown     (unassigned)                     7           7         0  unavailable
+    update (1 batch)                                100            0           0         0         0.00  0.00  + shared
+    delete (1 batch)                                100            0           0         0         0.00  0.00  + shared
+    shared by 2-3                                   200          700         800       200         4.00  3.00
+                      cleanup     gc                             700         800       200         4.00  3.00
+    outside batches                                               50          50         0
+                      outside     main                            50          50         0
+    process total                                              2,757       2,857       200
+    """
+}
+
+test "by name, all but the first table is the same" {
+  report = build(three_batches(each("update", "delete", "load")), 5s, each(true, false))
+  [top, _, roles, threads] =
+    render(report, ["one"], ["two"]).split_text("\n\n") else panic("three tables")
+  parts = render(report, ["one"], ["two"], is_by_name: true).split_text("\n\n")
+  expect parts == [top, parts[1], roles, threads]
+}
+
 test "without storage counts, no factor is printed as a number" {
   (headline, some(rest)) =
     render(build(three_batches(), 5s, false)).cut('\n') else panic("one line")
