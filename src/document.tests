@@ -1,5 +1,7 @@
-import ./helpers { batch_with_child, child, three_batches }
+import ./helpers { batch_with_child, child, still, stored, three_batches }
+import ./ledger { Ledger }
 import ./report { build }
+import ./roles { Roles }
 
 test "batches and shared cleanup are listed apart" {
   parsed = json.parse(render(build(three_batches(), 5s, true), ["a problem"]))
@@ -13,6 +15,35 @@ test "batches and shared cleanup are listed apart" {
   expect shared.at("first_batch").int() == 2 and shared.at("last_batch").int() == 3
   expect shared.at("factor").json() == `{"gross":4,"net":3}`
   expect parsed.at("outside").at("to_storage").int() == 50
+}
+
+test "by name, an item has a count, and the cleanup that its batches share" {
+  parsed = json.parse(render(build(three_batches(last_name: "update"), 5s, true), is_by_name: true))
+  figures = `"written":{"write_calls":700,"to_storage":800,"canceled":200},`
+    + `"factor":{"gross":4,"net":3}`
+  expect parsed.at("names").item(1).json()
+    == `{"count":2,"name":"update","useful_bytes":200,`
+      + figures
+      + `,"shares_cleanup":false,"roles":[{"work":"cleanup","role":"gc",`
+      + figures
+      + `}]}`
+  expect parsed.at("shared").json() == "[]"
+}
+
+test "if no two names are the same, only the list's name and the numbers differ" {
+  report = build(three_batches(), 5s, each(true, false))
+  var expected = render(report, ["one"], ["two"]).replace(`"batches":`, `"names":`)
+  for number in 1..=3 {
+    expected = expected.replace(`"number":` + "{number}", `"count":1`)
+  }
+
+  expect render(report, ["one"], ["two"], is_by_name: true) == expected
+}
+
+test "a run with no batch has one empty list, and not the other" {
+  report = build(Ledger.new(Roles {}, still(stored(0))), 0s, true)
+  expect render(report).contains(`"factor":null,"batches":[],"shared":[]`)
+  expect render(report, is_by_name: true).contains(`"factor":null,"names":[],"shared":[]`)
 }
 
 test "a factor that's unavailable is null, and so is the remainder's role" {

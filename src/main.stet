@@ -76,7 +76,7 @@ fn main() -> u8 {
 
   Outcome { report, problems, cautions, command_lines } = outcome
   text = if options.json {
-    document.render(report, problems, cautions, command_lines)
+    document.render(report, problems, cautions, command_lines, options.by_name)
   } else {
     tables.render(report, problems, cautions, command_lines, options.by_name)
   }
