@@ -21,8 +21,8 @@ def python(source):
     return [sys.executable, "-c", "from engine import *\n" + textwrap.dedent(source)]
 
 
-def start(source, *options, data="."):
-    command = [os.environ["PROGRAM"], "--json", "--data", data, "--quiet", "100ms", *options]
+def start(source, *options, data=".", output=("--json",)):
+    command = [os.environ["PROGRAM"], *output, "--data", data, "--quiet", "100ms", *options]
     return subprocess.Popen(command + python(source), stdout=subprocess.PIPE, env=ENVIRONMENT)
 
 
@@ -30,7 +30,7 @@ def finish(process, exit_code=0):
     """Returns the report, once it has been seen to add up in every way."""
     report = json.loads(process.communicate(timeout=120)[0])
     assert process.returncode == exit_code, (process.returncode, report["problems"])
-    sections = report["batches"] + report["shared"]
+    sections = report["names" if "--by-name" in process.args else "batches"] + report["shared"]
     for counter, total in report["process_total"].items():
         assert total == add(report["threads"], counter) + report["unassigned"][counter]
         assert total == add(sections, counter) + report["outside"][counter]
