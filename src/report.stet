@@ -128,6 +128,7 @@ pub fn build(take ledger: Ledger, now: Duration, file_system_counts: Bool) -> Re
     }
   }
 
+  claim shares_no_foreground(result.sections) by { no_shared_foreground(result.sections, last) }
   claim every line in result.roles {
     every counter: Counter {
       line.written.get(counter) == booked_for(last, line.work, line.role, counter)
@@ -313,9 +314,14 @@ fn by_role(entries: [Entry], useful_bytes: Count?, has_storage_counts: Bool) -> 
   }
 
   claim have_their_entries(result, entries)
+  claim every work: Work, role: Text?, counter: Counter {
+    shown(result, work, role, counter) == held_for(entries, work, role, counter)
+  }
+
   claim have_own_factors(result, useful_bytes, has_storage_counts)
 
-  var lines = group(entries, entry => (entry.work, entry.role)).map(each => {
+  groups = group(entries, entry => (entry.work, entry.role))
+  var lines = groups.map(each => {
     (work, role) = each.key
     factor = if work is :outside {
       none
@@ -326,7 +332,20 @@ fn by_role(entries: [Entry], useful_bytes: Count?, has_storage_counts: Bool) -> 
     Line { work, role, written: each.written, factor }
   })
 
+  prove every work: Work, role: Text?, counter: Counter {
+    shown(lines, work, role, counter) == held_for(entries, work, role, counter)
+  } by {
+    prove shown(lines, work, role, counter) == grouped(groups, key => key == (work, role), counter)
+    prove held_for(entries, work, role, counter)
+      == held(entries, entry => (entry.work, entry.role) == (work, role), counter)
+  }
+
+  spec unsorted = lines
   lines.sort_by(line => (Int(line.work), line.role is none, line.role else ""))
+  prove every work: Work, role: Text?, counter: Counter {
+    shown(lines, work, role, counter) == shown(unsorted, work, role, counter)
+  }
+
   lines
 }
 

@@ -18,7 +18,44 @@ pub data ByName {
 }
 
 pub fn Report.by_name(self) -> ByName {
+  // Each name has one entry.
+  claim has_each_name_once(result.names, @batches)
+
+  // It's the sum of the batches that have that name, and of the sections that have no other.
+  claim every each in result.names { is_sum_of_its_name(each, @batches, @sections) }
+  claim every each in result.names { has_factors_of_sums(each, @has_storage_counts) }
+
+  // Its foreground bytes are just its batches'. `build` meets this condition.
+  claim if shares_no_foreground(@sections) {
+    every each in result.names {
+      every role: Text?, counter: Counter {
+        shown(each.lines, :foreground, role, counter)
+          == foreground_of(each.name, @batches, @sections, role, counter)
+      }
+    }
+  } by {
+    own_foreground(result.names, @batches, @sections)
+  }
+
+  // The other sections are as they were, and no byte is lost or counted twice.
+  claim identical(
+    result.others,
+    @sections.filter(section => name_of_all(@batches, section.batches) is none),
+  )
+
+  claim every counter: Counter {
+    result.names.sum(each => each.written.get(counter)) + written_in(result.others, counter)
+      == written_in(@sections, counter)
+  }
+
   sections = @sections.group_by(section => sole_name(@batches, section.batches))
+  prove every name: Text? {
+    identical(
+      sections.get(name) else [],
+      @sections.filter(section => name_of_all(@batches, section.batches) == name),
+    )
+  }
+
   others = sections.get(none) else []
   var sharing = Set<Text>()
   for at, shares in sharing_in(others, @batches.size) {
@@ -30,12 +67,23 @@ pub fn Report.by_name(self) -> ByName {
     add_up(name, batches, own, sharing.has(name), @has_storage_counts)
   })
 
+  prove has_each_name_once(names, @batches)
+  prove every each in names { is_sum_of_its_name(each, @batches, @sections) }
+  prove every counter: Counter {
+    names.sum(each => each.written.get(counter)) + written_in(others, counter)
+      == written_in(@sections, counter)
+  } by {
+    all_names(names, @batches, @sections, counter)
+  }
+
   ByName { names, others }
 }
 
 // The name that all these batches have, if there is one. Cleanup that overlaps several names isn't
 // divided among them, since no counter says which caused it.
 fn sole_name(batches: [Batch], span: Span?) -> Text? {
+  claim result == name_of_all(batches, span)
+
   Span { first, last } = try span
   name = batches[first].name
   if batches[first..last + 1].all(batch => batch.name == name) { name } else { none }
@@ -48,8 +96,17 @@ fn add_up(
   shares_cleanup: Bool,
   has_storage_counts: Bool,
 ) -> NameSection {
+  claim result.name == name and is_sum_of(result, batches, sections)
+  claim has_factors_of_sums(result, has_storage_counts)
+
   var entries = List<Entry>(), written = Counters {}
-  for section in sections {
+  for at, section in sections {
+    invariant every counter: Counter { written.get(counter) == written_in(sections[..at], counter) }
+    invariant every work: Work, role: Text?, counter: Counter {
+      held_for(entries, work, role, counter)
+        == sections[..at].sum(done => shown(done.lines, work, role, counter))
+    }
+
     written = written.plus(section.written)
     entries.append(section.lines.map(line => Entry {
       batches: section.batches,

@@ -1,4 +1,4 @@
-// The terms and the lemma that carry a proof from the ledger, through entries and groups, to the
+// The terms and the lemmas that carry a proof from the ledger, through entries and groups, to the
 // rows.
 part of report
 
@@ -115,5 +115,103 @@ proof fn several_keys<K: Key + Copy>(
       == held(other_entries, entry => is_wanted(key(entry)), counter)
         + if is_wanted(first) { held(entries, entry => key(entry) == first, counter) } else { 0 }
     several_keys(other_entries, key, other_groups, is_wanted, counter)
+  }
+}
+
+// If each name has its own sections' bytes, then together they have all those sections' just once.
+proof fn several_names(
+  names: [NameSection],
+  sections: [Section],
+  name_of: fn(Section) -> Text?,
+  counter: Counter,
+) {
+  require every j in 0..names.size {
+    every i in 0..j { names[i].name != names[j].name }
+  }
+
+  require every each in names {
+    each.written.get(counter)
+      == written_in(sections.filter(section => name_of(section) == each.name), counter)
+  }
+
+  claim names.sum(each => each.written.get(counter)) == written_in(
+    sections.filter(section => names.any(each => each.name == name_of(section))),
+    counter,
+  )
+  decreases names.size
+
+  if names.last() is some(last) {
+    earlier = names[..names.size - 1]
+    several_names(earlier, sections, name_of, counter)
+    prove every section in sections {
+      names.any(each => each.name == name_of(section))
+        == (earlier.any(each => each.name == name_of(section)) or name_of(section) == last.name)
+    }
+
+    prove every each in earlier { each.name != last.name }
+    prove written_in(
+      sections.filter(section => names.any(each => each.name == name_of(section))),
+      counter,
+    )
+      == written_in(
+        sections.filter(section => earlier.any(each => each.name == name_of(section))),
+        counter,
+      ) + written_in(sections.filter(section => name_of(section) == last.name), counter)
+  }
+}
+
+// So once every name is there, only the sections that have no one name are left.
+proof fn all_names(names: [NameSection], batches: [Batch], sections: [Section], counter: Counter) {
+  require has_each_name_once(names, batches)
+  require every each in names { is_sum_of_its_name(each, batches, sections) }
+  claim names.sum(each => each.written.get(counter)) + written_in(
+    sections.filter(section => name_of_all(batches, section.batches) is none),
+    counter,
+  ) == written_in(sections, counter)
+
+  several_names(names, sections, section => name_of_all(batches, section.batches), counter)
+  prove every section in sections {
+    name = name_of_all(batches, section.batches)
+    names.any(each => each.name == name) == (name is not none)
+  }
+}
+
+// A name's shared sections add nothing to its foreground lines.
+proof fn own_foreground(names: [NameSection], batches: [Batch], sections: [Section]) {
+  require shares_no_foreground(sections)
+  require every each in names { is_sum_of_its_name(each, batches, sections) }
+  claim every each in names {
+    every role: Text?, counter: Counter {
+      shown(each.lines, :foreground, role, counter)
+        == foreground_of(each.name, batches, sections, role, counter)
+    }
+  }
+
+  prove every section in sections {
+    every role: Text?, counter: Counter {
+      if section.batches is some(span) and span.first != span.last {
+        shown(section.lines, :foreground, role, counter) == 0
+      }
+    }
+  }
+}
+
+// Foreground work is booked to one batch, so a section for several has none.
+proof fn no_shared_foreground(sections: [Section], ledger: Ledger) {
+  require every section in sections {
+    every line in section.lines {
+      every counter: Counter {
+        line.written.get(counter)
+          == booked_in(ledger, section.batches, line.work, line.role, counter)
+      }
+    }
+  }
+
+  claim shares_no_foreground(sections)
+
+  prove every span: Span?, role: Text?, counter: Counter {
+    if span is some(several) and several.first != several.last {
+      booked_in(ledger, span, :foreground, role, counter) == 0
+    }
   }
 }

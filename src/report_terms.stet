@@ -1,4 +1,4 @@
-// The terms in which `build` says what's in a report.
+// The terms in which `build` and `by_name` say what's in a report.
 part of report
 
 // The bytes in some of the threads' rows.
@@ -93,4 +93,83 @@ spec fn is_shared_in(sections: [Section], batch: Int) -> Bool {
   any section in sections {
     section.batches is some(span) and span.first < span.last and span.first <= batch <= span.last
   }
+}
+
+// The name that all these batches have, if there is one.
+spec fn name_of_all(batches: [Batch], span: Span?) -> Text? {
+  Span { first, last } = try span
+  name = (try batches.get(first)).name
+  if every at in first..=last { batches.get(at)?.name == name } { name } else { none }
+}
+
+spec fn has_each_name_once(names: [NameSection], batches: [Batch]) -> Bool {
+  every batch in batches {
+    any each in names { each.name == batch.name }
+  }
+    and every j in 0..names.size {
+      every i in 0..j { names[i].name != names[j].name }
+    }
+}
+
+spec fn written_in(sections: [Section], counter: Counter) -> Int {
+  sections.sum(section => section.written.get(counter))
+}
+
+// The bytes in the lines for one kind of work and one role.
+spec fn shown(lines: [Line], work: Work, role: Text?, counter: Counter) -> Int {
+  lines.sum(line => if line.work == work and line.role == role {
+    line.written.get(counter)
+  } else {
+    0
+  })
+}
+
+spec fn is_sum_of_its_name(sum: NameSection, batches: [Batch], sections: [Section]) -> Bool {
+  is_sum_of(
+    sum,
+    batches.filter(batch => batch.name == sum.name),
+    sections.filter(section => name_of_all(batches, section.batches) == sum.name),
+  )
+}
+
+spec fn is_sum_of(sum: NameSection, batches: [Batch], sections: [Section]) -> Bool {
+  sum.count == batches.size
+    and is_useful_total(sum.useful_bytes, batches)
+    and every counter: Counter { sum.written.get(counter) == written_in(sections, counter) }
+    and every work: Work, role: Text?, counter: Counter {
+      shown(sum.lines, work, role, counter)
+        == sections.sum(section => shown(section.lines, work, role, counter))
+    }
+}
+
+spec fn has_factors_of_sums(sum: NameSection, has_storage_counts: Bool) -> Bool {
+  identical(sum.factor, factor_of(sum.written, sum.useful_bytes, has_storage_counts))
+    and have_own_factors(sum.lines, sum.useful_bytes, has_storage_counts)
+}
+
+spec fn shares_no_foreground(sections: [Section]) -> Bool {
+  every section in sections {
+    if section.batches is some(span) and span.first != span.last {
+      every line in section.lines {
+        every counter: Counter {
+          line.work is not :foreground or line.written.get(counter) == 0
+        }
+      }
+    }
+  }
+}
+
+// The foreground bytes in the sections of the batches that have this name.
+spec fn foreground_of(
+  name: Str,
+  batches: [Batch],
+  sections: [Section],
+  role: Text?,
+  counter: Counter,
+) -> Int {
+  sections.sum(section => match section.batches {
+    some(span) if span.first == span.last and batches.get(span.first)?.name == name =>
+      shown(section.lines, :foreground, role, counter)
+    else => 0
+  })
 }
