@@ -143,20 +143,6 @@ proof fn several_names(
   if names.last() is some(last) {
     earlier = names[..names.size - 1]
     several_names(earlier, sections, name_of, counter)
-    prove every section in sections {
-      names.any(each => each.name == name_of(section))
-        == (earlier.any(each => each.name == name_of(section)) or name_of(section) == last.name)
-    }
-
-    prove every each in earlier { each.name != last.name }
-    prove written_in(
-      sections.filter(section => names.any(each => each.name == name_of(section))),
-      counter,
-    )
-      == written_in(
-        sections.filter(section => earlier.any(each => each.name == name_of(section))),
-        counter,
-      ) + written_in(sections.filter(section => name_of(section) == last.name), counter)
   }
 }
 
@@ -170,10 +156,6 @@ proof fn all_names(names: [NameSection], batches: [Batch], sections: [Section], 
   ) == written_in(sections, counter)
 
   several_names(names, sections, section => name_of_all(batches, section.batches), counter)
-  prove every section in sections {
-    name = name_of_all(batches, section.batches)
-    names.any(each => each.name == name) == (name is not none)
-  }
 }
 
 // A name's shared sections add nothing to its foreground lines.
