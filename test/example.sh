@@ -13,6 +13,14 @@ grep -q '^  *foreground  *log  *10,000 ' forking
 grep -q '^  *cleanup  *checkpoint  *1,048,576 ' forking
 if grep Caution forking; then exit 1; fi
 
+"$PROGRAM" --data db --by-name sh -c '
+  say() { echo "$*" >&3; read -r reply <&3; }
+  for row in 1 2 3; do say begin update; echo hello > db/row$row; say end 6; done
+  printf %8192s > db/checkpoint; say settle' > by_name
+cat by_name
+grep -q '^update (3 batches)  *18  *8,235 ' by_name
+grep -q '^  *cleanup  *main  *8,199 ' by_name
+
 example=$examples/sqlite_updates.py
 if ! python3 -c 'import sqlite3' 2> /dev/null; then
   echo "Python has no sqlite3 module here" > "$SKIP_FILE"
