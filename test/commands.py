@@ -21,7 +21,7 @@ def test_a_checkpointer_that_computes_between_its_writes():
         assert [write_calls(each) for each in report["batches"]] == [OWN, OWN], report
         [shared] = report["shared"]
         assert (shared["first_batch"], shared["last_batch"]) == (1, 2)
-        assert write_calls(shared) == {("cleanup", "checkpoint"): 2 * MIB}
+        assert write_calls(shared) == {("cleanup", "checkpoint"): 2 * MIB}, shared
         first, child = sorted(report["threads"], key=lambda line: line["role"] != "main")
         assert first["process_id"] == first["thread"]["id"] and "retitle" in first["command_line"]
         assert child["process_id"] == child["thread"]["id"] != first["process_id"]

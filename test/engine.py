@@ -114,9 +114,15 @@ def serve(name, address):
     channel = socket.socket(socket.AF_UNIX, socket.SOCK_SEQPACKET)
     channel.connect(address)
     channel.send(str(os.getpid()).encode())
-    while statement := channel.recv(4096):
+    statement = channel.recv(4096)
+    while statement:
         exec(statement, globals())
-        channel.send(b"done")
+        try:
+            channel.send(b"done")
+            statement = channel.recv(4096)
+        except ConnectionError:
+            # The sender exited without reading the reply. A traceback would count as the engine's writes.
+            break
     time.sleep(1)
 
 
