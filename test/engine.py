@@ -48,6 +48,14 @@ def write_new(size):
     os.close(file)
 
 
+def update_in_place(count):
+    """Writes 100 bytes at each of this many places in the file `f`, and syncs after each."""
+    file = os.open("f", os.O_RDWR)
+    for at in range(count):
+        os.pwrite(file, b"y" * 100, at * 60_000_000 // count)
+        os.fdatasync(file)
+
+
 def batch(name, *steps):
     say(f"begin {name}")
     write_new(4096)
