@@ -1,9 +1,11 @@
 #!/usr/bin/env python3
 """Runs engines for which Linux may count far more toward storage than their write calls explain."""
+import os
+import random
 import subprocess
 
 from engine import MIB
-from harness import measure, run_tests, skip_without_storage_counts
+from harness import measure, run_tests, running, skip_without_storage_counts
 
 
 def check(report, call_count, call_bytes):
@@ -57,9 +59,53 @@ def test_one_large_write_call():
 
 def test_a_mapped_file():
     make_file(4096)
-    setup = "import mmap; pages = mmap.mmap(os.open('f', os.O_RDWR), 0)"
-    report = one_batch("for page in range(1000): pages[4096 * page] = 1", 1000, setup=setup)
+    report = one_batch("spend(0, 0, pages=1000)", 1000)
     assert report["measured"]["to_storage"] >= 4_096_000 and check(report, 0, 0)
+
+
+# The ways in which a part of the engine can run a statement.
+WRITERS = [
+    "{}",
+    "worker('brief', lambda: {}, stays=False).thread.join()",
+    "os.waitpid(fork(lambda: {}), 0)",
+]
+DESCENDANTS = [
+    "child = Child(); child.run('{}')",
+    "child = Child(); child.run('{}'); time.sleep(0.1); child.finish()",
+    "sh = Child(); child = Child(parent=sh); child.run('{}'); child.exit(); sh.finish('os.wait()')",
+]
+
+
+def test_it_is_given_just_when_the_rule_says_whoever_writes_and_whenever():
+    """A run's pages come close to its allowance and the margin, so a miscount either way shows."""
+    make_file(4096)
+    draw, outcomes = random.Random(1), set()
+    for run in range(36):
+        has_children, is_server = run % 3 > 0, run % 3 == 2
+        writers = WRITERS + DESCENDANTS if has_children else WRITERS
+
+        # These are for the setup, two batches, the time between them and the shutdown.
+        spent = [(draw.randrange(200), draw.choice([0, 1, 5000])) for _ in range(5)]
+        pages = [count * (size + 8192) // 4096 for count, size in spent]
+        pages[0] = draw.choice([0, 2000])
+        pages[draw.randrange(1, 5)] += MIB // 4096 + draw.choice([-40, 20])
+        steps = [
+            draw.choice(writers).format(f"spend({count}, {size}, {stored})")
+            for (count, size), stored in zip(spent, pages)
+        ]
+        setup, *later = steps
+        a, between, b, last = [f"tell({step!r})" if is_server else step for step in later]
+        source = f"say('begin a'); {a}; say('end 1'); {between}; say('begin b'); {b}; say('end 1')"
+        source += f"; say('settle'); {last}"
+        if is_server:
+            with running(setup) as options:
+                report = measure(source, *options)
+            os.remove("requests")
+        else:
+            report = measure(f"{setup}; {source}", *["--children"] * has_children)
+        calls = sum(count for count, _ in spent[1:])
+        outcomes.add(check(report, calls, sum(count * size for count, size in spent[1:])))
+    assert outcomes == {False, True}
 
 
 skip_without_storage_counts()

@@ -2,6 +2,7 @@
 import atexit
 import ctypes
 import json
+import mmap
 import os
 import socket
 import tempfile
@@ -54,6 +55,17 @@ def update_in_place(count):
     for at in range(count):
         os.pwrite(file, b"y" * 100, at * 60_000_000 // count)
         os.fdatasync(file)
+
+
+def spend(call_count, call_bytes, pages):
+    """Makes write calls that store nothing, and stores pages of the file `f` with no write call."""
+    null, file = os.open("/dev/null", os.O_WRONLY), os.open("f", os.O_RDWR)
+    for _ in range(call_count):
+        os.write(null, b"x" * call_bytes)
+    with mmap.mmap(file, 0) as mapped:
+        for page in range(pages):
+            mapped[4096 * page] = 1
+    os.fsync(file)
 
 
 def batch(name, *steps):

@@ -62,6 +62,7 @@ requests.settimeout(60)
 print(flush=True)
 while client := requests.accept()[0]:
     exec(client.recv(4096))
+    client.shutdown(socket.SHUT_WR)  # A child that the statement started has it open too.
     client.close()
 """
     with subprocess.Popen(python(source), stdout=subprocess.PIPE, env=ENVIRONMENT) as server:
