@@ -15,6 +15,7 @@
 9. With `--children` and without `--pid`, once every descendant has been waited for within the engine, the total is exactly Linux's for the first process.
 10. With `--by-name`, an entry's useful bytes and foreground bytes are exactly the sums of its batches'.
 11. `--by-name` changes neither the whole run's factor nor the process total.
+12. A caution changes no figure and no exit code.
 
 ## Other rules
 - A batch lasts until the engine has next settled, so cleanup that starts in the third of three back-to-back batches is shared by all three.
@@ -35,7 +36,8 @@
 - `settle` always waits for a whole quiet period from when it's sent. Its reply is `ok` even if the wait ran out, and the run goes on.
 - A report is incomplete if the workload fails, breaks the protocol, announces no batch or leaves one open, if a wait runs out, if the engine given by `--pid` exits, or at a signal.
 - A workload that breaks the protocol is stopped, and so is one whose run is interrupted. Its process group gets SIGTERM, and what's left of it SIGKILL five seconds later. An interrupted run prints its report, and then ends by the same signal.
-- A complete report has a caution if the workload exited before cleanup settled, the engine had child processes when a batch began or ended or a wait ended (only without `--children`), a descendant exited that nothing in the engine waited for, a descendant's counters stayed hidden, a pattern matched no thread or command line, a thread looks like cleanup but isn't marked so, `unknown` bytes may be earlier batches' cleanup, or a batch looks free. None changes the exit code.
+- A complete report has a caution if the workload exited before cleanup settled, the engine had child processes when a batch began or ended or a wait ended (only without `--children`), a descendant exited that nothing in the engine waited for, a descendant's counters stayed hidden, a pattern matched no thread or command line, a thread looks like cleanup but isn't marked so, `unknown` bytes may be earlier batches' cleanup, the bytes toward storage are well above the write calls' allowance, or a batch looks free.
+- The allowance covers the write calls that Linux counts in the engine's total, even those that fail or write nothing. With `--children`, a sample that has to leave out unassigned bytes, since they may be old or already counted, can leave out all its write calls.
 - Work that starts after a last `settle` has been answered is taken for the engine's shutdown. It's counted, and gets no caution.
 - A thread that writes during a sample can hide unassigned bytes until a later one. So `begin` and `end` take up to ten samples, and at least two with `--children`, until one accounts for every byte. If none does and unassigned bytes then turn up, a caution says how many may have been booked late.
 - What exited cleanup threads left can be hidden in the same way, and is still cleanup when it turns up. It's `unknown` if another thread has exited meanwhile, or if more turns up than could have been hidden.

@@ -1,4 +1,5 @@
 // Points out what may make a complete report misleading.
+import ./allowance
 import ./family { Family }
 import ./report { Report }
 import ./session { Session }
@@ -57,6 +58,14 @@ pub fn find(
     cautions.push(
       "{doubtful.with_commas()} unknown bytes toward storage may be earlier batches' cleanup, which"
         + " hadn't settled. Announce `settle` between batches"
+    )
+  }
+
+  if session.since_setup() is some(usage) and allowance.excess(usage) is some(excess) {
+    cautions.push(
+      "{excess.to_storage.with_commas()} bytes went toward storage, against an allowance of"
+        + " {excess.allowance.with_commas()} for the write calls, so the factor may be far above what"
+        + " the disk wrote. Linux counts a whole cached block when any of it changes"
     )
   }
 

@@ -1,9 +1,10 @@
 import ./announcements { Announcement }
+import ./counters { Counters }
 import ./helpers { reading, still, stored }
 import ./ledger { Ledger }
 import ./report { build }
 import ./roles { Roles }
-import ./samples { Sample }
+import ./samples { Sample, total_only }
 import ./session { Patience }
 
 fn Session.cautions(self) -> List<Text> { find(self, build(@ledger, 1h, true), false) }
@@ -152,4 +153,29 @@ test "a write in the middle of an announcement's sample only matters if it hid a
           + " counter may belong to an earlier batch or cleanup",
       ]
     }
+}
+
+test "the caution about the disk begins a byte past the margin, and leaves out the setup" (
+  setup: (u32, u32, u32),
+  bytes: u32,
+  call_count: u32,
+) {
+  (beyond, is_given) = each((0, false), (1_048_576, false), (1_048_577, true))
+  var total = Counters { write_calls: setup.0, to_storage: setup.1 }
+  var session =
+    Session.new(Ledger.new(Roles {}, still(stored(0))), Patience { quiet: 1s, limit: 1m })
+  session.announce(:begin("a"), 0s)
+  for now in [1s, 2s] { session.observe(total_only(total, setup.2), now) }
+
+  allowed = Int(bytes) + 8192 * Int(call_count)
+  total = total.plus(Counters { write_calls: bytes, to_storage: allowed + beyond })
+  session.observe(total_only(total, Int(setup.2) + call_count), 3s)
+  session.announce(:end(1), 3s)
+  session.announce(:begin("b"), 3s)
+  figures = "{(allowed + beyond).with_commas()} bytes went toward storage, against an allowance of"
+    + " {allowed.with_commas()} for"
+  expect session.cautions()
+      .filter(caution => caution.contains("the disk wrote"))
+      .map(caution => caution.starts_with(figures))
+    == if is_given { [true] } else { [] }
 }

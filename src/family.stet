@@ -48,6 +48,7 @@ type Member {
   patterns: List<Text> = [],  // those that its last command line matches
   // These are from when it was last sampled.
   threads: List<Thread> = [],
+  call_count: Count = 0,
   own_faults: Count = 0,
   waited_faults: Count = 0,
   gain: Legacy = Legacy {},     // the most that waits added to it, as the last census found
@@ -68,6 +69,9 @@ fn Member.legacy(self) -> Legacy {
   }
 }
 
+// A wait passes on a process's write calls along with its bytes, so they're tallied the same way.
+fn Member.calls(self) -> Counters { Counters { write_calls: @call_count } }
+
 fn Member.may_be_in_an_heir(self) -> Bool { @state.has_left and @offered.covers(@legacy()) }
 
 // Counters can also be hidden for just a moment, as when one of several threads calls exec.
@@ -80,7 +84,8 @@ pub type Family {
   pub readonly matched: Set<Text> = Set(),  // the patterns that any command line has matched
   is_before_run: Bool = false,
   tally: Tally = Tally.new(),
-  lost: Count = 0,  // how many have gone that nothing in the engine waited for
+  call_tally: Tally = Tally.new(),  // of `Member.calls`
+  lost: Count = 0,                  // how many have gone that nothing in the engine waited for
   has_met_hidden: Bool = false,
   pub readonly began_with_hidden: Bool = false,
 }
@@ -184,7 +189,9 @@ pub fn Family.advance(edit self, census: [Sighting]) -> Sample {
 
   @drop_the_gone()
   @tally.advance(@findings(by_threads, may_be_old))
-  Sample { before: @tally.counted, threads, after: @tally.latest, waited_for }
+  @call_tally.advance(@call_findings(may_be_old))
+  call_count = @call_tally.latest.write_calls
+  Sample { before: @tally.counted, threads, after: @tally.latest, call_count, waited_for }
 }
 
 fn Family.add(edit self, id: ProcessId, parent: ProcessId) {
@@ -239,6 +246,7 @@ fn Member.update(edit self, presence: Presence, by_pid: Map<Int, ProcessId>) -> 
   @gain = Legacy { written: rest.plus(@meter.uncounted()), faults }
   @has_unknown_past = false
   @times_hidden = 0
+  @call_count = sample.call_count
   @own_faults = status.own_faults
   @waited_faults = status.waited_faults
   by_threads.beyond(counted_early)
@@ -281,6 +289,7 @@ fn Family.drop_the_gone(edit self) {
     var is_lost = not member.may_be_in_an_heir()
     if is_lost {
       @tally.keep(member.meter.latest)
+      @call_tally.keep(member.calls())
     } else if member.has_just_left {
       // If there isn't enough for them all, some weren't waited for, though there's no telling
       // which.
@@ -308,4 +317,14 @@ fn Family.findings(self, by_threads: Counters, may_be_old: Bool) -> Findings {
   }
 
   found
+}
+
+fn Family.call_findings(self, may_be_old: Bool) -> Findings {
+  var shown = Counters {}, in_doubt = Counters {}
+  for _, member in @members {
+    edit sum = if member.may_be_in_an_heir() { in_doubt } else { shown }
+    sum = sum.plus(member.calls())
+  }
+
+  Findings { before: shown, after: shown, in_doubt, may_be_old }
 }

@@ -151,7 +151,8 @@ Model is Kernel {
     before = try @read_total(pid)
     _ = @run_until_read(pid)
     threads = [reading(pid, "{pid}", stored(@processes[pid].by_thread))]
-    Sample { before, threads, after: try @read_total(pid) }
+    after = try @read_total(pid)
+    Sample { before, threads, after, call_count: after.write_calls }  // Each call writes one byte.
   }
 
   fn command_line(edit self, _pid: Int) -> Text? { none }
@@ -172,12 +173,15 @@ type Run {
   charged: Map<Int, Int> = Map(),    // by thread
   last_read: Map<Int, Int> = Map(),  // the same
   seen: Set<Int> = Set(),
+  call_count: Int = 0,  // the engine's, at the last sample
 }
 
 // Returns the engine's total.
 fn Run.sample(edit self, pace: Int = 0) -> Int {
   @model.pace = pace
   sample = @family.advance(survey(edit @model, @family.known()))
+  expect sample.call_count >= @call_count
+  @call_count = sample.call_count
   @seen.extend(@family.known().map(id => id.pid))
   for each in sample.threads {
     if not each.usage.written.is_zero() {
@@ -210,6 +214,7 @@ test "no byte is counted twice, and a thread keeps all that it was seen to write
   for _ in 0..samples_in_a_run {
     total = run.go_on()
     expect run.last_read.values().sum() <= total <= run.model.shown()
+    expect run.call_count <= run.model.shown()
 
     // If one is hidden and then seen again, some of that can be unassigned.
     expect habits.hides or run.charged == run.last_read
@@ -228,7 +233,7 @@ test "once every descendant has been waited for, the total is the first process'
   }
 
   expect run.sample() == run.model.written() and run.family.known().size == 1
-  expect run.family.unwaited() == 0
+  expect run.call_count == run.model.written() and run.family.unwaited() == 0
 }
 
 test "nothing that was written before the run is counted" (habits: Habits, seed: u32) {
@@ -244,7 +249,7 @@ test "nothing that was written before the run is counted" (habits: Habits, seed:
   var run = Run { model, family, meter: Meter.new(first) }
   for _ in 0..samples_in_a_run {
     total = run.go_on()
-    expect total <= run.model.pids()
+    expect max(total, run.call_count - first.call_count) <= run.model.pids()
       .sum(pid => max(run.model.processes[pid].shown - (past.get(pid) else 0), 0))
   }
 }
@@ -269,5 +274,6 @@ test "if no two waits or exits overlap, all that was shown is counted, and so is
   for _ in 0..4 * samples_in_a_run {
     total = run.step_and_sample()
     expect total == run.model.shown() and run.family.lost == run.model.unwaited(run.seen)
+    expect run.call_count == total
   }
 }

@@ -25,7 +25,8 @@ pub fn sample(pid: Int, is_first: Bool = true) -> Sample? {
     if read_thread(pid, id, is_first) is some(reading) { threads.push(reading) }
   }
 
-  Sample { before, threads, after: try process_total(pid) }
+  after = try process_total(pid)
+  Sample { before: before.written, threads, after: after.written, call_count: after.call_count }
 }
 
 // Returns none if the process has exited, even if its parent has yet to wait for it.
@@ -105,7 +106,7 @@ pub fn has_children(pid: Int) -> Bool {
 }
 
 // This includes the threads that have exited, and the children that the process has waited for.
-fn process_total(pid: Int) -> Counters? {
+fn process_total(pid: Int) -> Usage? {
   if total_by_way_of(pid) is some(total) { return total }
 
   // Only root may read it under the id of a main thread that has exited, even if others go on.
@@ -117,7 +118,7 @@ fn process_total(pid: Int) -> Counters? {
 }
 
 // Each thread has an unlisted folder at the top of /proc, which holds its whole process's counters.
-fn total_by_way_of(id: Int) -> Counters? { parse_io(try read_if_there("/proc/{id}/io")).written }
+fn total_by_way_of(id: Int) -> Usage? { parse_io(try read_if_there("/proc/{id}/io")) }
 
 // This program may not read its own counters, or the kernel keeps none.
 pub data NoCounters {}
@@ -128,16 +129,17 @@ pub NoCounters is Shown {
   }
 }
 
-pub fn own_total() -> Counters { process_total(Process.pid()) else fail NoCounters {} }
+pub fn own_total() -> Usage { process_total(Process.pid()) else fail NoCounters {} }
 
 // The part of this program's own total that isn't its threads'. When it waits for a child, that
 // rises by the child's final total, which only root could read from the child itself.
-pub fn own_remainder() -> Counters {
+pub fn own_remainder() -> Usage {
   loop {
+    call_count = own_total().call_count
     own = sample(Process.pid()) else fail NoCounters {}
-    if own.before != own.after { continue }
-    var remainder = own.after
-    for reading in own.threads { remainder = remainder.minus(reading.usage.written) }
+    if own.before != own.after or own.call_count != call_count { continue }
+    var remainder = Usage { written: own.after, call_count }
+    for reading in own.threads { remainder = remainder.writes_minus(reading.usage) }
     return remainder
   }
 }
@@ -191,7 +193,11 @@ fn parse_io(contents: [u8]) -> Usage {
     canceled: io_field(contents, "cancelled_write_bytes"),
   }
 
-  Usage { written, bytes_read: io_field(contents, "rchar") }
+  Usage {
+    written,
+    bytes_read: io_field(contents, "rchar"),
+    call_count: io_field(contents, "syscw"),
+  }
 }
 
 fn io_field(contents: [u8], wanted: Str) -> Count {

@@ -33,7 +33,7 @@ with Fs, Disk, FileInfo, FileControl = machine()
 
 test "each counter is read from its own line" (counters: Counters) {
   text = io_text(counters.write_calls, counters.to_storage, counters.canceled)
-  expect parse_io(text) == Usage { written: counters, bytes_read: 7 }
+  expect parse_io(text) == Usage { written: counters, bytes_read: 7, call_count: 11 }
 }
 
 test "a counter that's missing or damaged isn't taken for zero" {
@@ -57,6 +57,7 @@ expect parse_stat("41 (cut short) S 1") fails Malformed { file: "stat" }
 test "a sample has the process's total and the threads that are still there" {
   found = sample(40) else panic("the process is there")
   expect found.after == Counters { write_calls: 900, to_storage: 8192, canceled: 4096 }
+  expect found.call_count == 11
   expect found.threads.map(each => (each.thread, each.usage.written.write_calls))
     == [(Thread { id: 40, name: "main" }, 100), (Thread { id: 41, name: "compact" }, 500)]
 }

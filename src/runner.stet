@@ -11,7 +11,7 @@ import ./ledger { Ledger }
 import ./procfs
 import ./report { Report }
 import ./roles { Roles }
-import ./samples { ProcessId, Sample, total_only }
+import ./samples { ProcessId, Sample, Usage, total_only }
 import ./session { Patience, Session }
 import ./thread_rows { CommandLines }
 import ./workload { Workload }
@@ -281,10 +281,11 @@ fn Runner.survey_before_reaping(self) -> List<Sighting> {
 }
 
 // `total` is the workload's final one.
-fn last_sample(total: Counters, take sightings: List<Sighting>, edit family: Family?) -> Sample {
-  edit processes = family else return total_only(total)
+fn last_sample(total: Usage, take sightings: List<Sighting>, edit family: Family?) -> Sample {
+  sample = total_only(total.written, total.call_count)
+  edit processes = family else return sample
   :there(status, _) = copy sightings[0].presence else fail error.other(unreadable)
-  sightings[0].presence = :there(status, total_only(total))
+  sightings[0].presence = :there(status, sample)
   processes.advance(sightings)
 }
 

@@ -11,7 +11,15 @@ pub data Process { id: ProcessId, patterns: List<Text> = [] }
 pub data Thread { id: Int, name: Text, process: Process? = none }
 
 // What a thread or a process has done since it started.
-pub data Usage { written: Counters = Counters {}, bytes_read: Count = 0 }
+pub data Usage {
+  written: Counters = Counters {},
+  bytes_read: Count = 0,
+  call_count: Count = 0,  // how many write calls it has made
+}
+
+pub fn Usage.writes_minus(self, other: Usage) -> Usage {
+  Usage { written: @written.minus(other.written), call_count: @call_count - other.call_count }
+}
 
 // Linux reuses ids, so it takes the start time too to tell one thread from another.
 pub data Reading {
@@ -27,12 +35,15 @@ pub data Sample {
   before: Counters,
   threads: List<Reading>,
   after: Counters,
+  call_count: Count = 0,  // the process's, as read with `after`
   // The last threads of the descendants whose last writes have just reached the total. That takes a
   // wait, which can come long after their exits.
   waited_for: List<Thread> = [],
 }
 
-pub fn total_only(total: Counters) -> Sample { Sample { before: total, threads: [], after: total } }
+pub fn total_only(total: Counters, call_count: Count = 0) -> Sample {
+  Sample { before: total, threads: [], after: total, call_count }
+}
 
 // No two threads have the same id at once.
 pub spec fn has_no_repeats(readings: [Reading]) -> Bool {

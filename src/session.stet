@@ -4,7 +4,7 @@ import ./counters { Count }
 import ./ledger { Ledger }
 import ./overdue { Overdue }
 import ./roles { Roles }
-import ./samples { Sample }
+import ./samples { Sample, Usage }
 
 // Cleanup has settled after `quiet` with no activity. A wait for that gives up after `limit`.
 pub data Patience { quiet: Duration, limit: Duration } where quiet > 0s
@@ -21,6 +21,8 @@ pub type Session {
   wait: Wait? = none,
   has_waited: Bool = false,  // the last announcement was `settle`, and the engine then did
   useful_total: Count = 0,
+  total: Usage = Usage {},  // the engine's writes, at the last sample
+  setup: Usage? = none,     // the same, as the first batch began
 }
   claim @wait is none or not @ledger.timeline.is_open
   claim every method { @ledger.continues(old @ledger) }
@@ -37,6 +39,9 @@ pub fn Session.is_waiting(self) -> Bool { @wait is not none }
 // Whether the run would cut cleanup short by ending now. Work that follows a successful wait
 // doesn't count, since it's taken for the engine's shutdown.
 pub fn Session.owes_a_wait(self) -> Bool { not @ledger.timeline.is_settled and not @has_waited }
+
+// What the engine has written since the first batch began, or none if that has yet to.
+pub fn Session.since_setup(self) -> Usage? { @total.writes_minus(try @setup) }
 
 // Call this just after `observe`, so that all earlier writes are booked on the right side of the
 // announcement. The reply is due as soon as the session isn't waiting.
@@ -92,6 +97,7 @@ fn Session.start_waiting(edit self, wait: Wait) {
 fn Session.begin(edit self, name: Str) {
   require @wait is none
 
+  if @setup is none { @setup = @total }
   @ledger.timeline.begin(name)
   @overdue.note_boundary(@ledger.meter)
   @has_waited = false
@@ -143,6 +149,7 @@ pub fn Session.observe(edit self, sample: Sample, now: Duration) {
 
   @ledger.record(sample, now)
   @overdue.note_sample(@ledger.meter)
+  @total = Usage { written: sample.after, call_count: sample.call_count }
   is_cleanup_at_work =
     sample.threads.any(reading => reading.is_at_work and @ledger.roles.is_cleanup(reading.thread))
   is_settled = @ledger.timeline.try_to_settle(now, @patience.quiet, is_cleanup_at_work)

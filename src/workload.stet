@@ -6,8 +6,8 @@ import sockets
 import tasks
 import unix
 import ./announcements { Announcement, Violation }
-import ./counters { Counters }
 import ./procfs
+import ./samples { Usage }
 
 pub type Workload {
   pub readonly pid: Int,
@@ -118,10 +118,10 @@ fn read_available(stream: net.ConnId, edit into: List<u8>) -> Bool {
 pub fn Workload.reply(self) { _ = Net.write_some(@socket, announcements.reply) }
 
 // Collects a workload that has exited. Returns how it ended, and its process's final total.
-pub fn Workload.reap(self) -> (exec.StopResult, Counters) {
+pub fn Workload.reap(self) -> (exec.StopResult, Usage) {
   before = procfs.own_remainder()
   ending = exec.wait_for_end(@child)
-  (ending, procfs.own_remainder().minus(before))
+  (ending, procfs.own_remainder().writes_minus(before))
 }
 
 // Asks the workload's process group to exit, and kills what's left of it after `stop_grace`.

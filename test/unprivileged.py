@@ -56,6 +56,21 @@ def test_a_batch_keeps_its_writes_if_the_workload_exits_as_it_ends():
     assert report["shared"] == []
 
 
+def test_the_last_write_calls_are_in_the_allowance():
+    for options in [(), ("--children",)]:
+        report = measure("""
+            append("f", 4096)
+            batch("a")
+            say("settle")
+            hide()
+            file = os.open("f", os.O_WRONLY)
+            for _ in range(1000):
+                os.pwrite(file, b"y", 0)
+                os.fdatasync(file)
+        """, *options)
+        assert report["unassigned"]["write_calls"] == 1000 and report["cautions"] == [], report
+
+
 def test_a_workload_that_is_killed_in_a_batch():
     report = measure("""
         say("begin a")

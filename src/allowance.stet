@@ -1,0 +1,21 @@
+// Compares the bytes that Linux counts toward storage with what the engine's write calls explain.
+//
+// Linux may cache a file in blocks of many pages. It counts a whole block when any of it changes,
+// though the disk may only write the changed pages.
+import ./samples { Usage }
+
+// A write call can begin and end in the middle of a page.
+const bytes_per_call = 8192
+
+// File systems dirty some pages of their own.
+const margin_bytes = 1 << 20
+
+pub data Excess { to_storage: Int, allowance: Int }
+
+// Returns none unless the bytes toward storage are well above their allowance.
+pub fn excess(usage: Usage) -> Excess? {
+  written = usage.written
+  allowance = written.write_calls + bytes_per_call * usage.call_count
+  if written.to_storage - allowance <= margin_bytes { return none }
+  Excess { to_storage: written.to_storage, allowance }
+}
