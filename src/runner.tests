@@ -1,5 +1,6 @@
 // Plays runs to a session, and checks the report and the cautions that come of them.
 import ./announcements { Announcement }
+import ./census { Status }
 import ./counters { Count }
 import ./helpers { reading, still, stored }
 import ./report { Work }
@@ -23,10 +24,10 @@ type Engine {
 }
 
 // Its first batch has just begun.
-fn Engine.new(cleanup: [Text] = ["compact*"]) -> Engine {
+fn Engine.new(roles: Roles = Roles { cleanup: ["compact*"] }) -> Engine {
   plan = Plan {
     server_pid: none,
-    roles: Roles { cleanup },
+    roles,
     interval: 1s,
     patience: Patience { quiet: 1s, limit: forever },
     file_system_counts: true,
@@ -94,7 +95,7 @@ test "unassigned bytes are cleanup, unknown or doubted just when a plain model s
   intervals: List<Interval>,
   has_pattern: Bool,
 ) {
-  var engine = if has_pattern { Engine() } else { Engine(cleanup: []) }
+  var engine = if has_pattern { Engine() } else { Engine(Roles {}) }
   var unknown: List<Int> = [0], doubted = 0
   var first_unsettled = 0, cleanup = Map<Int, (Int, Int)>()  // by first batch: the last, and bytes
   for interval in intervals {
@@ -238,4 +239,88 @@ test "the caution counts just the batches that show a factor of zero and share n
       .filter(caution => caution.contains("dirty"))
       .map(each => copy each.cut(',').0)
     == expected
+}
+
+// Every descendant is a shell until it calls exec.
+table Program | line: Str      | is_cleanup: Bool {
+  sh          | "sh -c script" | false
+  dd          | "dd of=table"  | true
+  gc          | "gc --all"     | true
+  db          | "db serve"     | false
+}
+
+// When the first sample to find a descendant does so.
+type FirstSeen = as_a_shell_and_running | as_a_shell | running | exited
+
+// It writes a byte as its program, and exits. Nothing waits for it.
+data Descendant { program: Program, first_seen: FirstSeen }
+
+const first_process = ProcessId { pid: 1, start_time: 0 }
+
+fn sighting(pid: Int, name: Str, line: Text?, bytes: Count) -> Sighting {
+  status = Status {
+    start_time: 0,
+    parent_pid: 1,
+    is_exiting: line is none,
+    has_exited: line is none,
+  }
+
+  Sighting {
+    id: ProcessId { pid, start_time: 0 },
+    presence: :there(status, still(stored(bytes), [reading(pid, name, stored(bytes))])),
+    command_line: line,
+  }
+}
+
+fn Engine.take_census(edit self, edit family: Family, take census: List<Sighting>) {
+  for edit each in census {
+    if not family.known().has(each.id) { each.found_under = first_process }
+  }
+
+  @session.observe(family.advance(census), @now)
+}
+
+test "a cleanup program's bytes are never foreground work, whenever the samples find it" (
+  descendants: List<Descendant>,
+) {
+  cleanup: List<Text> = ["cmd:dd *", "gc"]
+  var engine = Engine(Roles { cleanup, has_command_patterns: true })
+  engine.announce(:end(1))
+  engine.announce(:begin("b"))
+
+  // The first process writes a byte too, and no sample sees its command line.
+  var family = Family.new(first_process, engine.plan.roles)
+  var census: List<Sighting> = [sighting(1, "main", none, 1)]
+  engine.take_census(edit family, census)
+  var foreground = 1, unknown = 0
+  for at, Descendant { program, first_seen } in descendants {
+    pid = at + 2
+    is_seen_as_a_shell = first_seen is :as_a_shell | :as_a_shell_and_running
+    is_seen_running = first_seen is :running | :as_a_shell_and_running
+    if is_seen_as_a_shell {
+      engine.take_census(edit family, census + [sighting(pid, "sh", Program.sh.line, 0)])
+    }
+
+    if is_seen_running {
+      engine.take_census(edit family, census + [sighting(pid, program.name, program.line, 0)])
+    }
+
+    census.push(sighting(pid, program.name, none, 1))
+    engine.take_census(edit family, census)
+    is_line_seen = is_seen_running or (is_seen_as_a_shell and program is :sh)
+    if is_line_seen and not program.is_cleanup { foreground += 1 }
+    if not is_line_seen and program is not :gc { unknown += 1 }
+  }
+
+  outcome = engine.outcome()
+  lines = outcome.report.roles
+  expect not lines.any(
+    line => line.work is :foreground and (line.role == "dd" or line.role == "gc")
+  )
+
+  // Nor is any other program's work called cleanup, or doubted if its command line was seen.
+  expect [Work.foreground, :unknown, :cleanup].map(
+    work => lines.filter(line => line.work == work).sum(line => line.written.to_storage)
+  ) == [foreground, unknown, descendants.size + 1 - foreground - unknown]
+  expect outcome.doubted() == if unknown > 0 { [some(unknown)] } else { [] }
 }
