@@ -28,6 +28,7 @@
 - The caution about processes that nothing waited for also counts those that have exited by the end of the run, and whose counters are hidden or that nothing is left to wait for. It leaves out any that exited before the run.
 - A descendant's exit or failure doesn't make the report incomplete. One that's running when the run ends counts up to then, and is left running.
 - With `--children`, a pattern that begins `cmd:` is matched against a descendant's command line at the sample that finds the bytes, and covers all its threads. An exiting process keeps its last one. It never matches the first process. Without the option, it's a pattern for names like any other.
+- If a `--cleanup` pattern begins `cmd:`, a descendant whose command line no sample saw has its work in a batch shown as `unknown`, under its own role and thread. So has one that's found exiting under a new name. Either is still cleanup if a pattern matches it, or between batches.
 - Cleanup that starts after the engine has settled, with no new batch, is shared by every batch so far. A checkpoint at shutdown is one such case.
 - Shared cleanup leaves out the batches that began after its last write.
 - With `--by-name`, the `shared by` rows that remain come after all the entries, and still go by batch numbers, as the cautions do. An entry is marked `+ shared`, and has `shares_cleanup` in the JSON, only if one of those rows covers a batch of its own.

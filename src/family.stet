@@ -45,8 +45,9 @@ type Member {
   parent: ProcessId? = none,  // none if that's outside the engine
   is_exiting: Bool = false,
   has_exited: Bool = false,
-  patterns: List<Text> = [],  // those that its last command line matches
+  patterns: List<Text> = [],     // those that its last command line matches
   // These are from when it was last sampled.
+  name_with_line: Text? = none,  // its name at the last of those samples that had a command line
   threads: List<Thread> = [],
   call_count: Count = 0,
   own_faults: Count = 0,
@@ -73,6 +74,12 @@ fn Member.legacy(self) -> Legacy {
 fn Member.calls(self) -> Counters { Counters { write_calls: @call_count } }
 
 fn Member.may_be_in_an_heir(self) -> Bool { @state.has_left and @offered.covers(@legacy()) }
+
+// An exiting process has no command line to read. The last one stands, unless its main thread has
+// another `name` by now, as it usually has after an exec.
+fn Member.has_shown_its_line(self, name: Text?) -> Bool {
+  @name_with_line is not none and (name is none or name == @name_with_line)
+}
 
 // Counters can also be hidden for just a moment, as when one of several threads calls exec.
 fn Member.stays_hidden(self) -> Bool { @times_hidden > 1 }
@@ -164,10 +171,18 @@ pub fn Family.advance(edit self, census: [Sighting]) -> Sample {
     }
 
     if sighting.command_line is some(line) { @note_command_line(sighting.id, line) }
+    is_descendant = not @is_first(sighting.id)
     edit member = @members.get(sighting.id) else continue
     if sighting.presence is not :gone { by_pid[sighting.id.pid] = sighting.id }
     if sighting.presence is :there(_, some(sample)) {
-      process = Process { id: sighting.id, patterns: copy member.patterns }
+      name = sample.threads.first_where(each => each.thread.id == sighting.id.pid)?.thread.name
+      if sighting.command_line is not none { member.name_with_line = name }
+      process = Process {
+        id: sighting.id,
+        patterns: copy member.patterns,
+        is_line_unseen: is_descendant and not member.has_shown_its_line(name),
+      }
+
       member.threads = sample.threads.map(each => Thread { ..each.thread, process })
       for at, each in sample.threads {
         threads.push(Reading { ..each, thread: member.threads[at] })

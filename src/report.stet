@@ -9,7 +9,8 @@ import ./roles { Roles }
 import ./samples { Thread }
 import ./timeline { Account, Batch, Span, Timeline }
 
-// The remainder of an open batch is `unknown`, since a cleanup thread may have written it.
+// The remainder of an open batch is `unknown`, since a cleanup thread may have written it. So is
+// the work of a thread that may be one.
 pub type Work = foreground | cleanup | unknown | outside
 
 // With no role, it's for the unassigned remainder.
@@ -212,7 +213,7 @@ fn entries_of(ledger: Ledger) -> List<Entry> {
 
 fn entry_for(ledger: Ledger, cell: Cell, written: Counters) -> Entry {
   claim result.written == written and result.thread == cell.thread
-  claim (result.work is :foreground) == (cell.account is :during(_) and cell.thread is not none)
+  claim (result.work is :foreground) == is_foreground(ledger.roles, cell)
   claim if cell.account is :cleanup(spell) { result.batches == ledger.timeline.spells[spell] }
   claim every span: Span? {
     (result.batches == span) == belongs(ledger.timeline.spells, cell.account, span)
@@ -224,8 +225,13 @@ fn entry_for(ledger: Ledger, cell: Cell, written: Counters) -> Entry {
 
   (batches, work): (Span?, Work) = match cell.account {
     :outside => (none, :outside)
-    :during(at) =>
-      (Span { first: at, last: at }, if cell.thread is none { :unknown } else { :foreground })
+    :during(at) => (
+      Span { first: at, last: at },
+      match cell.thread {
+        some(thread) if not ledger.roles.may_be_cleanup(thread) => :foreground
+        else => :unknown
+      },
+    )
     :cleanup(spell) => (ledger.timeline.spells[spell], :cleanup)
   }
 

@@ -26,11 +26,15 @@ spec fn is_complete(sections: [Section], batches: [Batch]) -> Bool {
     }
 }
 
+spec fn is_foreground(roles: Roles, cell: Cell) -> Bool {
+  cell.account is :during(_) and cell.thread is some(thread) and not roles.may_be_cleanup(thread)
+}
+
 // Whether a cell's bytes belong in the line for this work and role.
 spec fn is_for(roles: Roles, cell: Cell, work: Work, role: Text?) -> Bool {
   is_that_work = match work {
-    :foreground => cell.account is :during(_) and cell.thread is not none
-    :unknown => cell.account is :during(_) and cell.thread is none
+    :foreground => is_foreground(roles, cell)
+    :unknown => cell.account is :during(_) and not is_foreground(roles, cell)
     :cleanup => cell.account is :cleanup(_)
     :outside => cell.account is :outside
   }

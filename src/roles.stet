@@ -28,6 +28,13 @@ pub fn Roles.is_cleanup(self, thread: Thread) -> Bool {
   @cleanup.any(pattern => @matches(pattern, thread))
 }
 
+// Whether its command line might have marked it as cleanup, had a sample seen that.
+pub fn Roles.may_be_cleanup(self, thread: Thread) -> Bool {
+  thread.process is some(process)
+    and process.is_line_unseen
+    and @cleanup.any(pattern => @for_command(pattern) is not none)
+}
+
 fn Roles.matches(self, pattern: Str, thread: Thread) -> Bool {
   if @for_command(pattern) is none { return glob.matches_wildcard(pattern, thread.name) }
   thread.process is some(process) and process.patterns.any(each => each == pattern)

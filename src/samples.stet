@@ -5,7 +5,11 @@ pub data ProcessId { pid: Int, start_time: Int }
 
 // `patterns` are the `cmd:` patterns that its command line matches. The line itself is left out,
 // since an engine may change it at every query.
-pub data Process { id: ProcessId, patterns: List<Text> = [] }
+pub data Process {
+  id: ProcessId,
+  patterns: List<Text> = [],
+  is_line_unseen: Bool = false,  // it's a descendant whose command line no sample has seen
+}
 
 // It only has a process if the engine may have several.
 pub data Thread { id: Int, name: Text, process: Process? = none }
