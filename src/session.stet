@@ -9,6 +9,8 @@ import ./samples { Sample, Usage }
 // Cleanup has settled after `quiet` with no activity. A wait for that gives up after `limit`.
 pub data Patience { quiet: Duration, limit: Duration } where quiet > 0s
 
+pub type Elapsed = Duration where it >= 0s
+
 // A reply that's being held until cleanup settles. The first batch waits too, so that it isn't
 // charged for cleaning up after the setup.
 data Wait { since: Duration, first_batch: Text? = none }
@@ -111,27 +113,31 @@ spec fn finds_cleanup_at_work(roles: Roles, sample: Sample) -> Bool {
   any reading in sample.threads { reading.is_at_work and roles.is_cleanup(reading.thread) }
 }
 
-pub fn Session.observe(edit self, sample: Sample, now: Duration) {
+// The sample ended `now`, and its readings are from any time since it began, `took` earlier.
+pub fn Session.observe(edit self, sample: Sample, now: Duration, took: Elapsed = 0s) {
+  // So quiet only counts from the end of one sample to the start of another.
+  spec began = now - took
+
   // The ledger gets this very sample.
   claim before Ledger.record(_, recorded, at) { recorded == sample and at == now }
   claim Ledger.record called
 
   // A wait ends once there has been a whole quiet period, or its own time has run out, whatever
   // happened to earlier waits. The session owns up to the second.
-  spec has_run_out = old @wait is some(held) and now - held.since >= (old @patience).limit
+  spec has_run_out = old @wait is some(held) and began - held.since >= (old @patience).limit
   claim if succeeds {
-    if @is_quiet(now) or has_run_out { @wait is none } else { @wait == old @wait }
+    if @is_quiet(began) or has_run_out { @wait is none } else { @wait == old @wait }
   }
 
   claim if succeeds {
-    @has_given_up == (old @has_given_up or (has_run_out and not @is_quiet(now)))
+    @has_given_up == (old @has_given_up or (has_run_out and not @is_quiet(began)))
   }
 
   claim if fails { @wait == old @wait }
 
   // Nor do the batches count as settled any sooner.
-  claim if @ledger.timeline.is_settled and not old @ledger.timeline.is_settled { @is_quiet(now) }
-  claim if (old self).owes_a_wait() and not @owes_a_wait() { @is_quiet(now) }
+  claim if @ledger.timeline.is_settled and not old @ledger.timeline.is_settled { @is_quiet(began) }
+  claim if (old self).owes_a_wait() and not @owes_a_wait() { @is_quiet(began) }
 
   // Work starts that period over, so an engine that's still working is never called settled.
   claim if succeeds and (old @ledger).shows_work(sample) { @ledger.timeline.last_busy == now }

@@ -113,6 +113,43 @@ test "waits end just when a plain model says" (steps: List<Step>) {
   }
 }
 
+// Some time, in which the program may be held up and the engine may write without a rest.
+data Stretch { centiseconds: u8, is_busy: Bool }
+data Sampling { before_it: Stretch, before_its_read: Stretch, after_its_read: Stretch }
+
+data Truth { now: Duration, quiet_since: Duration, written: Count = 0 }
+
+fn Truth.pass(edit self, stretch: Stretch) {
+  @now += 10ms * stretch.centiseconds
+  if stretch.is_busy { (@written, @quiet_since) = (@written + 1, @now) }
+}
+
+test "a wait only ends after the engine really was quiet, however long the samples take" (
+  samplings: List<Sampling>,
+) {
+  var session = Session.new(session_in_batch().ledger, Patience { quiet: 1s, limit: forever })
+  session.announce(:end(5), 1s)
+  session.announce(:settle, 1s)
+  var truth = Truth { now: 1s, quiet_since: 1s }, last_read = 0, last_found_busy = 1s
+  for sampling in samplings {
+    truth.pass(sampling.before_it)
+    began = truth.now
+    truth.pass(sampling.before_its_read)
+    Truth { now: read_at, quiet_since, written } = truth
+    truth.pass(sampling.after_its_read)
+    sample = still(stored(written), [reading(2, "gc", stored(written))])
+    session.observe(sample, truth.now, truth.now - began)
+    if not session.is_waiting() {
+      expect read_at - quiet_since >= 1s
+      return
+    }
+
+    // Nor does it go on once the samples show that.
+    if written > last_read { (last_read, last_found_busy) = (written, truth.now) }
+    expect began - last_found_busy < 1s
+  }
+}
+
 // Which threads a sample finds at work, and whether the workload then asks to settle.
 data Look { cleanup_works: Bool, other_works: Bool, asks: Bool }
 
