@@ -9,7 +9,7 @@
 3. Cleanup is never shown as a batch's foreground work.
 4. Cleanup that overlaps several batches is shown as shared, and isn't charged to any one of them. With `--by-name`, it's in a name's entry if all of them have that name, and otherwise stays shared.
 5. Without storage counts, the factor is unavailable. It's never a made-up zero.
-6. Cleanup counts as settled only after a whole quiet period, and never at a sample that finds a cleanup thread at work. If the wait runs out, or the run breaks off, the report says that it's incomplete.
+6. Cleanup counts as settled only after the engine really was quiet for a whole quiet period, however long the program is held up, and never at a sample that finds a cleanup thread at work. If the wait runs out, or the run breaks off, the report says that it's incomplete.
 7. With `--cleanup`, unassigned bytes toward storage that may be an earlier batch's unsettled cleanup are never charged to a later batch without a caution.
 8. No byte is counted twice, however a process's exit and the wait for it fall among the samples. Where the samples can't tell whether bytes were already counted, they're left out.
 9. With `--children` and without `--pid`, once every descendant has been waited for within the engine, the total is exactly Linux's for the first process.
@@ -34,6 +34,7 @@
 - With `--by-name`, the `shared by` rows that remain come after all the entries, and still go by batch numbers, as the cautions do. An entry is marked `+ shared`, and has `shares_cleanup` in the JSON, only if one of those rows covers a batch of its own.
 - Between batches, if a thread passes less than 4,096 bytes to write calls in one sample and doesn't touch storage, that's outside the batches and counts as quiet. A `--cleanup` thread's writes always count as cleanup.
 - A `--cleanup` thread that reads 4,096 bytes or more in one sample isn't quiet. If the engine had settled, cleanup counts as starting then, and not at its first write.
+- A quiet period runs from the end of one sample to the start of another. Time that the program is held up, as by Ctrl-Z or a busy machine, counts toward neither `--quiet` nor `--settle-limit`, apart from the interval that it was due to rest and 10 ms.
 - `settle` always waits for a whole quiet period from when it's sent. Its reply is `ok` even if the wait ran out, and the run goes on.
 - A report is incomplete if the workload fails, breaks the protocol, announces no batch or leaves one open, if a wait runs out, if the engine given by `--pid` exits, or at a signal.
 - A workload that breaks the protocol is stopped, and so is one whose run is interrupted. Its process group gets SIGTERM, and what's left of it SIGKILL five seconds later. An interrupted run prints its report, and then ends by the same signal.

@@ -13,6 +13,7 @@ import ./report { Report }
 import ./roles { Roles }
 import ./samples { ProcessId, Sample, Usage, total_only }
 import ./session { Patience, Session }
+import ./stopwatch { Stopwatch }
 import ./thread_rows { CommandLines }
 import ./workload { Workload }
 
@@ -54,8 +55,8 @@ type Runner {
   workload: Workload,
   session: Session,
   interval: Duration,
-  started: MonotonicTime,
-  last_sampled: Duration = 0s,
+  stopwatch: Stopwatch,  // the session goes by this
+  next_sample: MonotonicTime,
   answered: Size = 0,
   owes_reply: Bool = false,
   has_seen_children: Bool = false,
@@ -97,7 +98,8 @@ pub fn measure(command: Command, plan: Plan) -> Outcome {
     session: Session.new(Ledger.new(plan.roles, first), plan.patience),
     workload: Workload.start(command),
     interval: plan.interval,
-    started: Clock.monotonic(),
+    stopwatch: Stopwatch.new(plan.interval),
+    next_sample: Clock.monotonic() + plan.interval,
   }
 
   if plan.has_descendants and plan.server_pid is none {
@@ -117,11 +119,7 @@ pub fn measure(command: Command, plan: Plan) -> Outcome {
   }
 
   conclude(
-    runner.session,
-    plan,
-    runner.now(),
-    runner.problems,
-    runner.has_seen_children,
+    runner.session, plan, runner.stopwatch.now, runner.problems, runner.has_seen_children,
     runner.family,
   )
 }
@@ -158,9 +156,7 @@ fn conclude(
   }
 }
 
-fn Runner.now(self) -> Duration { Clock.monotonic() - @started }
-
-fn Runner.time_to_next_sample(self) -> Duration { max(@last_sampled + @interval - @now(), 0s) }
+fn Runner.time_to_next_sample(self) -> Duration { max(@next_sample - Clock.monotonic(), 0s) }
 
 fn Runner.run(edit self) {
   // The workload isn't let go while it's meant to be waiting for cleanup.
@@ -177,7 +173,7 @@ fn Runner.run(edit self) {
     if has_exited or announcement is not none or @time_to_next_sample() == 0s { @sample() }
     if announcement is some(next) {
       if next is not :settle { @sample_until_all_is_counted() }
-      @session.announce(next, @now())
+      @session.announce(next, @stopwatch.now)
       @owes_reply = true
     }
 
@@ -207,15 +203,21 @@ fn Runner.stop_if_canceled(edit self) {
 }
 
 fn Runner.sample(edit self) {
+  @stopwatch.begin_sample()
   if @server is some(server) {
     sample = server.sample(edit @family)
       else fail error.other("the engine exited, so its last writes may be missing")
-    @session.observe(sample, @now())
+    @observe(sample)
   } else if not @is_reaped {
     @sample_workload()
   }
 
-  @last_sampled = @now()
+  @next_sample = Clock.monotonic() + @interval
+}
+
+fn Runner.observe(edit self, sample: Sample) {
+  took = @stopwatch.end_sample()
+  @session.observe(sample, @stopwatch.now, took)
 }
 
 // A write during a sample can hide what exited threads wrote, which would then be booked on the
@@ -230,15 +232,13 @@ fn Runner.sample_until_all_is_counted(edit self) {
 }
 
 fn Runner.sample_workload(edit self) {
-  give_up_at = @now() + exit_time
+  give_up_at = Clock.monotonic() + exit_time
   loop {
-    if sample_engine(@workload.pid, edit @family) is some(sample) {
-      return @session.observe(sample, @now())
-    }
+    if sample_engine(@workload.pid, edit @family) is some(sample) { return @observe(sample) }
 
     // Its last writes have to be booked now, before any announcement that it sent as it exited.
     if @workload.exits_within(retry_time) { return @reap() }
-    if tasks.is_canceled() or @now() >= give_up_at { fail error.other(unreadable) }
+    if tasks.is_canceled() or Clock.monotonic() >= give_up_at { fail error.other(unreadable) }
   }
 }
 
@@ -270,9 +270,7 @@ fn Runner.reap(edit self) {
     :gone | :timed_out => panic("the workload has exited, and hasn't been waited for")
   }
 
-  if @server is none {
-    @session.observe(last_sample(total, sightings, edit @family), @now())
-  }
+  if @server is none { @observe(last_sample(total, sightings, edit @family)) }
 }
 
 // The workload's status shows which of its children it waited for, and goes when it's reaped.
@@ -293,7 +291,7 @@ fn last_sample(total: Usage, take sightings: List<Sighting>, edit family: Family
 fn Runner.let_server_settle(edit self) {
   timeline = @session.ledger.timeline
   if timeline.is_open or timeline.batches.is_empty() { return }
-  if not @session.is_waiting() { @session.announce(:settle, @now()) }
+  if not @session.is_waiting() { @session.announce(:settle, @stopwatch.now) }
   while @session.is_waiting() {
     _ = tasks.sleep(@time_to_next_sample())
     @stop_if_canceled()

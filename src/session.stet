@@ -158,10 +158,10 @@ pub fn Session.observe(edit self, sample: Sample, now: Duration, took: Elapsed =
   @total = Usage { written: sample.after, call_count: sample.call_count }
   is_cleanup_at_work =
     sample.threads.any(reading => reading.is_at_work and @ledger.roles.is_cleanup(reading.thread))
-  is_settled = @ledger.timeline.try_to_settle(now, @patience.quiet, is_cleanup_at_work)
+  is_settled = @ledger.timeline.try_to_settle(now, @patience.quiet, is_cleanup_at_work, took)
   wait = @wait else return
   if not is_settled {
-    if now - wait.since < @patience.limit { return }
+    if now - took - wait.since < @patience.limit { return }
     @has_given_up = true
   }
 

@@ -134,14 +134,16 @@ pub spec fn Timeline.is_busy_at(self, now: Duration) -> Bool {
 
 // Returns whether the engine has now been quiet for long enough to count as settled. If it has but
 // a cleanup thread is at work, the quiet period starts over. Being at work at any other time
-// doesn't matter, or a thread that wakes now and then would hold up the run.
+// doesn't matter, or a thread that wakes now and then would hold up the run. The sample that ended
+// `now` only shows quiet up to when it began, `took` earlier.
 pub fn Timeline.try_to_settle(
   edit self,
   now: Duration,
   quiet: Duration,
   is_cleanup_at_work: Bool = false,
+  took: Duration = 0s,
 ) -> Bool {
-  spec is_due = not old @is_open and now - old @last_busy >= quiet
+  spec is_due = not old @is_open and now - took - old @last_busy >= quiet
   claim result == (is_due and not is_cleanup_at_work)
   claim identical(self, Timeline {
     ..old self,
@@ -149,7 +151,7 @@ pub fn Timeline.try_to_settle(
     last_busy: if is_due and is_cleanup_at_work { now } else { old @last_busy },
   })
 
-  if @is_open or now - @last_busy < quiet { return false }
+  if @is_open or now - took - @last_busy < quiet { return false }
   if is_cleanup_at_work {
     @note_activity(now)
     return false
