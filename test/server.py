@@ -1,10 +1,11 @@
 #!/usr/bin/env python3
 """Measures an engine that's in a process of its own, with --pid."""
 import contextlib
+import os
 import subprocess
 
 from engine import MIB
-from harness import ENVIRONMENT, measure, python, run_tests, start, write_calls
+from harness import ENVIRONMENT, measure, python, run_tests, running, start, write_calls
 
 # It has written a lot before it's measured. After a request, it cleans up slowly.
 SERVER = """
@@ -63,6 +64,34 @@ def test_an_engine_that_dies_has_not_settled():
 def test_a_process_that_is_not_there():
     process = start("pass", "--pid", str(1 << 30))
     assert process.communicate()[0] == b"" and process.returncode == 2
+
+
+def thread_ids(pid):
+    return sorted(map(int, os.listdir(f"/proc/{pid}/task")))
+
+
+def check_refused(thread, pid, *options):
+    command = [os.environ["PROGRAM"], "--data", ".", "--pid", str(thread), *options, "touch", "started"]
+    run = subprocess.run(command, capture_output=True, text=True)
+    assert (run.returncode, run.stdout) == (2, "") and f"--pid {pid}\n" in run.stderr, run
+    assert not os.path.exists("started")
+
+
+CHILD_WRITES = """
+    say("begin a")
+    tell("os.waitpid(fork(lambda: (write_new(MIB), time.sleep(0.3))), 0)")
+    say("end 1048576")
+    say("settle")
+"""
+
+
+def test_a_threads_id_is_refused():
+    with running("worker('idle', lambda: None).wait()") as options:
+        pid = int(options[-1])
+        [thread] = set(thread_ids(pid)) - {pid}
+        check_refused(thread, pid, "--children")
+        check_refused(thread, pid)
+        assert measure(CHILD_WRITES, *options)["process_total"]["write_calls"] == MIB
 
 
 run_tests(globals())
