@@ -5,7 +5,7 @@ import os
 import subprocess
 
 from engine import MIB
-from harness import ENVIRONMENT, measure, python, run_tests, running, start, write_calls
+from harness import ENVIRONMENT, finish, measure, python, run_tests, running, start, write_calls
 
 # It has written a lot before it's measured. After a request, it cleans up slowly.
 SERVER = """
@@ -92,6 +92,35 @@ def test_a_threads_id_is_refused():
         check_refused(thread, pid, "--children")
         check_refused(thread, pid)
         assert measure(CHILD_WRITES, *options)["process_total"]["write_calls"] == MIB
+
+
+def test_every_id_in_a_family_is_either_refused_or_measured_exactly():
+    """The server is the child of a process with threads. One of its own has a misleading name."""
+    source = """
+        worker("idle", lambda: None).wait()
+        if child := os.fork():
+            os.waitpid(child, 0)
+        worker("\\nTgid:\\t1", lambda: None).wait()
+        worker("main", lambda: None).wait()
+    """
+    with running(source) as options:
+        parent = int(options[-1])
+        with open(f"/proc/{parent}/task/{parent}/children") as children:
+            child = int(children.read())
+        try:
+            for pid in child, parent:
+                for thread in thread_ids(pid):
+                    for flags in ["--children"], []:
+                        run = start(CHILD_WRITES, "--pid", str(thread), *flags)
+                        if run.wait() == 2:
+                            assert thread != pid
+                            check_refused(thread, pid, *flags)
+                        else:
+                            total = finish(run)["process_total"]["write_calls"]
+                            assert total == (MIB if flags or pid == child else 0), total
+                            assert thread == pid
+        finally:
+            os.kill(child, 9)
 
 
 run_tests(globals())
