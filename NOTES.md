@@ -46,6 +46,7 @@
 - The factor is also unavailable for a batch with no useful bytes, for one that never ended (and then for its name's entry and the whole run), and if nothing was counted toward storage for any batch or its cleanup.
 - A thread's writes go under the name that it has at the next sample, which also decides whether they're cleanup. One that's renamed can have several rows, and one that wrote nothing has none.
 - With `--children`, all of a thread's rows give its process's last command line, and a change of command line only starts a new row if it changes the role.
+- `--pid` with the id of any thread but a process's main one is refused, with exit code 2, before the workload starts. The message gives the process's id.
 - `--children` is refused, with exit code 2, on a Linux that doesn't list each thread's children in /proc.
 - Linux shows an exited process's threads only to root. For anyone else, the main thread's writes after the last sample are unassigned, and the first process's total is still exact.
 - While the workload's counters can't be read, its replies are held. If they stay hidden for 30 seconds and it hasn't exited, it's stopped, and the report is incomplete.

@@ -35,6 +35,12 @@ pub fn start_time(pid: Int) -> Int? {
   if stat.status.has_exited { none } else { stat.status.start_time }
 }
 
+// The id of the process that a thread is in, or none if there's no such thread. A process's id is
+// its main thread's.
+pub fn process_of(thread_id: Int) -> Int? {
+  number_field(try read_if_there("/proc/{thread_id}/status"), "Tgid", "status")
+}
+
 pub fn survey(known: [ProcessId]) -> List<Sighting> {
   var linux = Linux {}
   census.survey(edit linux, known)
@@ -200,7 +206,9 @@ fn parse_io(contents: [u8]) -> Usage {
   }
 }
 
-fn io_field(contents: [u8], wanted: Str) -> Count {
+fn io_field(contents: [u8], wanted: Str) -> Count { number_field(contents, wanted, "io") }
+
+fn number_field(contents: [u8], wanted: Str, file: Literal) -> Count {
   for line in contents.split('\n') {
     (name, some(value)) = line.cut(':') else continue
     if name == wanted.bytes and value.trim().to_int() is some(number) and number >= 0 {
@@ -208,7 +216,7 @@ fn io_field(contents: [u8], wanted: Str) -> Count {
     }
   }
 
-  fail Malformed { file: "io" }
+  fail Malformed { file }
 }
 
 data Stat { name: Text, is_at_work: Bool, group: Int, status: Status }

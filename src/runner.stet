@@ -78,6 +78,11 @@ pub fn measure(command: Command, plan: Plan) -> Outcome {
 
   var server: Server? = none, family: Family? = none, first = total_only(Counters {})
   if plan.server_pid is some(pid) {
+    // /proc answers for any thread's id, but a child only names its parent by the process's.
+    if procfs.process_of(pid) is some(process) and process != pid {
+      fail error.other("{pid} is a thread of process {process}, so pass --pid {process}")
+    }
+
     start_time = procfs.start_time(pid) else fail error.other("there's no process {pid}")
     server = Server { pid, start_time }
     if plan.has_descendants {
