@@ -36,7 +36,9 @@ def test_in_the_middle_of_a_sample():
     """With a short interval, the program is nearly always reading the idle children."""
     process = start_waiting("""
 child = Child("compact")
-idle = [fork(lambda: child.channel.recv(1, socket.MSG_PEEK)) for _ in range(500)]
+exited, running = os.pipe()
+for _ in range(500):
+    fork(lambda: (os.close(running), os.read(exited, 1)))
 batch("a")
 child.send("for _ in range(32): write_new(MIB); time.sleep(0.3)")
 """, "--interval", "1ms")
