@@ -112,6 +112,21 @@ def test_an_interruption_while_the_counters_are_hidden():
     assert time.monotonic() < deadline
 
 
+def test_a_suspension_is_pointed_out_while_the_counters_are_hidden():
+    """So it is with a setuid program such as sudo, when that asks for a password."""
+    source = python("""
+        say("begin a")
+        hide()
+        time.sleep(0.3)
+        fork(lambda: (time.sleep(3), os.kill(os.getppid(), 18)))  # SIGCONT
+        os.kill(os.getpid(), 19)  # SIGSTOP
+        hide(False)
+        say("end 1")
+    """)
+    run = subprocess.run([os.environ["PROGRAM"], "--data", ".", *source], capture_output=True, env=ENVIRONMENT)
+    assert run.returncode == 0 and run.stderr.count(b"the workload is suspended") == 1, run
+
+
 def test_a_server_that_may_not_be_read():
     source = python("hide(); print(flush=True); time.sleep(60)")
     with subprocess.Popen(source, stdout=subprocess.PIPE, env=ENVIRONMENT) as server:
