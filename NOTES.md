@@ -52,4 +52,5 @@
 - While the workload's counters can't be read, its replies are held. If they stay hidden for 30 seconds and it hasn't exited, it's stopped, and the report is incomplete.
 - A workload that sends a line before it has read the last reply is refused. That can be missed if it then reads the reply or exits at once.
 - What the workload prints goes to standard error. While nothing reads that, the run waits, and a signal then ends it after 30 seconds with no report.
+- A suspension of the workload's process, by a signal or a debugger, is pointed out once if it lasts a second, whatever `--interval` is. Its descendants' aren't.
 - The workload gets the standard input, unless that's a terminal.

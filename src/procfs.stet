@@ -41,6 +41,25 @@ pub fn process_of(thread_id: Int) -> Int? {
   number_field(try read_if_there("/proc/{thread_id}/status"), "Tgid", "status")
 }
 
+// Returns none unless the process is suspended, by a signal or a debugger. The number tells one
+// suspension from the next, since it's how often a thread has given up its core.
+pub fn suspension(pid: Int) -> Count? {
+  var contents = try read_if_there("/proc/{pid}/status")
+
+  // A main thread that has exited stays a zombie, so another has to answer for the process.
+  if state_letter(contents) == 'Z' {
+    other = try thread_ids(pid).keys().first_where(id => id != pid)
+    contents = try read_if_there("/proc/{pid}/task/{other}/status")
+  }
+
+  if state_letter(contents) is not 'T' | 't' { return none }
+  number_field(contents, "voluntary_ctxt_switches", "status")
+}
+
+fn state_letter(contents: [u8]) -> u8 {
+  field(contents, "State")?.first() else fail Malformed { file: "status" }
+}
+
 pub fn survey(known: [ProcessId]) -> List<Sighting> {
   var linux = Linux {}
   census.survey(edit linux, known)
@@ -209,14 +228,18 @@ fn parse_io(contents: [u8]) -> Usage {
 fn io_field(contents: [u8], wanted: Str) -> Count { number_field(contents, wanted, "io") }
 
 fn number_field(contents: [u8], wanted: Str, file: Literal) -> Count {
+  digits = field(contents, wanted) else fail Malformed { file }
+  parse_count(digits) else fail Malformed { file }
+}
+
+// Each line is "NAME: VALUE".
+fn field(contents: [u8], wanted: Str) -> [u8]? {
   for line in contents.split('\n') {
     (name, some(value)) = line.cut(':') else continue
-    if name == wanted.bytes and value.trim().to_int() is some(number) and number >= 0 {
-      return number
-    }
+    if name == wanted.bytes { return value.trim() }
   }
 
-  fail Malformed { file }
+  none
 }
 
 data Stat { name: Text, is_at_work: Bool, group: Int, status: Status }

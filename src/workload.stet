@@ -8,12 +8,14 @@ import unix
 import ./announcements { Announcement, Violation }
 import ./procfs
 import ./samples { Usage }
+import ./suspensions { Suspensions }
 
 pub type Workload {
   pub readonly pid: Int,
   child: exec.Child,
   socket: net.Conn,
   output: net.ConnId,
+  suspensions: Suspensions,
   received: List<u8> = [],
   is_socket_open: Bool = true,
   is_output_open: Bool = true,
@@ -43,10 +45,12 @@ pub fn Workload.start(command: Command) -> Workload {
   }
 
   output = Exec.stream(child, :output) else panic("the output is a pipe")
-  Workload { pid: Exec.pid(child), child, socket, output }
+  pid = Exec.pid(child)
+  Workload { pid, child, socket, output, suspensions: Suspensions.new(pid) }
 }
 
-// Waits until the workload sends or prints something, or exits, or the task is canceled.
+// Waits until the workload sends or prints something, or exits, or the task is canceled. It may
+// return sooner.
 pub fn Workload.wait(edit self, at_most: Duration) {
   var streams = List<exec.Awaited>()
   if @is_socket_open { streams.push(:readable(@socket.id())) }
@@ -54,7 +58,7 @@ pub fn Workload.wait(edit self, at_most: Duration) {
 
   // The child isn't among those targets, since one that's suspended would always count as ready.
   child = @child.id()
-  tasks.limit_waits(at_most, () => {
+  tasks.limit_waits(min(at_most, @suspensions.watch()), () => {
     tasks.cancel_when(() => wait_for_input(streams), () => { _ = Exec.wait_without_reaping(child) })
   })
 }
@@ -69,7 +73,8 @@ fn wait_for_input(streams: [exec.Awaited]) {
 
 pub fn Workload.has_exited(self) -> Bool { Exec.has_ended(@child) }
 
-pub fn Workload.exits_within(self, time: Duration) -> Bool {
+pub fn Workload.exits_within(edit self, time: Duration) -> Bool {
+  _ = @suspensions.watch()
   tasks.limit_waits(time, () => Exec.wait_without_reaping(@child)) is :exited
 }
 
