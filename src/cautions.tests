@@ -179,3 +179,10 @@ test "the caution about the disk begins a byte past the margin, and leaves out t
       .map(caution => caution.starts_with(figures))
     == if is_given { [true] } else { [] }
 }
+
+test "a pattern that's given to both options gets one caution" {
+  roles = Roles { cleanup: ["nothing*"], named: [("x", "nothing*")] }
+  session = Session.new(Ledger.new(roles, still(stored(0))), Patience { quiet: 1s, limit: 1m })
+  expect session.cautions()
+    == ["no thread's name matched `nothing*`. Linux cuts a name to 15 bytes"]
+}

@@ -31,6 +31,12 @@ def test_cleanup_that_computes_without_end_never_settles():
     assert report["problems"] == ["cleanup didn't settle within 3s"]
 
 
+def test_a_workload_whose_last_settle_ran_out_is_not_told_to_announce_it():
+    work = 'append("one", 4096), compute(3600)'
+    report = run("compact", work, "--quiet", "1s", "--settle-limit", "2s", exit_code=1)
+    assert report["problems"] == ["cleanup didn't settle within 2s"] and report["cautions"] == [], report
+
+
 def test_another_thread_may_compute():
     assert run("worker", "compute(3600)", "--quiet", "1s", "--settle-limit", "3s")["problems"] == []
 
