@@ -4,7 +4,7 @@ import ./helpers { reading, still, stored }
 import ./ledger { Ledger }
 import ./report { build }
 import ./roles { Roles }
-import ./samples { Sample, total_only }
+import ./samples { ProcessId, Sample, total_only }
 import ./session { Patience }
 
 fn Session.cautions(self) -> List<Text> { find(self, build(@ledger, 1h, true), false) }
@@ -42,12 +42,16 @@ test "a run that ends in cleanup that started late is pointed out" {
     == ["the run ended before cleanup was seen to settle. Announce `settle` before exiting"]
 }
 
-// Each step takes 0.4s, so the quiet period is three steps.
+// Each step takes 0.4s, so the quiet period is three steps, and the limit is five if there is one.
 type Step = begin_or_end | settle | idle | write
 
-test "a run is said to end early just when a plain model says" (steps: List<Step>) {
-  var session = session_in_batch(), written = 0, is_open = true, is_waiting = false
-  var quiet_steps = 0, is_working = true, has_waited = false
+test "a run is said to end early just when a plain model says" (
+  steps: List<Step>,
+  has_limit: Bool,
+) {
+  var session = session_in_batch(if has_limit { 2s } else { forever })
+  var written = 0, is_open = true, is_waiting = false
+  var quiet_steps = 0, is_working = true, has_waited = false, asked_at = 0
   for at, step in steps {
     now = 1s + 0.4s * (at + 1)
     if step is :write { (written, is_working) = (written + 1, true) }
@@ -57,12 +61,15 @@ test "a run is said to end early just when a plain model says" (steps: List<Step
       (is_working, has_waited, is_waiting) = (false, has_waited or is_waiting, false)
     }
 
+    // Announcing `settle` again is no advice for a workload whose wait ran out.
+    if is_waiting and has_limit and at - asked_at == 5 { (has_waited, is_waiting) = (true, false) }
+
     if step is :begin_or_end and not is_waiting {
       session.announce(if is_open { :end(1) } else { :begin("a") }, now)
       (is_open, is_working, has_waited) = (not is_open, true, false)
     } else if step is :settle and not is_waiting and not is_open {
       session.announce(:settle, now)
-      (is_waiting, quiet_steps, has_waited) = (true, 0, false)
+      (is_waiting, quiet_steps, has_waited, asked_at) = (true, 0, false, at)
     }
 
     // What follows the answer to a last `settle` is the engine's shutdown.
@@ -81,9 +88,9 @@ test "a mistyped pattern is pointed out, and so is the thread that it missed" {
 }
 
 // A session whose first batch has just begun.
-fn session_in_batch() -> Session {
+fn session_in_batch(limit: Duration = forever) -> Session {
   ledger = Ledger.new(Roles {}, still(stored(0)))
-  var session = Session.new(ledger, Patience { quiet: 1s, limit: forever })
+  var session = Session.new(ledger, Patience { quiet: 1s, limit })
   session.announce(:begin("a"), 0s)
   session.observe(still(stored(0)), 1s)
   session
@@ -185,4 +192,30 @@ test "a pattern that's given to both options gets one caution" {
   session = Session.new(Ledger.new(roles, still(stored(0))), Patience { quiet: 1s, limit: 1m })
   expect session.cautions()
     == ["no thread's name matched `nothing*`. Linux cuts a name to 15 bytes"]
+}
+
+table Pattern | text: Str {
+  pool        | "pool*"
+  gc          | "gc"
+  command     | "cmd:gc"
+}
+
+test "each pattern that matched nothing gets one caution, however often it's given" (
+  cleanup: List<Pattern>,
+  named: List<Pattern>,
+  has_command_patterns: Bool,
+) {
+  roles = Roles {
+    cleanup: cleanup.map(pattern => copy pattern.text),
+    named: named.map(pattern => ("role", copy pattern.text)),
+    has_command_patterns,
+  }
+
+  session = Session.new(Ledger.new(roles, still(stored(0))), Patience { quiet: 1s, limit: 1m })
+  family = Family.new(ProcessId { pid: 1, start_time: 0 }, roles)
+  cautions = find(session, build(session.ledger, 1h, true), false, family)
+  for pattern in Pattern.all {
+    expect cautions.count(caution => caution.contains("`{pattern.text}`"))
+      == if cleanup.has(pattern) or named.has(pattern) { 1 } else { 0 }
+  }
 }

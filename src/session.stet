@@ -139,6 +139,11 @@ pub fn Session.observe(edit self, sample: Sample, now: Duration, took: Elapsed =
   claim if @ledger.timeline.is_settled and not old @ledger.timeline.is_settled { @is_quiet(began) }
   claim if (old self).owes_a_wait() and not @owes_a_wait() { @is_quiet(began) }
 
+  // A workload whose `settle` has been answered isn't told to announce it, however the wait ended.
+  claim if old @wait is some(held) and held.first_batch is none and @wait is none {
+    not @owes_a_wait()
+  }
+
   // Work starts that period over, so an engine that's still working is never called settled.
   claim if succeeds and (old @ledger).shows_work(sample) { @ledger.timeline.last_busy == now }
   claim @ledger.timeline.last_busy == now
