@@ -40,6 +40,8 @@
 - A workload that breaks the protocol is stopped, and so is one whose run is interrupted. Its process group gets SIGTERM, and what's left of it SIGKILL five seconds later. An interrupted run prints its report, and then ends by the same signal.
 - A complete report has a caution if the workload exited before cleanup settled, the engine had child processes when a batch began or ended or a wait ended (only without `--children`), a descendant exited that nothing in the engine waited for, a descendant's counters stayed hidden, a pattern matched no thread or command line, a thread looks like cleanup but isn't marked so, `unknown` bytes may be earlier batches' cleanup, the bytes toward storage are well above the write calls' allowance, or a batch looks free.
 - The allowance covers the write calls that Linux counts in the engine's total, even those that fail or write nothing. With `--children`, a sample that has to leave out unassigned bytes, since they may be old or already counted, can leave out all its write calls.
+- A report whose last wait ran out says that cleanup didn't settle, and has no caution to announce `settle`. That includes the wait after the workload exits, with `--pid`.
+- A pattern that matched nothing gets one caution, however often it was given.
 - Work that starts after a last `settle` has been answered is taken for the engine's shutdown. It's counted, and gets no caution.
 - A thread that writes during a sample can hide unassigned bytes until a later one. So `begin` and `end` take up to ten samples, and at least two with `--children`, until one accounts for every byte. If none does and unassigned bytes then turn up, a caution says how many may have been booked late.
 - What exited cleanup threads left can be hidden in the same way, and is still cleanup when it turns up. It's `unknown` if another thread has exited meanwhile, or if more turns up than could have been hidden.

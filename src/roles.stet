@@ -45,7 +45,10 @@ fn Roles.for_command(self, pattern: Str) -> Str? {
   if @has_command_patterns { pattern.strip_prefix("cmd:") } else { none }
 }
 
-fn Roles.patterns(self) -> List<Text> { @cleanup + @named.map(((_, pattern)) => copy pattern) }
+// Each is here once, however often it was given.
+fn Roles.patterns(self) -> List<Text> {
+  Set.of(@cleanup + @named.map(((_, pattern)) => copy pattern)).keys()
+}
 
 pub fn Roles.matching(self, command_line: Str) -> List<Text> {
   @patterns().filter(
@@ -55,9 +58,7 @@ pub fn Roles.matching(self, command_line: Str) -> List<Text> {
 
 // The patterns for command lines that aren't among these.
 pub fn Roles.unmatched_commands(self, matched: Set<Text>) -> List<Text> {
-  Set.of(@patterns())
-    .keys()
-    .filter(pattern => @for_command(pattern) is not none and not matched.has(pattern))
+  @patterns().filter(pattern => @for_command(pattern) is not none and not matched.has(pattern))
 }
 
 // The patterns for names that match none of these, which are likely to be mistyped.

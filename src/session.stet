@@ -21,7 +21,7 @@ pub type Session {
   pub readonly overdue: Overdue = Overdue.new(),
   patience: Patience,
   wait: Wait? = none,
-  has_waited: Bool = false,  // the last announcement was `settle`, and the engine then did
+  has_waited: Bool = false,  // the last announcement was `settle`, and its wait is over
   useful_total: Count = 0,
   total: Usage = Usage {},  // the engine's writes, at the last sample
   setup: Usage? = none,     // the same, as the first batch began
@@ -38,8 +38,8 @@ pub fn Session.new(take ledger: Ledger, patience: Patience) -> Session {
 
 pub fn Session.is_waiting(self) -> Bool { @wait is not none }
 
-// Whether the run would cut cleanup short by ending now. Work that follows a successful wait
-// doesn't count, since it's taken for the engine's shutdown.
+// Whether the run would cut cleanup short by ending now, for want of a `settle`. Work that follows
+// a wait is taken for the engine's shutdown, and a wait that runs out is reported as that.
 pub fn Session.owes_a_wait(self) -> Bool { not @ledger.timeline.is_settled and not @has_waited }
 
 // What the engine has written since the first batch began, or none if that has yet to.
@@ -137,7 +137,9 @@ pub fn Session.observe(edit self, sample: Sample, now: Duration, took: Elapsed =
 
   // Nor do the batches count as settled any sooner.
   claim if @ledger.timeline.is_settled and not old @ledger.timeline.is_settled { @is_quiet(began) }
-  claim if (old self).owes_a_wait() and not @owes_a_wait() { @is_quiet(began) }
+  claim if (old self).owes_a_wait() and not @owes_a_wait() {
+    @is_quiet(began) or (has_run_out and @has_given_up)
+  }
 
   // A workload whose `settle` has been answered isn't told to announce it, however the wait ended.
   claim if old @wait is some(held) and held.first_batch is none and @wait is none {
@@ -171,6 +173,6 @@ pub fn Session.observe(edit self, sample: Sample, now: Duration, took: Elapsed =
   }
 
   @wait = none
-  @has_waited = is_settled
+  @has_waited = true
   if wait.first_batch is some(name) { @begin(name) }
 }

@@ -66,7 +66,8 @@ test "a wait for cleanup that never ends is given up" {
   session.announce(:end(5), 1s)
   session.announce(:settle, 1s)
   for second in 2..11 { expect session.waits_after(second, 1s * second) }
-  expect not session.waits_after(11, 11s) and session.has_given_up and session.owes_a_wait()
+  expect not session.waits_after(11, 11s) and session.has_given_up
+  expect not session.ledger.timeline.is_settled and not session.owes_a_wait()
 }
 
 test "a wait that follows one that was given up still takes a whole quiet period" {
