@@ -1,7 +1,7 @@
 # Notes
 
 ## Open questions
-- With `--by-name`, whose is cleanup that overlaps batches of different names? The ticket has an entry include the cleanup that its batches caused, but nothing says which name caused this. So by rule 4 it stays in its `shared by` row, and in no entry. A run that mixes names and settles often still has many such rows. Should those with the same names be added up too?
+There are none.
 
 ## Rules that must always hold
 1. The threads' figures and the unassigned remainder add up exactly to the process's total, which with `--children` is the whole engine's. So do the figures by batch, by name and by role.
@@ -31,7 +31,7 @@
 - If a `--cleanup` pattern begins `cmd:`, a descendant whose command line no sample saw has its work in a batch shown as `unknown`, under its own role and thread. So has one that's found exiting under a new name. Either is still cleanup if a pattern matches it, or between batches.
 - Cleanup that starts after the engine has settled, with no new batch, is shared by every batch so far. A checkpoint at shutdown is one such case.
 - Shared cleanup leaves out the batches that began after its last write.
-- With `--by-name`, the `shared by` rows that remain come after all the entries, and still go by batch numbers, as the cautions do. An entry is marked `+ shared`, and has `shares_cleanup` in the JSON, only if one of those rows covers a batch of its own.
+- With `--by-name`, the `shared by` rows that remain come after all the entries, aren't added up, and still go by batch numbers, as the cautions do. An entry is marked `+ shared`, and has `shares_cleanup` in the JSON, only if one of those rows covers a batch of its own.
 - Between batches, if a thread passes less than 4,096 bytes to write calls in one sample and doesn't touch storage, that's outside the batches and counts as quiet. A `--cleanup` thread's writes always count as cleanup.
 - A `--cleanup` thread that reads 4,096 bytes or more in one sample isn't quiet. If the engine had settled, cleanup counts as starting then, and not at its first write.
 - A quiet period runs from the end of one sample to the start of another. Time that the program is held up, as by Ctrl-Z or a busy machine, counts toward neither `--quiet` nor `--settle-limit`, apart from the interval that it was due to rest and 10 ms.

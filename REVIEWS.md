@@ -1,4 +1,5 @@
 # Reviews
+The five bugs below have since been dealt with, as README.md describes. The owner chose to leave the twelve gaps as they are.
 
 ## 2027-01-07, at 9f74b1a
 I ran the built program on ext4 and tmpfs, as root, and once without capabilities as test/unprivileged.py does. Postgres and another user id weren't tried. Apart from what's below, these gave right answers:
