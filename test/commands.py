@@ -3,9 +3,8 @@
 import os
 
 from engine import MIB
-from harness import measure, measure_family, run_tests, write_calls
+from harness import OWN, measure, measure_family, run_tests, write_calls
 
-OWN = {("foreground", "main"): 4096}
 CHECKPOINTER = ("--cleanup", "cmd:db: check*", "--role", "checkpoint=cmd:db: check*")
 
 

@@ -7,10 +7,6 @@ from harness import measure, run_tests, write_calls
 def run(name, work, *options, exit_code=0):
     """After one batch, a thread of this name does the work, and the workload waits for cleanup."""
     return measure(f"""
-        def compute(seconds):
-            until = time.monotonic() + seconds
-            while time.monotonic() < until:
-                pass
         worker("compact-idle", lambda: None)
         say("begin a")
         append("a", 4096)

@@ -21,6 +21,11 @@ def say(line):
     channel.detach()
 
 
+def ready():
+    """Tells the test to go on, by a link that gives this process's id."""
+    os.symlink(str(os.getpid()), "ready")
+
+
 def append(path, size):
     with open(path, "ab", buffering=0) as file:
         file.write(b"x" * size)

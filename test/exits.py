@@ -3,9 +3,7 @@
 import tempfile
 
 from engine import MIB
-from harness import measure, run_tests, skip_without_storage_counts, write_calls
-
-OWN = {("foreground", "main"): 4096}
+from harness import OWN, measure, run_tests, skip_without_storage_counts, write_calls
 
 
 def run(names, settles=False, is_seen=True, options=("--cleanup", "compact*")):

@@ -4,9 +4,8 @@ import os
 import signal
 
 from engine import MIB, is_running
-from harness import mailbox, measure, measure_family, run_tests, running, write_calls
+from harness import OWN, mailbox, measure, measure_family, run_tests, running, write_calls
 
-OWN = {("foreground", "main"): 4096}
 WAL = {**OWN, ("foreground", "wal"): 65536}
 
 

@@ -7,6 +7,7 @@ import subprocess
 import sys
 import tempfile
 import textwrap
+import time
 
 import engine
 
@@ -17,13 +18,47 @@ ENVIRONMENT = dict(
 )
 
 
+# The write calls of a `batch` that has no other steps.
+OWN = {("foreground", "main"): 4096}
+
+
 def python(source):
     return [sys.executable, "-c", "from engine import *\n" + textwrap.dedent(source)]
 
 
-def start(source, *options, data=".", output=("--json",)):
-    command = [os.environ["PROGRAM"], *output, "--data", data, "--quiet", "100ms", *options]
-    return subprocess.Popen(command + python(source), stdout=subprocess.PIPE, env=ENVIRONMENT)
+def launch(workload, *options, data=".", **settings):
+    """Starts the program on any command. The settings are Popen's."""
+    command = [os.environ["PROGRAM"], "--data", data, *options, *workload]
+    return subprocess.Popen(command, **{"stdout": subprocess.PIPE, "env": ENVIRONMENT, **settings})
+
+
+def run_command(workload, *options, timeout=120, **settings):
+    """Returns how the program ended, and what it printed."""
+    with launch(workload, *options, **{"stderr": subprocess.PIPE, **settings}) as process:
+        try:
+            printed = process.communicate(timeout=timeout)
+        finally:
+            process.kill()
+    return subprocess.CompletedProcess(process.args, process.returncode, *printed)
+
+
+def start(source, *options, output=("--json",), **settings):
+    return launch(python(source), *output, "--quiet", "100ms", *options, **settings)
+
+
+def wait_until(condition, seconds=100):
+    deadline = time.monotonic() + seconds
+    while not condition():
+        assert time.monotonic() < deadline
+        time.sleep(0.01)
+
+
+def start_until_ready(source, *options, **settings):
+    """Returns once the workload has called `ready`."""
+    process = start(source, *options, **settings)
+    wait_until(lambda: os.path.islink("ready") or process.poll() is not None)
+    assert os.path.islink("ready"), process.returncode
+    return process
 
 
 def finish(process, exit_code=0):

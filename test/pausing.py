@@ -1,24 +1,16 @@
 #!/usr/bin/env python3
 """Suspends the program while it waits for cleanup. The engine keeps running."""
-import os
 import signal
-import tempfile
 import time
 
 from engine import MIB
-from harness import finish, run_tests, start, write_calls
+from harness import finish, run_tests, start_until_ready, write_calls
 
 
 def start_waiting(source, *options):
     """Returns once the workload has run this, and is about to send `settle`."""
-    ready = tempfile.mkdtemp(dir=".") + "/ready"
-    source += f"\nos.symlink('now', '{ready}'); say('settle')"
-    process = start(source, "--children", "--cleanup", "compact", "--quiet", "1s", *options)
-    deadline = time.monotonic() + 100
-    while not os.path.islink(ready):
-        assert time.monotonic() < deadline
-        time.sleep(0.01)
-    return process
+    source += "\nready(); say('settle')"
+    return start_until_ready(source, "--children", "--cleanup", "compact", "--quiet", "1s", *options)
 
 
 def pause(process, seconds):

@@ -5,7 +5,7 @@ import os
 import subprocess
 
 from engine import MIB
-from harness import ENVIRONMENT, finish, measure, python, run_tests, running, start, write_calls
+from harness import ENVIRONMENT, finish, measure, python, run_command, run_tests, running, start, write_calls
 
 # It has written a lot before it's measured. After a request, it cleans up slowly.
 SERVER = """
@@ -71,8 +71,7 @@ def thread_ids(pid):
 
 
 def check_refused(thread, pid, *options):
-    command = [os.environ["PROGRAM"], "--data", ".", "--pid", str(thread), *options, "touch", "started"]
-    run = subprocess.run(command, capture_output=True, text=True)
+    run = run_command(["touch", "started"], "--pid", str(thread), *options, text=True)
     assert (run.returncode, run.stdout) == (2, "") and f"--pid {pid}\n" in run.stderr, run
     assert not os.path.exists("started")
 

@@ -2,22 +2,17 @@
 """Sends signals. A run that's interrupted stops the workload, and reports what was measured."""
 import os
 import signal
-import time
 
-from harness import finish, measure, run_tests, start, write_calls
+from harness import finish, measure, run_tests, start_until_ready, write_calls
 
 
 def interrupt(how, last_step):
-    process = start(f"""
+    process = start_until_ready(f"""
         say("begin a")
         append("log", 5000)
-        os.symlink(str(os.getpid()), "ready")
+        ready()
         {last_step}
     """, "--interval", "200ms")
-    deadline = time.monotonic() + 60
-    while not os.path.islink("ready"):
-        assert time.monotonic() < deadline
-        time.sleep(0.01)
     process.send_signal(how)
     report = finish(process, -how)
     assert report["problems"][0] == "the run was interrupted"

@@ -3,12 +3,11 @@
 import itertools
 import os
 import signal
-import subprocess
 import tempfile
 import time
 
 from engine import is_running
-from harness import ENVIRONMENT, python, run_tests
+from harness import python, run_command, run_tests, wait_until
 
 WRAPPERS = {
     "none": [],
@@ -24,7 +23,7 @@ def stop(wrapper, reason, shutdown):
         import signal
         signal.pthread_sigmask(signal.SIG_BLOCK, [signal.SIGTERM])
         say("begin a")
-        os.symlink(str(os.getpid()), "pid")
+        ready()
         if {reason == "a bad line"}:
             os.write(3, b"bad\\n")
         else:
@@ -33,16 +32,10 @@ def stop(wrapper, reason, shutdown):
         {shutdown}
     """)
     with open("printed", "ab") as printed:
-        run = subprocess.run(
-            [os.environ["PROGRAM"], "--data", ".", "--quiet", "10ms", *workload],
-            stdout=subprocess.PIPE, stderr=printed, env=ENVIRONMENT, start_new_session=True, timeout=25,
-        )
+        run = run_command(workload, "--quiet", "10ms", stderr=printed, start_new_session=True, timeout=25)
     assert run.returncode == (1 if reason == "a bad line" else -signal.SIGTERM)
     assert b"Incomplete" in run.stdout
-    deadline = time.monotonic() + 10
-    while is_running(os.readlink("pid")):
-        assert time.monotonic() < deadline
-        time.sleep(0.01)
+    wait_until(lambda: not is_running(os.readlink("ready")), seconds=10)
     with open("printed", "rb") as printed:
         return printed.read()
 
@@ -63,7 +56,7 @@ def test_one_that_goes_on_is_killed_after_five_seconds():
 
 def test_a_suspended_workload_shuts_down_too():
     script = 'trap "echo shut down; exit" TERM; (sleep 0.2; echo bad >&3) & kill -STOP $$; sleep 60'
-    run = subprocess.run([os.environ["PROGRAM"], "--data", ".", "sh", "-c", script], capture_output=True)
+    run = run_command(["sh", "-c", script])
     assert run.returncode == 1 and run.stderr == b"shut down\n", run.stderr
 
 

@@ -6,9 +6,8 @@ import random
 import select
 import signal
 import subprocess
-import time
 
-from harness import ENVIRONMENT, finish, python, run_tests, running
+from harness import finish, run_tests, running, start, start_until_ready
 
 NOTICE = (
     b"bytes-asked: the workload is suspended, and the run is waiting for it."
@@ -16,23 +15,16 @@ NOTICE = (
 )
 
 
-def start(source, *options, **settings):
-    command = [os.environ["PROGRAM"], "--json", "--data", ".", "--quiet", "100ms", *options, *python(source)]
-    return subprocess.Popen(command, stdout=subprocess.PIPE, stderr=subprocess.PIPE, env=ENVIRONMENT, **settings)
-
-
 def test_one_that_reads_the_terminal():
     keyboard, terminal = pty.openpty()
-    process = start(
-        "os.symlink('now', 'ready'); open('/dev/tty').readline()",
+    process = start_until_ready(
+        "ready(); open('/dev/tty').readline()",
         stdin=terminal,
+        stderr=subprocess.PIPE,
         start_new_session=True,
         preexec_fn=lambda: os.close(os.open(os.ttyname(terminal), os.O_RDWR)),
     )
     try:
-        while not os.path.islink("ready"):
-            assert process.poll() is None
-            time.sleep(0.01)
         assert select.select([process.stderr], [], [], 3)[0], "nothing was said"
         assert os.read(process.stderr.fileno(), 4096) == NOTICE
         assert not select.select([process.stderr], [], [], 1.5)[0]
@@ -59,7 +51,7 @@ def suspend(times, how=signal.SIGSTOP):
 
 def check(runs):
     """Each run has a workload, options, and how many times it's suspended for over a second."""
-    processes = [start(SUSPEND + source, *options) for source, options, _ in runs]
+    processes = [start(SUSPEND + source, *options, stderr=subprocess.PIPE) for source, options, _ in runs]
     for process, run in zip(processes, runs):
         printed = process.stderr.read()
         assert finish(process)["problems"] == [] and printed == NOTICE * run[2], (run, printed)

@@ -14,7 +14,10 @@ import tempfile
 import time
 
 from engine import MIB
-from harness import ENVIRONMENT, finish, mailbox, measure, measure_family, python, run_tests, running, start, write_calls
+from harness import (
+    ENVIRONMENT, OWN, finish, mailbox, measure, measure_family, python, run_command, run_tests, running,
+    start, start_until_ready, write_calls,
+)
 
 HERE = os.path.dirname(os.path.abspath(__file__))
 
@@ -96,16 +99,13 @@ def test_counters_that_are_only_hidden_for_a_moment():
 
 
 def test_an_interruption_while_the_counters_are_hidden():
-    process = start("""
+    deadline = time.monotonic() + 20
+    process = start_until_ready("""
         say("begin a")
         hide()
-        os.symlink("now", "ready")
+        ready()
         time.sleep(60)
     """)
-    deadline = time.monotonic() + 20
-    while not os.path.islink("ready"):
-        assert time.monotonic() < deadline
-        time.sleep(0.01)
     time.sleep(0.3)
     process.send_signal(signal.SIGTERM)
     assert finish(process, -signal.SIGTERM)["problems"][0] == "the run was interrupted"
@@ -123,7 +123,7 @@ def test_a_suspension_is_pointed_out_while_the_counters_are_hidden():
         hide(False)
         say("end 1")
     """)
-    run = subprocess.run([os.environ["PROGRAM"], "--data", ".", *source], capture_output=True, env=ENVIRONMENT)
+    run = run_command(source)
     assert run.returncode == 0 and run.stderr.count(b"the workload is suspended") == 1, run
 
 
@@ -138,7 +138,6 @@ def test_a_server_that_may_not_be_read():
             server.kill()
 
 
-OWN = {("foreground", "main"): 4096}
 HIDDEN = (
     "a descendant's counters were hidden from this user, so it only counts once it has been waited for"
 )
