@@ -1,6 +1,5 @@
 #!/usr/bin/env python3
 """Runs engines for which Linux may count far more toward storage than their write calls explain."""
-import os
 import random
 import subprocess
 
@@ -98,9 +97,8 @@ def test_it_is_given_just_when_the_rule_says_whoever_writes_and_whenever():
         source = f"say('begin a'); {a}; say('end 1'); {between}; say('begin b'); {b}; say('end 1')"
         source += f"; say('settle'); {last}"
         if is_server:
-            with running(setup) as options:
-                report = measure(source, *options)
-            os.remove("requests")
+            with running(setup) as pid:
+                report = measure(source, "--children", "--pid", pid)
         else:
             report = measure(f"{setup}; {source}", *["--children"] * has_children)
         calls = sum(count for count, _ in spent[1:])

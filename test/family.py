@@ -151,12 +151,12 @@ def test_one_caution_counts_the_orphans_and_the_children_that_were_never_waited_
 
 
 def test_what_a_servers_child_wrote_before_the_run_is_left_out():
-    with running("wal = Child('wal'); wal.write(MIB)") as options:
+    with running("wal = Child('wal'); wal.write(MIB)") as pid:
         report = measure("""
             batch("a", lambda: tell("wal.write(65536)"))
             tell("wal.finish()")
             say("settle")
-        """, *options)
+        """, "--children", "--pid", pid)
     check(report, [{("foreground", "wal"): 65536}], 65536)
 
 

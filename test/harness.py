@@ -28,7 +28,7 @@ def python(source):
 
 def launch(workload, *options, data=".", **settings):
     """Starts the program on any command. The settings are Popen's."""
-    command = [os.environ["PROGRAM"], "--data", data, *options, *workload]
+    command = [os.environ["PROGRAM"], "--data", data, *map(str, options), *workload]
     return subprocess.Popen(command, **{"stdout": subprocess.PIPE, "env": ENVIRONMENT, **settings})
 
 
@@ -87,8 +87,8 @@ def measure_family(source, *options):
 
 
 @contextlib.contextmanager
-def running(source):
-    """Gives the options for a server that has run this. In a workload, `tell` has it run more."""
+def running(source="pass"):
+    """Gives the id of a server that has run this. In a workload, `tell` has it run more."""
     source = f"""{textwrap.dedent(source)}
 requests = socket.socket(socket.AF_UNIX)
 requests.bind("requests")
@@ -103,9 +103,10 @@ while client := requests.accept()[0]:
     with subprocess.Popen(python(source), stdout=subprocess.PIPE, env=ENVIRONMENT) as server:
         try:
             server.stdout.readline()
-            yield "--children", "--pid", str(server.pid)
+            yield server.pid
         finally:
             server.kill()
+    os.remove("requests")
 
 
 def add(lines, counter):
@@ -123,13 +124,18 @@ def mailbox():
     return lambda: json.loads(receiver.recv(1 << 16))
 
 
+def skip(reason):
+    """Ends the script, which `stet test` then lists as skipped."""
+    with open(os.environ["SKIP_FILE"], "w") as file:
+        file.write(reason)
+    sys.exit(0)
+
+
 def skip_without_storage_counts():
     before = engine.counters()["to_storage"]
     engine.append("probe", 4096)
     if engine.counters()["to_storage"] == before:
-        with open(os.environ["SKIP_FILE"], "w") as file:
-            file.write("this folder's file system supplies no storage counts")
-        sys.exit(0)
+        skip("this folder's file system supplies no storage counts")
 
 
 def run_tests(names):

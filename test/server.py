@@ -1,11 +1,9 @@
 #!/usr/bin/env python3
 """Measures an engine that's in a process of its own, with --pid."""
-import contextlib
 import os
-import subprocess
 
 from engine import MIB
-from harness import ENVIRONMENT, finish, measure, python, run_command, run_tests, running, start, write_calls
+from harness import finish, measure, run_command, run_tests, running, start, write_calls
 
 # It has written a lot before it's measured. After a request, it cleans up slowly.
 SERVER = """
@@ -14,40 +12,18 @@ SERVER = """
             time.sleep(0.05)
             append("table", MIB)
     append("history", 3 * MIB)
-    listener = socket.socket(socket.AF_UNIX)
-    listener.bind("server")
-    listener.listen()
-    listener.settimeout(60)
-    print(flush=True)
-    client, _ = listener.accept()
-    append("log", 5000)
-    worker("compact", compact)
-    client.send(b"k")
-    time.sleep(60)
 """
 
 CLIENT = """
     say("begin request")
-    client = socket.socket(socket.AF_UNIX)
-    client.connect("server")
-    client.recv(1)
+    tell("append('log', 5000); worker('compact', compact)")
     append("the client's own file", MIB)
     say("end 100")
 """
 
 
-@contextlib.contextmanager
-def server():
-    with subprocess.Popen(python(SERVER), stdout=subprocess.PIPE, env=ENVIRONMENT) as process:
-        try:
-            process.stdout.readline()
-            yield str(process.pid)
-        finally:
-            process.kill()
-
-
 def test_its_cleanup_is_waited_for_after_the_workload_exits():
-    with server() as pid:
+    with running(SERVER) as pid:
         report = measure(CLIENT, "--pid", pid, "--cleanup", "compact", "--quiet", "1s")
     [batch] = report["batches"]
     assert write_calls(batch) == {("foreground", "main"): 5000, ("cleanup", "compact"): 10 * MIB}
@@ -56,13 +32,13 @@ def test_its_cleanup_is_waited_for_after_the_workload_exits():
 
 
 def test_an_engine_that_dies_has_not_settled():
-    with server() as pid:
+    with running(SERVER) as pid:
         report = measure(CLIENT + f"    os.kill({pid}, 9)", "--pid", pid, "--quiet", "1s", exit_code=1)
     assert report["problems"] == ["the engine exited, so its last writes may be missing"], report
 
 
 def test_a_process_that_is_not_there():
-    process = start("pass", "--pid", str(1 << 30))
+    process = start("pass", "--pid", 1 << 30)
     assert process.communicate()[0] == b"" and process.returncode == 2
 
 
@@ -71,7 +47,7 @@ def thread_ids(pid):
 
 
 def check_refused(thread, pid, *options):
-    run = run_command(["touch", "started"], "--pid", str(thread), *options, text=True)
+    run = run_command(["touch", "started"], "--pid", thread, *options, text=True)
     assert (run.returncode, run.stdout) == (2, "") and f"--pid {pid}\n" in run.stderr, run
     assert not os.path.exists("started")
 
@@ -85,12 +61,12 @@ CHILD_WRITES = """
 
 
 def test_a_threads_id_is_refused():
-    with running("worker('idle', lambda: None).wait()") as options:
-        pid = int(options[-1])
+    with running("worker('idle', lambda: None).wait()") as pid:
         [thread] = set(thread_ids(pid)) - {pid}
         check_refused(thread, pid, "--children")
         check_refused(thread, pid)
-        assert measure(CHILD_WRITES, *options)["process_total"]["write_calls"] == MIB
+        report = measure(CHILD_WRITES, "--children", "--pid", pid)
+        assert report["process_total"]["write_calls"] == MIB
 
 
 def test_every_id_in_a_family_is_either_refused_or_measured_exactly():
@@ -102,15 +78,14 @@ def test_every_id_in_a_family_is_either_refused_or_measured_exactly():
         worker("\\nTgid:\\t1", lambda: None).wait()
         worker("main", lambda: None).wait()
     """
-    with running(source) as options:
-        parent = int(options[-1])
+    with running(source) as parent:
         with open(f"/proc/{parent}/task/{parent}/children") as children:
             child = int(children.read())
         try:
             for pid in child, parent:
                 for thread in thread_ids(pid):
                     for flags in ["--children"], []:
-                        run = start(CHILD_WRITES, "--pid", str(thread), *flags)
+                        run = start(CHILD_WRITES, "--pid", thread, *flags)
                         if run.wait() == 2:
                             assert thread != pid
                             check_refused(thread, pid, *flags)

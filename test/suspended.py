@@ -59,7 +59,8 @@ def check(runs):
 
 def test_each_long_suspension_is_pointed_out_once_whatever_its_cause_and_the_options():
     draw, runs = random.Random(1), []
-    with running("pass") as server:
+    with running() as pid:
+        server = ("--children", "--pid", pid)
         for options in [(), ("--children",), ("--interval", "1ms"), ("--interval", "4s"), server] * 3:
             times = [draw.choice([0.1, 0.3, 2, 3]) for _ in range(draw.randrange(1, 4))]
             how = draw.choice(["SIGSTOP", "SIGTSTP", "SIGTTIN", "SIGTTOU"])

@@ -9,14 +9,13 @@ import ctypes
 import os
 import signal
 import subprocess
-import sys
 import tempfile
 import time
 
 from engine import MIB
 from harness import (
     ENVIRONMENT, OWN, finish, mailbox, measure, measure_family, python, run_command, run_tests, running,
-    start, start_until_ready, write_calls,
+    skip, start, start_until_ready, write_calls,
 )
 
 HERE = os.path.dirname(os.path.abspath(__file__))
@@ -128,14 +127,9 @@ def test_a_suspension_is_pointed_out_while_the_counters_are_hidden():
 
 
 def test_a_server_that_may_not_be_read():
-    source = python("hide(); print(flush=True); time.sleep(60)")
-    with subprocess.Popen(source, stdout=subprocess.PIPE, env=ENVIRONMENT) as server:
-        try:
-            server.stdout.readline()
-            process = start("pass", "--pid", str(server.pid))
-            assert process.communicate()[0] == b"" and process.returncode == 2
-        finally:
-            server.kill()
+    with running("hide()") as pid:
+        process = start("pass", "--pid", pid)
+        assert process.communicate()[0] == b"" and process.returncode == 2
 
 
 HIDDEN = (
@@ -209,12 +203,11 @@ def test_what_a_servers_child_wrote_before_the_run_is_left_out_even_if_it_was_hi
         ("wal.run('hide()')", "wal.finish()", [left_out]),
         ("wal.run('hide()')", "wal.run('hide(False)')", [left_out]),
     ]:
-        with running(f"wal = Child('wal'); wal.write(MIB); {before}") as options:
+        with running(f"wal = Child('wal'); wal.write(MIB); {before}") as pid:
             report = measure(f"""
                 batch("a", lambda: tell("write_new(5000); {during}"))
                 say("settle")
-            """, *options)
-        os.remove("requests")
+            """, "--children", "--pid", pid)
         assert write_calls(report["batches"][0]) == {("foreground", "main"): 5000}, report
         assert report["process_total"]["write_calls"] == 5000 and report["cautions"] == cautions
 
@@ -239,9 +232,7 @@ def skip_unless_an_exit_can_be_hidden():
             print("hidden")
     """), env=ENVIRONMENT, stdout=subprocess.PIPE, check=True)
     if probe.stdout != b"hidden\n":
-        with open(os.environ["SKIP_FILE"], "w") as file:
-            file.write("an exited process can't be hidden from root here, so run this as another user")
-        sys.exit(0)
+        skip("an exited process can't be hidden from root here, so run this as another user")
 
 
 give_up_capabilities()

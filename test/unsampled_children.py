@@ -1,9 +1,8 @@
 #!/usr/bin/env python3
-"""Runs engines with child processes, whose writes Linux only counts once they've been waited for."""
+"""Runs engines that fork, without --children. A child then only counts once it has been waited for."""
 import itertools
-import subprocess
 
-from harness import ENVIRONMENT, measure, python, run_tests
+from harness import measure, run_tests, running
 
 CAUTION = (
     "the engine had child processes, which only count once it has waited for them."
@@ -47,27 +46,12 @@ def test_every_child_that_may_be_misplaced_is_pointed_out():
 
 
 def test_a_server_that_forks_after_the_last_announcement():
-    source = python("""
-        print(flush=True)
-        while not os.path.exists("done"):
-            time.sleep(0.01)
-        if os.fork() == 0:
-            os._exit(0)
-        open("forked", "w")
-        time.sleep(60)
-    """)
-    with subprocess.Popen(source, stdout=subprocess.PIPE, env=ENVIRONMENT) as server:
-        try:
-            server.stdout.readline()
-            report = measure("""
-                say("begin a")
-                say("end 1")
-                open("done", "w")
-                while not os.path.exists("forked"):
-                    time.sleep(0.01)
-            """, "--pid", str(server.pid))
-        finally:
-            server.kill()
+    with running() as pid:
+        report = measure("""
+            say("begin a")
+            say("end 1")
+            tell("fork(lambda: None)")
+        """, "--pid", pid)
     assert report["cautions"] == [CAUTION], report
 
 
