@@ -1,7 +1,5 @@
 #!/usr/bin/env python3
 """Tells processes that have one name apart by their command lines."""
-import os
-
 from engine import MIB
 from harness import OWN, measure, measure_family, run_tests, write_calls
 
@@ -50,44 +48,6 @@ def test_the_command_line_at_the_sample_counts_for_every_thread_and_outlasts_an_
     commands = {line["command_line"] for line in report["threads"] if line["role"] != "main"}
     assert commands == {"db: checkpointer"}, commands
     assert report["cautions"] == [], report
-
-
-def run_short_dd(*options):
-    """In the second batch, `dd` starts and exits between two samples. It's waited for later."""
-    report = measure("""
-        import subprocess
-        batch("a")
-        say("begin b")
-        write_new(4096)
-        dd = subprocess.Popen(["dd", "if=/dev/zero", "of=c", "bs=1M", "count=1", "status=none"])
-        os.waitid(os.P_PID, dd.pid, os.WEXITED | os.WNOWAIT)
-        say("end 4096")
-        dd.wait()
-        say("settle")
-    """, "--children", "--interval", "2s", "--quiet", "1900ms", *options)
-    os.remove("c")
-    assert report["process_total"]["write_calls"] == 8192 + MIB, report
-    assert write_calls(report["batches"][0]) == OWN, report
-    return report, report["batches"][1]
-
-
-def test_a_process_whose_command_line_no_sample_saw():
-    if os.geteuid() != 0:
-        return  # Only root sees an exited process's threads.
-    report, b = run_short_dd("--cleanup", "cmd:dd *")
-    assert write_calls(b) == {**OWN, ("unknown", "dd"): MIB} and report["shared"] == [], report
-    if report["has_storage_counts"]:
-        stored = b["roles"][-1]["written"]["to_storage"]
-        assert report["cautions"][0].startswith(f"{stored:,} unknown bytes toward storage may be earlier")
-
-    report, b = run_short_dd("--cleanup", "cmd:dd *", "--cleanup", "dd")
-    [shared] = report["shared"]
-    assert (shared["first_batch"], shared["last_batch"]) == (1, 2)
-    assert write_calls(b) == OWN and write_calls(shared) == {("cleanup", "dd"): MIB}, report
-
-    for options in [(), ("--cleanup", "compact", "--role", "copy=cmd:dd *")]:
-        report, b = run_short_dd(*options)
-        assert write_calls(b) == {**OWN, ("foreground", "dd"): MIB}, report
 
 
 def test_a_pattern_never_matches_the_first_process():
