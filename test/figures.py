@@ -4,7 +4,7 @@ import os
 import tempfile
 
 from engine import MIB
-from harness import add, mailbox, measure, run_tests, skip_without_storage_counts, write_calls
+from harness import OWN, add, mailbox, measure, run_tests, skip_without_storage_counts, write_calls
 
 
 def test_foreground_and_cleanup_of_batches_that_settle():
@@ -49,6 +49,25 @@ def test_cleanup_that_overlaps_batches_is_shared():
     assert (shared["first_batch"], shared["last_batch"], shared["useful_bytes"]) == (1, 2, 40)
     assert write_calls(shared) == {("cleanup", "compact"): 2 * MIB}
     assert [(each["roles"], each["shares_cleanup"]) for each in report["batches"]] == [([], True)] * 2
+
+
+def test_printing_a_page_between_batches_makes_the_next_cleanup_shared():
+    def run(printed):
+        return measure(f"""
+            batch("a")
+            say("settle")
+            os.write(1, b"\\n" * {printed})
+            batch("b")
+            worker("compact", lambda: write_new(MIB)).wait()
+            say("settle")
+        """, "--cleanup", "compact", "--quiet", "1s")
+
+    [shared] = run(4096)["shared"]
+    assert (shared["first_batch"], shared["last_batch"]) == (1, 2)
+    assert write_calls(shared) == {("cleanup", "compact"): MIB, ("cleanup", "main"): 4096}, shared
+    report = run(4095)
+    assert write_calls(report["batches"][1]) == {**OWN, ("cleanup", "compact"): MIB}, report
+    assert report["shared"] == []
 
 
 def test_slow_cleanup_is_waited_for():

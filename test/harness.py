@@ -2,6 +2,7 @@
 import contextlib
 import json
 import os
+import re
 import socket
 import subprocess
 import sys
@@ -74,6 +75,13 @@ def finish(process, exit_code=0):
         for section in sections:
             assert section["written"][counter] == add(section["roles"], counter)
     return report
+
+
+def finish_tables(process, exit_code=0):
+    """Returns the lines above the first table, and the cells of each of its rows that aren't blank."""
+    top, table, *_ = process.communicate(timeout=120)[0].decode().split("\n\n")
+    assert process.returncode == exit_code, top
+    return top, [re.split("  +", row.strip()) for row in table.splitlines()[1:]]
 
 
 def measure(source, *options, data=".", exit_code=0):

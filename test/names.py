@@ -1,11 +1,10 @@
 #!/usr/bin/env python3
 """Adds up batches with --by-name, on the real kernel."""
-import re
 import tempfile
 import textwrap
 
 from engine import MIB
-from harness import measure, run_tests, skip_without_storage_counts, start, write_calls
+from harness import finish_tables, measure, run_tests, skip_without_storage_counts, start, write_calls
 
 OPTIONS = "--cleanup", "compact", "--quiet", "1s"
 BY_NAME = "--by-name", *OPTIONS
@@ -28,11 +27,7 @@ say("settle")
 
 
 def first_table(source, *options, exit_code=0):
-    """Returns the text above the table, and the cells of each row that aren't blank."""
-    process = start(workload(source), *options, output=())
-    top, table, *_ = process.communicate(timeout=120)[0].decode().split("\n\n")
-    assert process.returncode == exit_code, top
-    return top, [re.split("  +", row.strip()) for row in table.splitlines()[1:]]
+    return finish_tables(start(workload(source), *options, output=()), exit_code)
 
 
 def figures(report):
@@ -91,6 +86,19 @@ def test_names_match_exactly_and_come_in_the_order_that_they_began():
         ("cleanup", "compact"): 65536,
     }
     assert report["process_total"]["write_calls"] == 98304
+
+
+def test_a_name_loses_the_spaces_around_it_and_only_the_json_has_its_control_characters():
+    source = """
+        for name in "put", "  put  ", "pu\\x1bt":
+            batch(name)
+    """
+    report = measure(workload(source), *BY_NAME)
+    assert figures(report) == [("put", 2, 8192, 8192), ("pu\x1bt", 1, 4096, 4096)], report
+    top, [put, _, odd, _, _] = first_table(source, *BY_NAME)
+    assert put[:3] == ["put (2 batches)", "8,192", "8,192"], put
+    assert odd[0].endswith("t (1 batch)") and odd[1:3] == ["4,096", "4,096"], odd
+    assert "\x1b" not in top + odd[0], odd
 
 
 def test_cleanup_that_overlaps_several_names_stays_shared():

@@ -66,4 +66,12 @@ worker("launcher", compact)
     assert cleanup_of(process) == MIB
 
 
+def test_a_pause_does_not_use_up_the_settle_limit():
+    source = "batch('a'); ready(); say('settle')"
+    process = start_until_ready(source, "--quiet", "1s", "--settle-limit", "2s")
+    time.sleep(0.3)
+    pause(process, 3)
+    assert finish(process)["problems"] == []
+
+
 run_tests(globals())

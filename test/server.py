@@ -3,7 +3,7 @@
 import os
 
 from engine import MIB
-from harness import finish, measure, run_command, run_tests, running, start, write_calls
+from harness import OWN, finish, measure, run_command, run_tests, running, start, write_calls
 
 # It has written a lot before it's measured. After a request, it cleans up slowly.
 SERVER = """
@@ -29,6 +29,17 @@ def test_its_cleanup_is_waited_for_after_the_workload_exits():
     assert write_calls(batch) == {("foreground", "main"): 5000, ("cleanup", "compact"): 10 * MIB}
     assert report["measured"]["write_calls"] == 5000 + 10 * MIB
     assert report["outside"]["to_storage"] == 0
+
+
+def test_a_wait_that_runs_out_after_the_workload_exits_does_not_ask_for_a_settle():
+    with running() as pid:
+        report = measure("""
+            say("begin a")
+            tell("write_new(4096); worker('compact', lambda: compute(3600))")
+            say("end 4096")
+        """, "--pid", pid, "--cleanup", "compact", "--quiet", "1s", "--settle-limit", "2s", exit_code=1)
+    assert write_calls(report["batches"][0]) == OWN, report
+    assert report["problems"] == ["cleanup didn't settle within 2s"] and report["cautions"] == [], report
 
 
 def test_an_engine_that_dies_has_not_settled():

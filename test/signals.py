@@ -2,6 +2,7 @@
 """Sends signals. A run that's interrupted stops the workload, and reports what was measured."""
 import os
 import signal
+import time
 
 from harness import finish, measure, run_tests, start_until_ready, write_calls
 
@@ -28,6 +29,16 @@ def test_in_a_batch():
 
 def test_among_announcements():
     interrupt(signal.SIGINT, 'while True: say("end 1"); say("begin next")')
+
+
+def test_during_a_settle_the_run_is_said_to_have_ended_early():
+    source = "batch('a'); worker('gc', lambda: (ready(), compute(3600))); say('settle')"
+    process = start_until_ready(source, "--cleanup", "gc", "--quiet", "1s")
+    time.sleep(0.3)
+    process.send_signal(signal.SIGTERM)
+    assert finish(process, -signal.SIGTERM)["cautions"] == [
+        "the run ended before cleanup was seen to settle. Announce `settle` before exiting"
+    ]
 
 
 def test_a_suspended_workload_is_waited_for_without_spinning():
