@@ -1,20 +1,15 @@
 import ./announcements { Announcement }
 import ./counters { Counters }
-import ./helpers { reading, still, stored }
-import ./ledger { Ledger }
+import ./helpers { new_session, reading, session_in_batch, still, stored }
 import ./report { build }
 import ./roles { Roles }
 import ./samples { ProcessId, Sample, total_only }
-import ./session { Patience }
 
 fn Session.cautions(self) -> List<Text> { find(self, build(@ledger, 1h, true), false) }
 
 // One batch, in which and after which both threads write.
 fn session_with(cleanup: [Text]) -> Session {
-  ledger = Ledger.new(Roles { cleanup }, still(stored(0)))
-  var session = Session.new(ledger, Patience { quiet: 1s, limit: 1m })
-  session.announce(:begin("a"), 0s)
-  session.both_wrote(0, 1s)
+  var session = session_in_batch(Roles { cleanup })
   session.both_wrote(10, 2s)
   session.announce(:end(1), 2s)
   session.both_wrote(20, 3s)
@@ -49,7 +44,7 @@ test "a run is said to end early just when a plain model says" (
   steps: List<Step>,
   has_limit: Bool,
 ) {
-  var session = session_in_batch(if has_limit { 2s } else { forever })
+  var session = session_in_batch(limit: if has_limit { 2s } else { forever })
   var written = 0, is_open = true, is_waiting = false
   var quiet_steps = 0, is_working = true, has_waited = false, asked_at = 0
   for at, step in steps {
@@ -85,15 +80,6 @@ test "a mistyped pattern is pointed out, and so is the thread that it missed" {
     "no thread's name matched `gc`. Linux cuts a name to 15 bytes",
     "`gc` wrote both in and between batches. If it only does cleanup, pass --cleanup",
   ]
-}
-
-// A session whose first batch has just begun.
-fn session_in_batch(limit: Duration = forever) -> Session {
-  ledger = Ledger.new(Roles {}, still(stored(0)))
-  var session = Session.new(ledger, Patience { quiet: 1s, limit })
-  session.announce(:begin("a"), 0s)
-  session.observe(still(stored(0)), 1s)
-  session
 }
 
 fn Session.unassigned(self) -> Int {
@@ -169,8 +155,7 @@ test "the caution about the disk begins a byte past the margin, and leaves out t
 ) {
   (beyond, is_given) = each((0, false), (1_048_576, false), (1_048_577, true))
   var total = Counters { write_calls: setup.0, to_storage: setup.1 }
-  var session =
-    Session.new(Ledger.new(Roles {}, still(stored(0))), Patience { quiet: 1s, limit: 1m })
+  var session = new_session()
   session.announce(:begin("a"), 0s)
   for now in [1s, 2s] { session.observe(total_only(total, setup.2), now) }
 
@@ -189,7 +174,7 @@ test "the caution about the disk begins a byte past the margin, and leaves out t
 
 test "a pattern that's given to both options gets one caution" {
   roles = Roles { cleanup: ["nothing*"], named: [("x", "nothing*")] }
-  session = Session.new(Ledger.new(roles, still(stored(0))), Patience { quiet: 1s, limit: 1m })
+  session = new_session(roles)
   expect session.cautions()
     == ["no thread's name matched `nothing*`. Linux cuts a name to 15 bytes"]
 }
@@ -211,7 +196,7 @@ test "each pattern that matched nothing gets one caution, however often it's giv
     has_command_patterns,
   }
 
-  session = Session.new(Ledger.new(roles, still(stored(0))), Patience { quiet: 1s, limit: 1m })
+  session = new_session(roles)
   family = Family.new(ProcessId { pid: 1, start_time: 0 }, roles)
   cautions = find(session, build(session.ledger, 1h, true), false, family)
   for pattern in Pattern.all {

@@ -1,8 +1,9 @@
-// Short ways to write samples, and a run to report on.
+// Short ways to write samples, and sessions and runs for tests to start from.
 import ./counters { Count, Counters }
 import ./ledger { Ledger }
 import ./roles { Roles }
 import ./samples { Process, ProcessId, Reading, Sample, Thread, Usage }
+import ./session { Patience, Session }
 
 // The counters after writing this many bytes straight to storage.
 pub fn stored(bytes: Count) -> Counters { Counters { write_calls: bytes, to_storage: bytes } }
@@ -14,6 +15,19 @@ pub fn reading(id: Int, name: Str, written: Counters, start_time: Int = 0) -> Re
 // A sample during which nothing was written.
 pub fn still(total: Counters, threads: [Reading] = []) -> Sample {
   Sample { before: total, threads, after: total }
+}
+
+// Its quiet period is one second.
+pub fn new_session(roles: Roles = Roles {}, limit: Duration = forever) -> Session {
+  Session.new(Ledger.new(roles, still(stored(0))), Patience { quiet: 1s, limit })
+}
+
+// Its first batch has just begun, at 1s.
+pub fn session_in_batch(roles: Roles = Roles {}, limit: Duration = forever) -> Session {
+  var session = new_session(roles, limit)
+  session.announce(:begin("a"), 0s)
+  session.observe(still(stored(0)), 1s)
+  session
 }
 
 // After some setup, a batch that settles, and then two that share their cleanup.

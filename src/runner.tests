@@ -2,7 +2,7 @@
 import ./announcements { Announcement }
 import ./census { Status }
 import ./counters { Count }
-import ./helpers { reading, still, stored }
+import ./helpers { new_session, reading, still, stored }
 import ./report { Work }
 import ./samples { Reading }
 import ./tables
@@ -35,7 +35,7 @@ fn Engine.new(roles: Roles = Roles { cleanup: ["compact*"] }) -> Engine {
 
   var engine = Engine {
     plan,
-    session: Session.new(Ledger.new(plan.roles, still(stored(0))), plan.patience),
+    session: new_session(roles),
     threads: Name.all.map(name => reading(Int(name), name.name, stored(0))),
   }
 
