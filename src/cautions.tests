@@ -18,7 +18,7 @@ fn session_with(cleanup: [Text]) -> Session {
 
 fn Session.both_wrote(edit self, bytes: u8, now: Duration) {
   threads = [reading(1, "main", stored(bytes)), reading(2, "gc-1", stored(bytes))]
-  @observe(still(stored(2 * bytes), threads), now)
+  @observe(still(stored(2 * bytes), threads), now, took: 0s)
 }
 
 test "there's nothing to point out once a well-described run has settled" {
@@ -50,7 +50,7 @@ test "a run is said to end early just when a plain model says" (
   for at, step in steps {
     now = 1s + 0.4s * (at + 1)
     if step is :write { (written, is_working) = (written + 1, true) }
-    session.observe(still(stored(written), [reading(1, "main", stored(written))]), now)
+    session.observe(still(stored(written), [reading(1, "main", stored(written))]), now, took: 0s)
     quiet_steps = if step is :write or is_open { 0 } else { quiet_steps + 1 }
     if quiet_steps >= 3 {
       (is_working, has_waited, is_waiting) = (false, has_waited or is_waiting, false)
@@ -108,7 +108,7 @@ test "exited threads' writes are booked before the next announcement, or pointed
     stayed += round.before_its_read
     threads = [reading(1, "main", stored(stayed))]
     stayed += round.after_its_read
-    session.observe(Sample { before, threads, after: stored(exited + stayed) }, 1s)
+    session.observe(Sample { before, threads, after: stored(exited + stayed) }, 1s, took: 0s)
     if round.is_announced {
       next: Announcement = if session.ledger.timeline.is_open { :end(1) } else { :begin("a") }
       session.announce(next, 1s)
@@ -131,10 +131,10 @@ test "a write in the middle of an announcement's sample only matters if it hid a
   var session = session_in_batch()
   threads = [reading(1, "main", stored(9000))]
   total = stored(exited + 9500)
-  session.observe(Sample { before: stored(exited), threads, after: total }, 1s)
+  session.observe(Sample { before: stored(exited), threads, after: total }, 1s, took: 0s)
   session.announce(:end(1), 1s)
   for now in [2s, 3s] {
-    session.observe(still(total, [reading(1, "main", stored(9500))]), now)
+    session.observe(still(total, [reading(1, "main", stored(9500))]), now, took: 0s)
   }
 
   expect session.cautions()
@@ -157,11 +157,11 @@ test "the caution about the disk begins a byte past the margin, and leaves out t
   var total = Counters { write_calls: setup.0, to_storage: setup.1 }
   var session = new_session()
   session.announce(:begin("a"), 0s)
-  for now in [1s, 2s] { session.observe(total_only(total, setup.2), now) }
+  for now in [1s, 2s] { session.observe(total_only(total, setup.2), now, took: 0s) }
 
   allowed = Int(bytes) + 8192 * Int(call_count)
   total = total.plus(Counters { write_calls: bytes, to_storage: allowed + beyond })
-  session.observe(total_only(total, Int(setup.2) + call_count), 3s)
+  session.observe(total_only(total, Int(setup.2) + call_count), 3s, took: 0s)
   session.announce(:end(1), 3s)
   session.announce(:begin("b"), 3s)
   figures = "{(allowed + beyond).with_commas()} bytes went toward storage, against an allowance of"

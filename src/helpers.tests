@@ -4,6 +4,7 @@ import ./ledger { Ledger }
 import ./roles { Roles }
 import ./samples { Process, ProcessId, Reading, Sample, Thread, Usage }
 import ./session { Patience, Session }
+import ./timeline { Timeline }
 
 // The counters after writing this many bytes straight to storage.
 pub fn stored(bytes: Count) -> Counters { Counters { write_calls: bytes, to_storage: bytes } }
@@ -17,6 +18,12 @@ pub fn still(total: Counters, threads: [Reading] = []) -> Sample {
   Sample { before: total, threads, after: total }
 }
 
+// Whether it settles at a sample that takes no time and finds no thread at work. The quiet period
+// is one second.
+pub fn settles(edit timeline: Timeline, now: Duration) -> Bool {
+  timeline.try_to_settle(now, took: 0s, quiet: 1s, is_cleanup_at_work: false)
+}
+
 // Its quiet period is one second.
 pub fn new_session(roles: Roles = Roles {}, limit: Duration = forever) -> Session {
   Session.new(Ledger.new(roles, still(stored(0))), Patience { quiet: 1s, limit })
@@ -26,7 +33,7 @@ pub fn new_session(roles: Roles = Roles {}, limit: Duration = forever) -> Sessio
 pub fn session_in_batch(roles: Roles = Roles {}, limit: Duration = forever) -> Session {
   var session = new_session(roles, limit)
   session.announce(:begin("a"), 0s)
-  session.observe(still(stored(0)), 1s)
+  session.observe(still(stored(0)), 1s, took: 0s)
   session
 }
 
@@ -38,7 +45,7 @@ pub fn three_batches(last_name: Str = "delete") -> Ledger {
   ledger.timeline.begin("load")
   ledger.record(still(stored(2057), [reading(1, "main", stored(2050))]), 1s)
   ledger.timeline.end(1000, 1s)
-  _ = ledger.timeline.try_to_settle(2s, 1s)
+  _ = settles(edit ledger.timeline, 2s)
 
   for name in ["update", last_name] {
     ledger.timeline.begin(name)

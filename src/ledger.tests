@@ -1,4 +1,4 @@
-import ./helpers { reading, still, stored }
+import ./helpers { reading, settles, still, stored }
 import ./samples { Usage }
 import ./timeline { Span }
 
@@ -32,19 +32,19 @@ test "closing books the bytes that came in the middle of the last sample" {
 }
 
 test "only a cleanup thread's reading holds up settling" {
-  (name, bytes_read, settles) = each(("gc", 4096, false), ("gc", 8, true), ("main", 4096, true))
+  (name, bytes_read, is_settled) = each(("gc", 4096, false), ("gc", 8, true), ("main", 4096, true))
   var ledger = ledger_in_batch(), reader = reading(2, name, stored(0))
   ledger.timeline.end(1, 0s)
   reader.usage = Usage { bytes_read }
   ledger.record(still(stored(0), [reader]), 5s)
-  expect ledger.timeline.try_to_settle(5s, 1s) == settles
+  expect settles(edit ledger.timeline, 5s) == is_settled
   expect ledger.cells.is_empty()
 }
 
 test "cleanup that's seen to start before a batch isn't that batch's alone" {
   var ledger = ledger_in_batch(), reader = reading(2, "gc", stored(0))
   ledger.timeline.end(1, 0s)
-  expect ledger.timeline.try_to_settle(1s, 1s)
+  expect settles(edit ledger.timeline, 1s)
 
   // It starts by reading, or by a write that comes too late for its thread's reading.
   reader.usage = Usage { bytes_read: 4096 }

@@ -1,4 +1,4 @@
-import ./helpers { reading, still, stored }
+import ./helpers { reading, settles, still, stored }
 
 // A run of an engine with two threads, whose samples are never caught in the middle of a write.
 type Run {
@@ -31,7 +31,7 @@ fn Run.batch(edit self, useful_bytes: Count, written: Count, name: Str = "batch"
 
 fn Run.settle(edit self) {
   @now += 1s
-  _ = @ledger.timeline.try_to_settle(@now, 1s)
+  _ = settles(edit @ledger.timeline, @now)
 }
 
 fn Run.report(self, file_system_counts: Bool = true) -> Report {

@@ -57,7 +57,7 @@ fn Engine.write_and_exit(edit self, name: Name, bytes: Count) {
   @threads[Int(name)] = reading(Int(name), name.name, stored(0), start_time)
 }
 
-fn Engine.sample(edit self) { @session.observe(still(@total, @threads), @now) }
+fn Engine.sample(edit self) { @session.observe(still(@total, @threads), @now, took: 0s) }
 
 // Time only passes while a reply is held.
 fn Engine.announce(edit self, announcement: Announcement) {
@@ -143,7 +143,7 @@ fn Engine.play(edit self, round: Round) {
   @write(:main, stored(round.before_main_is_read))
   threads = copy @threads
   @write(:main, stored(round.after_main_is_read))
-  @session.observe(Sample { before, threads, after: @total }, @now)
+  @session.observe(Sample { before, threads, after: @total }, @now, took: 0s)
 }
 
 fn engine_in_second_batch() -> Engine {
@@ -277,7 +277,7 @@ fn Engine.take_census(edit self, edit family: Family, take census: List<Sighting
     if not family.known().has(each.id) { each.found_under = first_process }
   }
 
-  @session.observe(family.advance(census), @now)
+  @session.observe(family.advance(census), @now, took: 0s)
 }
 
 test "a cleanup program's bytes are never foreground work, whenever the samples find it" (

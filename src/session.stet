@@ -5,11 +5,10 @@ import ./ledger { Ledger }
 import ./overdue { Overdue }
 import ./roles { Roles }
 import ./samples { Sample, Usage }
+import ./stopwatch { Elapsed }
 
 // Cleanup has settled after `quiet` with no activity. A wait for that gives up after `limit`.
 pub data Patience { quiet: Duration, limit: Duration } where quiet > 0s
-
-pub type Elapsed = Duration where it >= 0s
 
 // A reply that's being held until cleanup settles. The first batch waits too, so that it isn't
 // charged for cleaning up after the setup.
@@ -114,7 +113,7 @@ spec fn finds_cleanup_at_work(roles: Roles, sample: Sample) -> Bool {
 }
 
 // The sample ended `now`, and its readings are from any time since it began, `took` earlier.
-pub fn Session.observe(edit self, sample: Sample, now: Duration, took: Elapsed = 0s) {
+pub fn Session.observe(edit self, sample: Sample, now: Duration, took: Elapsed) {
   // So quiet only counts from the end of one sample to the start of another.
   spec began = now - took
 
@@ -165,7 +164,7 @@ pub fn Session.observe(edit self, sample: Sample, now: Duration, took: Elapsed =
   @total = Usage { written: sample.after, call_count: sample.call_count }
   is_cleanup_at_work =
     sample.threads.any(reading => reading.is_at_work and @ledger.roles.is_cleanup(reading.thread))
-  is_settled = @ledger.timeline.try_to_settle(now, @patience.quiet, is_cleanup_at_work, took)
+  is_settled = @ledger.timeline.try_to_settle(now, took, @patience.quiet, is_cleanup_at_work)
   wait = @wait else return
   if not is_settled {
     if now - took - wait.since < @patience.limit { return }

@@ -6,7 +6,7 @@ const gc = Roles { cleanup: ["gc"] }
 
 // Takes a sample in which the cleanup thread has written this much in all.
 fn Session.waits_after(edit self, cleaned: Count, now: Duration) -> Bool {
-  @observe(still(stored(cleaned), [reading(2, "gc", stored(cleaned))]), now)
+  @observe(still(stored(cleaned), [reading(2, "gc", stored(cleaned))]), now, took: 0s)
   @is_waiting()
 }
 
@@ -38,7 +38,7 @@ test "so does one that lands in the middle of a sample, after its thread was rea
   session.announce(:end(5), 1s)
   session.announce(:settle, 1s)
   threads = [reading(2, "gc", stored(0))]
-  session.observe(Sample { before: stored(0), threads, after: landed }, 2s)
+  session.observe(Sample { before: stored(0), threads, after: landed }, 2s, took: 0s)
   expect session.is_waiting() and session.owes_a_wait()
 }
 
@@ -85,7 +85,7 @@ test "waits end just when a plain model says" (steps: List<Step>) {
     before = total
     if step is :write_mid_sample { total += 1 }
     threads = [reading(2, "gc", stored(before))]
-    session.observe(Sample { before: stored(before), threads, after: stored(total) }, now)
+    session.observe(Sample { before: stored(before), threads, after: stored(total) }, now, took: 0s)
 
     quiet_steps = if total > last_read { 0 } else { quiet_steps + 1 }
     last_read = before
@@ -148,7 +148,7 @@ fn Session.look(edit self, look: Look, now: Duration) {
     Reading { ..reading(3, "worker", stored(0)), is_at_work: look.other_works },
   ]
 
-  @observe(still(stored(0), threads), now)
+  @observe(still(stored(0), threads), now, took: 0s)
 }
 
 // The quiet period is three looks, and the limit is eight.

@@ -1,7 +1,8 @@
 // The time that the program has spent watching the engine. It stands still while the program is
 // held up, since processes can come and go meanwhile that no later sample shows.
 import unix
-import ./session { Elapsed }
+
+pub type Elapsed = Duration where it >= 0s
 
 // Timers and the scheduler are always a little late, and that shouldn't lengthen a wait.
 const ordinary_delay = 10ms

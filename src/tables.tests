@@ -1,4 +1,4 @@
-import ./helpers { batch_with_child, child, still, stored, three_batches }
+import ./helpers { batch_with_child, child, settles, still, stored, three_batches }
 import ./ledger { Ledger }
 import ./report { build }
 import ./roles { Roles }
@@ -56,7 +56,7 @@ test "by name, batches and the cleanup that they share make one entry" {
 
 test "by name, cleanup that several names share has its own row, after the entries" {
   var ledger = three_batches()
-  _ = ledger.timeline.try_to_settle(5s, 1s)
+  _ = settles(edit ledger.timeline, 5s)
   ledger.timeline.begin("load")
   expect table_by_name(ledger) == """
     Batch             Work        Role           Useful  Write calls  To storage  Canceled       Factor   Net

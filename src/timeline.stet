@@ -2,7 +2,10 @@
 //
 // No counter says what caused a write. So a batch is taken to last until the engine has settled,
 // and cleanup belongs to every batch that has begun since it last did.
+//
+// Every time here is the Stopwatch's, so it leaves out any time that the program was held up.
 import ./counters { Count, Counters }
+import ./stopwatch { Elapsed }
 
 pub data Batch {
   name: Text,
@@ -25,7 +28,7 @@ pub type Timeline {
   // cleanup overlaps, which leaves out any that began after the last of that cleanup.
   pub readonly spells: List<Span> = [],
   pub readonly is_settled: Bool = true,
-  pub readonly last_busy: Duration = 0s,  // like every time here, from the start of the run
+  pub readonly last_busy: Duration = 0s,
 }
   claim if @is_open { not @is_settled }
   claim @is_settled or @spells.size > 0
@@ -139,9 +142,9 @@ pub spec fn Timeline.is_busy_at(self, now: Duration) -> Bool {
 pub fn Timeline.try_to_settle(
   edit self,
   now: Duration,
+  took: Elapsed,
   quiet: Duration,
-  is_cleanup_at_work: Bool = false,
-  took: Duration = 0s,
+  is_cleanup_at_work: Bool,
 ) -> Bool {
   spec is_due = not old @is_open and now - took - old @last_busy >= quiet
   claim result == (is_due and not is_cleanup_at_work)

@@ -1,4 +1,4 @@
-import ./helpers { stored }
+import ./helpers { settles, stored }
 
 fn Timeline.run_batch(edit self, ended: Duration) {
   @begin("batch")
@@ -14,7 +14,7 @@ fn Timeline.clean_up(edit self, now: Duration) -> (Int, Int) {
 test "setup is outside the batches, whoever does it" {
   var timeline = Timeline.new()
   expect timeline.charge(stored(4096), each(false, true), 5s) == :outside
-  expect not timeline.try_to_settle(5.9s, 1s) and timeline.try_to_settle(6s, 1s)
+  expect not settles(edit timeline, 5.9s) and settles(edit timeline, 6s)
 }
 
 test "the same thread does foreground work in a batch, and cleanup after it" {
@@ -29,7 +29,7 @@ test "a batch has its cleanup to itself if the engine settled before it" {
   var timeline = Timeline.new()
   timeline.run_batch(1s)
   expect timeline.clean_up(1.5s) == (0, 0)
-  expect not timeline.try_to_settle(2s, 1s) and timeline.try_to_settle(2.5s, 1s)
+  expect not settles(edit timeline, 2s) and settles(edit timeline, 2.5s)
   timeline.run_batch(3s)
   expect timeline.clean_up(3s) == (1, 1)
 }
@@ -49,7 +49,7 @@ test "late cleanup is shared by every batch so far" {
   var timeline = Timeline.new()
   for ended in [1s, 3s] {
     timeline.run_batch(ended)
-    expect timeline.try_to_settle(ended + 1s, 1s)
+    expect settles(edit timeline, ended + 1s)
   }
 
   expect timeline.clean_up(60s) == (0, 1)
@@ -58,14 +58,14 @@ test "late cleanup is shared by every batch so far" {
 test "a batch that's open never settles" {
   var timeline = Timeline.new()
   timeline.begin("slow")
-  expect not timeline.try_to_settle(1h, 1s)
+  expect not settles(edit timeline, 1h)
 }
 
 test "chatter doesn't hold up settling, but a page of write calls does" {
   var timeline = Timeline.new()
   timeline.run_batch(1s)
   expect timeline.charge(Counters { write_calls: 4095 }, false, 2s) == :outside
-  expect timeline.try_to_settle(2s, 1s)
+  expect settles(edit timeline, 2s)
   expect timeline.charge(Counters { write_calls: 4096 }, false, 3s) is :cleanup(_)
-  expect not timeline.try_to_settle(3s, 1s)
+  expect not settles(edit timeline, 3s)
 }
