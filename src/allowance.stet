@@ -2,7 +2,7 @@
 //
 // Linux may cache a file in blocks of many pages. It counts a whole block when any of it changes,
 // though the disk may only write the changed pages.
-import ./samples { Usage }
+import ./samples { Sample, Usage }
 
 // A write call can begin and end in the middle of a page.
 const bytes_per_call = 8192
@@ -12,8 +12,25 @@ const margin_bytes = 1 << 20
 
 pub data Excess { to_storage: Int, allowance: Int }
 
+pub type Allowance {
+  total: Usage = Usage {},  // the engine's writes, at the last sample
+  setup: Usage? = none,     // the same, as the first batch began
+}
+
+pub fn Allowance.new() -> Allowance { Allowance {} }
+
+pub fn Allowance.note_sample(edit self, sample: Sample) {
+  @total = Usage { written: sample.after, call_count: sample.call_count }
+}
+
+// Call this when a batch begins or ends. All that came before the first is setup, and is left out.
+pub fn Allowance.note_boundary(edit self) {
+  if @setup is none { @setup = @total }
+}
+
 // Returns none unless the bytes toward storage are well above their allowance.
-pub fn excess(usage: Usage) -> Excess? {
+pub fn Allowance.excess(self) -> Excess? {
+  usage = @total.writes_minus(try @setup)
   written = usage.written
   allowance = written.write_calls + bytes_per_call * usage.call_count
   if written.to_storage - allowance <= margin_bytes { return none }

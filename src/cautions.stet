@@ -1,15 +1,16 @@
 // Points out what may make a complete report misleading.
-import ./allowance
 import ./family { Family }
+import ./recording { Recording }
 import ./report { Report }
 import ./session { Session }
 
 pub fn find(
-  session: Session,
+  recording: Recording,
   report: Report,
   has_seen_children: Bool,
   family: Family? = none,
 ) -> List<Text> {
+  session = recording.session
   var cautions = List<Text>()
   if session.owes_a_wait() {
     cautions.push(
@@ -44,7 +45,7 @@ pub fn find(
     )
   }
 
-  overdue = session.overdue.at_most()
+  overdue = recording.overdue.at_most()
   if not overdue.is_zero() {
     bytes = max(overdue.write_calls, max(overdue.to_storage, overdue.canceled)).with_commas()
     cautions.push(
@@ -61,7 +62,7 @@ pub fn find(
     )
   }
 
-  if session.since_setup() is some(usage) and allowance.excess(usage) is some(excess) {
+  if recording.allowance.excess() is some(excess) {
     cautions.push(
       "{excess.to_storage.with_commas()} bytes went toward storage, against an allowance of"
         + " {excess.allowance.with_commas()} for the write calls, so the factor may be far above what"

@@ -1,39 +1,39 @@
 import ./announcements { Announcement }
 import ./counters { Counters }
-import ./helpers { new_session, reading, session_in_batch, still, stored }
+import ./helpers { new_recording, reading, recording_in_batch, still, stored }
 import ./report { build }
 import ./roles { Roles }
 import ./samples { ProcessId, Sample, total_only }
 
-fn Session.cautions(self) -> List<Text> { find(self, build(@ledger, 1h, true), false) }
+fn Recording.cautions(self) -> List<Text> { find(self, build(@session.ledger, 1h, true), false) }
 
 // One batch, in which and after which both threads write.
-fn session_with(cleanup: [Text]) -> Session {
-  var session = session_in_batch(Roles { cleanup })
-  session.both_wrote(10, 2s)
-  session.announce(:end(1), 2s)
-  session.both_wrote(20, 3s)
-  session
+fn recording_with(cleanup: [Text]) -> Recording {
+  var recording = recording_in_batch(Roles { cleanup })
+  recording.both_wrote(10, 2s)
+  recording.announce(:end(1), 2s)
+  recording.both_wrote(20, 3s)
+  recording
 }
 
-fn Session.both_wrote(edit self, bytes: u8, now: Duration) {
+fn Recording.both_wrote(edit self, bytes: u8, now: Duration) {
   threads = [reading(1, "main", stored(bytes)), reading(2, "gc-1", stored(bytes))]
   @observe(still(stored(2 * bytes), threads), now, took: 0s)
 }
 
 test "there's nothing to point out once a well-described run has settled" {
-  var session = session_with(["gc*"])
-  expect session.cautions()
+  var recording = recording_with(["gc*"])
+  expect recording.cautions()
     == ["the run ended before cleanup was seen to settle. Announce `settle` before exiting"]
-  session.both_wrote(20, 4s)
-  expect session.cautions() == []
+  recording.both_wrote(20, 4s)
+  expect recording.cautions() == []
 }
 
 test "a run that ends in cleanup that started late is pointed out" {
-  var session = session_with(["gc*"])
-  session.both_wrote(20, 4s)
-  session.both_wrote(30, 5s)
-  expect session.cautions()
+  var recording = recording_with(["gc*"])
+  recording.both_wrote(20, 4s)
+  recording.both_wrote(30, 5s)
+  expect recording.cautions()
     == ["the run ended before cleanup was seen to settle. Announce `settle` before exiting"]
 }
 
@@ -44,13 +44,13 @@ test "a run is said to end early just when a plain model says" (
   steps: List<Step>,
   has_limit: Bool,
 ) {
-  var session = session_in_batch(limit: if has_limit { 2s } else { forever })
+  var recording = recording_in_batch(limit: if has_limit { 2s } else { forever })
   var written = 0, is_open = true, is_waiting = false
   var quiet_steps = 0, is_working = true, has_waited = false, asked_at = 0
   for at, step in steps {
     now = 1s + 0.4s * (at + 1)
     if step is :write { (written, is_working) = (written + 1, true) }
-    session.observe(still(stored(written), [reading(1, "main", stored(written))]), now, took: 0s)
+    recording.observe(still(stored(written), [reading(1, "main", stored(written))]), now, took: 0s)
     quiet_steps = if step is :write or is_open { 0 } else { quiet_steps + 1 }
     if quiet_steps >= 3 {
       (is_working, has_waited, is_waiting) = (false, has_waited or is_waiting, false)
@@ -60,30 +60,30 @@ test "a run is said to end early just when a plain model says" (
     if is_waiting and has_limit and at - asked_at == 5 { (has_waited, is_waiting) = (true, false) }
 
     if step is :begin_or_end and not is_waiting {
-      session.announce(if is_open { :end(1) } else { :begin("a") }, now)
+      recording.announce(if is_open { :end(1) } else { :begin("a") }, now)
       (is_open, is_working, has_waited) = (not is_open, true, false)
     } else if step is :settle and not is_waiting and not is_open {
-      session.announce(:settle, now)
+      recording.announce(:settle, now)
       (is_waiting, quiet_steps, has_waited, asked_at) = (true, 0, false, at)
     }
 
     // What follows the answer to a last `settle` is the engine's shutdown.
-    expect session.cautions().any(caution => caution.starts_with("the run ended before"))
+    expect recording.cautions().any(caution => caution.starts_with("the run ended before"))
       == (is_working and not has_waited)
   }
 }
 
 test "a mistyped pattern is pointed out, and so is the thread that it missed" {
-  var session = session_with(["gc"])
-  session.both_wrote(20, 4s)
-  expect session.cautions() == [
+  var recording = recording_with(["gc"])
+  recording.both_wrote(20, 4s)
+  expect recording.cautions() == [
     "no thread's name matched `gc`. Linux cuts a name to 15 bytes",
     "`gc` wrote both in and between batches. If it only does cleanup, pass --cleanup",
   ]
 }
 
-fn Session.unassigned(self) -> Int {
-  @ledger.cells
+fn Recording.unassigned(self) -> Int {
+  @session.ledger.cells
     .filter_map((cell, written) => if cell.thread is none { written } else { none })
     .sum(written => written.to_storage)
 }
@@ -100,7 +100,7 @@ data Round {
 test "exited threads' writes are booked before the next announcement, or pointed out" (
   rounds: List<Round>,
 ) {
-  var session = session_in_batch(), exited = 0, stayed = 0, most_overdue = 0
+  var recording = recording_in_batch(), exited = 0, stayed = 0, most_overdue = 0
   for round in rounds {
     exited += round.exited_before
     (due, before) = (exited, stored(exited + stayed))
@@ -108,36 +108,36 @@ test "exited threads' writes are booked before the next announcement, or pointed
     stayed += round.before_its_read
     threads = [reading(1, "main", stored(stayed))]
     stayed += round.after_its_read
-    session.observe(Sample { before, threads, after: stored(exited + stayed) }, 1s, took: 0s)
+    recording.observe(Sample { before, threads, after: stored(exited + stayed) }, 1s, took: 0s)
     if round.is_announced {
-      next: Announcement = if session.ledger.timeline.is_open { :end(1) } else { :begin("a") }
-      session.announce(next, 1s)
-      most_overdue = max(most_overdue, due - session.unassigned())
+      next: Announcement = if recording.is_in_batch() { :end(1) } else { :begin("a") }
+      recording.announce(next, 1s)
+      most_overdue = max(most_overdue, due - recording.unassigned())
     }
   }
 
-  expect most_overdue == 0 or session.cautions().any(caution => caution.contains("unassigned"))
+  expect most_overdue == 0 or recording.cautions().any(caution => caution.contains("unassigned"))
 
   // The caution's figure is high enough, and there's none unless some bytes may be misplaced.
-  stated = session.overdue.at_most().to_storage
+  stated = recording.overdue.at_most().to_storage
   expect most_overdue
     <= stated
-    <= session.unassigned() + session.ledger.meter.uncounted().to_storage
+    <= recording.unassigned() + recording.session.ledger.meter.uncounted().to_storage
   if rounds.all(round => not round.is_announced) { expect stated == 0 }
 }
 
 test "a write in the middle of an announcement's sample only matters if it hid another" {
   exited = each(0, 5000)
-  var session = session_in_batch()
+  var recording = recording_in_batch()
   threads = [reading(1, "main", stored(9000))]
   total = stored(exited + 9500)
-  session.observe(Sample { before: stored(exited), threads, after: total }, 1s, took: 0s)
-  session.announce(:end(1), 1s)
+  recording.observe(Sample { before: stored(exited), threads, after: total }, 1s, took: 0s)
+  recording.announce(:end(1), 1s)
   for now in [2s, 3s] {
-    session.observe(still(total, [reading(1, "main", stored(9500))]), now, took: 0s)
+    recording.observe(still(total, [reading(1, "main", stored(9500))]), now, took: 0s)
   }
 
-  expect session.cautions()
+  expect recording.cautions()
     == if exited == 0 {
       []
     } else {
@@ -155,18 +155,18 @@ test "the caution about the disk begins a byte past the margin, and leaves out t
 ) {
   (beyond, is_given) = each((0, false), (1_048_576, false), (1_048_577, true))
   var total = Counters { write_calls: setup.0, to_storage: setup.1 }
-  var session = new_session()
-  session.announce(:begin("a"), 0s)
-  for now in [1s, 2s] { session.observe(total_only(total, setup.2), now, took: 0s) }
+  var recording = new_recording()
+  recording.announce(:begin("a"), 0s)
+  for now in [1s, 2s] { recording.observe(total_only(total, setup.2), now, took: 0s) }
 
   allowed = Int(bytes) + 8192 * Int(call_count)
   total = total.plus(Counters { write_calls: bytes, to_storage: allowed + beyond })
-  session.observe(total_only(total, Int(setup.2) + call_count), 3s, took: 0s)
-  session.announce(:end(1), 3s)
-  session.announce(:begin("b"), 3s)
+  recording.observe(total_only(total, Int(setup.2) + call_count), 3s, took: 0s)
+  recording.announce(:end(1), 3s)
+  recording.announce(:begin("b"), 3s)
   figures = "{(allowed + beyond).with_commas()} bytes went toward storage, against an allowance of"
     + " {allowed.with_commas()} for"
-  expect session.cautions()
+  expect recording.cautions()
       .filter(caution => caution.contains("the disk wrote"))
       .map(caution => caution.starts_with(figures))
     == if is_given { [true] } else { [] }
@@ -174,8 +174,8 @@ test "the caution about the disk begins a byte past the margin, and leaves out t
 
 test "a pattern that's given to both options gets one caution" {
   roles = Roles { cleanup: ["nothing*"], named: [("x", "nothing*")] }
-  session = new_session(roles)
-  expect session.cautions()
+  recording = new_recording(roles)
+  expect recording.cautions()
     == ["no thread's name matched `nothing*`. Linux cuts a name to 15 bytes"]
 }
 
@@ -196,9 +196,9 @@ test "each pattern that matched nothing gets one caution, however often it's giv
     has_command_patterns,
   }
 
-  session = new_session(roles)
+  recording = new_recording(roles)
   family = Family.new(ProcessId { pid: 1, start_time: 0 }, roles)
-  cautions = find(session, build(session.ledger, 1h, true), false, family)
+  cautions = find(recording, build(recording.session.ledger, 1h, true), false, family)
   for pattern in Pattern.all {
     expect cautions.count(caution => caution.contains("`{pattern.text}`"))
       == if cleanup.has(pattern) or named.has(pattern) { 1 } else { 0 }

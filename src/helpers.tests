@@ -1,6 +1,7 @@
 // Short ways to write samples, and sessions and runs for tests to start from.
 import ./counters { Count, Counters }
 import ./ledger { Ledger }
+import ./recording { Recording }
 import ./roles { Roles }
 import ./samples { Process, ProcessId, Reading, Sample, Thread, Usage }
 import ./session { Patience, Session }
@@ -25,16 +26,16 @@ pub fn settles(edit timeline: Timeline, now: Duration) -> Bool {
 }
 
 // Its quiet period is one second.
-pub fn new_session(roles: Roles = Roles {}, limit: Duration = forever) -> Session {
-  Session.new(Ledger.new(roles, still(stored(0))), Patience { quiet: 1s, limit })
+pub fn new_recording(roles: Roles = Roles {}, limit: Duration = forever) -> Recording {
+  Recording.new(Session.new(Ledger.new(roles, still(stored(0))), Patience { quiet: 1s, limit }))
 }
 
 // Its first batch has just begun, at 1s.
-pub fn session_in_batch(roles: Roles = Roles {}, limit: Duration = forever) -> Session {
-  var session = new_session(roles, limit)
-  session.announce(:begin("a"), 0s)
-  session.observe(still(stored(0)), 1s, took: 0s)
-  session
+pub fn recording_in_batch(roles: Roles = Roles {}, limit: Duration = forever) -> Recording {
+  var recording = new_recording(roles, limit)
+  recording.announce(:begin("a"), 0s)
+  recording.observe(still(stored(0)), 1s, took: 0s)
+  recording
 }
 
 // After some setup, a batch that settles, and then two that share their cleanup.

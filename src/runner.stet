@@ -9,6 +9,7 @@ import ./counters { Counters }
 import ./family { Family }
 import ./ledger { Ledger }
 import ./procfs
+import ./recording { Recording }
 import ./report { Report }
 import ./roles { Roles }
 import ./samples { ProcessId, Sample, Usage, total_only }
@@ -53,7 +54,7 @@ type Runner {
   server: Server?,
   family: Family?,  // none if the engine is one process
   workload: Workload,
-  session: Session,
+  recording: Recording,
   interval: Duration,
   stopwatch: Stopwatch,  // the session goes by this
   next_sample: MonotonicTime,
@@ -100,7 +101,7 @@ pub fn measure(command: Command, plan: Plan) -> Outcome {
   var runner = Runner {
     server,
     family,
-    session: Session.new(Ledger.new(plan.roles, first), plan.patience),
+    recording: Recording.new(Session.new(Ledger.new(plan.roles, first), plan.patience)),
     workload: Workload.start(command),
     interval: plan.interval,
     stopwatch: Stopwatch.new(plan.interval),
@@ -124,28 +125,32 @@ pub fn measure(command: Command, plan: Plan) -> Outcome {
   }
 
   conclude(
-    runner.session, plan, runner.stopwatch.now, runner.problems, runner.has_seen_children,
+    runner.recording, plan, runner.stopwatch.now, runner.problems, runner.has_seen_children,
     runner.family,
   )
 }
 
 fn conclude(
-  session: Session,
+  recording: Recording,
   plan: Plan,
   now: Duration,
   take problems: List<Text>,
   has_seen_children: Bool,
   family: Family? = none,
 ) -> Outcome {
-  spec timeline = session.ledger.timeline
+  spec timeline = recording.session.ledger.timeline
   claim result.problems.is_empty()
     == ((old problems).is_empty()
-      and not session.has_given_up
+      and not recording.session.has_given_up
       and not timeline.is_open
       and not timeline.batches.is_empty())
 
-  claim identical(result.report, report.build(session.ledger, now, plan.file_system_counts))
+  claim identical(
+    result.report,
+    report.build(recording.session.ledger, now, plan.file_system_counts),
+  )
 
+  session = recording.session
   if session.has_given_up {
     problems.push("cleanup didn't settle within {plan.patience.limit}")
   }
@@ -156,7 +161,7 @@ fn conclude(
   Outcome {
     report: built,
     problems,
-    cautions: cautions.find(session, built, has_seen_children, family),
+    cautions: cautions.find(recording, built, has_seen_children, family),
     command_lines: family?.command_lines,
   }
 }
@@ -178,11 +183,11 @@ fn Runner.run(edit self) {
     if has_exited or announcement is not none or @time_to_next_sample() == 0s { @sample() }
     if announcement is some(next) {
       if next is not :settle { @sample_until_all_is_counted() }
-      @session.announce(next, @stopwatch.now)
+      @recording.announce(next, @stopwatch.now)
       @owes_reply = true
     }
 
-    if @owes_reply and not @session.is_waiting() {
+    if @owes_reply and not @recording.session.is_waiting() {
       @look_for_children()
       @workload.reply()
       @owes_reply = false
@@ -222,7 +227,7 @@ fn Runner.sample(edit self) {
 
 fn Runner.observe(edit self, sample: Sample) {
   took = @stopwatch.end_sample()
-  @session.observe(sample, @stopwatch.now, took)
+  @recording.observe(sample, @stopwatch.now, took)
 }
 
 // A write during a sample can hide what exited threads wrote, which would then be booked on the
@@ -231,7 +236,7 @@ fn Runner.sample_until_all_is_counted(edit self) {
   for extra in 0..most_extra_samples {
     // So can a wait for a child, which the sample may have missed altogether.
     may_hide_a_wait = @family is some(family) and (extra == 0 or family.is_in_doubt())
-    if @session.ledger.meter.uncounted().is_zero() and not may_hide_a_wait { return }
+    if @recording.session.ledger.meter.uncounted().is_zero() and not may_hide_a_wait { return }
     @sample()
   }
 }
@@ -294,10 +299,10 @@ fn last_sample(total: Usage, take sightings: List<Sighting>, edit family: Family
 
 // A server outlives the workload, so it can be waited for without being asked.
 fn Runner.let_server_settle(edit self) {
-  timeline = @session.ledger.timeline
+  timeline = @recording.session.ledger.timeline
   if timeline.is_open or timeline.batches.is_empty() { return }
-  if not @session.is_waiting() { @session.announce(:settle, @stopwatch.now) }
-  while @session.is_waiting() {
+  if not @recording.session.is_waiting() { @recording.announce(:settle, @stopwatch.now) }
+  while @recording.session.is_waiting() {
     _ = tasks.sleep(@time_to_next_sample())
     @stop_if_canceled()
     @sample()

@@ -2,7 +2,7 @@
 import ./announcements { Announcement }
 import ./census { Status }
 import ./counters { Count }
-import ./helpers { new_session, reading, still, stored }
+import ./helpers { new_recording, reading, still, stored }
 import ./report { Work }
 import ./samples { Reading }
 import ./tables
@@ -17,7 +17,7 @@ table Name  | is_cleanup: Bool {
 
 type Engine {
   plan: Plan,
-  session: Session,
+  recording: Recording,
   threads: List<Reading>,
   total: Counters = Counters {},
   now: Duration = 0s,
@@ -35,7 +35,7 @@ fn Engine.new(roles: Roles = Roles { cleanup: ["compact*"] }) -> Engine {
 
   var engine = Engine {
     plan,
-    session: new_session(roles),
+    recording: new_recording(roles),
     threads: Name.all.map(name => reading(Int(name), name.name, stored(0))),
   }
 
@@ -57,19 +57,19 @@ fn Engine.write_and_exit(edit self, name: Name, bytes: Count) {
   @threads[Int(name)] = reading(Int(name), name.name, stored(0), start_time)
 }
 
-fn Engine.sample(edit self) { @session.observe(still(@total, @threads), @now, took: 0s) }
+fn Engine.sample(edit self) { @recording.observe(still(@total, @threads), @now, took: 0s) }
 
 // Time only passes while a reply is held.
 fn Engine.announce(edit self, announcement: Announcement) {
   @sample()
-  @session.announce(announcement, @now)
-  while @session.is_waiting() {
+  @recording.announce(announcement, @now)
+  while @recording.session.is_waiting() {
     @now += 1s
     @sample()
   }
 }
 
-fn Engine.outcome(self) -> Outcome { conclude(@session, @plan, @now, [], false) }
+fn Engine.outcome(self) -> Outcome { conclude(@recording, @plan, @now, [], false) }
 
 // The unassigned bytes toward storage in the rows for this kind of work, from one batch to another.
 fn Outcome.unassigned(self, work: Work, first: Int, last: Int) -> Int {
@@ -143,7 +143,7 @@ fn Engine.play(edit self, round: Round) {
   @write(:main, stored(round.before_main_is_read))
   threads = copy @threads
   @write(:main, stored(round.after_main_is_read))
-  @session.observe(Sample { before, threads, after: @total }, @now, took: 0s)
+  @recording.observe(Sample { before, threads, after: @total }, @now, took: 0s)
 }
 
 fn engine_in_second_batch() -> Engine {
@@ -277,7 +277,7 @@ fn Engine.take_census(edit self, edit family: Family, take census: List<Sighting
     if not family.known().has(each.id) { each.found_under = first_process }
   }
 
-  @session.observe(family.advance(census), @now, took: 0s)
+  @recording.observe(family.advance(census), @now, took: 0s)
 }
 
 test "a cleanup program's bytes are never foreground work, whenever the samples find it" (

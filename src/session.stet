@@ -2,9 +2,8 @@
 import ./announcements { Announcement, Violation }
 import ./counters { Count }
 import ./ledger { Ledger }
-import ./overdue { Overdue }
 import ./roles { Roles }
-import ./samples { Sample, Usage }
+import ./samples { Sample }
 import ./stopwatch { Elapsed }
 
 // Cleanup has settled after `quiet` with no activity. A wait for that gives up after `limit`.
@@ -17,13 +16,10 @@ data Wait { since: Duration, first_batch: Text? = none }
 pub type Session {
   pub readonly ledger: Ledger,
   pub readonly has_given_up: Bool = false,  // on some wait for cleanup to settle
-  pub readonly overdue: Overdue = Overdue.new(),
   patience: Patience,
   wait: Wait? = none,
   has_waited: Bool = false,  // the last announcement was `settle`, and its wait is over
   useful_total: Count = 0,
-  total: Usage = Usage {},  // the engine's writes, at the last sample
-  setup: Usage? = none,     // the same, as the first batch began
 }
   claim @wait is none or not @ledger.timeline.is_open
   claim every method { @ledger.continues(old @ledger) }
@@ -40,9 +36,6 @@ pub fn Session.is_waiting(self) -> Bool { @wait is not none }
 // Whether the run would cut cleanup short by ending now, for want of a `settle`. Work that follows
 // a wait is taken for the engine's shutdown, and a wait that runs out is reported as that.
 pub fn Session.owes_a_wait(self) -> Bool { not @ledger.timeline.is_settled and not @has_waited }
-
-// What the engine has written since the first batch began, or none if that has yet to.
-pub fn Session.since_setup(self) -> Usage? { @total.writes_minus(try @setup) }
 
 // Call this just after `observe`, so that all earlier writes are booked on the right side of the
 // announcement. The reply is due as soon as the session isn't waiting.
@@ -80,7 +73,6 @@ pub fn Session.announce(edit self, announcement: Announcement, now: Duration) {
     :end(useful_bytes) => {
       @useful_total = @useful_total.checked_add(useful_bytes) else fail Violation.bad_count
       @ledger.timeline.end(useful_bytes, now)
-      @overdue.note_boundary(@ledger.meter)
     }
   }
 }
@@ -98,9 +90,7 @@ fn Session.start_waiting(edit self, wait: Wait) {
 fn Session.begin(edit self, name: Str) {
   require @wait is none
 
-  if @setup is none { @setup = @total }
   @ledger.timeline.begin(name)
-  @overdue.note_boundary(@ledger.meter)
   @has_waited = false
 }
 
@@ -160,8 +150,6 @@ pub fn Session.observe(edit self, sample: Sample, now: Duration, took: Elapsed) 
   }
 
   @ledger.record(sample, now)
-  @overdue.note_sample(@ledger.meter)
-  @total = Usage { written: sample.after, call_count: sample.call_count }
   is_cleanup_at_work =
     sample.threads.any(reading => reading.is_at_work and @ledger.roles.is_cleanup(reading.thread))
   is_settled = @ledger.timeline.try_to_settle(now, took, @patience.quiet, is_cleanup_at_work)

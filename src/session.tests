@@ -1,8 +1,11 @@
 import ./counters { Counters }
-import ./helpers { new_session, reading, session_in_batch, still, stored }
+import ./helpers { new_recording, reading, recording_in_batch, still, stored }
 import ./samples { Reading }
 
 const gc = Roles { cleanup: ["gc"] }
+
+fn new_session() -> Session { new_recording(gc, limit: 10s).session }
+fn session_in_batch(limit: Duration = 10s) -> Session { recording_in_batch(gc, limit).session }
 
 // Takes a sample in which the cleanup thread has written this much in all.
 fn Session.waits_after(edit self, cleaned: Count, now: Duration) -> Bool {
@@ -11,7 +14,7 @@ fn Session.waits_after(edit self, cleaned: Count, now: Duration) -> Bool {
 }
 
 test "only the first batch waits for the engine to settle" {
-  var session = new_session(gc, limit: 10s)
+  var session = new_session()
   session.announce(:begin("a"), 0s)
   expect session.waits_after(10, 0.5s) and session.waits_after(10, 1.4s)
   expect not session.waits_after(10, 1.5s) and session.ledger.timeline.is_open
@@ -22,7 +25,7 @@ test "only the first batch waits for the engine to settle" {
 }
 
 test "each write starts the quiet period over" {
-  var session = session_in_batch(gc, limit: 10s)
+  var session = session_in_batch()
   session.announce(:end(5), 1s)
   session.announce(:settle, 1s)
   expect session.waits_after(1, 1.9s)
@@ -34,7 +37,7 @@ test "each write starts the quiet period over" {
 
 test "so does one that lands in the middle of a sample, after its thread was read" {
   landed = each(stored(4096), Counters { canceled: 4096 })
-  var session = session_in_batch(gc, limit: 10s)
+  var session = session_in_batch()
   session.announce(:end(5), 1s)
   session.announce(:settle, 1s)
   threads = [reading(2, "gc", stored(0))]
@@ -43,14 +46,14 @@ test "so does one that lands in the middle of a sample, after its thread was rea
 }
 
 test "quiet from before a request to settle doesn't count" {
-  var session = new_session(gc, limit: 10s)
+  var session = new_session()
   _ = session.waits_after(0, 1m)
   session.announce(:settle, 1m)
   expect session.waits_after(0, 1m + 0.9s)
 }
 
 test "a wait for cleanup that never ends is given up" {
-  var session = session_in_batch(gc, limit: 10s)
+  var session = session_in_batch()
   session.announce(:end(5), 1s)
   session.announce(:settle, 1s)
   for second in 2..11 { expect session.waits_after(second, 1s * second) }
@@ -59,7 +62,7 @@ test "a wait for cleanup that never ends is given up" {
 }
 
 test "a wait that follows one that was given up still takes a whole quiet period" {
-  var session = session_in_batch(gc, limit: 10s)
+  var session = session_in_batch()
   session.announce(:end(5), 1s)
   session.announce(:settle, 1s)
   expect not session.waits_after(1, 11s) and session.has_given_up
@@ -72,7 +75,7 @@ test "a wait that follows one that was given up still takes a whole quiet period
 type Step = settle | idle | write | write_mid_sample
 
 test "waits end just when a plain model says" (steps: List<Step>) {
-  var session = session_in_batch(gc, limit: 2s)
+  var session = session_in_batch(limit: 2s)
   session.announce(:end(5), 1s)
   var total: Count = 0
   var last_read: Count = 0
@@ -116,7 +119,7 @@ fn Truth.pass(edit self, stretch: Stretch) {
 test "a wait only ends after the engine really was quiet, however long the samples take" (
   samplings: List<Sampling>,
 ) {
-  var session = session_in_batch(gc)
+  var session = session_in_batch(limit: forever)
   session.announce(:end(5), 1s)
   session.announce(:settle, 1s)
   var truth = Truth { now: 1s, quiet_since: 1s }, last_read = 0, last_found_busy = 1s
@@ -153,7 +156,7 @@ fn Session.look(edit self, look: Look, now: Duration) {
 
 // The quiet period is three looks, and the limit is eight.
 test "threads that compute hold up settling just when a plain model says" (looks: List<Look>) {
-  var session = session_in_batch(gc, limit: 3s)
+  var session = session_in_batch(limit: 3s)
   session.announce(:end(5), 1s)
   var quiet_looks = 0, is_settled = false, has_given_up = false
   var waited: Int? = none
@@ -177,7 +180,7 @@ test "threads that compute hold up settling just when a plain model says" (looks
 }
 
 test "the first batch waits for a cleanup thread that's at work, and then a whole quiet period" {
-  var session = new_session(gc, limit: 10s)
+  var session = new_session()
   session.announce(:begin("a"), 0s)
   session.look(Look { cleanup_works: true, other_works: false, asks: false }, 1s)
   expect session.is_waiting() and session.waits_after(0, 1.9s)
@@ -185,7 +188,7 @@ test "the first batch waits for a cleanup thread that's at work, and then a whol
 }
 
 test "announcements out of turn are refused" {
-  var session = session_in_batch(gc, limit: 10s)
+  var session = session_in_batch()
   expect session.announce(each(:begin("b"), :settle), 1s) fails Violation.batch_is_open
   session.announce(:end(5), 1s)
   expect session.announce(:end(5), 1s) fails Violation.no_batch_is_open
@@ -194,7 +197,7 @@ test "announcements out of turn are refused" {
 }
 
 test "useful bytes that can't be added up are refused" {
-  var session = session_in_batch(gc, limit: 10s)
+  var session = session_in_batch()
   session.announce(:end(Int.max_value()), 1s)
   session.announce(:begin("b"), 1s)
   expect session.announce(:end(1), 1s) fails Violation.bad_count
