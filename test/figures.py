@@ -202,6 +202,7 @@ def test_files_that_are_linked_to_such_a_file_system():
         os.symlink(elsewhere, "tables")
         report = measure("""
             append("a log of the startup", 100)
+            os.stat("tables")  # The link's first use sets its access time, which can dirty a page.
             say("begin a")
             append("tables/table", MIB)
             say("end 1000")
