@@ -1,15 +1,10 @@
 // Points out what may make a complete report misleading.
-import ./family { Family }
 import ./recording { Recording }
 import ./report { Report }
+import ./scope { Scope }
 import ./session { Session }
 
-pub fn find(
-  recording: Recording,
-  report: Report,
-  has_seen_children: Bool,
-  family: Family? = none,
-) -> List<Text> {
+pub fn find(recording: Recording, report: Report, scope: Scope) -> List<Text> {
   session = recording.session
   var cautions = List<Text>()
   if session.owes_a_wait() {
@@ -18,22 +13,23 @@ pub fn find(
     )
   }
 
-  if has_seen_children {
+  if scope is :alone(process) and process.has_had_children {
     cautions.push(
       "the engine had child processes, which only count once it has waited for them. Pass --children"
         + " to measure them as they run"
     )
   }
 
-  if family?.unwaited() is some(count) and count > 0 {
+  if scope is :family(family) and family.unwaited() > 0 {
+    count = family.unwaited()
     cautions.push(
       "the last writes of {count.with_noun("process", "processes")} may be missing, since nothing in"
         + " the engine waited for {if count == 1 { "it" } else { "them" }}"
     )
   }
 
-  if family is some(processes) and processes.has_hidden() {
-    exception = if processes.began_with_hidden {
+  if scope is :family(family) and family.has_hidden() {
+    exception = if family.began_with_hidden {
       ", and not at all if they were as the run began"
     } else {
       ""
@@ -83,8 +79,8 @@ pub fn find(
     cautions.push("no thread's name matched `{pattern}`. Linux cuts a name to 15 bytes")
   }
 
-  if family is some(processes) {
-    for pattern in session.ledger.roles.unmatched_commands(processes.matched) {
+  if scope is :family(family) {
+    for pattern in session.ledger.roles.unmatched_commands(family.matched) {
       cautions.push("no descendant's command line matched `{pattern}`")
     }
   }

@@ -1,11 +1,14 @@
 import ./announcements { Announcement }
 import ./counters { Counters }
-import ./helpers { new_recording, reading, recording_in_batch, still, stored }
+import ./family { Family }
+import ./helpers { new_recording, one_process, reading, recording_in_batch, still, stored }
 import ./report { build }
 import ./roles { Roles }
 import ./samples { ProcessId, Sample, total_only }
 
-fn Recording.cautions(self) -> List<Text> { find(self, build(@session.ledger, 1h, true), false) }
+fn Recording.cautions(self) -> List<Text> {
+  find(self, build(@session.ledger, 1h, true), one_process)
+}
 
 // One batch, in which and after which both threads write.
 fn recording_with(cleanup: [Text]) -> Recording {
@@ -197,8 +200,8 @@ test "each pattern that matched nothing gets one caution, however often it's giv
   }
 
   recording = new_recording(roles)
-  family = Family.new(ProcessId { pid: 1, start_time: 0 }, roles)
-  cautions = find(recording, build(recording.session.ledger, 1h, true), false, family)
+  family = Family.new(ProcessId { pid: 1, start_time: 0 }, roles, is_before_run: false)
+  cautions = find(recording, build(recording.session.ledger, 1h, true), :family(family))
   for pattern in Pattern.all {
     expect cautions.count(caution => caution.contains("`{pattern.text}`"))
       == if cleanup.has(pattern) or named.has(pattern) { 1 } else { 0 }

@@ -97,13 +97,10 @@ pub type Family {
   pub readonly began_with_hidden: Bool = false,
 }
 
-pub fn Family.new(first: ProcessId, roles: Roles) -> Family {
-  Family { members: Map.of_pairs([(first, Member.new([], false))]), roles }
-}
-
-// For an engine that's already running. Take a census or two, and then call `start_run`.
-pub fn Family.before_run(first: ProcessId, roles: Roles) -> Family {
-  Family { members: Map.of_pairs([(first, Member.new([], true))]), roles, is_before_run: true }
+// If the engine is already running, take a census or two `is_before_run`, and then call
+// `start_run`.
+pub fn Family.new(first: ProcessId, roles: Roles, is_before_run: Bool) -> Family {
+  Family { members: Map.of_pairs([(first, Member.new([], is_before_run))]), roles, is_before_run }
 }
 
 pub fn Family.start_run(edit self) {

@@ -168,7 +168,7 @@ Model is Kernel {
 
 type Run {
   model: Model,
-  family: Family = Family.new(first_process, Roles {}),
+  family: Family = Family.new(first_process, Roles {}, is_before_run: false),
   meter: Meter = Member.new([], false).meter,
   charged: Map<Int, Int> = Map(),    // by thread
   last_read: Map<Int, Int> = Map(),  // the same
@@ -240,7 +240,7 @@ test "nothing that was written before the run is counted" (habits: Habits, seed:
   var model = Model(habits, seed)
   for _ in 0..100 { model.step() }
   past = model.processes.map(each => each.written())
-  var family = Family.before_run(first_process, Roles {})
+  var family = Family.new(first_process, Roles {}, is_before_run: true)
   _ = family.advance(survey(edit model, family.known()))
   model.pace = 2
   first = family.advance(survey(edit model, family.known()))

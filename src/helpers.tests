@@ -4,6 +4,7 @@ import ./ledger { Ledger }
 import ./recording { Recording }
 import ./roles { Roles }
 import ./samples { Process, ProcessId, Reading, Sample, Thread, Usage }
+import ./scope { Alone, Scope }
 import ./session { Patience, Session }
 import ./timeline { Timeline }
 
@@ -24,6 +25,8 @@ pub fn still(total: Counters, threads: [Reading] = []) -> Sample {
 pub fn settles(edit timeline: Timeline, now: Duration) -> Bool {
   timeline.try_to_settle(now, took: 0s, quiet: 1s, is_cleanup_at_work: false)
 }
+
+pub const one_process: Scope = :alone(Alone { pid: 1 })
 
 // Its quiet period is one second.
 pub fn new_recording(roles: Roles = Roles {}, limit: Duration = forever) -> Recording {

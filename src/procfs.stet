@@ -29,10 +29,10 @@ pub fn sample(pid: Int, is_first: Bool = true) -> Sample? {
   Sample { before: before.written, threads, after: after.written, call_count: after.call_count }
 }
 
-// Returns none if the process has exited, even if its parent has yet to wait for it.
-pub fn start_time(pid: Int) -> Int? {
-  stat = parse_stat(try read_if_there("/proc/{pid}/stat"))
-  if stat.status.has_exited { none } else { stat.status.start_time }
+// The process that has this id. Returns none if it has exited, even if it has yet to be waited for.
+pub fn running_process(pid: Int) -> ProcessId? {
+  found = try status(pid)
+  if found.has_exited { none } else { ProcessId { pid, start_time: found.start_time } }
 }
 
 // The id of the process that a thread is in, or none if there's no such thread. A process's id is

@@ -84,9 +84,9 @@ test "a process whose main thread has exited is read through another thread" {
 test "a process has exited once its main thread is a zombie and no other is left" {
   zombie = stat_text("engine").replace(" S ", " Z ")
   Fs.files["/proc/40/stat"] = zombie.bytes
-  expect start_time(40) == 35640
+  expect running_process(40) == ProcessId { pid: 40, start_time: 35640 }
   Fs.files["/proc/40/stat"] = zombie.replace("20 0 2 0", "20 0 1 0").bytes
-  expect start_time(40) is none
+  expect running_process(40) is none
 }
 
 test "a group is running until its last process has exited" {

@@ -4,23 +4,23 @@ import exec
 import tasks
 import ./announcements { Violation }
 import ./cautions
-import ./census { Sighting }
 import ./counters { Counters }
-import ./family { Family }
+import ./engine { Engine }
 import ./ledger { Ledger }
 import ./procfs
 import ./recording { Recording }
 import ./report { Report }
 import ./roles { Roles }
-import ./samples { ProcessId, Sample, Usage, total_only }
+import ./samples { Sample, total_only }
+import ./scope { Scope }
 import ./session { Patience, Session }
 import ./stopwatch { Stopwatch }
 import ./thread_rows { CommandLines }
 import ./workload { Workload }
 
 pub data Plan {
-  server_pid: Int?,               // none if the engine is in the workload's own process
-  has_descendants: Bool = false,  // whether they're part of the engine
+  server_pid: Int?,       // none if the engine is in the workload's own process
+  has_descendants: Bool,  // whether they're part of the engine
   roles: Roles,
   interval: Duration,
   patience: Patience,
@@ -35,24 +35,11 @@ pub data Outcome {
   command_lines: CommandLines?,  // none if the engine is one process
 }
 
-// Neither the counters of a setuid program nor those of an exiting one can be read. This is how
-// long an exit may take, since a large process is slow to free its memory.
-const exit_time = 30s
-
-// They can also be hidden for just a moment, as when one of several threads calls exec.
-const retry_time = 10ms
-
 // The most samples to add at an announcement. An engine that never pauses is held up for them all.
 const most_extra_samples = 9
 
-const unreadable = "the workload's counters can't be read any more"
-
-// An engine that was already running. Its start time tells it from a later process with its id.
-data Server { pid: Int, start_time: Int }
-
 type Runner {
-  server: Server?,
-  family: Family?,  // none if the engine is one process
+  engine: Engine,
   workload: Workload,
   recording: Recording,
   interval: Duration,
@@ -60,9 +47,6 @@ type Runner {
   next_sample: MonotonicTime,
   answered: Size = 0,
   owes_reply: Bool = false,
-  has_seen_children: Bool = false,
-  is_reaped: Bool = false,
-  problems: List<Text> = [],
 }
 
 // If the task is canceled, this stops the workload, and reports what it has measured so far.
@@ -73,70 +57,61 @@ pub fn measure(command: Command, plan: Plan) -> Outcome {
     last conclude returned outcome and outcome.problems == result.problems
   }
 
-  if plan.has_descendants and not procfs.lists_children() {
+  var runner = Runner.start(command, plan)
+  problems = runner.run_or_break_off()
+  conclude(runner.recording, runner.engine.scope, plan, runner.stopwatch.now, problems)
+}
+
+fn Runner.start(command: Command, plan: Plan) -> Runner {
+  Plan { server_pid, has_descendants, roles, interval, patience, .. } = plan
+  if has_descendants and not procfs.lists_children() {
     fail error.other("--children needs /proc/PID/task/TID/children, which this system lacks")
   }
 
-  var server: Server? = none, family: Family? = none, first = total_only(Counters {})
-  if plan.server_pid is some(pid) {
-    // /proc answers for any thread's id, but a child only names its parent by the process's.
-    if procfs.process_of(pid) is some(process) and process != pid {
-      fail error.other("{pid} is a thread of process {process}, so pass --pid {process}")
+  (engine, first, workload) = match server_pid {
+    some(pid) => {
+      (server, sample) = Engine.in_server(pid, has_descendants, roles)
+      (server, sample, Workload.start(command))
     }
-
-    start_time = procfs.start_time(pid) else fail error.other("there's no process {pid}")
-    server = Server { pid, start_time }
-    if plan.has_descendants {
-      // A child may be missed, or be waited for just after its parent is read. Its past then turns
-      // up at a second sample, so the run starts from that.
-      family = Family.before_run(ProcessId { pid, start_time }, plan.roles)
-      _ = sample_engine(pid, edit family)
+    none => {
+      started = Workload.start(command)
+      (Engine.in_workload(started, has_descendants, roles), total_only(Counters {}), started)
     }
-
-    first = sample_engine(pid, edit family)
-      else fail error.other("this user may not read the counters of process {pid}")
-    if edit family is some(processes) { processes.start_run() }
   }
 
-  var runner = Runner {
-    server,
-    family,
-    recording: Recording.new(Session.new(Ledger.new(plan.roles, first), plan.patience)),
-    workload: Workload.start(command),
-    interval: plan.interval,
-    stopwatch: Stopwatch.new(plan.interval),
-    next_sample: Clock.monotonic() + plan.interval,
+  Runner {
+    engine,
+    workload,
+    recording: Recording.new(Session.new(Ledger.new(roles, first), patience)),
+    interval,
+    stopwatch: Stopwatch.new(interval),
+    next_sample: Clock.monotonic() + interval,
   }
+}
 
-  if plan.has_descendants and plan.server_pid is none {
-    pid = runner.workload.pid
-    status = procfs.status(pid) else fail error.other(unreadable)
-    runner.family = Family.new(ProcessId { pid, start_time: status.start_time }, plan.roles)
-  }
-
-  runner.run() catch e {
-    runner.problems.push(match e {
+// Returns what went wrong, in the order in which it did.
+fn Runner.run_or_break_off(edit self) -> List<Text> {
+  var reasons = List<Text>()
+  @run() catch e {
+    reasons.push(match e {
       _ if tasks.is_canceled() => "the run was interrupted"
-      Violation(violation) => "announcement {runner.answered + 1} was refused: {violation.message}"
+      Violation(violation) => "announcement {@answered + 1} was refused: {violation.message}"
       else => "{e}"
     })
 
-    runner.workload.stop()
+    @workload.stop()
   }
 
-  conclude(
-    runner.recording, plan, runner.stopwatch.now, runner.problems, runner.has_seen_children,
-    runner.family,
-  )
+  if @workload.failure() is some(failure) { reasons.insert(0, failure) }
+  reasons
 }
 
 fn conclude(
   recording: Recording,
+  scope: Scope,
   plan: Plan,
   now: Duration,
   take problems: List<Text>,
-  has_seen_children: Bool,
-  family: Family? = none,
 ) -> Outcome {
   spec timeline = recording.session.ledger.timeline
   claim result.problems.is_empty()
@@ -161,8 +136,8 @@ fn conclude(
   Outcome {
     report: built,
     problems,
-    cautions: cautions.find(recording, built, has_seen_children, family),
-    command_lines: family?.command_lines,
+    cautions: cautions.find(recording, built, scope),
+    command_lines: if scope is :family(family) { family.command_lines } else { none },
   }
 }
 
@@ -188,7 +163,7 @@ fn Runner.run(edit self) {
     }
 
     if @owes_reply and not @recording.session.is_waiting() {
-      @look_for_children()
+      @engine.scope.note_boundary()
       @workload.reply()
       @owes_reply = false
       @answered += 1
@@ -196,14 +171,6 @@ fn Runner.run(edit self) {
 
     if has_exited { return @finish() }
   }
-}
-
-// A child that isn't sampled only counts once it has been waited for. So if one is there when a
-// batch begins or ends, or when a wait for cleanup does, they'll be booked late or not at all.
-fn Runner.look_for_children(edit self) {
-  if edit @family is some(family) { return family.note_boundary() }
-  if @has_seen_children or (@server is none and @is_reaped) { return }
-  @has_seen_children = procfs.has_children(@server?.pid else @workload.pid)
 }
 
 fn Runner.stop_if_canceled(edit self) {
@@ -214,14 +181,7 @@ fn Runner.stop_if_canceled(edit self) {
 
 fn Runner.sample(edit self) {
   @stopwatch.begin_sample()
-  if @server is some(server) {
-    sample = server.sample(edit @family)
-      else fail error.other("the engine exited, so its last writes may be missing")
-    @observe(sample)
-  } else if not @is_reaped {
-    @sample_workload()
-  }
-
+  if @engine.sample(edit @workload) is some(sample) { @observe(sample) }
   @next_sample = Clock.monotonic() + @interval
 }
 
@@ -234,67 +194,22 @@ fn Runner.observe(edit self, sample: Sample) {
 // wrong side of the announcement.
 fn Runner.sample_until_all_is_counted(edit self) {
   for extra in 0..most_extra_samples {
-    // So can a wait for a child, which the sample may have missed altogether.
-    may_hide_a_wait = @family is some(family) and (extra == 0 or family.is_in_doubt())
+    // So can a wait for a child.
+    may_hide_a_wait = @engine.scope.may_hide_a_wait(is_only_sample: extra == 0)
     if @recording.session.ledger.meter.uncounted().is_zero() and not may_hide_a_wait { return }
     @sample()
   }
 }
 
-fn Runner.sample_workload(edit self) {
-  give_up_at = Clock.monotonic() + exit_time
-  loop {
-    if sample_engine(@workload.pid, edit @family) is some(sample) { return @observe(sample) }
-
-    // Its last writes have to be booked now, before any announcement that it sent as it exited.
-    if @workload.exits_within(retry_time) { return @reap() }
-    if tasks.is_canceled() or Clock.monotonic() >= give_up_at { fail error.other(unreadable) }
-  }
-}
-
-// Returns none if the counters of the engine's first process can't be read.
-fn sample_engine(pid: Int, edit family: Family?) -> Sample? {
-  edit processes = family else return procfs.sample(pid)
-  sightings = procfs.survey(processes.known())
-  if sightings[0].presence is :there(_, some(_)) { processes.advance(sightings) } else { none }
-}
-
-fn Server.sample(self, edit family: Family?) -> Sample? {
-  sample = try sample_engine(@pid, edit family)
-  if procfs.start_time(@pid) == @start_time { sample } else { none }
-}
-
+// Call this once the workload has exited.
 fn Runner.finish(edit self) {
-  if not @is_reaped { @reap() }
-  if @server is not none { @let_server_settle() }
-}
-
-fn Runner.reap(edit self) {
-  sightings = tasks.uncanceled(forever, () => @survey_before_reaping())
-  (ending, total) = tasks.uncanceled(forever, () => @workload.reap())
-  @is_reaped = true
-  match ending {
-    :exited(0) => {}
-    :exited(code) => @problems.push("the workload exited with code {code}")
-    :killed(signal) => @problems.push("the workload was killed by signal {signal}")
-    :gone | :timed_out => panic("the workload has exited, and hasn't been waited for")
+  match @engine.home {
+    :workload => if not @workload.is_reaped() { @observe(@engine.reap(edit @workload)) }
+    :server(_) => {
+      _ = @workload.reap()
+      @let_server_settle()
+    }
   }
-
-  if @server is none { @observe(last_sample(total, sightings, edit @family)) }
-}
-
-// The workload's status shows which of its children it waited for, and goes when it's reaped.
-fn Runner.survey_before_reaping(self) -> List<Sighting> {
-  if @server is none and @family is some(family) { procfs.survey(family.known()) } else { [] }
-}
-
-// `total` is the workload's final one.
-fn last_sample(total: Usage, take sightings: List<Sighting>, edit family: Family?) -> Sample {
-  sample = total_only(total.written, total.call_count)
-  edit processes = family else return sample
-  :there(status, _) = copy sightings[0].presence else fail error.other(unreadable)
-  sightings[0].presence = :there(status, sample)
-  processes.advance(sightings)
 }
 
 // A server outlives the workload, so it can be waited for without being asked.
@@ -308,5 +223,5 @@ fn Runner.let_server_settle(edit self) {
     @sample()
   }
 
-  @look_for_children()
+  @engine.scope.note_boundary()
 }

@@ -1,10 +1,11 @@
 // Plays runs to a session, and checks the report and the cautions that come of them.
 import ./announcements { Announcement }
-import ./census { Status }
+import ./census { Sighting, Status }
 import ./counters { Count }
-import ./helpers { new_recording, reading, still, stored }
+import ./family { Family }
+import ./helpers { new_recording, one_process, reading, still, stored }
 import ./report { Work }
-import ./samples { Reading }
+import ./samples { ProcessId, Reading }
 import ./tables
 
 // There's always one thread of each name. When it exits, a new one takes over its id.
@@ -15,7 +16,7 @@ table Name  | is_cleanup: Bool {
   compact_2 | true
 }
 
-type Engine {
+type PretendEngine {
   plan: Plan,
   recording: Recording,
   threads: List<Reading>,
@@ -24,16 +25,17 @@ type Engine {
 }
 
 // Its first batch has just begun.
-fn Engine.new(roles: Roles = Roles { cleanup: ["compact*"] }) -> Engine {
+fn PretendEngine.new(roles: Roles = Roles { cleanup: ["compact*"] }) -> PretendEngine {
   plan = Plan {
     server_pid: none,
+    has_descendants: false,
     roles,
     interval: 1s,
     patience: Patience { quiet: 1s, limit: forever },
     file_system_counts: true,
   }
 
-  var engine = Engine {
+  var engine = PretendEngine {
     plan,
     recording: new_recording(roles),
     threads: Name.all.map(name => reading(Int(name), name.name, stored(0))),
@@ -43,24 +45,24 @@ fn Engine.new(roles: Roles = Roles { cleanup: ["compact*"] }) -> Engine {
   engine
 }
 
-fn Engine.write(edit self, name: Name, written: Counters) {
+fn PretendEngine.write(edit self, name: Name, written: Counters) {
   edit usage = @threads[Int(name)].usage
   usage.written = usage.written.plus(written)
   @total = @total.plus(written)
 }
 
-fn Engine.write_unseen(edit self, bytes: Count) { @total = @total.plus(stored(bytes)) }
+fn PretendEngine.write_unseen(edit self, bytes: Count) { @total = @total.plus(stored(bytes)) }
 
-fn Engine.write_and_exit(edit self, name: Name, bytes: Count) {
+fn PretendEngine.write_and_exit(edit self, name: Name, bytes: Count) {
   @write_unseen(bytes)
   start_time = @threads[Int(name)].start_time + 1
   @threads[Int(name)] = reading(Int(name), name.name, stored(0), start_time)
 }
 
-fn Engine.sample(edit self) { @recording.observe(still(@total, @threads), @now, took: 0s) }
+fn PretendEngine.sample(edit self) { @recording.observe(still(@total, @threads), @now, took: 0s) }
 
 // Time only passes while a reply is held.
-fn Engine.announce(edit self, announcement: Announcement) {
+fn PretendEngine.announce(edit self, announcement: Announcement) {
   @sample()
   @recording.announce(announcement, @now)
   while @recording.session.is_waiting() {
@@ -69,7 +71,7 @@ fn Engine.announce(edit self, announcement: Announcement) {
   }
 }
 
-fn Engine.outcome(self) -> Outcome { conclude(@recording, @plan, @now, [], false) }
+fn PretendEngine.outcome(self) -> Outcome { conclude(@recording, one_process, @plan, @now, []) }
 
 // The unassigned bytes toward storage in the rows for this kind of work, from one batch to another.
 fn Outcome.unassigned(self, work: Work, first: Int, last: Int) -> Int {
@@ -95,7 +97,7 @@ test "unassigned bytes are cleanup, unknown or doubted just when a plain model s
   intervals: List<Interval>,
   has_pattern: Bool,
 ) {
-  var engine = if has_pattern { Engine() } else { Engine(Roles {}) }
+  var engine = if has_pattern { PretendEngine() } else { PretendEngine(Roles {}) }
   var unknown: List<Int> = [0], doubted = 0
   var first_unsettled = 0, cleanup = Map<Int, (Int, Int)>()  // by first batch: the last, and bytes
   for interval in intervals {
@@ -133,7 +135,7 @@ test "unassigned bytes are cleanup, unknown or doubted just when a plain model s
 data Round { exit: Exit?, before_main_is_read: u8, after_main_is_read: u8 }
 data Exit { name: Name, bytes: u8, is_mid_sample: Bool }
 
-fn Engine.play(edit self, round: Round) {
+fn PretendEngine.play(edit self, round: Round) {
   var before = @total
   if round.exit is some(exit) {
     @write_and_exit(exit.name, exit.bytes)
@@ -146,8 +148,8 @@ fn Engine.play(edit self, round: Round) {
   @recording.observe(Sample { before, threads, after: @total }, @now, took: 0s)
 }
 
-fn engine_in_second_batch() -> Engine {
-  var engine = Engine()
+fn engine_in_second_batch() -> PretendEngine {
+  var engine = PretendEngine()
   engine.announce(:end(1))
   engine.announce(:begin("b"))
   engine
@@ -197,7 +199,7 @@ test "late bytes are only cleanup if nothing suggests that another thread wrote 
 data Played { has_useful_bytes: Bool, own: Writes, cleanup: Writes, settles: Bool }
 type Writes = nothing | calls_only | canceled_only | to_storage
 
-fn Engine.write_as(edit self, name: Name, writes: Writes) {
+fn PretendEngine.write_as(edit self, name: Name, writes: Writes) {
   @write(name, match writes {
     :nothing => Counters {}
     :calls_only => Counters { write_calls: 4096 }
@@ -210,7 +212,7 @@ test "the caution counts just the batches that show a factor of zero and share n
   batches: List<Played>,
   file_system_counts: Bool,
 ) {
-  var engine = Engine()
+  var engine = PretendEngine()
   engine.plan.file_system_counts = file_system_counts
   for at, batch in batches {
     if at > 0 { engine.announce(:begin("batch {at + 1}")) }
@@ -272,7 +274,7 @@ fn sighting(pid: Int, name: Str, line: Text?, bytes: Count) -> Sighting {
   }
 }
 
-fn Engine.take_census(edit self, edit family: Family, take census: List<Sighting>) {
+fn PretendEngine.take_census(edit self, edit family: Family, take census: List<Sighting>) {
   for edit each in census {
     if not family.known().has(each.id) { each.found_under = first_process }
   }
@@ -284,12 +286,12 @@ test "a cleanup program's bytes are never foreground work, whenever the samples 
   descendants: List<Descendant>,
 ) {
   cleanup: List<Text> = ["cmd:dd *", "gc"]
-  var engine = Engine(Roles { cleanup, has_command_patterns: true })
+  var engine = PretendEngine(Roles { cleanup, has_command_patterns: true })
   engine.announce(:end(1))
   engine.announce(:begin("b"))
 
   // The first process writes a byte too, and no sample sees its command line.
-  var family = Family.new(first_process, engine.plan.roles)
+  var family = Family.new(first_process, engine.plan.roles, is_before_run: false)
   var census: List<Sighting> = [sighting(1, "main", none, 1)]
   engine.take_census(edit family, census)
   var foreground = 1, unknown = 0

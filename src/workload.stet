@@ -19,6 +19,7 @@ pub type Workload {
   received: List<u8> = [],
   is_socket_open: Bool = true,
   is_output_open: Bool = true,
+  ending: exec.StopResult? = none,  // none until it's reaped
 }
 
 const chunk_bytes = 1 << 16
@@ -122,11 +123,28 @@ fn read_available(stream: net.ConnId, edit into: List<u8>) -> Bool {
 // This only fails if the workload has closed its end, and so isn't waiting.
 pub fn Workload.reply(self) { _ = Net.write_some(@socket, announcements.reply) }
 
-// Collects a workload that has exited. Returns how it ended, and its process's final total.
-pub fn Workload.reap(self) -> (exec.StopResult, Usage) {
-  before = procfs.own_remainder()
-  ending = exec.wait_for_end(@child)
-  (ending, procfs.own_remainder().writes_minus(before))
+// Collects a workload that has exited, even if the task is canceled. Returns its process's final
+// total.
+pub fn Workload.reap(edit self) -> Usage {
+  (ending, total) = tasks.uncanceled(forever, () => {
+    before = procfs.own_remainder()
+    (exec.wait_for_end(@child), procfs.own_remainder().writes_minus(before))
+  })
+
+  @ending = ending
+  total
+}
+
+pub fn Workload.is_reaped(self) -> Bool { @ending is not none }
+
+// Returns none unless it has been reaped, and hadn't succeeded.
+pub fn Workload.failure(self) -> Text? {
+  match try @ending {
+    :exited(0) => none
+    :exited(code) => "the workload exited with code {code}"
+    :killed(signal) => "the workload was killed by signal {signal}"
+    :gone | :timed_out => panic("the workload has exited, and hasn't been waited for")
+  }
 }
 
 // Asks the workload's process group to exit, and kills what's left of it after `stop_grace`.
