@@ -2,9 +2,11 @@ import ./announcements { Announcement }
 import ./counters { Counters }
 import ./family { Family }
 import ./helpers { new_recording, one_process, reading, recording_in_batch, still, stored }
+import ./pretend_engine { Name, PretendEngine }
 import ./report { build }
 import ./roles { Roles }
 import ./samples { ProcessId, Sample, total_only }
+import ./tables
 
 fn Recording.cautions(self) -> List<Text> {
   find(self, build(@session.ledger, 1h, true), one_process)
@@ -206,4 +208,51 @@ test "each pattern that matched nothing gets one caution, however often it's giv
     expect cautions.count(caution => caution.contains("`{pattern.text}`"))
       == if cleanup.has(pattern) or named.has(pattern) { 1 } else { 0 }
   }
+}
+
+// What one batch writes itself, what's cleaned up after it, and whether it's then waited for.
+data Played { has_useful_bytes: Bool, own: Writes, cleanup: Writes, settles: Bool }
+type Writes = nothing | calls_only | canceled_only | to_storage
+
+fn PretendEngine.write_as(edit self, name: Name, writes: Writes) {
+  @write(name, match writes {
+    :nothing => Counters {}
+    :calls_only => Counters { write_calls: 4096 }
+    :canceled_only => Counters { canceled: 4096 }
+    :to_storage => Counters { to_storage: 1 }
+  })
+}
+
+test "the caution counts just the batches that show a factor of zero and share nothing" (
+  batches: List<Played>,
+  file_system_counts: Bool,
+) {
+  var engine = PretendEngine()
+  for at, batch in batches {
+    if at > 0 { engine.announce(:begin("batch {at + 1}")) }
+    engine.write_as(:main, batch.own)
+    engine.announce(:end(if batch.has_useful_bytes { 4096 } else { 0 }))
+    engine.write_as(:compact, batch.cleanup)
+    if batch.settles { engine.announce(:settle) } else { engine.sample() }
+  }
+
+  // Go by what a reader of the tables sees. The last of a batch's cells is its net factor, unless
+  // it's marked as sharing.
+  outcome = engine.outcome(file_system_counts)
+  free = tables.render(outcome.report).lines().filter_map(line => match line.words().list() {
+    ["1", "a", _, _, "0", _, "0.00", _] => "1 a"
+    [number, "batch", _, _, _, "0", _, "0.00", _] => "{number} batch {number}"
+    else => none
+  })
+
+  expected: List<Text> = if free.first() is some(first) {
+    ["{free.size.with_noun("batch", "batches")} sent nothing toward storage (first: `{first}`)"]
+  } else {
+    []
+  }
+
+  expect outcome.cautions
+      .filter(caution => caution.contains("dirty"))
+      .map(each => copy each.cut(',').0)
+    == expected
 }

@@ -4,9 +4,10 @@ import exec
 import io
 import sockets
 import ./document
+import ./outcome { Outcome }
 import ./probe
 import ./roles { Roles }
-import ./runner { Outcome, Plan }
+import ./runner { Plan }
 import ./session { Patience }
 import ./tables
 

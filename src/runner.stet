@@ -3,19 +3,16 @@ import error
 import exec
 import tasks
 import ./announcements { Violation }
-import ./cautions
 import ./counters { Counters }
 import ./engine { Engine }
 import ./ledger { Ledger }
+import ./outcome { Outcome, conclude }
 import ./procfs
 import ./recording { Recording }
-import ./report { Report }
 import ./roles { Roles }
 import ./samples { Sample, total_only }
-import ./scope { Scope }
 import ./session { Patience, Session }
 import ./stopwatch { Stopwatch }
-import ./thread_rows { CommandLines }
 import ./workload { Workload }
 
 pub data Plan {
@@ -25,14 +22,6 @@ pub data Plan {
   interval: Duration,
   patience: Patience,
   file_system_counts: Bool,
-}
-
-// Each of the `problems` is a reason that the report is incomplete.
-pub data Outcome {
-  report: Report,
-  problems: List<Text>,
-  cautions: List<Text>,
-  command_lines: CommandLines?,  // none if the engine is one process
 }
 
 // The most samples to add at an announcement. An engine that never pauses is held up for them all.
@@ -59,7 +48,8 @@ pub fn measure(command: Command, plan: Plan) -> Outcome {
 
   var runner = Runner.start(command, plan)
   problems = runner.run_or_break_off()
-  conclude(runner.recording, runner.engine.scope, plan, runner.stopwatch.now, problems)
+  now = runner.stopwatch.now
+  conclude(runner.recording, runner.engine.scope, now, plan.file_system_counts, problems)
 }
 
 fn Runner.start(command: Command, plan: Plan) -> Runner {
@@ -104,41 +94,6 @@ fn Runner.run_or_break_off(edit self) -> List<Text> {
 
   if @workload.failure() is some(failure) { reasons.insert(0, failure) }
   reasons
-}
-
-fn conclude(
-  recording: Recording,
-  scope: Scope,
-  plan: Plan,
-  now: Duration,
-  take problems: List<Text>,
-) -> Outcome {
-  spec timeline = recording.session.ledger.timeline
-  claim result.problems.is_empty()
-    == ((old problems).is_empty()
-      and not recording.session.has_given_up
-      and not timeline.is_open
-      and not timeline.batches.is_empty())
-
-  claim identical(
-    result.report,
-    report.build(recording.session.ledger, now, plan.file_system_counts),
-  )
-
-  session = recording.session
-  if session.has_given_up {
-    problems.push("cleanup didn't settle within {plan.patience.limit}")
-  }
-
-  if session.ledger.timeline.is_open { problems.push("the last batch never ended") }
-  if session.ledger.timeline.batches.is_empty() { problems.push("no batch was announced") }
-  built = report.build(session.ledger, now, plan.file_system_counts)
-  Outcome {
-    report: built,
-    problems,
-    cautions: cautions.find(recording, built, scope),
-    command_lines: if scope is :family(family) { family.command_lines } else { none },
-  }
 }
 
 fn Runner.time_to_next_sample(self) -> Duration { max(@next_sample - Clock.monotonic(), 0s) }

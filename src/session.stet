@@ -16,7 +16,7 @@ data Wait { since: Duration, first_batch: Text? = none }
 pub type Session {
   pub readonly ledger: Ledger,
   pub readonly has_given_up: Bool = false,  // on some wait for cleanup to settle
-  patience: Patience,
+  pub readonly patience: Patience,
   wait: Wait? = none,
   has_waited: Bool = false,  // the last announcement was `settle`, and its wait is over
   useful_total: Count = 0,

@@ -1,77 +1,12 @@
-// Plays runs to a session, and checks the report and the cautions that come of them.
-import ./announcements { Announcement }
+// Plays runs, and checks where bytes that may be cleanup end up, and what's said about them.
 import ./census { Sighting, Status }
 import ./counters { Count }
 import ./family { Family }
-import ./helpers { new_recording, one_process, reading, still, stored }
+import ./helpers { reading, still, stored }
+import ./pretend_engine { Name, PretendEngine }
 import ./report { Work }
-import ./samples { ProcessId, Reading }
-import ./tables
-
-// There's always one thread of each name. When it exits, a new one takes over its id.
-table Name  | is_cleanup: Bool {
-  main      | false
-  worker    | false
-  compact   | true
-  compact_2 | true
-}
-
-type PretendEngine {
-  plan: Plan,
-  recording: Recording,
-  threads: List<Reading>,
-  total: Counters = Counters {},
-  now: Duration = 0s,
-}
-
-// Its first batch has just begun.
-fn PretendEngine.new(roles: Roles = Roles { cleanup: ["compact*"] }) -> PretendEngine {
-  plan = Plan {
-    server_pid: none,
-    has_descendants: false,
-    roles,
-    interval: 1s,
-    patience: Patience { quiet: 1s, limit: forever },
-    file_system_counts: true,
-  }
-
-  var engine = PretendEngine {
-    plan,
-    recording: new_recording(roles),
-    threads: Name.all.map(name => reading(Int(name), name.name, stored(0))),
-  }
-
-  engine.announce(:begin("a"))
-  engine
-}
-
-fn PretendEngine.write(edit self, name: Name, written: Counters) {
-  edit usage = @threads[Int(name)].usage
-  usage.written = usage.written.plus(written)
-  @total = @total.plus(written)
-}
-
-fn PretendEngine.write_unseen(edit self, bytes: Count) { @total = @total.plus(stored(bytes)) }
-
-fn PretendEngine.write_and_exit(edit self, name: Name, bytes: Count) {
-  @write_unseen(bytes)
-  start_time = @threads[Int(name)].start_time + 1
-  @threads[Int(name)] = reading(Int(name), name.name, stored(0), start_time)
-}
-
-fn PretendEngine.sample(edit self) { @recording.observe(still(@total, @threads), @now, took: 0s) }
-
-// Time only passes while a reply is held.
-fn PretendEngine.announce(edit self, announcement: Announcement) {
-  @sample()
-  @recording.announce(announcement, @now)
-  while @recording.session.is_waiting() {
-    @now += 1s
-    @sample()
-  }
-}
-
-fn PretendEngine.outcome(self) -> Outcome { conclude(@recording, one_process, @plan, @now, []) }
+import ./roles { Roles }
+import ./samples { ProcessId, Sample }
 
 // The unassigned bytes toward storage in the rows for this kind of work, from one batch to another.
 fn Outcome.unassigned(self, work: Work, first: Int, last: Int) -> Int {
@@ -195,54 +130,6 @@ test "late bytes are only cleanup if nothing suggests that another thread wrote 
   expect outcome.unassigned(:unknown, 1, 1) == later - shared
 }
 
-// What one batch writes itself, what's cleaned up after it, and whether it's then waited for.
-data Played { has_useful_bytes: Bool, own: Writes, cleanup: Writes, settles: Bool }
-type Writes = nothing | calls_only | canceled_only | to_storage
-
-fn PretendEngine.write_as(edit self, name: Name, writes: Writes) {
-  @write(name, match writes {
-    :nothing => Counters {}
-    :calls_only => Counters { write_calls: 4096 }
-    :canceled_only => Counters { canceled: 4096 }
-    :to_storage => Counters { to_storage: 1 }
-  })
-}
-
-test "the caution counts just the batches that show a factor of zero and share nothing" (
-  batches: List<Played>,
-  file_system_counts: Bool,
-) {
-  var engine = PretendEngine()
-  engine.plan.file_system_counts = file_system_counts
-  for at, batch in batches {
-    if at > 0 { engine.announce(:begin("batch {at + 1}")) }
-    engine.write_as(:main, batch.own)
-    engine.announce(:end(if batch.has_useful_bytes { 4096 } else { 0 }))
-    engine.write_as(:compact, batch.cleanup)
-    if batch.settles { engine.announce(:settle) } else { engine.sample() }
-  }
-
-  // Go by what a reader of the tables sees. The last of a batch's cells is its net factor, unless
-  // it's marked as sharing.
-  outcome = engine.outcome()
-  free = tables.render(outcome.report).lines().filter_map(line => match line.words().list() {
-    ["1", "a", _, _, "0", _, "0.00", _] => "1 a"
-    [number, "batch", _, _, _, "0", _, "0.00", _] => "{number} batch {number}"
-    else => none
-  })
-
-  expected: List<Text> = if free.first() is some(first) {
-    ["{free.size.with_noun("batch", "batches")} sent nothing toward storage (first: `{first}`)"]
-  } else {
-    []
-  }
-
-  expect outcome.cautions
-      .filter(caution => caution.contains("dirty"))
-      .map(each => copy each.cut(',').0)
-    == expected
-}
-
 // Every descendant is a shell until it calls exec.
 table Program | line: Str      | is_cleanup: Bool {
   sh          | "sh -c script" | false
@@ -286,12 +173,13 @@ test "a cleanup program's bytes are never foreground work, whenever the samples 
   descendants: List<Descendant>,
 ) {
   cleanup: List<Text> = ["cmd:dd *", "gc"]
-  var engine = PretendEngine(Roles { cleanup, has_command_patterns: true })
+  roles = Roles { cleanup, has_command_patterns: true }
+  var engine = PretendEngine(roles)
   engine.announce(:end(1))
   engine.announce(:begin("b"))
 
   // The first process writes a byte too, and no sample sees its command line.
-  var family = Family.new(first_process, engine.plan.roles, is_before_run: false)
+  var family = Family.new(first_process, roles, is_before_run: false)
   var census: List<Sighting> = [sighting(1, "main", none, 1)]
   engine.take_census(edit family, census)
   var foreground = 1, unknown = 0
