@@ -8,8 +8,8 @@ import ./roles { Roles }
 import ./samples { ProcessId, Sample, total_only }
 import ./tables
 
-fn Recording.cautions(self) -> List<Text> {
-  find(self, build(@session.ledger, 1h, true), one_process)
+fn Recording.cautions(self, scope: Scope = one_process) -> List<Text> {
+  find(self, build(@session.ledger, 1h, true), scope).map(caution => caution.message())
 }
 
 // One batch, in which and after which both threads write.
@@ -203,7 +203,7 @@ test "each pattern that matched nothing gets one caution, however often it's giv
 
   recording = new_recording(roles)
   family = Family.new(ProcessId { pid: 1, start_time: 0 }, roles, is_before_run: false)
-  cautions = find(recording, build(recording.session.ledger, 1h, true), :family(family))
+  cautions = recording.cautions(:family(family))
   for pattern in Pattern.all {
     expect cautions.count(caution => caution.contains("`{pattern.text}`"))
       == if cleanup.has(pattern) or named.has(pattern) { 1 } else { 0 }

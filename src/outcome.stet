@@ -41,7 +41,7 @@ pub fn conclude(
   Outcome {
     report: built,
     problems,
-    cautions: cautions.find(recording, built, scope),
+    cautions: cautions.find(recording, built, scope).map(caution => caution.message()),
     command_lines: if scope is :family(family) { family.command_lines } else { none },
   }
 }
