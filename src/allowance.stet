@@ -2,7 +2,8 @@
 //
 // Linux may cache a file in blocks of many pages. It counts a whole block when any of it changes,
 // though the disk may only write the changed pages.
-import ./samples { Sample, Usage }
+import ./samples { Sample }
+import ./writes { Writes }
 
 // A write call can begin and end in the middle of a page.
 const bytes_per_call = 8192
@@ -13,15 +14,13 @@ const margin_bytes = 1 << 20
 pub data Excess { to_storage: Int, allowance: Int }
 
 pub type Allowance {
-  total: Usage = Usage {},  // the engine's writes, at the last sample
-  setup: Usage? = none,     // the same, as the first batch began
+  total: Writes = Writes {},  // the engine's, at the last sample
+  setup: Writes? = none,      // the same, as the first batch began
 }
 
 pub fn Allowance.new() -> Allowance { Allowance {} }
 
-pub fn Allowance.note_sample(edit self, sample: Sample) {
-  @total = Usage { written: sample.after, call_count: sample.call_count }
-}
+pub fn Allowance.note_sample(edit self, sample: Sample) { @total = sample.total() }
 
 // Call this when a batch begins or ends. All that came before the first is setup, and is left out.
 pub fn Allowance.note_boundary(edit self) {
@@ -30,9 +29,8 @@ pub fn Allowance.note_boundary(edit self) {
 
 // Returns none unless the bytes toward storage are well above their allowance.
 pub fn Allowance.excess(self) -> Excess? {
-  usage = @total.writes_minus(try @setup)
-  written = usage.written
-  allowance = written.write_calls + bytes_per_call * usage.call_count
-  if written.to_storage - allowance <= margin_bytes { return none }
-  Excess { to_storage: written.to_storage, allowance }
+  Writes { bytes, call_count } = @total.minus(try @setup)
+  allowance = bytes.write_calls + bytes_per_call * call_count
+  if bytes.to_storage - allowance <= margin_bytes { return none }
+  Excess { to_storage: bytes.to_storage, allowance }
 }

@@ -9,6 +9,7 @@ import ./meter { Meter }
 import ./roles { Roles }
 import ./samples { Process, ProcessId, Reading, Sample, Thread, total_only }
 import ./tally { Findings, Tally }
+import ./writes { Writes }
 
 // What a wait adds to the process that waits. Bytes can also come from its own exited threads, but
 // it only gains these page faults by waiting.
@@ -70,8 +71,13 @@ fn Member.legacy(self) -> Legacy {
   }
 }
 
-// A wait passes on a process's write calls along with its bytes, so they're tallied the same way.
-fn Member.calls(self) -> Counters { Counters { write_calls: @call_count } }
+// Its total, as it was last sampled.
+fn Member.total(self) -> Writes { Writes { bytes: @meter.latest, call_count: @call_count } }
+
+// The same, less the bytes that its threads may yet account for.
+fn Member.counted(self) -> Writes {
+  if @state is :sampled { Writes { ..@total(), bytes: @meter.counted } } else { @total() }
+}
 
 fn Member.may_be_in_an_heir(self) -> Bool { @state.has_left and @offered.covers(@legacy()) }
 
@@ -91,8 +97,7 @@ pub type Family {
   pub readonly matched: Set<Text> = Set(),  // the patterns that any command line has matched
   is_before_run: Bool = false,
   tally: Tally = Tally.new(),
-  call_tally: Tally = Tally.new(),  // of `Member.calls`
-  lost: Count = 0,                  // how many have gone that nothing in the engine waited for
+  lost: Count = 0,  // how many have gone that nothing in the engine waited for
   has_met_hidden: Bool = false,
   pub readonly began_with_hidden: Bool = false,
 }
@@ -153,10 +158,10 @@ fn Family.is_abandoned(self, member: Member) -> Bool {
 pub fn Family.advance(edit self, census: [Sighting]) -> Sample {
   // So a process's exit never makes the engine's total go backward.
   claim if succeeds {
-    result.before.covers(old @tally.latest) and result.after.covers(result.before)
+    result.before.covers(old @tally.latest.bytes) and result.after.covers(result.before)
   }
 
-  claim if succeeds { result.after == @tally.latest }
+  claim if succeeds { result.total() == @tally.latest }
 
   var threads = List<Reading>(), by_threads = Counters {}, by_pid = Map<Int, ProcessId>()
   var may_be_old = false
@@ -201,9 +206,8 @@ pub fn Family.advance(edit self, census: [Sighting]) -> Sample {
 
   @drop_the_gone()
   @tally.advance(@findings(by_threads, may_be_old))
-  @call_tally.advance(@call_findings(may_be_old))
-  call_count = @call_tally.latest.write_calls
-  Sample { before: @tally.counted, threads, after: @tally.latest, call_count, waited_for }
+  Writes { bytes: after, call_count } = @tally.latest
+  Sample { before: @tally.counted.bytes, threads, after, call_count, waited_for }
 }
 
 fn Family.add(edit self, id: ProcessId, parent: ProcessId) {
@@ -300,8 +304,7 @@ fn Family.drop_the_gone(edit self) {
     if member.stays_hidden() { @has_met_hidden = true }
     var is_lost = not member.may_be_in_an_heir()
     if is_lost {
-      @tally.keep(member.meter.latest)
-      @call_tally.keep(member.calls())
+      @tally.keep(member.total())
     } else if member.has_just_left {
       // If there isn't enough for them all, some weren't waited for, though there's no telling
       // which.
@@ -316,27 +319,16 @@ fn Family.drop_the_gone(edit self) {
 }
 
 fn Family.findings(self, by_threads: Counters, may_be_old: Bool) -> Findings {
-  var found = Findings { by_threads, may_be_old }
+  // Calls only come from the totals, since no figure needs them by thread.
+  var found = Findings { by_threads: Writes { bytes: by_threads }, may_be_old }
   for _, member in @members {
-    latest = member.meter.latest
     if member.may_be_in_an_heir() {
-      found.in_doubt = found.in_doubt.plus(latest)
+      found.in_doubt = found.in_doubt.plus(member.total())
     } else {
-      found.before =
-        found.before.plus(if member.state is :sampled { member.meter.counted } else { latest })
-      found.after = found.after.plus(latest)
+      found.before = found.before.plus(member.counted())
+      found.after = found.after.plus(member.total())
     }
   }
 
   found
-}
-
-fn Family.call_findings(self, may_be_old: Bool) -> Findings {
-  var shown = Counters {}, in_doubt = Counters {}
-  for _, member in @members {
-    edit sum = if member.may_be_in_an_heir() { in_doubt } else { shown }
-    sum = sum.plus(member.calls())
-  }
-
-  Findings { before: shown, after: shown, in_doubt, may_be_old }
 }

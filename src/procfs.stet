@@ -4,6 +4,7 @@ import unix
 import ./census { Kernel, Sighting, Status }
 import ./counters { Count, Counters }
 import ./samples { ProcessId, Reading, Sample, Thread, Usage, has_no_repeats }
+import ./writes { Writes }
 
 pub data Malformed { file: Literal }
 
@@ -158,13 +159,13 @@ pub fn own_total() -> Usage { process_total(Process.pid()) else fail NoCounters 
 
 // The part of this program's own total that isn't its threads'. When it waits for a child, that
 // rises by the child's final total, which only root could read from the child itself.
-pub fn own_remainder() -> Usage {
+pub fn own_remainder() -> Writes {
   loop {
     call_count = own_total().call_count
     own = sample(Process.pid()) else fail NoCounters {}
     if own.before != own.after or own.call_count != call_count { continue }
-    var remainder = Usage { written: own.after, call_count }
-    for reading in own.threads { remainder = remainder.writes_minus(reading.usage) }
+    var remainder = own.total()
+    for reading in own.threads { remainder = remainder.minus(reading.usage.writes()) }
     return remainder
   }
 }

@@ -1,5 +1,6 @@
 // One look at a process's counters and its threads'.
 import ./counters { Count, Counters }
+import ./writes { Writes }
 
 pub data ProcessId { pid: Int, start_time: Int }
 
@@ -21,9 +22,7 @@ pub data Usage {
   call_count: Count = 0,  // how many write calls it has made
 }
 
-pub fn Usage.writes_minus(self, other: Usage) -> Usage {
-  Usage { written: @written.minus(other.written), call_count: @call_count - other.call_count }
-}
+pub fn Usage.writes(self) -> Writes { Writes { bytes: @written, call_count: @call_count } }
 
 // Linux reuses ids, so it takes the start time too to tell one thread from another.
 pub data Reading {
@@ -44,6 +43,9 @@ pub data Sample {
   // wait, which can come long after their exits.
   waited_for: List<Thread> = [],
 }
+
+// The process's total as the sample ended.
+pub fn Sample.total(self) -> Writes { Writes { bytes: @after, call_count: @call_count } }
 
 pub fn total_only(total: Counters, call_count: Count = 0) -> Sample {
   Sample { before: total, threads: [], after: total, call_count }

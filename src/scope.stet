@@ -64,7 +64,7 @@ pub fn Scope.reap(edit self, edit workload: Workload) -> Sample? {
 
 fn last_sample(edit workload: Workload) -> Sample {
   total = workload.reap()
-  total_only(total.written, total.call_count)
+  total_only(total.bytes, total.call_count)
 }
 
 // Call this when a batch begins or ends, or a wait for cleanup does. A child that isn't sampled

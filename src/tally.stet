@@ -1,28 +1,28 @@
-// The total of an engine of several processes. It only rises by bytes that are sure to be new.
-import ./counters { Counters }
+// The total of an engine of several processes. It only rises by writes that are sure to be new.
+import ./writes { Writes }
 
 // What one census shows.
 pub data Findings {
-  by_threads: Counters = Counters {},  // what threads wrote since the last census
+  by_threads: Writes = Writes {},  // what threads wrote since the last census
   // The totals of processes that no other's total includes, before and after their threads.
-  before: Counters = Counters {},
-  after: Counters = Counters {},
-  in_doubt: Counters = Counters {},  // the last totals of those that another's may include
-  may_be_old: Bool = false,          // they may have gained bytes from before the run
+  before: Writes = Writes {},
+  after: Writes = Writes {},
+  in_doubt: Writes = Writes {},  // the last totals of those that another's may include
+  may_be_old: Bool = false,      // they may have gained bytes from before the run
 }
 
 pub type Tally {
-  pub readonly counted: Counters = Counters {},  // the total, less what threads may yet account for
-  pub readonly latest: Counters = Counters {},
-  pub readonly lost: Counters = Counters {},  // what was counted, and is in no process's total now
-  pub readonly left_out: Counters = Counters {},  // what's in those totals, and may not be counted
+  pub readonly counted: Writes = Writes {},  // the total, less what threads may yet account for
+  pub readonly latest: Writes = Writes {},
+  pub readonly lost: Writes = Writes {},      // what was counted, and is in no process's total now
+  pub readonly left_out: Writes = Writes {},  // what's in those totals, and may not be counted
 }
   claim @latest.covers(@counted)
 
 pub fn Tally.new() -> Tally { Tally {} }
 
 // Keeps what was sampled of a process that nothing in the engine waited for.
-pub fn Tally.keep(edit self, total: Counters) { @lost = @lost.plus(total) }
+pub fn Tally.keep(edit self, total: Writes) { @lost = @lost.plus(total) }
 
 pub fn Tally.advance(edit self, found: Findings) {
   // Nothing that was counted is taken back, and there's room for all that the threads wrote.

@@ -7,8 +7,8 @@ import tasks
 import unix
 import ./announcements { Announcement, Violation }
 import ./procfs
-import ./samples { Usage }
 import ./suspensions { Suspensions }
+import ./writes { Writes }
 
 pub type Workload {
   pub readonly pid: Int,
@@ -125,10 +125,10 @@ pub fn Workload.reply(self) { _ = Net.write_some(@socket, announcements.reply) }
 
 // Collects a workload that has exited, even if the task is canceled. Returns its process's final
 // total.
-pub fn Workload.reap(edit self) -> Usage {
+pub fn Workload.reap(edit self) -> Writes {
   (ending, total) = tasks.uncanceled(forever, () => {
     before = procfs.own_remainder()
-    (exec.wait_for_end(@child), procfs.own_remainder().writes_minus(before))
+    (exec.wait_for_end(@child), procfs.own_remainder().minus(before))
   })
 
   @ending = ending
