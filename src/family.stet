@@ -5,9 +5,10 @@
 // total, so it's dropped from the sum. One that has gone stays in it only if that can't be so.
 import ./census { Presence, Sighting }
 import ./counters { Count, Counters }
+import ./labels { Labels }
 import ./meter { Meter }
 import ./roles { Roles }
-import ./samples { Process, ProcessId, Reading, Sample, Thread, total_only }
+import ./samples { ProcessId, Reading, Sample, Thread, total_only }
 import ./tally { Findings, Tally }
 import ./writes { Writes }
 
@@ -38,6 +39,7 @@ table State | has_left: Bool {
 
 type Member {
   ancestors: List<ProcessId>,  // when it was found. No other process can ever wait for it.
+  labels: Labels,
   meter: Meter,
   has_unknown_past: Bool,  // it's from before the run, and has never been sampled
   exited_before_run: Bool = false,
@@ -46,10 +48,7 @@ type Member {
   parent: ProcessId? = none,  // none if that's outside the engine
   is_exiting: Bool = false,
   has_exited: Bool = false,
-  patterns: List<Text> = [],     // those that its last command line matches
   // These are from when it was last sampled.
-  name_with_line: Text? = none,  // its name at the last of those samples that had a command line
-  threads: List<Thread> = [],
   call_count: Count = 0,
   own_faults: Count = 0,
   waited_faults: Count = 0,
@@ -81,12 +80,6 @@ fn Member.counted(self) -> Writes {
 
 fn Member.may_be_in_an_heir(self) -> Bool { @state.has_left and @offered.covers(@legacy()) }
 
-// An exiting process has no command line to read. The last one stands, unless its main thread has
-// another `name` by now, as it usually has after an exec.
-fn Member.has_shown_its_line(self, name: Text?) -> Bool {
-  @name_with_line is not none and (name is none or name == @name_with_line)
-}
-
 // Counters can also be hidden for just a moment, as when one of several threads calls exec.
 fn Member.stays_hidden(self) -> Bool { @times_hidden > 1 }
 
@@ -105,7 +98,11 @@ pub type Family {
 // If the engine is already running, take a census or two `is_before_run`, and then call
 // `start_run`.
 pub fn Family.new(first: ProcessId, roles: Roles, is_before_run: Bool) -> Family {
-  Family { members: Map.of_pairs([(first, Member.new([], is_before_run))]), roles, is_before_run }
+  Family {
+    members: Map.of_pairs([(first, Member.new(first, [], is_before_run))]),
+    roles,
+    is_before_run,
+  }
 }
 
 pub fn Family.start_run(edit self) {
@@ -117,9 +114,10 @@ pub fn Family.start_run(edit self) {
   }
 }
 
-fn Member.new(ancestors: [ProcessId], has_unknown_past: Bool) -> Member {
+fn Member.new(id: ProcessId, ancestors: [ProcessId], has_unknown_past: Bool) -> Member {
   meter = Meter.new(total_only(Counters {})) catch _ { panic("zero hasn't gone backward") }
-  Member { ancestors, meter, has_unknown_past, parent: ancestors.last() }
+  labels = Labels.new(id, is_descendant: not ancestors.is_empty())
+  Member { ancestors, labels, meter, has_unknown_past, parent: ancestors.last() }
 }
 
 // The processes that the next census has to look for.
@@ -163,44 +161,16 @@ pub fn Family.advance(edit self, census: [Sighting]) -> Sample {
 
   claim if succeeds { result.total() == @tally.latest }
 
-  var threads = List<Reading>(), by_threads = Counters {}, by_pid = Map<Int, ProcessId>()
-  var may_be_old = false
-  for sighting in census {
-    // One that left at once was never sampled, and only matters if it has a past to leave out.
-    if sighting.found_under is some(parent)
-        and (sighting.presence is :there(_, _) or @is_before_run) {
-      @add(sighting.id, parent)
-    }
-
-    if sighting.command_line is some(line) { @note_command_line(sighting.id, line) }
-    is_descendant = not @is_first(sighting.id)
-    edit member = @members.get(sighting.id) else continue
-    if sighting.presence is not :gone { by_pid[sighting.id.pid] = sighting.id }
-    if sighting.presence is :there(_, some(sample)) {
-      name = sample.threads.first_where(each => each.thread.id == sighting.id.pid)?.thread.name
-      if sighting.command_line is not none { member.name_with_line = name }
-      process = Process {
-        id: sighting.id,
-        patterns: copy member.patterns,
-        is_line_unseen: is_descendant and not member.has_shown_its_line(name),
-      }
-
-      member.threads = sample.threads.map(each => Thread { ..each.thread, process })
-      for at, each in sample.threads {
-        threads.push(Reading { ..each, thread: member.threads[at] })
-      }
-
-      if member.has_unknown_past { may_be_old = true }
-    }
-
-    by_threads = by_threads.plus(member.update(sighting.presence, by_pid))
-  }
-
+  @admit(census)
+  @note_command_lines(census)
+  threads = @label_threads(census)
+  var may_be_old = census.any(sighting => @reveals_a_past(sighting))
+  by_threads = @update_members(census)
   @look_for_legacies()
   var waited_for = List<Thread>()
   for _, member in @members {
     if not member.is_arriving { continue }
-    waited_for.extend(member.threads)
+    waited_for.extend(member.labels.threads)
     if member.has_unknown_past { may_be_old = true }
   }
 
@@ -210,17 +180,57 @@ pub fn Family.advance(edit self, census: [Sighting]) -> Sample {
   Sample { before: @tally.counted.bytes, threads, after, call_count, waited_for }
 }
 
-fn Family.add(edit self, id: ProcessId, parent: ProcessId) {
-  ancestors = @members[parent].ancestors.filter(each => @members.has(each))
-  @members[id] = Member.new(ancestors + [parent], @is_before_run)
+// Adds the processes that are new.
+fn Family.admit(edit self, census: [Sighting]) {
+  for sighting in census {
+    parent = sighting.found_under else continue
+
+    // One that left at once was never sampled, and only matters if it has a past to leave out.
+    if sighting.presence is not :there(_, _) and not @is_before_run { continue }
+    ancestors = @members[parent].ancestors.filter(each => @members.has(each))
+    @members[sighting.id] = Member.new(sighting.id, ancestors + [parent], @is_before_run)
+  }
 }
 
-fn Family.note_command_line(edit self, id: ProcessId, line: Text) {
-  if @command_lines.get(id) == line { return }
-  @command_lines[id] = line
-  if @is_first(id) { return }
-  @members[id].patterns = @roles.matching(line)
-  @matched.extend(@members[id].patterns)
+fn Family.note_command_lines(edit self, census: [Sighting]) {
+  for sighting in census {
+    line = sighting.command_line else continue
+    if @command_lines.get(sighting.id) == line { continue }
+    @command_lines[sighting.id] = line
+    if @is_first(sighting.id) { continue }
+    patterns = @roles.matching(line)
+    @matched.extend(patterns)
+    @members[sighting.id].labels.patterns = patterns
+  }
+}
+
+// Returns the readings of all the processes' threads.
+fn Family.label_threads(edit self, census: [Sighting]) -> List<Reading> {
+  var threads = List<Reading>()
+  for sighting in census {
+    :there(_, some(sample)) = sighting.presence else continue
+    has_line = sighting.command_line is not none
+    threads.append(@members[sighting.id].labels.apply(sample, has_line))
+  }
+
+  threads
+}
+
+// Whether this is the first sample of a process from before the run.
+fn Family.reveals_a_past(self, sighting: Sighting) -> Bool {
+  sighting.presence is :there(_, some(_)) and @members[sighting.id].has_unknown_past
+}
+
+// Returns what their threads wrote that the engine's total has yet to count.
+fn Family.update_members(edit self, census: [Sighting]) -> Counters {
+  var by_threads = Counters {}, by_pid = Map<Int, ProcessId>()
+  for sighting in census {
+    edit member = @members.get(sighting.id) else continue
+    if sighting.presence is not :gone { by_pid[sighting.id.pid] = sighting.id }
+    by_threads = by_threads.plus(member.update(sighting.presence, by_pid))
+  }
+
+  by_threads
 }
 
 fn Family.is_first(self, id: ProcessId) -> Bool { id == @members.key_at(0) }

@@ -169,7 +169,7 @@ Model is Kernel {
 type Run {
   model: Model,
   family: Family = Family.new(first_process, Roles {}, is_before_run: false),
-  meter: Meter = Member.new([], false).meter,
+  meter: Meter = Member.new(first_process, [], false).meter,
   charged: Map<Int, Int> = Map(),    // by thread
   last_read: Map<Int, Int> = Map(),  // the same
   seen: Set<Int> = Set(),
