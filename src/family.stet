@@ -3,85 +3,15 @@
 //
 // The engine's total is the sum of its processes'. One that has been waited for is in another's
 // total, so it's dropped from the sum. One that has gone stays in it only if that can't be so.
-import ./census { Presence, Sighting }
+// legacy.stet says how that's told.
+import ./census { Sighting }
 import ./counters { Count, Counters }
-import ./labels { Labels }
-import ./meter { Meter }
+import ./legacy { Legacy }
+import ./member { Member }
 import ./roles { Roles }
-import ./samples { ProcessId, Reading, Sample, Thread, total_only }
+import ./samples { ProcessId, Reading, Sample }
 import ./tally { Findings, Tally }
 import ./writes { Writes }
-
-// What a wait adds to the process that waits. Bytes can also come from its own exited threads, but
-// it only gains these page faults by waiting.
-data Legacy { written: Counters = Counters {}, faults: Count = 0 }
-
-fn Legacy.plus(self, other: Legacy) -> Legacy {
-  Legacy { written: @written.plus(other.written), faults: @faults + other.faults }
-}
-
-fn Legacy.minus(self, other: Legacy) -> Legacy {
-  require @covers(other)
-
-  Legacy { written: @written.minus(other.written), faults: @faults - other.faults }
-}
-
-fn Legacy.covers(self, other: Legacy) -> Bool {
-  @written.covers(other.written) and @faults >= other.faults
-}
-
-table State | has_left: Bool {
-  sampled   | false
-  hidden    | false
-  leaving   | true
-  gone      | true
-}
-
-type Member {
-  ancestors: List<ProcessId>,  // when it was found. No other process can ever wait for it.
-  labels: Labels,
-  meter: Meter,
-  has_unknown_past: Bool,  // it's from before the run, and has never been sampled
-  exited_before_run: Bool = false,
-  state: State = :hidden,
-  // These are from when it was last there.
-  parent: ProcessId? = none,  // none if that's outside the engine
-  is_exiting: Bool = false,
-  has_exited: Bool = false,
-  // These are from when it was last sampled.
-  call_count: Count = 0,
-  own_faults: Count = 0,
-  waited_faults: Count = 0,
-  gain: Legacy = Legacy {},     // the most that waits added to it, as the last census found
-  offered: Legacy = Legacy {},  // its heirs' gains since it left
-  has_just_left: Bool = false,
-  is_arriving: Bool = false,  // whether its total may be in those that the last census found
-  times_hidden: Count = 0,    // since it was last sampled, apart from as it exits
-}
-
-// The least that a wait for it adds to its heir.
-fn Member.legacy(self) -> Legacy {
-  faults = @own_faults + @waited_faults
-
-  // One that was seen before it ran has had a fault since. If not, no bytes depend on that.
-  Legacy {
-    written: @meter.latest,
-    faults: if @meter.latest.is_zero() { max(faults, 1) } else { faults },
-  }
-}
-
-// Its total, as it was last sampled.
-fn Member.total(self) -> Writes { Writes { bytes: @meter.latest, call_count: @call_count } }
-
-// The same, less the bytes that its threads may yet account for.
-fn Member.counted(self) -> Writes {
-  if @state is :sampled { Writes { ..@total(), bytes: @meter.counted } } else { @total() }
-}
-
-fn Member.may_be_in_an_heir(self) -> Bool { @state.has_left and @offered.covers(@legacy()) }
-
-// Counters can also be hidden for just a moment, as when one of several threads calls exec.
-fn Member.stays_hidden(self) -> Bool { @times_hidden > 1 }
 
 pub type Family {
   members: Map<ProcessId, Member>,  // each comes after its ancestors
@@ -109,15 +39,7 @@ pub fn Family.start_run(edit self) {
   @is_before_run = false
   @lost = 0
   @began_with_hidden = @members.any((_, member) => member.stays_hidden())
-  for _, edit member in @members {
-    member.exited_before_run = member.has_exited or member.state.has_left
-  }
-}
-
-fn Member.new(id: ProcessId, ancestors: [ProcessId], has_unknown_past: Bool) -> Member {
-  meter = Meter.new(total_only(Counters {})) catch _ { panic("zero hasn't gone backward") }
-  labels = Labels.new(id, is_descendant: not ancestors.is_empty())
-  Member { ancestors, labels, meter, has_unknown_past, parent: ancestors.last() }
+  for _, edit member in @members { member.exited_before_run = member.has_exited() }
 }
 
 // The processes that the next census has to look for.
@@ -125,13 +47,13 @@ pub fn Family.known(self) -> List<ProcessId> { @members.keys() }
 
 // Whether the last census ran into a wait, and so may have left out bytes that the next will find.
 pub fn Family.is_in_doubt(self) -> Bool {
-  @members.any((_, member) => member.state is :leaving and member.may_be_in_an_heir())
+  @members.any((_, member) => member.may_be_in_an_heir() and not member.is_gone())
 }
 
 // Call this when a batch begins or ends, or a wait for cleanup does. What a hidden process has
 // written by then will be booked late or not at all.
 pub fn Family.note_boundary(edit self) {
-  if @members.any((_, member) => member.times_hidden > 0) { @has_met_hidden = true }
+  if @members.any((_, member) => member.was_hidden()) { @has_met_hidden = true }
 }
 
 // Whether a descendant's counters stayed hidden, or were at a boundary.
@@ -148,9 +70,8 @@ pub fn Family.unwaited(self) -> Int {
 
 // Whether it has exited, and either its counters are hidden or nothing is left to wait for it.
 fn Family.is_abandoned(self, member: Member) -> Bool {
-  if not (member.has_exited or member.state.has_left) or member.may_be_in_an_heir() { return false }
-  member.state is :hidden
-    or @heirs(member).all(heir => @members[heir].has_exited or @members[heir].state.has_left)
+  if not member.has_exited() or member.may_be_in_an_heir() { return false }
+  member.state is :hidden or @heirs(member).all(heir => @members[heir].has_exited())
 }
 
 pub fn Family.advance(edit self, census: [Sighting]) -> Sample {
@@ -164,17 +85,14 @@ pub fn Family.advance(edit self, census: [Sighting]) -> Sample {
   @admit(census)
   @note_command_lines(census)
   threads = @label_threads(census)
-  var may_be_old = census.any(sighting => @reveals_a_past(sighting))
+  is_past_revealed = census.any(sighting => @reveals_a_past(sighting))
   by_threads = @update_members(census)
-  @look_for_legacies()
-  var waited_for = List<Thread>()
-  for _, member in @members {
-    if not member.is_arriving { continue }
-    waited_for.extend(member.labels.threads)
-    if member.has_unknown_past { may_be_old = true }
-  }
 
+  arriving = @offer_gains()
+  waited_for = arriving.flat_map(id => copy @members[id].labels.threads)
+  may_be_old = is_past_revealed or arriving.any(id => @members[id].has_unknown_past)
   @drop_the_gone()
+
   @tally.advance(@findings(by_threads, may_be_old))
   Writes { bytes: after, call_count } = @tally.latest
   Sample { before: @tally.counted.bytes, threads, after, call_count, waited_for }
@@ -235,79 +153,41 @@ fn Family.update_members(edit self, census: [Sighting]) -> Counters {
 
 fn Family.is_first(self, id: ProcessId) -> Bool { id == @members.key_at(0) }
 
-// Returns what its threads wrote that the engine's total has yet to count.
-fn Member.update(edit self, presence: Presence, by_pid: Map<Int, ProcessId>) -> Counters {
-  // All of its last total was counted if a census has since failed to sample it.
-  counted_early = if @state is :sampled { Counters {} } else { @meter.uncounted() }
-  @gain = Legacy {}
-  @has_just_left = not @state.has_left and presence is :gone | :leaving
-  @state = match presence {
-    :gone => :gone
-    :leaving => :leaving
-    :there(_, none) => :hidden
-    :there(_, some(_)) => :sampled
-  }
-
-  :there(status, found) = presence else return Counters {}
-  @parent = by_pid.get(status.parent_pid)
-  @is_exiting = status.is_exiting
-  @has_exited = status.has_exited
-  @offered = Legacy {}
-  @is_arriving = false
-  sample = found else {
-    if not status.is_exiting { @times_hidden += 1 }
-    return Counters {}
-  }
-
-  var by_threads = Counters {}, rest = Counters {}
-  for change in @meter.advance(sample) {
-    if change.thread is none or @has_unknown_past {
-      rest = rest.plus(change.written)
-    } else {
-      by_threads = by_threads.plus(change.written)
-    }
-  }
-
-  faults = Count.of(status.waited_faults - @waited_faults) else fail meter.WentBackward {}
-  @gain = Legacy { written: rest.plus(@meter.uncounted()), faults }
-  @has_unknown_past = false
-  @times_hidden = 0
-  @call_count = sample.call_count
-  @own_faults = status.own_faults
-  @waited_faults = status.waited_faults
-  by_threads.beyond(counted_early)
-}
-
 // The members whose totals may come to include this one's. If its parent exits, that may be waited
 // for in turn, or any ancestor may be a subreaper, and adopt it.
 fn Family.heirs(self, member: Member) -> List<ProcessId> {
-  parent = member.parent else return []
-  if @members.get(parent) is some(found) and not found.state.has_left and not found.is_exiting {
+  parent = member.last_seen.parent else return []
+  if @members.get(parent) is some(found)
+      and not found.has_left()
+      and not found.last_seen.is_exiting {
     return [parent]
   }
 
   member.ancestors.filter(each => @members.has(each))
 }
 
-fn Family.look_for_legacies(edit self) {
+// Offers each member that has left its heirs' gains. Returns those whose legacies may be arriving.
+fn Family.offer_gains(edit self) -> List<ProcessId> {
+  var arriving = List<ProcessId>()
   for id in @known() {
-    if not @members[id].state.has_left { continue }
+    if not @members[id].has_left() { continue }
     var gain = Legacy {}
-    for heir in @heirs(@members[id]) { gain = gain.plus(@members[heir].gain) }
-    edit member = @members[id]
-    member.offered = member.offered.plus(gain)
-    member.is_arriving = gain != Legacy {} and member.may_be_in_an_heir()
+    for heir in @heirs(@members[id]) { gain = gain.plus(@members[heir].gain()) }
+    if @members[id].offer(gain) { arriving.push(id) }
   }
+
+  arriving
 }
 
 // Whether it has gone, and all its heirs have since been sampled or gone too.
 fn Family.is_accounted_for(self, member: Member) -> Bool {
-  member.state is :gone and @heirs(member).all(heir => @members[heir].state is :sampled | :gone)
+  member.is_gone()
+    and @heirs(member).all(heir => @members[heir].state is :sampled(_) or @members[heir].is_gone())
 }
 
 fn Family.drop_the_gone(edit self) {
   var dropped = Set<ProcessId>(), unclaimed = Legacy {}
-  for _, member in @members { unclaimed = unclaimed.plus(member.gain) }
+  for _, member in @members { unclaimed = unclaimed.plus(member.gain()) }
   for id, member in @members {
     if not @is_accounted_for(member) { continue }
     dropped.add(id)
@@ -315,7 +195,7 @@ fn Family.drop_the_gone(edit self) {
     var is_lost = not member.may_be_in_an_heir()
     if is_lost {
       @tally.keep(member.total())
-    } else if member.has_just_left {
+    } else if member.has_just_left() {
       // If there isn't enough for them all, some weren't waited for, though there's no telling
       // which.
       is_lost = not unclaimed.covers(member.legacy())

@@ -1,7 +1,8 @@
 // Measures a model of Linux, whose processes fork, write, exit and wait between any two reads.
 import random
 import ./census { Kernel, Status, survey }
-import ./helpers { reading, stored }
+import ./helpers { reading, still, stored }
+import ./meter { Meter }
 
 // `dead` and `added` are the steps of a wait, before and after its parent gets its total.
 type Stage = running | exiting | zombie | dead | added | removed
@@ -169,7 +170,7 @@ Model is Kernel {
 type Run {
   model: Model,
   family: Family = Family.new(first_process, Roles {}, is_before_run: false),
-  meter: Meter = Member.new(first_process, [], false).meter,
+  meter: Meter = Meter.new(still(stored(0))) catch _ { panic("new") },
   charged: Map<Int, Int> = Map(),    // by thread
   last_read: Map<Int, Int> = Map(),  // the same
   seen: Set<Int> = Set(),
