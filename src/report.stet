@@ -66,7 +66,7 @@ fn sharing_in(sections: [Section], batch_count: Size) -> List<Bool> {
 }
 
 // A cell of the ledger, with all that it's grouped by.
-data Entry { batches: Span?, work: Work, role: Text?, thread: Thread?, written: Counters }
+data Posting { batches: Span?, work: Work, role: Text?, thread: Thread?, written: Counters }
 
 fn role_if_any(roles: Roles, thread: Thread?) -> Text? {
   claim (result is none) == (thread is none)
@@ -157,10 +157,10 @@ pub fn build(take ledger: Ledger, now: Duration, file_system_counts: Bool) -> Re
   closed = ledger.closed(now)
   process_total = closed.process_total()
   batches = closed.timeline.batches
-  entries = entries_of(closed)
+  postings = postings_of(closed)
   useful_bytes = useful_total(batches)
-  measured = measured_total(entries)
-  (threads, unassigned) = by_thread(entries, closed.roles)
+  measured = measured_total(postings)
+  (threads, unassigned) = by_thread(postings, closed.roles)
 
   // If nothing was counted for any batch, the engine's files may be somewhere that doesn't count.
   has_storage_counts = file_system_counts and measured.to_storage > 0
@@ -171,32 +171,32 @@ pub fn build(take ledger: Ledger, now: Duration, file_system_counts: Bool) -> Re
     useful_bytes,
     measured,
     factor: factor_of(measured, useful_bytes, has_storage_counts),
-    sections: by_batch(entries, batches, has_storage_counts),
-    roles: by_role(entries, useful_bytes, has_storage_counts),
+    sections: by_batch(postings, batches, has_storage_counts),
+    roles: by_role(postings, useful_bytes, has_storage_counts),
     threads,
     unassigned,
     process_total,
   }
 }
 
-fn entries_of(ledger: Ledger) -> List<Entry> {
+fn postings_of(ledger: Ledger) -> List<Posting> {
   claim regroups(result, ledger.cells.values(), cell => cell, nothing)
   claim every span: Span?, counter: Counter {
-    held(result, entry => entry.batches == span, counter)
+    held(result, posting => posting.batches == span, counter)
       == booked(ledger.cells, cell => belongs(ledger.timeline.spells, cell.account, span), counter)
   }
 
   claim every thread: Thread, counter: Counter {
-    held(result, entry => entry.thread == thread, counter) == ledger.booked_to(thread, counter)
+    held(result, posting => posting.thread == thread, counter) == ledger.booked_to(thread, counter)
   }
 
   claim every id: Int, counter: Counter {
-    held(result, entry => entry.thread?.id == id, counter)
+    held(result, posting => posting.thread?.id == id, counter)
       == booked(ledger.cells, cell => cell.thread?.id == id, counter)
   }
 
   claim every counter: Counter {
-    held(result, entry => entry.batches is not none, counter)
+    held(result, posting => posting.batches is not none, counter)
       == booked(ledger.cells, cell => cell.account is not :outside, counter)
   }
 
@@ -208,10 +208,10 @@ fn entries_of(ledger: Ledger) -> List<Entry> {
     held_in(result, span, work, role, counter) == booked_in(ledger, span, work, role, counter)
   }
 
-  ledger.cells.entry_list().map(cell => entry_for(ledger, cell.key, cell.value))
+  ledger.cells.entry_list().map(cell => posting_for(ledger, cell.key, cell.value))
 }
 
-fn entry_for(ledger: Ledger, cell: Cell, written: Counters) -> Entry {
+fn posting_for(ledger: Ledger, cell: Cell, written: Counters) -> Posting {
   claim result.written == written and result.thread == cell.thread
   claim (result.work is :foreground) == is_foreground(ledger.roles, cell)
   claim if cell.account is :cleanup(spell) { result.batches == ledger.timeline.spells[spell] }
@@ -236,12 +236,12 @@ fn entry_for(ledger: Ledger, cell: Cell, written: Counters) -> Entry {
   }
 
   role = role_if_any(ledger.roles, cell.thread)
-  Entry { batches, work, role, thread: cell.thread, written }
+  Posting { batches, work, role, thread: cell.thread, written }
 }
 
 // Every batch gets a section, even if it wrote nothing. Shared cleanup follows its last batch.
-fn by_batch(entries: [Entry], batches: [Batch], has_storage_counts: Bool) -> List<Section> {
-  claim regroups(entries, result, section => section.written, nothing)
+fn by_batch(postings: [Posting], batches: [Batch], has_storage_counts: Bool) -> List<Section> {
+  claim regroups(postings, result, section => section.written, nothing)
   claim if not has_storage_counts {
     every section in result { has_no_factor(section) }
   }
@@ -249,19 +249,19 @@ fn by_batch(entries: [Entry], batches: [Batch], has_storage_counts: Bool) -> Lis
   claim every section in result {
     every counter: Counter {
       section.written.get(counter)
-        == held(entries, entry => entry.batches == section.batches, counter)
+        == held(postings, posting => posting.batches == section.batches, counter)
     }
   }
 
-  claim every section in result { has_its_lines(section, entries) }
+  claim every section in result { has_its_lines(section, postings) }
   claim is_complete(result, batches)
   claim every section in result { has_own_factor(section, batches, has_storage_counts) }
 
-  var groups = group(entries, entry => entry.batches)
+  var groups = group(postings, posting => posting.batches)
   present = Set.of(groups.map(each => each.key))
   for at in 0..batches.size {
-    invariant regroups(entries, groups, each => each.written, nothing)
-    invariant every each in groups { has_its_entries(each, entries, entry => entry.batches) }
+    invariant regroups(postings, groups, each => each.written, nothing)
+    invariant every each in groups { has_its_postings(each, postings, posting => posting.batches) }
 
     invariant has_distinct_keys(groups)
     invariant every each in groups {
@@ -282,8 +282,8 @@ fn by_batch(entries: [Entry], batches: [Batch], has_storage_counts: Bool) -> Lis
 
   var sections = groups.map(each => section_for(each, batches, has_storage_counts))
   prove every at in 0..groups.size { sections[at].written == groups[at].written }
-  prove regroups(entries, sections, section => section.written, nothing)
-  prove every at in 0..groups.size { has_its_lines(sections[at], entries) }
+  prove regroups(postings, sections, section => section.written, nothing)
+  prove every at in 0..groups.size { has_its_lines(sections[at], postings) }
   sections.sort_by(section => match section.batches {
     some(span) => (Int(span.last), -span.first)
     none => (Int(batches.size), 0)
@@ -296,7 +296,7 @@ fn section_for(group: Group<Span?>, batches: [Batch], has_storage_counts: Bool) 
   claim result.batches == group.key and result.written == group.written
   claim if not has_storage_counts { has_no_factor(result) }
   claim has_own_factor(result, batches, has_storage_counts)
-  claim have_their_entries(result.lines, group.entries)
+  claim have_their_postings(result.lines, group.postings)
 
   useful_bytes = if group.key is some(span) {
     useful_total(batches[span.first..span.last + 1])
@@ -309,24 +309,24 @@ fn section_for(group: Group<Span?>, batches: [Batch], has_storage_counts: Bool) 
     useful_bytes,
     written: group.written,
     factor: factor_of(group.written, useful_bytes, has_storage_counts),
-    lines: by_role(group.entries, useful_bytes, has_storage_counts),
+    lines: by_role(group.postings, useful_bytes, has_storage_counts),
   }
 }
 
-fn by_role(entries: [Entry], useful_bytes: Count?, has_storage_counts: Bool) -> List<Line> {
-  claim regroups(entries, result, line => line.written, nothing)
+fn by_role(postings: [Posting], useful_bytes: Count?, has_storage_counts: Bool) -> List<Line> {
+  claim regroups(postings, result, line => line.written, nothing)
   claim if not has_storage_counts {
     every line in result { line.factor is none }
   }
 
-  claim have_their_entries(result, entries)
+  claim have_their_postings(result, postings)
   claim every work: Work, role: Text?, counter: Counter {
-    shown(result, work, role, counter) == held_for(entries, work, role, counter)
+    shown(result, work, role, counter) == held_for(postings, work, role, counter)
   }
 
   claim have_own_factors(result, useful_bytes, has_storage_counts)
 
-  groups = group(entries, entry => (entry.work, entry.role))
+  groups = group(postings, posting => (posting.work, posting.role))
   var lines = groups.map(each => {
     (work, role) = each.key
     factor = if work is :outside {
@@ -339,11 +339,11 @@ fn by_role(entries: [Entry], useful_bytes: Count?, has_storage_counts: Bool) -> 
   })
 
   prove every work: Work, role: Text?, counter: Counter {
-    shown(lines, work, role, counter) == held_for(entries, work, role, counter)
+    shown(lines, work, role, counter) == held_for(postings, work, role, counter)
   } by {
     prove shown(lines, work, role, counter) == grouped(groups, key => key == (work, role), counter)
-    prove held_for(entries, work, role, counter)
-      == held(entries, entry => (entry.work, entry.role) == (work, role), counter)
+    prove held_for(postings, work, role, counter)
+      == held(postings, posting => (posting.work, posting.role) == (work, role), counter)
   }
 
   spec unsorted = lines
@@ -356,24 +356,24 @@ fn by_role(entries: [Entry], useful_bytes: Count?, has_storage_counts: Bool) -> 
 }
 
 // Returns the threads that wrote anything, and the remainder.
-fn by_thread(entries: [Entry], roles: Roles) -> (List<ThreadLine>, Counters) {
-  claim regroups(entries, result.0, line => line.written, result.1)
+fn by_thread(postings: [Posting], roles: Roles) -> (List<ThreadLine>, Counters) {
+  claim regroups(postings, result.0, line => line.written, result.1)
   claim every thread: Thread, counter: Counter {
     listed(result.0, each => each == thread, counter)
-      == held(entries, entry => entry.thread == thread, counter)
+      == held(postings, posting => posting.thread == thread, counter)
   }
 
   claim every id: Int, counter: Counter {
     listed(result.0, each => each.id == id, counter)
-      == held(entries, entry => entry.thread?.id == id, counter)
+      == held(postings, posting => posting.thread?.id == id, counter)
   }
 
-  groups = group(entries, entry => entry.thread)
+  groups = group(postings, posting => posting.thread)
   prove every id: Int, counter: Counter {
     grouped(groups, key => key?.id == id, counter)
-      == held(entries, entry => entry.thread?.id == id, counter)
+      == held(postings, posting => posting.thread?.id == id, counter)
   } by {
-    several_keys(entries, entry => entry.thread, groups, key => key?.id == id, counter)
+    several_keys(postings, posting => posting.thread, groups, key => key?.id == id, counter)
   }
 
   var threads = List<ThreadLine>(), unassigned = Counters {}, so_far = Counters {}
@@ -412,9 +412,9 @@ fn by_thread(entries: [Entry], roles: Roles) -> (List<ThreadLine>, Counters) {
 
   prove every thread: Thread, counter: Counter {
     grouped(groups, key => key == thread, counter)
-      == held(entries, entry => entry.thread == thread, counter)
+      == held(postings, posting => posting.thread == thread, counter)
   } by {
-    several_keys(entries, entry => entry.thread, groups, key => key == thread, counter)
+    several_keys(postings, posting => posting.thread, groups, key => key == thread, counter)
   }
 
   prove every id: Int, counter: Counter {
@@ -425,58 +425,58 @@ fn by_thread(entries: [Entry], roles: Roles) -> (List<ThreadLine>, Counters) {
   (threads, unassigned)
 }
 
-data Group<K> { key: K, entries: List<Entry> = [], written: Counters = Counters {} }
+data Group<K> { key: K, postings: List<Posting> = [], written: Counters = Counters {} }
 
-fn group<K: Key + Copy>(entries: [Entry], key: fn(Entry) -> K) -> List<Group<K>> {
-  claim regroups(entries, result, each => each.written, nothing)
+fn group<K: Key + Copy>(postings: [Posting], key: fn(Posting) -> K) -> List<Group<K>> {
+  claim regroups(postings, result, each => each.written, nothing)
   claim has_distinct_keys(result)
-  claim every each in result { has_its_entries(each, entries, key) }
-  claim every entry in entries {
-    any each in result { each.key == key(entry) }
+  claim every each in result { has_its_postings(each, postings, key) }
+  claim every posting in postings {
+    any each in result { each.key == key(posting) }
   }
 
   claim every one: K, counter: Counter {
     grouped(result, each => each == one, counter)
-      == held(entries, entry => key(entry) == one, counter)
+      == held(postings, posting => key(posting) == one, counter)
   }
 
   var groups = Map<K, Group<K>>()
-  for at, entry in entries {
-    invariant regroups(entries[..at], groups.values(), each => each.written, nothing)
+  for at, posting in postings {
+    invariant regroups(postings[..at], groups.values(), each => each.written, nothing)
     invariant every one, each in groups {
-      each.key == one and has_its_entries(each, entries[..at], key)
+      each.key == one and has_its_postings(each, postings[..at], key)
     }
 
-    invariant every done in entries[..at] { groups.has(key(done)) }
+    invariant every done in postings[..at] { groups.has(key(done)) }
     invariant every one: K, counter: Counter {
       grouped(groups.values(), each => each == one, counter)
-        == held(entries[..at], entry => key(entry) == one, counter)
+        == held(postings[..at], posting => key(posting) == one, counter)
     }
 
-    edit found = groups.get_or_insert(key(entry), Group { key: key(entry) })
-    found.entries.push(entry)
-    found.written = found.written.plus(entry.written)
+    edit found = groups.get_or_insert(key(posting), Group { key: key(posting) })
+    found.postings.push(posting)
+    found.written = found.written.plus(posting.written)
   }
 
   groups.values()
 }
 
 // All that's for some batch, whether its own or shared.
-fn measured_total(entries: [Entry]) -> Counters {
+fn measured_total(postings: [Posting]) -> Counters {
   claim every counter: Counter {
-    result.get(counter) == held(entries, entry => entry.batches is not none, counter)
+    result.get(counter) == held(postings, posting => posting.batches is not none, counter)
   }
 
-  total(entries.filter(entry => entry.batches is not none))
+  total(postings.filter(posting => posting.batches is not none))
 }
 
-fn total(entries: [Entry]) -> Counters {
-  claim adds_up(entries, entry => entry.written, result)
+fn total(postings: [Posting]) -> Counters {
+  claim adds_up(postings, posting => posting.written, result)
 
   Counters {
-    write_calls: entries.sum(entry => entry.written.write_calls),
-    to_storage: entries.sum(entry => entry.written.to_storage),
-    canceled: entries.sum(entry => entry.written.canceled),
+    write_calls: postings.sum(posting => posting.written.write_calls),
+    to_storage: postings.sum(posting => posting.written.to_storage),
+    canceled: postings.sum(posting => posting.written.canceled),
   }
 }
 

@@ -99,16 +99,16 @@ fn add_up(
   claim result.name == name and is_sum_of(result, batches, sections)
   claim has_factors_of_sums(result, has_storage_counts)
 
-  var entries = List<Entry>(), written = Counters {}
+  var postings = List<Posting>(), written = Counters {}
   for at, section in sections {
     invariant every counter: Counter { written.get(counter) == written_in(sections[..at], counter) }
     invariant every work: Work, role: Text?, counter: Counter {
-      held_for(entries, work, role, counter)
+      held_for(postings, work, role, counter)
         == sections[..at].sum(done => shown(done.lines, work, role, counter))
     }
 
     written = written.plus(section.written)
-    entries.append(section.lines.map(line => Entry {
+    postings.append(section.lines.map(line => Posting {
       batches: section.batches,
       work: line.work,
       role: line.role,
@@ -126,6 +126,6 @@ fn add_up(
     written,
     factor: factor_of(written, useful_bytes, has_storage_counts),
     shares_cleanup,
-    lines: by_role(entries, useful_bytes, has_storage_counts),
+    lines: by_role(postings, useful_bytes, has_storage_counts),
   }
 }

@@ -1,64 +1,64 @@
-// The terms and the lemmas that carry a proof from the ledger, through entries and groups, to the
+// The terms and the lemmas that carry a proof from the ledger, through postings and groups, to the
 // rows.
 part of report
 
-// Whether the parts and `rest` hold exactly the entries' bytes.
+// Whether the parts and `rest` hold exactly the postings' bytes.
 spec fn regroups<T: Exact>(
-  entries: [Entry],
+  postings: [Posting],
   parts: [T],
   written: fn(T) -> Counters,
   rest: Counters,
 ) -> Bool {
   parts.sum(part => written(part).write_calls) + rest.write_calls
-      == entries.sum(entry => entry.written.write_calls)
+      == postings.sum(posting => posting.written.write_calls)
     and parts.sum(part => written(part).to_storage) + rest.to_storage
-      == entries.sum(entry => entry.written.to_storage)
+      == postings.sum(posting => posting.written.to_storage)
     and parts.sum(part => written(part).canceled) + rest.canceled
-      == entries.sum(entry => entry.written.canceled)
+      == postings.sum(posting => posting.written.canceled)
 }
 
-// The bytes in some of the entries.
-spec fn held(entries: [Entry], is_wanted: fn(Entry) -> Bool, counter: Counter) -> Int {
-  entries.sum(entry => if is_wanted(entry) { entry.written.get(counter) } else { 0 })
+// The bytes in some of the postings.
+spec fn held(postings: [Posting], is_wanted: fn(Posting) -> Bool, counter: Counter) -> Int {
+  postings.sum(posting => if is_wanted(posting) { posting.written.get(counter) } else { 0 })
 }
 
-spec fn held_for(entries: [Entry], work: Work, role: Text?, counter: Counter) -> Int {
-  held(entries, entry => entry.work == work and entry.role == role, counter)
+spec fn held_for(postings: [Posting], work: Work, role: Text?, counter: Counter) -> Int {
+  held(postings, posting => posting.work == work and posting.role == role, counter)
 }
 
 spec fn held_in(
-  entries: [Entry],
+  postings: [Posting],
   batches: Span?,
   work: Work,
   role: Text?,
   counter: Counter,
 ) -> Int {
-  held_for(entries.filter(entry => entry.batches == batches), work, role, counter)
+  held_for(postings.filter(posting => posting.batches == batches), work, role, counter)
 }
 
-spec fn have_their_entries(lines: [Line], entries: [Entry]) -> Bool {
+spec fn have_their_postings(lines: [Line], postings: [Posting]) -> Bool {
   every line in lines {
     every counter: Counter {
-      line.written.get(counter) == held_for(entries, line.work, line.role, counter)
+      line.written.get(counter) == held_for(postings, line.work, line.role, counter)
     }
   }
 }
 
-spec fn has_its_lines(section: Section, entries: [Entry]) -> Bool {
+spec fn has_its_lines(section: Section, postings: [Posting]) -> Bool {
   every line in section.lines {
     every counter: Counter {
-      line.written.get(counter) == held_in(entries, section.batches, line.work, line.role, counter)
+      line.written.get(counter) == held_in(postings, section.batches, line.work, line.role, counter)
     }
   }
 }
 
-spec fn has_its_entries<K: Key + Copy>(
+spec fn has_its_postings<K: Key + Copy>(
   each: Group<K>,
-  entries: [Entry],
-  key: fn(Entry) -> K,
+  postings: [Posting],
+  key: fn(Posting) -> K,
 ) -> Bool {
-  each.entries == entries.filter(entry => key(entry) == each.key) and every counter: Counter {
-    each.written.get(counter) == held(entries, entry => key(entry) == each.key, counter)
+  each.postings == postings.filter(posting => key(posting) == each.key) and every counter: Counter {
+    each.written.get(counter) == held(postings, posting => key(posting) == each.key, counter)
   }
 }
 
@@ -73,26 +73,26 @@ spec fn grouped<K>(groups: [Group<K>], is_wanted: fn(K) -> Bool, counter: Counte
   groups.sum(each => if is_wanted(each.key) { each.written.get(counter) } else { 0 })
 }
 
-// If each key has the same bytes in the groups as in the entries, then so do several keys.
+// If each key has the same bytes in the groups as in the postings, then so do several keys.
 proof fn several_keys<K: Key + Copy>(
-  entries: [Entry],
-  key: fn(Entry) -> K,
+  postings: [Posting],
+  key: fn(Posting) -> K,
   groups: [Group<K>],
   is_wanted: fn(K) -> Bool,
   counter: Counter,
 ) {
   require every one: K {
     grouped(groups, each => each == one, counter)
-      == held(entries, entry => key(entry) == one, counter)
+      == held(postings, posting => key(posting) == one, counter)
   }
 
   claim grouped(groups, is_wanted, counter)
-    == held(entries, entry => is_wanted(key(entry)), counter)
-  decreases entries.size + groups.size
+    == held(postings, posting => is_wanted(key(posting)), counter)
+  decreases postings.size + groups.size
 
-  if entries.size + groups.size > 0 {
-    first = if groups.size > 0 { groups[0].key } else { key(entries[0]) }
-    other_entries = entries.filter(entry => key(entry) != first)
+  if postings.size + groups.size > 0 {
+    first = if groups.size > 0 { groups[0].key } else { key(postings[0]) }
+    other_postings = postings.filter(posting => key(posting) != first)
     other_groups = groups.filter(each => each.key != first)
 
     // Without one key, the other groups still have their bytes.
@@ -101,20 +101,25 @@ proof fn several_keys<K: Key + Copy>(
         == if one == first { 0 } else { grouped(groups, each => each == one, counter) }
     }
 
-    // So do the other entries.
+    // So do the other postings.
     prove every one: K {
-      held(other_entries, entry => key(entry) == one, counter)
-        == if one == first { 0 } else { held(entries, entry => key(entry) == one, counter) }
+      held(other_postings, posting => key(posting) == one, counter)
+        == if one == first { 0 } else { held(postings, posting => key(posting) == one, counter) }
     }
 
     // And each side has lost just that key's bytes.
     prove grouped(groups, is_wanted, counter)
       == grouped(other_groups, is_wanted, counter)
         + if is_wanted(first) { grouped(groups, each => each == first, counter) } else { 0 }
-    prove held(entries, entry => is_wanted(key(entry)), counter)
-      == held(other_entries, entry => is_wanted(key(entry)), counter)
-        + if is_wanted(first) { held(entries, entry => key(entry) == first, counter) } else { 0 }
-    several_keys(other_entries, key, other_groups, is_wanted, counter)
+    prove held(postings, posting => is_wanted(key(posting)), counter)
+      == held(other_postings, posting => is_wanted(key(posting)), counter)
+        + if is_wanted(first) {
+          held(postings, posting => key(posting) == first, counter)
+        } else {
+          0
+        }
+
+    several_keys(other_postings, key, other_groups, is_wanted, counter)
   }
 }
 
