@@ -49,8 +49,8 @@ fn doubtful_bytes(report: Report, ledger: Ledger) -> Int? {
   if ledger.roles.cleanup.is_empty() { return none }
   var bytes = 0
   for section in report.sections {
-    span = section.batches else continue
-    if not report.batches[span.first].follows_unsettled { continue }
+    :batch(at) = section.subject else continue
+    if not report.batches[at].follows_unsettled { continue }
     for line in section.lines {
       if line.work is :unknown { bytes += line.written.to_storage }
     }
@@ -67,16 +67,10 @@ fn about_free_batches(report: Report) -> Caution? {
 
 // The positions of the batches that have a factor, but stored nothing and share no cleanup.
 fn batches_that_look_free(report: Report) -> List<Size> {
-  sharing = report.batches_that_share()
   report.sections.filter_map(section => {
-    span = try section.batches
-
-    // A shared section is left out too, since its first batch shares.
-    if section.factor is none or section.written.to_storage > 0 or sharing[span.first] {
-      return none
-    }
-
-    span.first
+    :batch(at) = section.subject else return none
+    stored_nothing = section.factor is not none and section.written.to_storage == 0
+    if stored_nothing and not section.shares_cleanup { at } else { none }
   })
 }
 

@@ -239,7 +239,7 @@ test "the caution counts just the batches that show a factor of zero and share n
   // Go by what a reader of the tables sees. The last of a batch's cells is its net factor, unless
   // it's marked as sharing.
   outcome = engine.outcome(file_system_counts)
-  free = tables.render(outcome.report).lines().filter_map(line => match line.words().list() {
+  free = tables.render(outcome, :by_batch).lines().filter_map(line => match line.words().list() {
     ["1", "a", _, _, "0", _, "0.00", _] => "1 a"
     [number, "batch", _, _, _, "0", _, "0.00", _] => "{number} batch {number}"
     else => none

@@ -3,8 +3,9 @@ import format { Flat }
 import json { Json }
 import ./counters { Count, Counters }
 import ./factor { Factor }
-import ./report { ByName, Line, NameSection, Report, Section }
-import ./thread_rows { CommandLines, ThreadRow }
+import ./outcome { Outcome }
+import ./report { Grouping, Line, Report, Section }
+import ./thread_rows { ThreadRow }
 
 data Document {
   problems: List<Text>,
@@ -14,7 +15,7 @@ data Document {
   measured: Counters,
   factor: Factor?,
   listing: Flat<Listing>,
-  shared: List<SharedPart>,
+  shared: List<Item>,
   outside: Counters,
   roles: List<Line>,
   threads: List<ThreadRow>,
@@ -23,52 +24,50 @@ data Document {
 }
 
 // The document has one of these lists, and the other is left out.
-data Listing { batches: List<BatchPart>? = none, names: List<NamePart>? = none }
+data Listing { batches: List<Item>? = none, names: List<Item>? = none }
 
-data BatchPart {
-  number: Int,
-  name: Text,
+// A section, as any of the lists gives it.
+data Item {
+  heading: Flat<Heading>,
   useful_bytes: Count?,
   written: Counters,
   factor: Factor?,
-  shares_cleanup: Bool,
+  mark: Flat<Mark>,
   roles: List<Line>,
 }
 
-data NamePart {
-  count: Int,
-  name: Text,
-  useful_bytes: Count?,
-  written: Counters,
-  factor: Factor?,
-  shares_cleanup: Bool,
-  roles: List<Line>,
+// In these two, the fields that don't apply to the section's subject are left out.
+data Heading {
+  number: Int? = none,
+  count: Int? = none,
+  name: Text? = none,
+  first_batch: Int? = none,
+  last_batch: Int? = none,
 }
 
-data SharedPart {
-  first_batch: Int,
-  last_batch: Int,
-  useful_bytes: Count?,
-  written: Counters,
-  factor: Factor?,
-  roles: List<Line>,
-}
+data Mark { shares_cleanup: Bool? }
 
 Document is Json { writes_null = true }
 Listing is Json
-BatchPart is Json { writes_null = true }
-NamePart is Json { writes_null = true }
-SharedPart is Json { writes_null = true }
+Item is Json { writes_null = true }
+Heading is Json
+Mark is Json
 
-pub fn render(
-  report: Report,
-  problems: [Text] = [],
-  cautions: [Text] = [],
-  command_lines: CommandLines? = none,
-  is_by_name: Bool = false,
-) -> Text {
-  by_name: ByName? = if is_by_name { report.by_name() } else { none }
-  sections = by_name?.others else report.sections
+pub fn render(outcome: Outcome, grouping: Grouping) -> Text {
+  Outcome { report, problems, cautions, command_lines } = outcome
+  var own = List<Item>(), shared = List<Item>(), outside = Counters {}
+  for section in report.listing(grouping) {
+    match section.subject {
+      :batch(at) =>
+        own.push(item(Heading { number: at + 1, name: report.batches[at].name }, section))
+      :entry(name, count) => own.push(item(Heading { count, name }, section))
+      :shared(span) => shared.push(
+        item(Heading { first_batch: span.first + 1, last_batch: span.last + 1 }, section)
+      )
+      :outside => outside = section.written
+    }
+  }
+
   document = Document {
     problems,
     cautions,
@@ -76,12 +75,12 @@ pub fn render(
     useful_bytes: report.useful_bytes,
     measured: report.measured,
     factor: report.factor,
-    listing: Flat(match by_name {
-      some(added) => Listing { names: added.names.map(name_part) }
-      none => Listing { batches: batch_parts(report) }
+    listing: Flat(match grouping {
+      :by_batch => Listing { batches: own }
+      :by_name => Listing { names: own }
     }),
-    shared: sections.filter_map(shared_part),
-    outside: sections.first_where(section => section.batches is none)?.written else Counters {},
+    shared,
+    outside,
     roles: report.roles,
     threads: thread_rows.join(report.threads, command_lines),
     unassigned: report.unassigned,
@@ -91,39 +90,8 @@ pub fn render(
   "{json.encode(document)}\n"
 }
 
-fn batch_parts(report: Report) -> List<BatchPart> {
-  sharing = report.batches_that_share()
-  report.sections.filter_map(section => {
-    Section { batches, useful_bytes, written, factor, lines: roles } = section
-    span = try batches
-    if span.first != span.last { return none }
-    BatchPart {
-      number: span.first + 1,
-      name: report.batches[span.first].name,
-      useful_bytes,
-      written,
-      factor,
-      shares_cleanup: sharing[span.first],
-      roles,
-    }
-  })
-}
-
-fn name_part(section: NameSection) -> NamePart {
-  NameSection { name, count, useful_bytes, written, factor, shares_cleanup, lines: roles } = section
-  NamePart { count, name, useful_bytes, written, factor, shares_cleanup, roles }
-}
-
-fn shared_part(section: Section) -> SharedPart? {
-  Section { batches, useful_bytes, written, factor, lines: roles } = section
-  span = try batches
-  if span.first == span.last { return none }
-  SharedPart {
-    first_batch: span.first + 1,
-    last_batch: span.last + 1,
-    useful_bytes,
-    written,
-    factor,
-    roles,
-  }
+fn item(take heading: Heading, section: Section) -> Item {
+  Section { subject, useful_bytes, written, factor, shares_cleanup, lines: roles } = section
+  mark = Mark { shares_cleanup: if subject is :shared(_) { none } else { shares_cleanup } }
+  Item { heading: Flat(heading), useful_bytes, written, factor, mark: Flat(mark), roles }
 }

@@ -1,10 +1,11 @@
-import ./helpers { batch_with_child, child, still, stored, three_batches }
+import ./helpers { batch_with_child, child, outcome_of, still, stored, three_batches }
 import ./ledger { Ledger }
 import ./report { build }
 import ./roles { Roles }
 
 test "batches and shared cleanup are listed apart" {
-  parsed = json.parse(render(build(three_batches(), 5s, true), ["a problem"]))
+  parsed =
+    json.parse(render(outcome_of(build(three_batches(), 5s, true), ["a problem"]), :by_batch))
   expect parsed.at("problems").json() == `["a problem"]`
   expect parsed.at("batches").item(2).json()
     == `{"number":3,"name":"delete","useful_bytes":100,`
@@ -18,7 +19,8 @@ test "batches and shared cleanup are listed apart" {
 }
 
 test "by name, an item has a count, and the cleanup that its batches share" {
-  parsed = json.parse(render(build(three_batches(last_name: "update"), 5s, true), is_by_name: true))
+  parsed =
+    json.parse(render(outcome_of(build(three_batches(last_name: "update"), 5s, true)), :by_name))
   figures = `"written":{"write_calls":700,"to_storage":800,"canceled":200},`
     + `"factor":{"gross":4,"net":3}`
   expect parsed.at("names").item(1).json()
@@ -32,28 +34,29 @@ test "by name, an item has a count, and the cleanup that its batches share" {
 
 test "if no two names are the same, only the list's name and the numbers differ" {
   report = build(three_batches(), 5s, each(true, false))
-  var expected = render(report, ["one"], ["two"]).replace(`"batches":`, `"names":`)
+  var expected =
+    render(outcome_of(report, ["one"], ["two"]), :by_batch).replace(`"batches":`, `"names":`)
   for number in 1..=3 {
     expected = expected.replace(`"number":` + "{number}", `"count":1`)
   }
 
-  expect render(report, ["one"], ["two"], is_by_name: true) == expected
+  expect render(outcome_of(report, ["one"], ["two"]), :by_name) == expected
 }
 
 test "a run with no batch has one empty list, and not the other" {
   report = build(Ledger.new(Roles {}, still(stored(0))), 0s, true)
-  expect render(report).contains(`"factor":null,"batches":[],"shared":[]`)
-  expect render(report, is_by_name: true).contains(`"factor":null,"names":[],"shared":[]`)
+  expect render(outcome_of(report), :by_batch).contains(`"factor":null,"batches":[],"shared":[]`)
+  expect render(outcome_of(report), :by_name).contains(`"factor":null,"names":[],"shared":[]`)
 }
 
 test "a factor that's unavailable is null, and so is the remainder's role" {
-  text = render(build(three_batches(), 5s, false), [])
+  text = render(outcome_of(build(three_batches(), 5s, false)), :by_batch)
   expect text.count(`"factor":null`) == text.count(`"factor"`) and text.count(`"factor"`) == 12
   expect text.contains(`{"work":"unknown","role":null,`)
 }
 
 test "the threads and the whole run have the report's figures" {
-  parsed = json.parse(render(build(three_batches(), 5s, true), []))
+  parsed = json.parse(render(outcome_of(build(three_batches(), 5s, true)), :by_batch))
   expect parsed.at("threads").json()
     == `[{"thread":{"id":1,"name":"main"},"role":"main",`
       + `"written":{"write_calls":2050,"to_storage":2050,"canceled":0}},`
@@ -68,7 +71,10 @@ test "the threads and the whole run have the report's figures" {
 
 test "a descendant's thread has its process and the whole of its last command line" {
   line = "db ".repeat(30) + "idle"
-  text = render(build(batch_with_child(), 5s, true), command_lines: Map.of_pairs([(child, line)]))
+  text = render(
+    outcome_of(build(batch_with_child(), 5s, true), command_lines: Map.of_pairs([(child, line)])),
+    :by_batch,
+  )
   expect json.parse(text).at("threads").json()
     == `[{"thread":{"id":8,"name":"db"},"role":"db",`
       + `"written":{"write_calls":30,"to_storage":30,"canceled":0},`

@@ -1,11 +1,14 @@
 // Short ways to write samples, and sessions and runs for tests to start from.
 import ./counters { Count, Counters }
 import ./ledger { Ledger }
+import ./outcome { Outcome }
 import ./recording { Recording }
+import ./report { Report }
 import ./roles { Roles }
 import ./samples { Process, ProcessId, Reading, Sample, Thread, Usage }
 import ./scope { Alone, Scope }
 import ./session { Patience, Session }
+import ./thread_rows { CommandLines }
 import ./timeline { Timeline }
 
 // The counters after writing this many bytes straight to storage.
@@ -59,6 +62,15 @@ pub fn three_batches(last_name: Str = "delete") -> Ledger {
   cleaned = Counters { write_calls: 700, to_storage: 800, canceled: 200 }
   ledger.record(still(stored(2057).plus(cleaned), [reading(2, "gc-1", cleaned)]), 4s)
   ledger
+}
+
+pub fn outcome_of(
+  report: Report,
+  problems: [Text] = [],
+  cautions: [Text] = [],
+  command_lines: CommandLines? = none,
+) -> Outcome {
+  Outcome { report, problems, cautions, command_lines }
 }
 
 pub const child = ProcessId { pid: 7, start_time: 0 }

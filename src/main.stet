@@ -6,6 +6,7 @@ import sockets
 import ./document
 import ./outcome { Outcome }
 import ./probe
+import ./report { Grouping }
 import ./roles { Roles }
 import ./runner { Plan }
 import ./session { Patience }
@@ -75,11 +76,11 @@ fn main() -> u8 {
     return io.report(2, "bytes-asked: {e}")
   }
 
-  Outcome { report, problems, cautions, command_lines } = outcome
+  grouping: Grouping = if options.by_name { :by_name } else { :by_batch }
   text = if options.json {
-    document.render(report, problems, cautions, command_lines, options.by_name)
+    document.render(outcome, grouping)
   } else {
-    tables.render(report, problems, cautions, command_lines, options.by_name)
+    tables.render(outcome, grouping)
   }
 
   io.write_stdout(text) catch e { return io.report(3, "bytes-asked: the report was lost: {e}") }

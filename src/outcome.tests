@@ -11,7 +11,11 @@ import ./samples { ProcessId, Sample }
 // The unassigned bytes toward storage in the rows for this kind of work, from one batch to another.
 fn Outcome.unassigned(self, work: Work, first: Int, last: Int) -> Int {
   @report.sections
-    .filter(section => section.batches is some(span) and (span.first, span.last) == (first, last))
+    .filter(section => match section.subject {
+      :batch(at) => at == first and at == last
+      :shared(span) => span.first == first and span.last == last
+      :entry(_, _) | :outside => false
+    })
     .flat_map(section => section.lines.filter(line => line.work == work and line.role is none))
     .sum(line => line.written.to_storage)
 }

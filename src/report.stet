@@ -18,12 +18,30 @@ pub data Line { work: Work, role: Text?, written: Counters, factor: Factor? }
 
 pub Line is Json { writes_null = true }
 
-// One batch, or the cleanup that several share. `batches` is none for what's outside them all.
+// Whose figures a section has. Batches go by their positions.
+pub type Subject =
+  | batch(Size)                     // one batch, with the cleanup that it has to itself
+  | shared(Several)                 // the cleanup that these batches share
+  | entry(name: Text, count: Size)  // the batches of one name, with the cleanup that's just theirs
+  | outside
+
+pub type Several = Span where it.first < it.last
+
+// The run of batches that it's for. An entry's needn't be one.
+fn Subject.span(self) -> Span? {
+  match self {
+    :batch(at) => Span { first: at, last: at }
+    :shared(span) => span
+    :entry(_, _) | :outside => none
+  }
+}
+
 pub data Section {
-  batches: Span?,
-  useful_bytes: Count?,
+  subject: Subject,
+  useful_bytes: Count?,  // none if one of its batches never ended, or it's outside them
   written: Counters,
   factor: Factor?,
+  shares_cleanup: Bool,  // it's a batch or an entry, and some of its cleanup is in a shared section
   lines: List<Line>,
 }
 
@@ -36,28 +54,34 @@ pub data Report {
   useful_bytes: Count?,  // none if a batch never ended
   measured: Counters,    // the batches and their cleanup
   factor: Factor?,
-  sections: List<Section>,
+  sections: List<Section>,  // by batch, so there are no entries
   roles: List<Line>,
   threads: List<ThreadLine>,
   unassigned: Counters,
   process_total: Counters,
 }
 
-// For each batch, whether it's one of those that share some cleanup.
-pub fn Report.batches_that_share(self) -> List<Bool> {
-  claim result.size == @batches.size
-  claim every batch, shares in result { shares == is_shared_in(@sections, batch) }
+pub type Grouping = by_batch | by_name
 
-  sharing_in(@sections, @batches.size)
+// The sections to show, in order.
+pub fn Report.listing(self, grouping: Grouping) -> List<Section> {
+  match grouping {
+    :by_batch => @sections
+    :by_name => {
+      ByName { names, others } = @by_name()
+      names + others
+    }
+  }
 }
 
-fn sharing_in(sections: [Section], batch_count: Size) -> List<Bool> {
+// For each batch, whether it's among those of a shared subject.
+fn sharing_in(subjects: [Subject], batch_count: Size) -> List<Bool> {
   claim result.size == batch_count
-  claim every batch, shares in result { shares == is_shared_in(sections, batch) }
+  claim every batch, shares in result { shares == subjects.any(each => is_shared_by(each, batch)) }
 
   var sharing = List.filled(batch_count, false)
-  for section in sections {
-    if section.batches is some(span) and span.first != span.last {
+  for subject in subjects {
+    if subject is :shared(span) {
       for at in span.first..=span.last { sharing[at] = true }
     }
   }
@@ -66,7 +90,7 @@ fn sharing_in(sections: [Section], batch_count: Size) -> List<Bool> {
 }
 
 // A cell of the ledger, with all that it's grouped by.
-data Posting { batches: Span?, work: Work, role: Text?, thread: Thread?, written: Counters }
+data Posting { subject: Subject, work: Work, role: Text?, thread: Thread?, written: Counters }
 
 fn role_if_any(roles: Roles, thread: Thread?) -> Text? {
   claim (result is none) == (thread is none)
@@ -110,7 +134,7 @@ pub fn build(take ledger: Ledger, now: Duration, file_system_counts: Bool) -> Re
     every counter: Counter {
       section.written.get(counter) == booked(
         last.cells,
-        cell => belongs(last.timeline.spells, cell.account, section.batches),
+        cell => belongs(last.timeline.spells, cell.account, section.subject),
         counter,
       )
     }
@@ -119,12 +143,14 @@ pub fn build(take ledger: Ledger, now: Duration, file_system_counts: Bool) -> Re
   claim result.batches == (old ledger).timeline.batches
     and is_complete(result.sections, result.batches)
 
+  claim marks_those_that_share(result.sections)
+
   // So has each role's line, in a section and for the whole run. The ledger has no cleanup thread's
   // bytes under a batch's own work, so no foreground line does.
   claim every section in result.sections {
     every line in section.lines {
       every counter: Counter {
-        line.written.get(counter) == booked_in(last, section.batches, line.work, line.role, counter)
+        line.written.get(counter) == booked_in(last, section.subject, line.work, line.role, counter)
       }
     }
   }
@@ -181,9 +207,13 @@ pub fn build(take ledger: Ledger, now: Duration, file_system_counts: Bool) -> Re
 
 fn postings_of(ledger: Ledger) -> List<Posting> {
   claim regroups(result, ledger.cells.values(), cell => cell, nothing)
-  claim every span: Span?, counter: Counter {
-    held(result, posting => posting.batches == span, counter)
-      == booked(ledger.cells, cell => belongs(ledger.timeline.spells, cell.account, span), counter)
+  claim every posting in result { posting.subject is not :entry(_, _) }
+  claim every subject: Subject, counter: Counter {
+    held(result, posting => posting.subject == subject, counter) == booked(
+      ledger.cells,
+      cell => belongs(ledger.timeline.spells, cell.account, subject),
+      counter,
+    )
   }
 
   claim every thread: Thread, counter: Counter {
@@ -196,7 +226,7 @@ fn postings_of(ledger: Ledger) -> List<Posting> {
   }
 
   claim every counter: Counter {
-    held(result, posting => posting.batches is not none, counter)
+    held(result, posting => posting.subject is not :outside, counter)
       == booked(ledger.cells, cell => cell.account is not :outside, counter)
   }
 
@@ -204,8 +234,8 @@ fn postings_of(ledger: Ledger) -> List<Posting> {
     held_for(result, work, role, counter) == booked_for(ledger, work, role, counter)
   }
 
-  claim every span: Span?, work: Work, role: Text?, counter: Counter {
-    held_in(result, span, work, role, counter) == booked_in(ledger, span, work, role, counter)
+  claim every subject: Subject, work: Work, role: Text?, counter: Counter {
+    held_in(result, subject, work, role, counter) == booked_in(ledger, subject, work, role, counter)
   }
 
   ledger.cells.entry_list().map(cell => posting_for(ledger, cell.key, cell.value))
@@ -214,33 +244,42 @@ fn postings_of(ledger: Ledger) -> List<Posting> {
 fn posting_for(ledger: Ledger, cell: Cell, written: Counters) -> Posting {
   claim result.written == written and result.thread == cell.thread
   claim (result.work is :foreground) == is_foreground(ledger.roles, cell)
-  claim if cell.account is :cleanup(spell) { result.batches == ledger.timeline.spells[spell] }
-  claim every span: Span? {
-    (result.batches == span) == belongs(ledger.timeline.spells, cell.account, span)
+  claim if cell.account is :cleanup(spell) {
+    is_for_spell(result.subject, ledger.timeline.spells[spell])
+  }
+
+  claim every subject: Subject {
+    (result.subject == subject) == belongs(ledger.timeline.spells, cell.account, subject)
   }
 
   claim every work: Work, role: Text? {
     (result.work == work and result.role == role) == is_for(ledger.roles, cell, work, role)
   }
 
-  (batches, work): (Span?, Work) = match cell.account {
-    :outside => (none, :outside)
+  (subject, work): (Subject, Work) = match cell.account {
+    :outside => (:outside, :outside)
     :during(at) => (
-      Span { first: at, last: at },
+      :batch(at),
       match cell.thread {
         some(thread) if not ledger.roles.may_be_cleanup(thread) => :foreground
         else => :unknown
       },
     )
-    :cleanup(spell) => (ledger.timeline.spells[spell], :cleanup)
+    :cleanup(spell) => (subject_of(ledger.timeline.spells[spell]), :cleanup)
   }
 
   role = role_if_any(ledger.roles, cell.thread)
-  Posting { batches, work, role, thread: cell.thread, written }
+  Posting { subject, work, role, thread: cell.thread, written }
+}
+
+// Whose section a spell's cleanup goes in.
+fn subject_of(spell: Span) -> Subject {
+  if spell.first == spell.last { :batch(spell.first) } else { :shared(spell) }
 }
 
 // Every batch gets a section, even if it wrote nothing. Shared cleanup follows its last batch.
 fn by_batch(postings: [Posting], batches: [Batch], has_storage_counts: Bool) -> List<Section> {
+  proved require every posting in postings { posting.subject is not :entry(_, _) }
   claim regroups(postings, result, section => section.written, nothing)
   claim if not has_storage_counts {
     every section in result { has_no_factor(section) }
@@ -249,42 +288,43 @@ fn by_batch(postings: [Posting], batches: [Batch], has_storage_counts: Bool) -> 
   claim every section in result {
     every counter: Counter {
       section.written.get(counter)
-        == held(postings, posting => posting.batches == section.batches, counter)
+        == held(postings, posting => posting.subject == section.subject, counter)
     }
   }
 
   claim every section in result { has_its_lines(section, postings) }
   claim is_complete(result, batches)
+  claim marks_those_that_share(result)
   claim every section in result { has_own_factor(section, batches, has_storage_counts) }
 
-  var groups = group(postings, posting => posting.batches)
+  var groups = group(postings, posting => posting.subject)
   present = Set.of(groups.map(each => each.key))
   for at in 0..batches.size {
     invariant regroups(postings, groups, each => each.written, nothing)
-    invariant every each in groups { has_its_postings(each, postings, posting => posting.batches) }
+    invariant every each in groups { has_its_postings(each, postings, posting => posting.subject) }
 
     invariant has_distinct_keys(groups)
     invariant every each in groups {
-      present.has(each.key) or (each.key is some(own) and own.first < at)
+      present.has(each.key) or (each.key is :batch(own) and own < at)
     }
 
     invariant every done in 0..at {
-      any each in groups { each.key == Span { first: done, last: done } }
+      any each in groups { each.key == :batch(done) }
     }
 
     invariant every key in present {
       any each in groups { each.key == key }
     }
 
-    span = Span { first: at, last: at }
-    if not present.has(span) { groups.push(Group { key: span }) }
+    if not present.has(:batch(at)) { groups.push(Group { key: :batch(at) }) }
   }
 
-  var sections = groups.map(each => section_for(each, batches, has_storage_counts))
+  sharing = sharing_in(groups.map(each => copy each.key), batches.size)
+  var sections = groups.map(each => section_for(each, batches, sharing, has_storage_counts))
   prove every at in 0..groups.size { sections[at].written == groups[at].written }
   prove regroups(postings, sections, section => section.written, nothing)
   prove every at in 0..groups.size { has_its_lines(sections[at], postings) }
-  sections.sort_by(section => match section.batches {
+  sections.sort_by(section => match section.subject.span() {
     some(span) => (Int(span.last), -span.first)
     none => (Int(batches.size), 0)
   })
@@ -292,23 +332,41 @@ fn by_batch(postings: [Posting], batches: [Batch], has_storage_counts: Bool) -> 
   sections
 }
 
-fn section_for(group: Group<Span?>, batches: [Batch], has_storage_counts: Bool) -> Section {
-  claim result.batches == group.key and result.written == group.written
+// `sharing` says for each batch whether it shares any cleanup.
+fn section_for(
+  group: Group<Subject>,
+  batches: [Batch],
+  sharing: [Bool],
+  has_storage_counts: Bool,
+) -> Section {
+  claim result.subject == group.key and result.written == group.written
+  claim result.shares_cleanup == (group.key is :batch(at) and sharing.get(at) == true)
   claim if not has_storage_counts { has_no_factor(result) }
-  claim has_own_factor(result, batches, has_storage_counts)
+  claim if group.key is not :entry(_, _) { has_own_factor(result, batches, has_storage_counts) }
   claim have_their_postings(result.lines, group.postings)
 
-  useful_bytes = if group.key is some(span) {
+  useful_bytes = if group.key.span() is some(span) {
     useful_total(batches[span.first..span.last + 1])
   } else {
     none
   }
 
+  shares_cleanup = group.key is :batch(at) and sharing[at]
+  Section.of(group, useful_bytes, shares_cleanup, has_storage_counts)
+}
+
+fn Section.of(
+  group: Group<Subject>,
+  useful_bytes: Count?,
+  shares_cleanup: Bool,
+  has_storage_counts: Bool,
+) -> Section {
   Section {
-    batches: group.key,
+    subject: group.key,
     useful_bytes,
     written: group.written,
     factor: factor_of(group.written, useful_bytes, has_storage_counts),
+    shares_cleanup,
     lines: by_role(group.postings, useful_bytes, has_storage_counts),
   }
 }
@@ -464,10 +522,10 @@ fn group<K: Key + Copy>(postings: [Posting], key: fn(Posting) -> K) -> List<Grou
 // All that's for some batch, whether its own or shared.
 fn measured_total(postings: [Posting]) -> Counters {
   claim every counter: Counter {
-    result.get(counter) == held(postings, posting => posting.batches is not none, counter)
+    result.get(counter) == held(postings, posting => posting.subject is not :outside, counter)
   }
 
-  total(postings.filter(posting => posting.batches is not none))
+  total(postings.filter(posting => posting.subject is not :outside))
 }
 
 fn total(postings: [Posting]) -> Counters {

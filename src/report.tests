@@ -39,22 +39,19 @@ fn Run.report(self, file_system_counts: Bool = true) -> Report {
 }
 
 fn Section.outline(self) -> Text {
-  title = if @batches is some(span) { "{span.first}-{span.last}" } else { "outside" }
-  outline_of(title, @factor, @lines)
-}
+  title = match @subject {
+    :batch(at) => "{at}-{at}"
+    :shared(span) => "{span.first}-{span.last}"
+    :entry(name, count) => "{count} {name}{if @shares_cleanup { " + shared" } else { "" }}"
+    :outside => "outside"
+  }
 
-fn NameSection.outline(self) -> Text {
-  outline_of("{@count} {@name}{if @shares_cleanup { " + shared" } else { "" }}", @factor, @lines)
-}
-
-fn outline_of(title: Str, factor: Factor?, lines: [Line]) -> Text {
-  parts = lines.map(line => "{line.work} {line.role else "?"} {line.factor?.gross else -1.0}")
-  "{title} {factor?.gross else -1.0}: {parts.join(", ")}"
+  parts = @lines.map(line => "{line.work} {line.role else "?"} {line.factor?.gross else -1.0}")
+  "{title} {@factor?.gross else -1.0}: {parts.join(", ")}"
 }
 
 fn Run.outline_by_name(self) -> List<Text> {
-  ByName { names, others } = @report().by_name()
-  names.map(each => each.outline()) + others.map(section => section.outline())
+  @report().listing(:by_name).map(section => section.outline())
 }
 
 test "the factor is given by batch and by role, with shared cleanup by itself" {
@@ -229,7 +226,9 @@ test "each section and each name has the bytes that a plain model gives it" (ste
   }
 
   for section in run.report().sections {
-    if section.batches is some(span) { found[(span.first, span.last)] = section.written.to_storage }
+    if section.subject.span() is some(span) {
+      found[(span.first, span.last)] = section.written.to_storage
+    }
   }
 
   expect found == expected
@@ -237,14 +236,14 @@ test "each section and each name has the bytes that a plain model gives it" (ste
   by_name = run.report().by_name()
   var in_order = List<Name>()
   for name in names { _ = in_order.push_unique(name) }
-  expect by_name.names.map(each => each.name) == in_order.map(name => copy name.name)
+  expect by_name.names.size == in_order.size
   for at, name in in_order {
     section = by_name.names[at]
     own = log.filter(each => names[each.first..each.last + 1].all(other => other == name))
     cleanup = section.lines.filter(line => line.work is :cleanup)
-    expect section.count == names.count(other => other == name)
-    expect section.useful_bytes
-      == if is_open and names.last() == name { none } else { 10 * section.count }
+    count = names.count(other => other == name)
+    expect section.subject == :entry(name.name, count)
+    expect section.useful_bytes == if is_open and names.last() == name { none } else { 10 * count }
     expect section.written == stored(own.sum(each => each.bytes))
     expect section.lines.sum(line => line.written.to_storage) == section.written.to_storage
     expect cleanup.sum(line => line.written.to_storage)

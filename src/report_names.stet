@@ -1,20 +1,9 @@
 // Adds up a report's batches by name.
 part of report
 
-// The batches that have one name, with the cleanup that no batch of another name overlaps.
-pub data NameSection {
-  name: Text,
-  count: Size,
-  useful_bytes: Count?,  // none if one of them never ended
-  written: Counters,
-  factor: Factor?,
-  shares_cleanup: Bool,  // with a batch of another name
-  lines: List<Line>,
-}
-
 pub data ByName {
-  names: List<NameSection>,  // in the order in which they first began
-  others: List<Section>,     // the cleanup that several names share, and what's outside the batches
+  names: List<Section>,   // their entries, in the order in which they first began
+  others: List<Section>,  // the cleanup that several names share, and what's outside the batches
 }
 
 pub fn Report.by_name(self) -> ByName {
@@ -30,7 +19,7 @@ pub fn Report.by_name(self) -> ByName {
     every each in result.names {
       every role: Text?, counter: Counter {
         shown(each.lines, :foreground, role, counter)
-          == foreground_of(each.name, @batches, @sections, role, counter)
+          == foreground_of(entry_name(each), @batches, @sections, role, counter)
       }
     }
   } by {
@@ -40,7 +29,7 @@ pub fn Report.by_name(self) -> ByName {
   // The other sections are as they were, and no byte is lost or counted twice.
   claim identical(
     result.others,
-    @sections.filter(section => name_of_all(@batches, section.batches) is none),
+    @sections.filter(section => name_of_all(@batches, section.subject) is none),
   )
 
   claim every counter: Counter {
@@ -48,17 +37,17 @@ pub fn Report.by_name(self) -> ByName {
       == written_in(@sections, counter)
   }
 
-  sections = @sections.group_by(section => sole_name(@batches, section.batches))
+  sections = @sections.group_by(section => sole_name(@batches, section.subject))
   prove every name: Text? {
     identical(
       sections.get(name) else [],
-      @sections.filter(section => name_of_all(@batches, section.batches) == name),
+      @sections.filter(section => name_of_all(@batches, section.subject) == name),
     )
   }
 
   others = sections.get(none) else []
   var sharing = Set<Text>()
-  for at, shares in sharing_in(others, @batches.size) {
+  for at, shares in sharing_in(others.map(section => copy section.subject), @batches.size) {
     if shares { sharing.add(@batches[at].name) }
   }
 
@@ -79,12 +68,12 @@ pub fn Report.by_name(self) -> ByName {
   ByName { names, others }
 }
 
-// The name that all these batches have, if there is one. Cleanup that overlaps several names isn't
-// divided among them, since no counter says which caused it.
-fn sole_name(batches: [Batch], span: Span?) -> Text? {
-  claim result == name_of_all(batches, span)
+// The name that all the subject's batches have, if there is one. Cleanup that overlaps several
+// names isn't divided among them, since no counter says which caused it.
+fn sole_name(batches: [Batch], subject: Subject) -> Text? {
+  claim result == name_of_all(batches, subject)
 
-  Span { first, last } = try span
+  Span { first, last } = try subject.span()
   name = batches[first].name
   if batches[first..last + 1].all(batch => batch.name == name) { name } else { none }
 }
@@ -95,8 +84,8 @@ fn add_up(
   sections: [Section],
   shares_cleanup: Bool,
   has_storage_counts: Bool,
-) -> NameSection {
-  claim result.name == name and is_sum_of(result, batches, sections)
+) -> Section {
+  claim entry_name(result) == name and is_sum_of(result, batches, sections)
   claim has_factors_of_sums(result, has_storage_counts)
 
   var postings = List<Posting>(), written = Counters {}
@@ -109,7 +98,7 @@ fn add_up(
 
     written = written.plus(section.written)
     postings.append(section.lines.map(line => Posting {
-      batches: section.batches,
+      subject: section.subject,
       work: line.work,
       role: line.role,
       thread: none,
@@ -119,13 +108,6 @@ fn add_up(
 
   // A shared section's useful bytes are its batches' over again, so these don't come from sections.
   useful_bytes = useful_total(batches)
-  NameSection {
-    name,
-    count: batches.size,
-    useful_bytes,
-    written,
-    factor: factor_of(written, useful_bytes, has_storage_counts),
-    shares_cleanup,
-    lines: by_role(postings, useful_bytes, has_storage_counts),
-  }
+  sum = Group { key: Subject.entry(name, batches.size), postings, written }
+  Section.of(sum, useful_bytes, shares_cleanup, has_storage_counts)
 }

@@ -28,12 +28,12 @@ spec fn held_for(postings: [Posting], work: Work, role: Text?, counter: Counter)
 
 spec fn held_in(
   postings: [Posting],
-  batches: Span?,
+  subject: Subject,
   work: Work,
   role: Text?,
   counter: Counter,
 ) -> Int {
-  held_for(postings.filter(posting => posting.batches == batches), work, role, counter)
+  held_for(postings.filter(posting => posting.subject == subject), work, role, counter)
 }
 
 spec fn have_their_postings(lines: [Line], postings: [Posting]) -> Bool {
@@ -47,7 +47,7 @@ spec fn have_their_postings(lines: [Line], postings: [Posting]) -> Bool {
 spec fn has_its_lines(section: Section, postings: [Posting]) -> Bool {
   every line in section.lines {
     every counter: Counter {
-      line.written.get(counter) == held_in(postings, section.batches, line.work, line.role, counter)
+      line.written.get(counter) == held_in(postings, section.subject, line.work, line.role, counter)
     }
   }
 }
@@ -125,22 +125,22 @@ proof fn several_keys<K: Key + Copy>(
 
 // If each name has its own sections' bytes, then together they have all those sections' just once.
 proof fn several_names(
-  names: [NameSection],
+  names: [Section],
   sections: [Section],
   name_of: fn(Section) -> Text?,
   counter: Counter,
 ) {
   require every j in 0..names.size {
-    every i in 0..j { names[i].name != names[j].name }
+    every i in 0..j { entry_name(names[i]) != entry_name(names[j]) }
   }
 
   require every each in names {
     each.written.get(counter)
-      == written_in(sections.filter(section => name_of(section) == each.name), counter)
+      == written_in(sections.filter(section => name_of(section) == entry_name(each)), counter)
   }
 
   claim names.sum(each => each.written.get(counter)) == written_in(
-    sections.filter(section => names.any(each => each.name == name_of(section))),
+    sections.filter(section => names.any(each => entry_name(each) == name_of(section))),
     counter,
   )
   decreases names.size
@@ -152,33 +152,31 @@ proof fn several_names(
 }
 
 // So once every name is there, only the sections that have no one name are left.
-proof fn all_names(names: [NameSection], batches: [Batch], sections: [Section], counter: Counter) {
+proof fn all_names(names: [Section], batches: [Batch], sections: [Section], counter: Counter) {
   require has_each_name_once(names, batches)
   require every each in names { is_sum_of_its_name(each, batches, sections) }
   claim names.sum(each => each.written.get(counter)) + written_in(
-    sections.filter(section => name_of_all(batches, section.batches) is none),
+    sections.filter(section => name_of_all(batches, section.subject) is none),
     counter,
   ) == written_in(sections, counter)
 
-  several_names(names, sections, section => name_of_all(batches, section.batches), counter)
+  several_names(names, sections, section => name_of_all(batches, section.subject), counter)
 }
 
 // A name's shared sections add nothing to its foreground lines.
-proof fn own_foreground(names: [NameSection], batches: [Batch], sections: [Section]) {
+proof fn own_foreground(names: [Section], batches: [Batch], sections: [Section]) {
   require shares_no_foreground(sections)
   require every each in names { is_sum_of_its_name(each, batches, sections) }
   claim every each in names {
     every role: Text?, counter: Counter {
       shown(each.lines, :foreground, role, counter)
-        == foreground_of(each.name, batches, sections, role, counter)
+        == foreground_of(entry_name(each), batches, sections, role, counter)
     }
   }
 
   prove every section in sections {
     every role: Text?, counter: Counter {
-      if section.batches is some(span) and span.first != span.last {
-        shown(section.lines, :foreground, role, counter) == 0
-      }
+      if section.subject is :shared(_) { shown(section.lines, :foreground, role, counter) == 0 }
     }
   }
 }
@@ -189,16 +187,14 @@ proof fn no_shared_foreground(sections: [Section], ledger: Ledger) {
     every line in section.lines {
       every counter: Counter {
         line.written.get(counter)
-          == booked_in(ledger, section.batches, line.work, line.role, counter)
+          == booked_in(ledger, section.subject, line.work, line.role, counter)
       }
     }
   }
 
   claim shares_no_foreground(sections)
 
-  prove every span: Span?, role: Text?, counter: Counter {
-    if span is some(several) and several.first != several.last {
-      booked_in(ledger, span, :foreground, role, counter) == 0
-    }
+  prove every subject: Subject, role: Text?, counter: Counter {
+    if subject is :shared(_) { booked_in(ledger, subject, :foreground, role, counter) == 0 }
   }
 }

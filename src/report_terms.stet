@@ -6,23 +6,31 @@ spec fn listed(lines: [ThreadLine], is_wanted: fn(Thread) -> Bool, counter: Coun
   lines.sum(line => if is_wanted(line.thread) { line.written.get(counter) } else { 0 })
 }
 
-// Whether an account's bytes belong in the section for these batches. So a batch's own section only
-// has the cleanup of a spell that no other batch is in.
-spec fn belongs(spells: [Span], account: Account, batches: Span?) -> Bool {
+// Whether an account's bytes belong in the section for this subject.
+spec fn belongs(spells: [Span], account: Account, subject: Subject) -> Bool {
   match account {
-    :outside => batches is none
-    :during(at) => batches is some(span) and span.first == at and span.last == at
-    :cleanup(spell) => batches is some(span) and spells.get(spell) == span
+    :outside => subject is :outside
+    :during(at) => subject == :batch(at)
+    :cleanup(spell) => spells.get(spell) is some(span) and is_for_spell(subject, span)
   }
 }
 
-// Whether each batch has a section, and no two sections are for the same batches.
+// A batch's own section only has the cleanup of a spell that no other batch is in.
+spec fn is_for_spell(subject: Subject, spell: Span) -> Bool {
+  match subject {
+    :batch(at) => spell.first == at and spell.last == at
+    :shared(span) => span == spell
+    :entry(_, _) | :outside => false
+  }
+}
+
+// Whether each batch has a section, and no two sections are for the same subject.
 spec fn is_complete(sections: [Section], batches: [Batch]) -> Bool {
   every at in 0..batches.size {
-    any section in sections { belongs([], :during(at), section.batches) }
+    any section in sections { section.subject == :batch(at) }
   }
     and every j in 0..sections.size {
-      every i in 0..j { sections[i].batches != sections[j].batches }
+      every i in 0..j { sections[i].subject != sections[j].subject }
     }
 }
 
@@ -48,14 +56,14 @@ spec fn booked_for(ledger: Ledger, work: Work, role: Text?, counter: Counter) ->
 
 spec fn booked_in(
   ledger: Ledger,
-  batches: Span?,
+  subject: Subject,
   work: Work,
   role: Text?,
   counter: Counter,
 ) -> Int {
   booked(
     ledger.cells,
-    cell => belongs(ledger.timeline.spells, cell.account, batches)
+    cell => belongs(ledger.timeline.spells, cell.account, subject)
       and is_for(ledger.roles, cell, work, role),
     counter,
   )
@@ -73,10 +81,12 @@ spec fn is_useful_total(useful_bytes: Count?, batches: [Batch]) -> Bool {
 spec fn has_own_factor(section: Section, batches: [Batch], has_storage_counts: Bool) -> Bool {
   identical(section.factor, factor_of(section.written, section.useful_bytes, has_storage_counts))
     and have_own_factors(section.lines, section.useful_bytes, has_storage_counts)
-    and match section.batches {
-      some(span) => span.first <= span.last + 1 <= batches.size
+    and match section.subject {
+      :batch(at) => at < batches.size and is_useful_total(section.useful_bytes, batches[at..at + 1])
+      :shared(span) => span.last < batches.size
         and is_useful_total(section.useful_bytes, batches[span.first..span.last + 1])
-      none => section.useful_bytes is none
+      :entry(_, _) => false
+      :outside => section.useful_bytes is none
     }
 }
 
@@ -93,25 +103,41 @@ spec fn has_no_factor(section: Section) -> Bool {
   section.factor is none and every line in section.lines { line.factor is none }
 }
 
-spec fn is_shared_in(sections: [Section], batch: Int) -> Bool {
-  any section in sections {
-    section.batches is some(span) and span.first < span.last and span.first <= batch <= span.last
+spec fn is_shared_by(subject: Subject, batch: Int) -> Bool {
+  subject is :shared(span) and span.first <= batch <= span.last
+}
+
+// Whether the sections that are marked are just those of the batches that a shared one covers.
+spec fn marks_those_that_share(sections: [Section]) -> Bool {
+  every section in sections {
+    section.shares_cleanup
+      == (section.subject is :batch(at)
+        and any other in sections { is_shared_by(other.subject, at) })
   }
 }
 
-// The name that all these batches have, if there is one.
-spec fn name_of_all(batches: [Batch], span: Span?) -> Text? {
-  Span { first, last } = try span
-  name = (try batches.get(first)).name
-  if every at in first..=last { batches.get(at)?.name == name } { name } else { none }
+// The name that all the subject's batches have, if there is one.
+spec fn name_of_all(batches: [Batch], subject: Subject) -> Text? {
+  match subject {
+    :batch(at) => batches.get(at)?.name
+    :shared(span) => {
+      name = (try batches.get(span.first)).name
+      if every at in span.first..=span.last { batches.get(at)?.name == name } { name } else { none }
+    }
+    :entry(_, _) | :outside => none
+  }
 }
 
-spec fn has_each_name_once(names: [NameSection], batches: [Batch]) -> Bool {
+spec fn entry_name(section: Section) -> Text? {
+  if section.subject is :entry(name, _) { name } else { none }
+}
+
+spec fn has_each_name_once(names: [Section], batches: [Batch]) -> Bool {
   every batch in batches {
-    any each in names { each.name == batch.name }
+    any each in names { entry_name(each) == batch.name }
   }
     and every j in 0..names.size {
-      every i in 0..j { names[i].name != names[j].name }
+      every i in 0..j { entry_name(names[i]) != entry_name(names[j]) }
     }
 }
 
@@ -128,16 +154,17 @@ spec fn shown(lines: [Line], work: Work, role: Text?, counter: Counter) -> Int {
   })
 }
 
-spec fn is_sum_of_its_name(sum: NameSection, batches: [Batch], sections: [Section]) -> Bool {
+spec fn is_sum_of_its_name(sum: Section, batches: [Batch], sections: [Section]) -> Bool {
   is_sum_of(
     sum,
-    batches.filter(batch => batch.name == sum.name),
-    sections.filter(section => name_of_all(batches, section.batches) == sum.name),
+    batches.filter(batch => batch.name == entry_name(sum)),
+    sections.filter(section => name_of_all(batches, section.subject) == entry_name(sum)),
   )
 }
 
-spec fn is_sum_of(sum: NameSection, batches: [Batch], sections: [Section]) -> Bool {
-  sum.count == batches.size
+spec fn is_sum_of(sum: Section, batches: [Batch], sections: [Section]) -> Bool {
+  sum.subject is :entry(_, count)
+    and count == batches.size
     and is_useful_total(sum.useful_bytes, batches)
     and every counter: Counter { sum.written.get(counter) == written_in(sections, counter) }
     and every work: Work, role: Text?, counter: Counter {
@@ -146,14 +173,14 @@ spec fn is_sum_of(sum: NameSection, batches: [Batch], sections: [Section]) -> Bo
     }
 }
 
-spec fn has_factors_of_sums(sum: NameSection, has_storage_counts: Bool) -> Bool {
+spec fn has_factors_of_sums(sum: Section, has_storage_counts: Bool) -> Bool {
   identical(sum.factor, factor_of(sum.written, sum.useful_bytes, has_storage_counts))
     and have_own_factors(sum.lines, sum.useful_bytes, has_storage_counts)
 }
 
 spec fn shares_no_foreground(sections: [Section]) -> Bool {
   every section in sections {
-    if section.batches is some(span) and span.first != span.last {
+    if section.subject is :shared(_) {
       every line in section.lines {
         every counter: Counter {
           line.work is not :foreground or line.written.get(counter) == 0
@@ -165,15 +192,14 @@ spec fn shares_no_foreground(sections: [Section]) -> Bool {
 
 // The foreground bytes in the sections of the batches that have this name.
 spec fn foreground_of(
-  name: Str,
+  name: Text?,
   batches: [Batch],
   sections: [Section],
   role: Text?,
   counter: Counter,
 ) -> Int {
-  sections.sum(section => match section.batches {
-    some(span) if span.first == span.last and batches.get(span.first)?.name == name =>
-      shown(section.lines, :foreground, role, counter)
+  sections.sum(section => match section.subject {
+    :batch(at) if batches.get(at)?.name == name => shown(section.lines, :foreground, role, counter)
     else => 0
   })
 }

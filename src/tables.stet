@@ -3,7 +3,8 @@ import printf
 import unicode
 import ./counters { Count, Counters }
 import ./factor { Factor }
-import ./report { ByName, Line, NameSection, Report, Section }
+import ./outcome { Outcome }
+import ./report { Grouping, Line, Report, Section, Subject }
 import ./thread_rows { CommandLines }
 
 type Row = List<Text>
@@ -11,22 +12,15 @@ type Row = List<Text>
 const counter_titles: Row = ["Write calls", "To storage", "Canceled"]
 const factor_titles: Row = ["Factor", "Net"]
 
-pub fn render(
-  report: Report,
-  problems: [Text] = [],
-  cautions: [Text] = [],
-  command_lines: CommandLines? = none,
-  is_by_name: Bool = false,
-) -> Text {
+pub fn render(outcome: Outcome, grouping: Grouping) -> Text {
+  Outcome { report, problems, cautions, command_lines } = outcome
   var top = headline(report)
   for problem in problems { top.add("Incomplete: {problem}.\n") }
   for caution in cautions {
     top.add("Caution: {printf.replace_control_chars(caution)}.\n")
   }
 
-  [top, batch_table(report, is_by_name), by_role(report), by_thread(report, command_lines)].join(
-    "\n"
-  )
+  [top, batch_table(report, grouping), by_role(report), by_thread(report, command_lines)].join("\n")
 }
 
 fn headline(report: Report) -> Text {
@@ -48,21 +42,13 @@ fn why_unavailable(report: Report) -> Str {
   if report.useful_bytes is none { "a batch never ended" } else { "there were no useful bytes" }
 }
 
-fn batch_table(report: Report, is_by_name: Bool) -> Text {
+fn batch_table(report: Report, grouping: Grouping) -> Text {
   titles: Row = ["Batch", "Work", "Role", "Useful"]
   var rows: List<Row> = [titles + counter_titles + factor_titles]
-  if is_by_name {
-    ByName { names, others } = report.by_name()
-    for section in names { rows.append(name_rows(section)) }
-    for section in others {
-      rows.append(section_rows(section, report, shares_cleanup: false))
-    }
-  } else {
-    sharing = report.batches_that_share()
-    for section in report.sections {
-      shares_cleanup =
-        section.batches is some(span) and span.first == span.last and sharing[span.first]
-      rows.append(section_rows(section, report, shares_cleanup))
+  for section in report.listing(grouping) {
+    rows.push(heading(section, report))
+    for line in section.lines {
+      rows.push(blanks(1) + labels(line) + blanks(1) + figures(line))
     }
   }
 
@@ -70,35 +56,22 @@ fn batch_table(report: Report, is_by_name: Bool) -> Text {
   format(rows, 3)
 }
 
-fn section_rows(section: Section, report: Report, shares_cleanup: Bool) -> List<Row> {
-  useful = if section.batches is none { "" } else { useful_cell(section.useful_bytes) }
-  var row: Row = [title(section, report), "", "", useful]
-  row += counter_cells(section.written)
-  if section.batches is not none { row += factor_cells(section.factor) }
-  with_lines(row, shares_cleanup, section.lines)
-}
-
-fn name_rows(section: NameSection) -> List<Row> {
-  count = section.count.with_noun("batch", "batches")
-  var row: Row = ["{section.name} ({count})", "", "", useful_cell(section.useful_bytes)]
+fn heading(section: Section, report: Report) -> Row {
+  label = title(section.subject, report)
+  if section.subject is :outside { return summary_row(label, 4, section.written) }
+  var row: Row = [label, "", "", useful_cell(section.useful_bytes)]
   row += counter_cells(section.written) + factor_cells(section.factor)
-  with_lines(row, section.shares_cleanup, section.lines)
+  if section.shares_cleanup { row.push("+ shared") }
+  row
 }
 
-fn with_lines(take heading: Row, shares_cleanup: Bool, lines: [Line]) -> List<Row> {
-  if shares_cleanup { heading.push("+ shared") }
-  var rows: List<Row> = [heading]
-  for line in lines {
-    rows.push(blanks(1) + labels(line) + blanks(1) + figures(line))
+fn title(subject: Subject, report: Report) -> Text {
+  match subject {
+    :batch(at) => "{at + 1} {report.batches[at].name}"
+    :shared(span) => "shared by {span.first + 1}-{span.last + 1}"
+    :entry(name, count) => "{name} ({count.with_noun("batch", "batches")})"
+    :outside => "outside batches"
   }
-
-  rows
-}
-
-fn title(section: Section, report: Report) -> Text {
-  span = section.batches else return "outside batches"
-  if span.first != span.last { return "shared by {span.first + 1}-{span.last + 1}" }
-  "{span.first + 1} {report.batches[span.first].name}"
 }
 
 fn useful_cell(useful_bytes: Count?) -> Text { useful_bytes?.with_commas() else "unknown" }

@@ -1,10 +1,10 @@
-import ./helpers { batch_with_child, child, settles, still, stored, three_batches }
+import ./helpers { batch_with_child, child, outcome_of, settles, still, stored, three_batches }
 import ./ledger { Ledger }
 import ./report { build }
 import ./roles { Roles }
 
 test "the whole report" {
-  expect render(build(three_batches(), 5s, true)) == """
+  expect render(outcome_of(build(three_batches(), 5s, true)), :by_batch) == """
     Factor: 2.34, or 2.17 net of canceled writes.
     2,807 bytes went toward storage for 1,200 useful bytes, in 3 batches.
 
@@ -37,7 +37,7 @@ test "the whole report" {
 }
 
 fn table_by_name(take ledger: Ledger) -> Text {
-  render(build(ledger, 5s, true), is_by_name: true).split_text("\n\n")[1]
+  render(outcome_of(build(ledger, 5s, true)), :by_name).split_text("\n\n")[1]
 }
 
 test "by name, batches and the cleanup that they share make one entry" {
@@ -75,15 +75,17 @@ test "by name, cleanup that several names share has its own row, after the entri
 
 test "by name, all but the first table is the same" {
   report = build(three_batches(each("update", "delete", "load")), 5s, each(true, false))
-  [top, _, roles, threads] =
-    render(report, ["one"], ["two"]).split_text("\n\n") else panic("three tables")
-  parts = render(report, ["one"], ["two"], is_by_name: true).split_text("\n\n")
+  [top, _, roles, threads] = render(outcome_of(report, ["one"], ["two"]), :by_batch)
+      .split_text("\n\n")
+    else panic("three tables")
+  parts = render(outcome_of(report, ["one"], ["two"]), :by_name).split_text("\n\n")
   expect parts == [top, parts[1], roles, threads]
 }
 
 test "without storage counts, no factor is printed as a number" {
-  (headline, some(rest)) =
-    render(build(three_batches(), 5s, false)).cut('\n') else panic("one line")
+  (headline, some(rest)) = render(outcome_of(build(three_batches(), 5s, false)), :by_batch)
+      .cut('\n')
+    else panic("one line")
   expect headline == "Factor: unavailable, since the file system supplied no storage counts."
   expect rest.count("unavailable") == 10 and not rest.contains(".")
 }
@@ -92,19 +94,23 @@ test "a file system that does supply counts isn't blamed for batches that stored
   var ledger = Ledger.new(Roles {}, still(stored(0)))
   ledger.timeline.begin("a")
   ledger.timeline.end(1, 0s)
-  expect render(build(ledger, 0s, true)).lines()[0]
+  expect render(outcome_of(build(ledger, 0s, true)), :by_batch).lines()[0]
     == "Factor: unavailable, since nothing was counted toward storage for any batch."
 }
 
 test "the reasons that it's incomplete come right after the headline, and then the cautions" {
-  lines = render(build(three_batches(), 5s, true), ["one", "two"], ["three"]).lines()
+  lines = render(outcome_of(build(three_batches(), 5s, true), ["one", "two"], ["three"]), :by_batch)
+    .lines()
   expect lines[2..6] == ["Incomplete: one.", "Incomplete: two.", "Caution: three.", ""]
 }
 
 fn thread_table(command_line: Text) -> List<Text> {
-  text = render(build(batch_with_child(), 5s, true), command_lines: Map.of_pairs([
-    (child, command_line),
-  ]))
+  text = render(
+    outcome_of(build(batch_with_child(), 5s, true), command_lines: Map.of_pairs([
+      (child, command_line),
+    ])),
+    :by_batch,
+  )
   text.lines().last_items(4).map(line => copy line)
 }
 
