@@ -65,6 +65,10 @@ pub type Grouping = by_batch | by_name
 
 // The sections to show, in order.
 pub fn Report.listing(self, grouping: Grouping) -> List<Section> {
+  claim every counter: Counter {
+    written_in(result, counter) == written_in(@sections, counter)
+  }
+
   match grouping {
     :by_batch => @sections
     :by_name => {
@@ -277,7 +281,7 @@ fn subject_of(spell: Span) -> Subject {
   if spell.first == spell.last { :batch(spell.first) } else { :shared(spell) }
 }
 
-// Every batch gets a section, even if it wrote nothing. Shared cleanup follows its last batch.
+// Shared cleanup follows its last batch.
 fn by_batch(postings: [Posting], batches: [Batch], has_storage_counts: Bool) -> List<Section> {
   proved require every posting in postings { posting.subject is not :entry(_, _) }
   claim regroups(postings, result, section => section.written, nothing)
@@ -297,13 +301,40 @@ fn by_batch(postings: [Posting], batches: [Batch], has_storage_counts: Bool) -> 
   claim marks_those_that_share(result)
   claim every section in result { has_own_factor(section, batches, has_storage_counts) }
 
+  groups = group_by_subject(postings, batches.size)
+  sharing = sharing_in(groups.map(each => copy each.key), batches.size)
+  var sections = groups.map(each => section_for(each, batches, sharing, has_storage_counts))
+  prove every at in 0..groups.size { sections[at].written == groups[at].written }
+  prove regroups(postings, sections, section => section.written, nothing)
+  prove every at in 0..groups.size { has_its_lines(sections[at], postings) }
+  prove marks_those_that_share(sections)
+  sections.sort_by(section => match section.subject.span() {
+    some(span) => (Int(span.last), -span.first)
+    none => (Int(batches.size), 0)
+  })
+
+  sections
+}
+
+// Every batch gets a group, even if it wrote nothing.
+fn group_by_subject(postings: [Posting], batch_count: Size) -> List<Group<Subject>> {
+  proved require every posting in postings { posting.subject is not :entry(_, _) }
+  claim regroups(postings, result, each => each.written, nothing) and has_distinct_keys(result)
+  claim every each in result { has_its_postings(each, postings, posting => posting.subject) }
+  claim every each in result { each.key is not :entry(_, _) }
+  claim every at in 0..batch_count {
+    any each in result { each.key == :batch(at) }
+  }
+
   var groups = group(postings, posting => posting.subject)
   present = Set.of(groups.map(each => each.key))
-  for at in 0..batches.size {
+  prove every posting in postings { present.has(posting.subject) }
+  for at in 0..batch_count {
     invariant regroups(postings, groups, each => each.written, nothing)
     invariant every each in groups { has_its_postings(each, postings, posting => posting.subject) }
 
     invariant has_distinct_keys(groups)
+    invariant every each in groups { each.key is not :entry(_, _) }
     invariant every each in groups {
       present.has(each.key) or (each.key is :batch(own) and own < at)
     }
@@ -316,20 +347,13 @@ fn by_batch(postings: [Posting], batches: [Batch], has_storage_counts: Bool) -> 
       any each in groups { each.key == key }
     }
 
-    if not present.has(:batch(at)) { groups.push(Group { key: :batch(at) }) }
+    if not present.has(:batch(at)) {
+      prove postings.filter(posting => posting.subject == :batch(at)) == []
+      groups.push(Group { key: :batch(at) })
+    }
   }
 
-  sharing = sharing_in(groups.map(each => copy each.key), batches.size)
-  var sections = groups.map(each => section_for(each, batches, sharing, has_storage_counts))
-  prove every at in 0..groups.size { sections[at].written == groups[at].written }
-  prove regroups(postings, sections, section => section.written, nothing)
-  prove every at in 0..groups.size { has_its_lines(sections[at], postings) }
-  sections.sort_by(section => match section.subject.span() {
-    some(span) => (Int(span.last), -span.first)
-    none => (Int(batches.size), 0)
-  })
-
-  sections
+  groups
 }
 
 // `sharing` says for each batch whether it shares any cleanup.
@@ -489,6 +513,10 @@ fn group<K: Key + Copy>(postings: [Posting], key: fn(Posting) -> K) -> List<Grou
   claim regroups(postings, result, each => each.written, nothing)
   claim has_distinct_keys(result)
   claim every each in result { has_its_postings(each, postings, key) }
+  claim every each in result {
+    any posting in postings { key(posting) == each.key }
+  }
+
   claim every posting in postings {
     any each in result { each.key == key(posting) }
   }
@@ -503,6 +531,10 @@ fn group<K: Key + Copy>(postings: [Posting], key: fn(Posting) -> K) -> List<Grou
     invariant regroups(postings[..at], groups.values(), each => each.written, nothing)
     invariant every one, each in groups {
       each.key == one and has_its_postings(each, postings[..at], key)
+    }
+
+    invariant every one, _ in groups {
+      any done in postings[..at] { key(done) == one }
     }
 
     invariant every done in postings[..at] { groups.has(key(done)) }
