@@ -329,6 +329,10 @@ fn group_by_subject(postings: [Posting], batch_count: Size) -> List<Group<Subjec
   var groups = group(postings, posting => posting.subject)
   present = Set.of(groups.map(each => each.key))
   prove every posting in postings { present.has(posting.subject) }
+  prove every each in groups {
+    each.postings[0].subject == each.key and postings.has(each.postings[0])
+  }
+
   for at in 0..batch_count {
     invariant regroups(postings, groups, each => each.written, nothing)
     invariant every each in groups { has_its_postings(each, postings, posting => posting.subject) }
@@ -426,6 +430,8 @@ fn by_role(postings: [Posting], useful_bytes: Count?, has_storage_counts: Bool) 
     prove shown(lines, work, role, counter) == grouped(groups, key => key == (work, role), counter)
     prove held_for(postings, work, role, counter)
       == held(postings, posting => (posting.work, posting.role) == (work, role), counter)
+    prove grouped(groups, key => key == (work, role), counter)
+      == held(postings, posting => (posting.work, posting.role) == (work, role), counter)
   }
 
   spec unsorted = lines
@@ -513,10 +519,7 @@ fn group<K: Key + Copy>(postings: [Posting], key: fn(Posting) -> K) -> List<Grou
   claim regroups(postings, result, each => each.written, nothing)
   claim has_distinct_keys(result)
   claim every each in result { has_its_postings(each, postings, key) }
-  claim every each in result {
-    any posting in postings { key(posting) == each.key }
-  }
-
+  claim every each in result { not each.postings.is_empty() }
   claim every posting in postings {
     any each in result { each.key == key(posting) }
   }
@@ -533,10 +536,7 @@ fn group<K: Key + Copy>(postings: [Posting], key: fn(Posting) -> K) -> List<Grou
       each.key == one and has_its_postings(each, postings[..at], key)
     }
 
-    invariant every one, _ in groups {
-      any done in postings[..at] { key(done) == one }
-    }
-
+    invariant every _, each in groups { not each.postings.is_empty() }
     invariant every done in postings[..at] { groups.has(key(done)) }
     invariant every one: K, counter: Counter {
       grouped(groups.values(), each => each == one, counter)
