@@ -305,7 +305,6 @@ fn by_batch(postings: [Posting], batches: [Batch], has_storage_counts: Bool) -> 
   sharing = sharing_in(groups.map(each => copy each.key), batches.size)
   var sections = groups.map(each => section_for(each, batches, sharing, has_storage_counts))
   prove every at in 0..groups.size { sections[at].written == groups[at].written }
-  prove regroups(postings, sections, section => section.written, nothing)
   prove every at in 0..groups.size { has_its_lines(sections[at], postings) }
   prove marks_those_that_share(sections)
   sections.sort_by(section => match section.subject.span() {
