@@ -13,6 +13,12 @@ grep -q '^  *foreground  *log  *10,000 ' forking
 grep -q '^  *cleanup  *checkpoint  *1,048,576 ' forking
 if grep Caution forking; then exit 1; fi
 
+"$PROGRAM" --data db sh -c '
+  say() { echo "$*" >&3; read -r reply <&3; }
+  say begin greeting; echo hello > db/greeting; say end 6; say settle' > greeting
+cat greeting
+grep -q '^1 greeting  *6  *12 ' greeting
+
 "$PROGRAM" --data db --by-name sh -c '
   say() { echo "$*" >&3; read -r reply <&3; }
   for row in 1 2 3; do say begin update; echo hello > db/row$row; say end 6; done
