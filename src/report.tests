@@ -226,8 +226,10 @@ test "each section and each name has the bytes that a plain model gives it" (ste
   }
 
   for section in run.report().sections {
-    if section.subject.span() is some(span) {
-      found[(span.first, span.last)] = section.written.to_storage
+    match section.subject {
+      :batch(at) => found[(at, at)] = section.written.to_storage
+      :shared(span) => found[(span.first, span.last)] = section.written.to_storage
+      :entry(_, _) | :outside => {}
     }
   }
 
