@@ -22,9 +22,13 @@ HERE = os.path.dirname(os.path.abspath(__file__))
 
 
 def test_the_other_scripts_pass():
-    for name in ("figures.py", "server.py", "signals.py", "run.sh"):
-        environment = dict(ENVIRONMENT, HIDE_AT_EXIT="1")
-        subprocess.run([f"{HERE}/{name}"], cwd=tempfile.mkdtemp(dir="."), env=environment, check=True)
+    environment = dict(ENVIRONMENT, HIDE_AT_EXIT="1")
+    scripts = {
+        name: subprocess.Popen([f"{HERE}/{name}"], cwd=tempfile.mkdtemp(dir="."), env=environment)
+        for name in ("figures.py", "server.py", "signals.py", "run.sh")
+    }
+    failed = [name for name, script in scripts.items() if script.wait() != 0]
+    assert not failed, failed
 
 
 def test_the_last_writes_are_unassigned_and_the_total_is_exact():
